@@ -1,0 +1,26 @@
+import server/scenarios { anonymous, kill, start }
+import ./scenes { admin, holder_of, new_client, with_server }
+
+with scenarios
+
+const for_petrel = `{"role":"boat","name":"petrel"}`
+
+test "only an admin issues keys, and a key survives a crash" {
+  with_server(() => {
+    boat = new_client("boat", "petrel")
+    kill()
+    start([])
+    expect boat.post("/keys", for_petrel).status() == 403
+    expect anonymous().post("/keys", for_petrel).status() == 401
+    expect holder_of("thief", "a-token-that-was-never-issued").post("/keys", for_petrel).status()
+      == 401
+  })
+}
+
+test "a key needs a plain name, and a role other than admin" {
+  with_server(() => {
+    expect admin().post("/keys", `{"role":"admin","name":"eve"}`).status() == 400
+    expect admin().post("/keys", `{"role":"pirate","name":"eve"}`).status() == 400
+    expect admin().post("/keys", `{"role":"boat","name":"a:b"}`).status() == 400
+  })
+}

@@ -1,0 +1,35 @@
+// The stored data, and the rules that every change to it has to pass.
+import error
+import server/saved_state { Tx }
+import server/store
+import ./role { Name, Role }
+
+// A credential. Only the hash of its token is kept.
+pub data Key { role: Role, name: Name, hash: Text }
+pub data KeyIndexes { hash: store.Index<Text> }
+
+pub KeyIndexes is store.Indexes<Text, Key> {
+  fn add_keys(edit self, _id: Text, key: Key) { @hash.add_unique(key.hash) }
+}
+
+pub type State { pub keys: store.Table<Text, Key, store.InMemory, KeyIndexes> = store.Table() }
+
+pub State is store.Tables
+
+pub const database = saved_state.Database<State>.new()
+
+pub State is saved_state.Stored {
+  // A key may be revoked while a request that used it is still running.
+  fn check_caller(self, user: saved_state.AppUser, _now: Moment) {
+    hash = user.key_hash else return
+    if @keys.find(it => it.hash, hash) is none { fail error.new(401, code: "key_revoked") }
+  }
+
+  fn rules(before: State, after: State, edit tx: Tx) {
+    // A new table won't compile until it's listed here.
+    State { keys } = after
+
+    by_admin = keys.all_changes(before.keys, (_, _, _) => tx.role == Role.admin.code)
+    tx.guard_rule("only an admin issues or revokes a key", by_admin)
+  }
+}
