@@ -1,4 +1,4 @@
-// The routes by which an admin gives out keys.
+// The routes by which an admin gives out keys and takes them back.
 import codec
 import error
 import json { Json }
@@ -6,10 +6,15 @@ import server/auth
 import server/http { Request, Response }
 import server/verbs { Verbs }
 import ./access { Admin }
+import ./paging { Listing }
 import ./role { Name, Role }
 import ./state { database, Key }
 
-pub fn add_routes(edit router: http.Router<Text>) { router.write("POST /keys", issue) }
+pub fn add_routes(edit router: http.Router<Text>) {
+  router.write("POST /keys", issue)
+  router.read("GET /keys", list)
+  router.write("DELETE /keys/:id", revoke)
+}
 
 data NewKey is Json { role: Role, name: Name }
 data KeyView is Json { id: Text, role: Role, name: Text }
@@ -22,5 +27,23 @@ fn issue(admin: Admin, request: Request, new: NewKey) -> Response {
     id = tx.new_id()
     state.keys.insert(id, Key { role: new.role, name: new.name, hash: codec.hex(token.hash) })
     http.json_of(201, KeyView { id, role: new.role, name: new.name }).with_token("token", token)
+  })
+}
+
+fn list(_: Admin, request: Request, wanted: paging.Wanted) -> Listing<KeyView> {
+  database.read(request, state => {
+    page = state.keys.all().page(wanted.from, wanted.limit, (id, key) => {
+      KeyView { id, role: key.role, name: key.name }
+    })
+
+    paging.listing(page)
+  })
+}
+
+fn revoke(admin: Admin, request: Request, id: Str) -> Response {
+  database.write(request, admin.caller, (state, _) => {
+    if not state.keys.has(id) { fail error.not_found() }
+    state.keys.remove(id)
+    http.empty(204)
   })
 }

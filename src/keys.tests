@@ -24,3 +24,18 @@ test "a key needs a plain name, and a role other than admin" {
     expect admin().post("/keys", `{"role":"boat","name":"a:b"}`).status() == 400
   })
 }
+
+test "a revoked key stops working" {
+  with_server(() => {
+    boat = new_client("boat", "petrel")
+    listed = admin().get("/keys")
+    expect listed.int_at("items.size") == 1 and listed.text_at("items.0.name") == "petrel"
+    expect boat.get("/keys").status() == 403
+
+    path = "/keys/{listed.text_at("items.0.id")}"
+    expect boat.delete(path).status() == 403
+    expect admin().delete(path).status() == 204
+    expect admin().delete(path).status() == 404
+    expect boat.get("/keys").status() == 401
+  })
+}
