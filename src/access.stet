@@ -33,3 +33,13 @@ pub Admin is verbs.Caller<Text> {
     Admin { caller: by }
   }
 }
+
+pub check Hydrographer { pub caller: SignedIn<Text> }
+
+pub Hydrographer is verbs.Caller<Text> {
+  checks = ["hydrographer"]
+  fn admit(take by: SignedIn<Text>, _: (), edit _tx: NoDatabase) -> Hydrographer {
+    require_role(by, [:hydrographer])
+    Hydrographer { caller: by }
+  }
+}

@@ -10,9 +10,11 @@ import server/saved_state
 import ./access
 import ./keys
 import ./state { database }
+import ./stations
 
 fn add_routes(edit router: http.Router<Text>) {
   keys.add_routes(edit router)
+  stations.add_routes(edit router)
   router.health("/healthz", () => true)
 }
 
@@ -21,7 +23,7 @@ pub fn main() {
   host = settings.host("HOST") else "127.0.0.1"
   port = settings.port("PORT") else 8080
   admins = config.tokens_from_env("ADMIN_TOKENS")
-  http_config = http.Config { max_body: 65_536, logged_params: ["id"] }
+  http_config = http.Config { max_body: 65_536, logged_params: ["id", "name"] }
 
   // Check the settings first, since opening the data may upgrade it, and that can't be undone.
   http_config.validate(host)

@@ -20,3 +20,5 @@ pub fn new_client(role: Str, name: Str) -> TestClient {
   issued = admin().post("/keys", json.object().put("role", role).put("name", name).finish())
   holder_of("{role} {name}", issued.text_at("token"))
 }
+
+pub const bay_zone = `{"zone":{"south":50,"west":-5,"north":51,"east":-4}}`

@@ -2,6 +2,7 @@
 import error
 import server/saved_state { Tx }
 import server/store
+import ./geo { Area }
 import ./role { Name, Role }
 
 // A credential. Only the hash of its token is kept.
@@ -12,7 +13,13 @@ pub KeyIndexes is store.Indexes<Text, Key> {
   fn add_keys(edit self, _id: Text, key: Key) { @hash.add_unique(key.hash) }
 }
 
-pub type State { pub keys: store.Table<Text, Key, store.InMemory, KeyIndexes> = store.Table() }
+// A tide station, whose water levels correct the soundings in its zone.
+pub data Station { zone: Area }
+
+pub type State {
+  pub keys: store.Table<Text, Key, store.InMemory, KeyIndexes> = store.Table(),
+  pub stations: store.Table<Text, Station> = store.Table(),  // by name
+}
 
 pub State is store.Tables
 
@@ -27,9 +34,20 @@ pub State is saved_state.Stored {
 
   fn rules(before: State, after: State, edit tx: Tx) {
     // A new table won't compile until it's listed here.
-    State { keys } = after
+    State { keys, stations } = after
 
     by_admin = keys.all_changes(before.keys, (_, _, _) => tx.role == Role.admin.code)
     tx.guard_rule("only an admin issues or revokes a key", by_admin)
+
+    zones_apart = stations.all_changes(before.stations, (name, _, station) => {
+      zone = station?.zone else return true
+      stations.all().all(other => other.key() == name or not other.value().zone.overlaps(zone))
+    })
+
+    tx.guard_rule(
+      "no two zones overlap",
+      zones_apart,
+      message: "That zone overlaps another station's.",
+    )
   }
 }
