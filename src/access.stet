@@ -43,3 +43,13 @@ pub Hydrographer is verbs.Caller<Text> {
     Hydrographer { caller: by }
   }
 }
+
+pub check Station { pub caller: SignedIn<Text>, pub readonly name: Text }
+
+pub Station is verbs.Caller<Text> {
+  checks = ["station"]
+  fn admit(take by: SignedIn<Text>, _: (), edit _tx: NoDatabase) -> Station {
+    require_role(by, [:station])
+    Station { name: Role.station.name_in(by.id), caller: by }
+  }
+}

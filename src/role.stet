@@ -21,3 +21,7 @@ pub type Name = Text
 
 // A boat and a station may have the same name, so a caller's id has its role too.
 pub fn Role.caller_id(self, name: Str) -> Text { "{@name}:{name}" }
+
+pub fn Role.name_in(self, caller_id: Str) -> Text {
+  caller_id.strip_prefix("{@name}:") else panic("a caller's id begins with their role")
+}

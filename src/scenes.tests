@@ -22,3 +22,12 @@ pub fn new_client(role: Str, name: Str) -> TestClient {
 }
 
 pub const bay_zone = `{"zone":{"south":50,"west":-5,"north":51,"east":-4}}`
+
+// A time of day, such as "12:30", on a day before the scene begins.
+pub fn at(clock: Str) -> Text { "2027-02-20T{clock}:00Z" }
+
+// Posts pairs of a time of day and a level, and returns the status.
+pub fn post_levels(station: TestClient, levels: [(Str, Str)]) -> Int {
+  items = levels.map(((clock, level)) => "\{\"time\":\"{at(clock)}\",\"level\":{level}}")
+  station.post("/water-levels", "\{\"levels\":[{items.join(",")}]}").status()
+}

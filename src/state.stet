@@ -4,6 +4,7 @@ import server/saved_state { Tx }
 import server/store
 import ./geo { Area }
 import ./role { Name, Role }
+import ./tide { WaterLevels }
 
 // A credential. Only the hash of its token is kept.
 pub data Key { role: Role, name: Name, hash: Text }
@@ -19,6 +20,7 @@ pub data Station { zone: Area }
 pub type State {
   pub keys: store.Table<Text, Key, store.InMemory, KeyIndexes> = store.Table(),
   pub stations: store.Table<Text, Station> = store.Table(),  // by name
+  pub levels: WaterLevels = store.Table(),
 }
 
 pub State is store.Tables
@@ -34,10 +36,16 @@ pub State is saved_state.Stored {
 
   fn rules(before: State, after: State, edit tx: Tx) {
     // A new table won't compile until it's listed here.
-    State { keys, stations } = after
+    State { keys, stations, levels } = after
 
     by_admin = keys.all_changes(before.keys, (_, _, _) => tx.role == Role.admin.code)
     tx.guard_rule("only an admin issues or revokes a key", by_admin)
+
+    by_own_station = levels.all_changes(before.levels, ((station, _), _, level) => {
+      level is not none and tx.user_id == Role.station.caller_id(station)
+    })
+
+    tx.guard_rule("a water level is set only by its station, and is never removed", by_own_station)
 
     zones_apart = stations.all_changes(before.stations, (name, _, station) => {
       zone = station?.zone else return true

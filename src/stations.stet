@@ -3,14 +3,18 @@ import json { Json }
 import server/http { Request, Response, SignedIn }
 import server/verbs { Verbs }
 import ./access { Hydrographer }
+import ./batch { Batch }
 import ./geo { Area }
 import ./paging { Listing }
 import ./role { Name }
 import ./state { database, Station }
+import ./tide { Level }
 
 pub fn add_routes(edit router: http.Router<Text>) {
   router.write("PUT /stations/:name", set_zone)
   router.read("GET /stations", list)
+  router.with(batch.options, group => group.write("POST /water-levels", add_levels))
+  router.read("GET /stations/:name/water-levels", list_levels)
 }
 
 data NewStation is Json { zone: Area }
@@ -31,5 +35,35 @@ fn list(_: SignedIn<Text>, request: Request, wanted: paging.Wanted) -> Listing<S
     })
 
     paging.listing(page)
+  })
+}
+
+data WaterLevel is Json { time: Moment, level: Level }
+data NewLevels is Json { levels: Batch<WaterLevel> }
+
+fn add_levels(station: access.Station, request: Request, new: NewLevels) -> Response {
+  database.write(request, station.caller, (state, tx) => {
+    for i, reading in new.levels {
+      batch.check_time("levels[{i}].time", reading.time, tx.now)
+      state.levels.put((station.name, reading.time), reading.level)
+    }
+
+    http.empty(204)
+  })
+}
+
+// The latest come first.
+fn list_levels(
+  _: SignedIn<Text>,
+  request: Request,
+  name: Name,
+  wanted: paging.Wanted,
+) -> Listing<WaterLevel> {
+  database.read(request, state => {
+    latest_first = state.levels.all().under(name).reversed()
+    paging.listing(latest_first.page(wanted.from, wanted.limit, ((_, time), level) => WaterLevel {
+      time,
+      level,
+    }))
   })
 }

@@ -1,0 +1,74 @@
+// Works out the tide at a time from a station's water levels, and corrects a depth for it.
+import server/store
+
+pub type Meters = Decimal(3)
+
+// The height of the water above chart datum.
+pub type Level = Meters where -100 <= it <= 100
+
+// From the sensor down to the bottom. The deepest ocean is under 11,000 m.
+pub type MeasuredDepth = Meters where 0 <= it <= 12_000
+
+// From the waterline down to the sensor.
+pub type SensorDepth = Meters where 0 <= it <= 12_000
+
+// From chart datum down to the bottom. It's negative where the bottom dries at low water.
+pub type Depth = Meters where -100 <= it <= 24_100
+
+pub fn corrected(measured: MeasuredDepth, sensor: SensorDepth, tide: Level) -> Depth {
+  // The bottom is as far below the waterline by the chart as it was by the echo sounder.
+  claim result + tide == sensor + measured
+
+  measured + sensor - tide
+}
+
+// Across a longer gap, a straight line says too little about the tide.
+pub const longest_gap = 1h
+
+data Reading { time: Moment, level: Level }
+
+// Returns the level on the line between two readings, or none if they don't cover the time. It's
+// rounded up, since more tide makes for less depth.
+fn interpolate(earlier: Reading, later: Reading, time: Moment) -> Level? {
+  claim (result is not none)
+    == (earlier.time <= time <= later.time and later.time - earlier.time <= 1h)
+  claim if result is some(level) and earlier.time < later.time {
+    is_rounded_up_from_line(level, earlier, later, time)
+  }
+
+  claim if result is some(level) {
+    min(earlier.level, later.level) <= level <= max(earlier.level, later.level)
+  }
+
+  gap = later.time - earlier.time
+  if time < earlier.time or time > later.time or gap > longest_gap { return none }
+  if time == earlier.time { return earlier.level }
+
+  rise = (later.level - earlier.level).units
+  earlier.level + Meters.units((rise * (time - earlier.time).micros()).ceil_div(gap.micros()))
+}
+
+// On the line, each reading weighs as much as the time is far from the other.
+spec fn is_rounded_up_from_line(
+  level: Level,
+  earlier: Reading,
+  later: Reading,
+  time: Moment,
+) -> Bool {
+  (since, until) = (time.micros() - earlier.time.micros(), later.time.micros() - time.micros())
+  weighted = earlier.level.units * until + later.level.units * since
+  (level.units - 1) * (since + until) < weighted <= level.units * (since + until)
+}
+
+pub type WaterLevels = store.Table<(Text, Moment), Level>  // by station and time
+
+// Returns none unless the station has a reading at that time, or close ones on both sides of it.
+pub fn level_at(levels: WaterLevels, station: Str, time: Moment) -> Level? {
+  earlier = try levels.all().under(station).through((station, time)).reversed().first()
+  later = try levels.all().under(station).from((station, time)).first()
+  interpolate(
+    Reading { time: earlier.key().1, level: earlier.value() },
+    Reading { time: later.key().1, level: later.value() },
+    time,
+  )
+}
