@@ -53,3 +53,24 @@ pub Station is verbs.Caller<Text> {
     Station { name: Role.station.name_in(by.id), caller: by }
   }
 }
+
+pub check Boat { pub caller: SignedIn<Text>, pub readonly name: Text }
+
+pub Boat is verbs.Caller<Text> {
+  checks = ["boat"]
+  fn admit(take by: SignedIn<Text>, _: (), edit _tx: NoDatabase) -> Boat {
+    require_role(by, [:boat])
+    Boat { name: Role.boat.name_in(by.id), caller: by }
+  }
+}
+
+// Those who may look at single soundings.
+pub check Office {}
+
+pub Office is verbs.Caller<Text> {
+  checks = ["hydrographer or chart_maker"]
+  fn admit(take by: SignedIn<Text>, _: (), edit _tx: NoDatabase) -> Office {
+    require_role(by, [:hydrographer, :chart_maker])
+    Office {}
+  }
+}

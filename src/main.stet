@@ -9,12 +9,14 @@ import server/http
 import server/saved_state
 import ./access
 import ./keys
+import ./soundings
 import ./state { database }
 import ./stations
 
 fn add_routes(edit router: http.Router<Text>) {
   keys.add_routes(edit router)
   stations.add_routes(edit router)
+  soundings.add_routes(edit router)
   router.health("/healthz", () => true)
 }
 

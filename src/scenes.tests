@@ -1,6 +1,6 @@
 // Helpers for tests that run the real server on a simulated network, disk and clock.
 import json
-import server/scenarios { TestClient, as_user }
+import server/scenarios { Reply, TestClient, as_user }
 import ./main
 
 const admin_token = "the-admin-token-for-tests"
@@ -31,3 +31,43 @@ pub fn post_levels(station: TestClient, levels: [(Str, Str)]) -> Int {
   items = levels.map(((clock, level)) => "\{\"time\":\"{at(clock)}\",\"level\":{level}}")
   station.post("/water-levels", "\{\"levels\":[{items.join(",")}]}").status()
 }
+
+// A sounding to post. By default it's in the bay.
+pub data Ping {
+  clock: Text = "12:00",
+  latitude: Text = "50.5",
+  longitude: Text = "-4.5",
+  depth: Text = "10",
+  sensor_depth: Text = "0",
+}
+
+pub fn Ping.json(self) -> Text {
+  place = "\"latitude\":{@latitude},\"longitude\":{@longitude}"
+  "\{\"time\":\"{at(@clock)}\",{place},\"depth\":{@depth}}"
+}
+
+// Those who work in a bay, whose station has a zone and no water levels yet.
+pub data Bay { hydrographer: TestClient, station: TestClient, boat: TestClient }
+
+pub fn with_bay(scene: fn(Bay)) {
+  with_server(() => {
+    hydrographer = new_client("hydrographer", "hana")
+    expect hydrographer.put("/stations/bay", bay_zone).status() == 200
+    scene(Bay {
+      hydrographer,
+      station: new_client("station", "bay"),
+      boat: new_client("boat", "petrel"),
+    })
+  })
+}
+
+// Posts a batch, which has the sensor depth of its first ping.
+pub fn Bay.post(self, pings: [Ping]) -> Reply {
+  items = pings.map(ping => ping.json()).join(",")
+  @boat.post("/soundings", "\{\"sensor_depth\":{pings[0].sensor_depth},\"soundings\":[{items}]}")
+}
+
+// Posts one sounding, and returns its id.
+pub fn Bay.sound(self, ping: Ping) -> Text { @post([ping]).text_at("ids.0") }
+
+pub fn Bay.look_up(self, id: Str) -> Reply { @hydrographer.get("/soundings/{id}") }

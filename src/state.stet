@@ -1,9 +1,11 @@
 // The stored data, and the rules that every change to it has to pass.
 import error
+import uuid { Uuid }
 import server/saved_state { Tx }
 import server/store
 import ./geo { Area }
 import ./role { Name, Role }
+import ./sounding { Sounding }
 import ./tide { WaterLevels }
 
 // A credential. Only the hash of its token is kept.
@@ -21,6 +23,7 @@ pub type State {
   pub keys: store.Table<Text, Key, store.InMemory, KeyIndexes> = store.Table(),
   pub stations: store.Table<Text, Station> = store.Table(),  // by name
   pub levels: WaterLevels = store.Table(),
+  pub soundings: store.Table<Uuid, Sounding> = store.Table(),
 }
 
 pub State is store.Tables
@@ -36,7 +39,7 @@ pub State is saved_state.Stored {
 
   fn rules(before: State, after: State, edit tx: Tx) {
     // A new table won't compile until it's listed here.
-    State { keys, stations, levels } = after
+    State { keys, stations, levels, soundings } = after
 
     by_admin = keys.all_changes(before.keys, (_, _, _) => tx.role == Role.admin.code)
     tx.guard_rule("only an admin issues or revokes a key", by_admin)
@@ -46,6 +49,12 @@ pub State is saved_state.Stored {
     })
 
     tx.guard_rule("a water level is set only by its station, and is never removed", by_own_station)
+
+    as_measured = soundings.all_changes(before.soundings, (_, was, now) => {
+      was is none or was?.measured == now?.measured
+    })
+
+    tx.guard_rule("what a boat measured is never altered or removed", as_measured)
 
     zones_apart = stations.all_changes(before.stations, (name, _, station) => {
       zone = station?.zone else return true

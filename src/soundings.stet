@@ -1,0 +1,83 @@
+// The routes by which boats post soundings, and the office looks them up.
+import error
+import json { Json }
+import uuid { Uuid }
+import server/http { Request, Response }
+import server/verbs { Verbs }
+import ./access { Boat, Office }
+import ./batch { Batch }
+import ./geo { Latitude, Longitude, Position }
+import ./sounding { Measurement, Sounding }
+import ./state { database }
+import ./survey
+import ./tide { Depth, Level, MeasuredDepth, SensorDepth }
+
+pub fn add_routes(edit router: http.Router<Text>) {
+  router.with(batch.options, group => group.write("POST /soundings", add))
+  router.read("GET /soundings/:id", show)
+}
+
+data NewSounding is Json {
+  time: Moment,
+  latitude: Latitude,
+  longitude: Longitude,
+  depth: MeasuredDepth,
+}
+
+data NewSoundings is Json { sensor_depth: SensorDepth, soundings: Batch<NewSounding> }
+data Receipt is Json { added: Int, ids: List<Uuid> }
+
+fn add(boat: Boat, request: Request, new: NewSoundings) -> Response {
+  measurements = new.soundings.map(sent => Measurement {
+    boat: boat.name,
+    time: sent.time,
+    position: Position { latitude: sent.latitude, longitude: sent.longitude },
+    depth: sent.depth,
+    sensor_depth: new.sensor_depth,
+  })
+
+  database.write(request, boat.caller, (state, tx) => {
+    for i, measured in measurements {
+      batch.check_time("soundings[{i}].time", measured.time, tx.now)
+    }
+
+    known = state.soundings.size()
+    ids = survey.add(edit state, measurements)
+    http.json_of(200, Receipt { added: state.soundings.size() - known, ids })
+  })
+}
+
+data TideView { station: Text, level: Level }
+
+pub data SoundingView {
+  id: Uuid,
+  boat: Text,
+  time: Moment,
+  latitude: Latitude,
+  longitude: Longitude,
+  measured_depth: MeasuredDepth,
+  sensor_depth: SensorDepth,
+  tide: TideView?,
+  depth: Depth?,
+}
+
+pub SoundingView is Json { writes_null = true }
+
+pub fn view(id: Uuid, sounding: Sounding) -> SoundingView {
+  measured = sounding.measured
+  SoundingView {
+    id,
+    boat: measured.boat,
+    time: measured.time,
+    latitude: measured.position.latitude,
+    longitude: measured.position.longitude,
+    measured_depth: measured.depth,
+    sensor_depth: measured.sensor_depth,
+    tide: sounding.tide.map(tide => TideView { station: tide.station, level: tide.level }),
+    depth: sounding.depth(),
+  }
+}
+
+fn show(_: Office, id: Uuid) -> SoundingView {
+  view(id, error.found(database.state().soundings.get(id)))
+}

@@ -1,0 +1,55 @@
+import server/scenarios { power_loss, start }
+import ./scenes { Ping, new_client, post_levels, with_bay }
+
+with scenarios
+
+test "a sounding is corrected for the tide and the sensor's depth" {
+  with_bay(bay => {
+    expect post_levels(bay.station, [("12:00", "1"), ("12:30", "2")]) == 204
+    found = bay.look_up(bay.sound(Ping { clock: "12:15", depth: "10", sensor_depth: "0.75" }))
+    expect found.json_at("depth") == "9.250" and found.text_at("boat") == "petrel"
+    expect found.json_at("tide") == `{"station":"bay","level":1.500}`
+  })
+}
+
+test "a sounding is pending outside every zone, or outside its station's readings" {
+  with_bay(bay => {
+    expect post_levels(bay.station, [("12:00", "1"), ("12:30", "2")]) == 204
+    for ping in [Ping { latitude: "51" }, Ping { clock: "12:31" }] {
+      expect bay.look_up(bay.sound(ping)).json_at("depth") == "null"
+    }
+  })
+}
+
+test "a sounding that's sent again counts once, but another depth at its time and place is kept" {
+  with_bay(bay => {
+    expect bay.post([Ping {}, Ping {}]).int_at("added") == 1
+    power_loss()
+    start([])
+    expect bay.post([Ping { depth: "10.0" }]).int_at("added") == 0
+    expect bay.post([Ping {}, Ping { depth: "3" }]).int_at("added") == 1
+  })
+}
+
+test "a batch with one bad sounding saves none" {
+  with_bay(bay => {
+    for bad in [Ping { depth: "-1" }, Ping { latitude: "90.1" }, Ping { longitude: "181" }] {
+      expect bay.post([Ping {}, bad]).status() == 400
+    }
+
+    early = `{"time":"2028-01-01T00:00:00Z","latitude":50,"longitude":-5,"depth":1}`
+    refused =
+      bay.boat.post("/soundings", "\{\"sensor_depth\":0,\"soundings\":[{Ping {}.json()},{early}]}")
+    expect refused.status() == 400 and refused.text_at("field") == "soundings[1].time"
+    expect bay.post([Ping {}]).int_at("added") == 1
+  })
+}
+
+test "only a boat posts soundings, and only the office looks them up" {
+  with_bay(bay => {
+    path = "/soundings/{bay.sound(Ping {})}"
+    expect bay.hydrographer.post("/soundings", "\{}").status() == 403
+    expect bay.boat.get(path).status() == 403
+    expect new_client("chart_maker", "cato").get(path).status() == 200
+  })
+}
