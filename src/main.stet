@@ -12,11 +12,13 @@ import ./keys
 import ./soundings
 import ./state { database }
 import ./stations
+import ./survey
 
 fn add_routes(edit router: http.Router<Text>) {
   keys.add_routes(edit router)
   stations.add_routes(edit router)
   soundings.add_routes(edit router)
+  survey.add_background_work(edit router)
   router.health("/healthz", () => true)
 }
 

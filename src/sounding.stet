@@ -1,6 +1,7 @@
 // One sounding: what a boat measured, and what the office has made of it.
 import sha256
 import uuid { Uuid }
+import server/store
 import ./geo { Position }
 import ./role { Name }
 import ./tide { Depth, Level, MeasuredDepth, SensorDepth }
@@ -35,3 +36,16 @@ pub fn Sounding.depth(self) -> Depth? {
 
   tide.corrected(@measured.depth, @measured.sensor_depth, (try @tide).level)
 }
+
+pub data SoundingIndexes {
+  // The id lets a walk go on from among soundings that have the same time.
+  by_zone: store.Index<(Text, Moment, Uuid)>,
+}
+
+pub SoundingIndexes is store.Indexes<Uuid, Sounding> {
+  fn add_keys(edit self, id: Uuid, sounding: Sounding) {
+    @by_zone.add((sounding.zone, sounding.measured.time, id))
+  }
+}
+
+pub type Soundings = store.Table<Uuid, Sounding, store.InMemory, SoundingIndexes>

@@ -5,7 +5,7 @@ import server/saved_state { Tx }
 import server/store
 import ./geo { Area }
 import ./role { Name, Role }
-import ./sounding { Sounding }
+import ./sounding { Soundings }
 import ./tide { WaterLevels }
 
 // A credential. Only the hash of its token is kept.
@@ -19,11 +19,20 @@ pub KeyIndexes is store.Indexes<Text, Key> {
 // A tide station, whose water levels correct the soundings in its zone.
 pub data Station { zone: Area }
 
+// Work that's left to do: correcting a zone's soundings again, from `next` through the time `last`.
+pub data Sweep { zone: Text, next: (Moment, Uuid), last: Moment, due: Moment }
+pub data SweepIndexes { due: store.Due }
+
+pub SweepIndexes is store.Indexes<Text, Sweep> {
+  fn add_keys(edit self, _id: Text, sweep: Sweep) { @due.add(sweep.due) }
+}
+
 pub type State {
   pub keys: store.Table<Text, Key, store.InMemory, KeyIndexes> = store.Table(),
   pub stations: store.Table<Text, Station> = store.Table(),  // by name
   pub levels: WaterLevels = store.Table(),
-  pub soundings: store.Table<Uuid, Sounding> = store.Table(),
+  pub soundings: Soundings = store.Table(),
+  pub sweeps: store.Table<Text, Sweep, store.InMemory, SweepIndexes> = store.Table(),
 }
 
 pub State is store.Tables
@@ -39,7 +48,7 @@ pub State is saved_state.Stored {
 
   fn rules(before: State, after: State, edit tx: Tx) {
     // A new table won't compile until it's listed here.
-    State { keys, stations, levels, soundings } = after
+    State { keys, stations, levels, soundings, sweeps: _ } = after
 
     by_admin = keys.all_changes(before.keys, (_, _, _) => tx.role == Role.admin.code)
     tx.guard_rule("only an admin issues or revokes a key", by_admin)

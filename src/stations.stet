@@ -7,7 +7,8 @@ import ./batch { Batch }
 import ./geo { Area }
 import ./paging { Listing }
 import ./role { Name }
-import ./state { database, Station }
+import ./state { database }
+import ./survey
 import ./tide { Level }
 
 pub fn add_routes(edit router: http.Router<Text>) {
@@ -22,8 +23,8 @@ data StationView is Json { name: Text, zone: Area }
 
 // A zone that overlaps another gets 409 from `State.rules`.
 fn set_zone(by: Hydrographer, request: Request, name: Name, new: NewStation) -> Response {
-  database.write(request, by.caller, (state, _) => {
-    state.stations.put(name, Station { zone: new.zone })
+  database.write(request, by.caller, (state, tx) => {
+    survey.set_zone(edit state, edit tx, name, new.zone)
     http.json_of(200, StationView { name, zone: new.zone })
   })
 }
@@ -43,11 +44,10 @@ data NewLevels is Json { levels: Batch<WaterLevel> }
 
 fn add_levels(station: access.Station, request: Request, new: NewLevels) -> Response {
   database.write(request, station.caller, (state, tx) => {
-    for i, reading in new.levels {
-      batch.check_time("levels[{i}].time", reading.time, tx.now)
-      state.levels.put((station.name, reading.time), reading.level)
-    }
+    for i, reading in new.levels { batch.check_time("levels[{i}].time", reading.time, tx.now) }
 
+    readings = new.levels.map(reading => (reading.time, reading.level))
+    survey.set_levels(edit state, edit tx, station.name, readings)
     http.empty(204)
   })
 }
