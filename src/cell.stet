@@ -1,6 +1,6 @@
 // The cells of the quadtree. At zoom 0 one cell covers the globe, and each zoom after that halves a
 // cell's span of longitude and of latitude.
-import ./geo { Degrees, Position }
+import ./geo { Area, Degrees, Position }
 
 // A finest cell is 4.8 m from south to north, and from west to east is 9.6 m at the equator and
 // 4.8 m at 60°. Saved cells depend on this number.
@@ -39,4 +39,31 @@ pub fn Cell.children(self) -> [Cell; 4] {
     Cell { zoom, x, y: y + 1 },
     Cell { zoom, x: x + 1, y: y + 1 },
   ]
+}
+
+// These are in degrees. They're exact, since a cell's size is 360 or 180 over a power of two.
+pub fn width(zoom: Zoom) -> F64 { 360.0 / F64(cells_across(zoom)) }
+pub fn height(zoom: Zoom) -> F64 { 180.0 / F64(cells_across(zoom)) }
+pub fn Cell.west(self) -> F64 { F64(@x) * width(@zoom) - 180.0 }
+pub fn Cell.south(self) -> F64 { F64(@y) * height(@zoom) - 90.0 }
+
+// A block of cells, which may wrap around the 180th meridian.
+pub data Window { south_west: Cell, columns: Int, rows: Int }
+
+// Returns the cells that hold any of the area.
+pub fn window_on(area: Area, zoom: Zoom) -> Window {
+  step = Degrees.units(1)  // The area stops just short of its north and east edges.
+  first = containing(Position { latitude: area.south, longitude: area.west }, zoom)
+  last = containing(Position { latitude: area.north - step, longitude: area.east - step }, zoom)
+  across = cells_across(zoom)
+  columns = last.x - first.x + 1 + if area.west > area.east { across } else { 0 }
+  Window { south_west: first, columns: min(columns, across), rows: last.y - first.y + 1 }
+}
+
+// Lists the rows from south to north, each from west to east.
+pub fn Window.cells(self) -> List<Cell> {
+  Cell { zoom, x, y } = @south_west
+  List.filled_by(@columns * @rows, i => {
+    Cell { zoom, x: (x + i % @columns) % cells_across(zoom), y: y + i / @columns }
+  })
 }

@@ -15,3 +15,31 @@ test "a position's cell is a child of its cell at the zoom before" (position: Po
     expect fine.parent() == coarse and coarse.children().has(fine)
   }
 }
+
+fn shown(area: Area, zoom: Zoom) -> List<(Int, Int)> {
+  window_on(area, zoom).cells().map(cell => (cell.x, cell.y))
+}
+
+test "a window stops at the area's edges, and wraps without repeating a cell" {
+  expect shown(Area { south: 0, west: 0, north: 45, east: 90 }, 2) == [(2, 2)]
+  expect shown(Area { south: 0, west: 170, north: 1, east: -170 }, 2) == [(3, 2), (0, 2)]
+  expect shown(Area { south: 0, west: 20, north: 1, east: 10 }, 1) == [(1, 1), (0, 1)]
+}
+
+type LowZoom = Zoom where it <= 5
+
+test "a window has the cell of each position in its area" (
+  area: Area,
+  other: Position,
+  zoom: LowZoom,
+) {
+  cells = window_on(area, zoom).cells()
+  position = Position {
+    latitude: each(other.latitude, area.south, area.north - 0.000000001),
+    longitude: each(other.longitude, area.west, area.east - 0.000000001),
+  }
+
+  if area.contains(position) {
+    expect cells.count(it => it == containing(position, zoom)) == 1
+  }
+}

@@ -8,6 +8,7 @@ import server/config
 import server/http
 import server/saved_state
 import ./access
+import ./grid
 import ./keys
 import ./soundings
 import ./state { database }
@@ -18,6 +19,7 @@ fn add_routes(edit router: http.Router<Text>) {
   keys.add_routes(edit router)
   stations.add_routes(edit router)
   soundings.add_routes(edit router)
+  grid.add_routes(edit router)
   survey.add_background_work(edit router)
   router.health("/healthz", () => true)
 }

@@ -71,3 +71,8 @@ pub fn Bay.post(self, pings: [Ping]) -> Reply {
 pub fn Bay.sound(self, ping: Ping) -> Text { @post([ping]).text_at("ids.0") }
 
 pub fn Bay.look_up(self, id: Str) -> Reply { @hydrographer.get("/soundings/{id}") }
+
+// Asks for a grid of just the cell that has a default Ping.
+pub fn Bay.cell_at(self, zoom: Int) -> Reply {
+  @hydrographer.get("/grid?zoom={zoom}&south=50.5&west=-4.5&north=50.500000001&east=-4.499999999")
+}

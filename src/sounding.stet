@@ -2,8 +2,10 @@
 import sha256
 import uuid { Uuid }
 import server/store
+import ./cell { Cell, finest_zoom }
 import ./geo { Position }
 import ./role { Name }
+import ./summary { Shallowest, Summary }
 import ./tide { Depth, Level, MeasuredDepth, SensorDepth }
 
 pub data Measurement {
@@ -37,7 +39,12 @@ pub fn Sounding.depth(self) -> Depth? {
   tide.corrected(@measured.depth, @measured.sensor_depth, (try @tide).level)
 }
 
+pub fn Sounding.cell(self) -> Cell { cell.containing(@measured.position, finest_zoom) }
+
 pub data SoundingIndexes {
+  // Those in the grid, by their cell and their depth in millimeters.
+  in_grid: store.Index<(Cell, Int)>,
+  pending: store.Index<Cell>,
   // The id lets a walk go on from among soundings that have the same time.
   by_zone: store.Index<(Text, Moment, Uuid)>,
 }
@@ -45,7 +52,30 @@ pub data SoundingIndexes {
 pub SoundingIndexes is store.Indexes<Uuid, Sounding> {
   fn add_keys(edit self, id: Uuid, sounding: Sounding) {
     @by_zone.add((sounding.zone, sounding.measured.time, id))
+    match sounding.depth() {
+      some(depth) => @in_grid.add((sounding.cell(), depth.units))
+      none => @pending.add(sounding.cell())
+    }
   }
 }
 
 pub type Soundings = store.Table<Uuid, Sounding, store.InMemory, SoundingIndexes>
+
+// Summarizes a finest cell. It reads only the shallowest sounding, since a moored boat can put any
+// number of them in one cell.
+pub fn summarize(soundings: Soundings, cell: Cell) -> Summary {
+  in_grid = soundings.all_by(it => it.in_grid).under(cell).count()
+  pending = soundings.count_by(it => it.pending, cell)
+  Summary {
+    shallowest: shallowest_in(soundings, cell),
+    soundings: in_grid,
+    pending,
+    covered_cells: if in_grid > 0 { 1 } else { 0 },
+    sounded_cells: if in_grid + pending > 0 { 1 } else { 0 },
+  }
+}
+
+fn shallowest_in(soundings: Soundings, cell: Cell) -> Shallowest? {
+  [(id, first)] = soundings.all_by(it => it.in_grid).under(cell).limit(1).to_list() else return none
+  Shallowest { depth: first.depth() else panic("a sounding in the grid has a depth"), sounding: id }
+}

@@ -4,6 +4,7 @@ import uuid { Uuid }
 import server/saved_state { Tx }
 import server/store
 import ./geo { Area }
+import ./quadtree { Quadtree }
 import ./role { Name, Role }
 import ./sounding { Soundings }
 import ./tide { WaterLevels }
@@ -32,10 +33,13 @@ pub type State {
   pub stations: store.Table<Text, Station> = store.Table(),  // by name
   pub levels: WaterLevels = store.Table(),
   pub soundings: Soundings = store.Table(),
+  pub quadtree: Quadtree = Quadtree.new(),
   pub sweeps: store.Table<Text, Sweep, store.InMemory, SweepIndexes> = store.Table(),
 }
 
 pub State is store.Tables
+
+pub fn State.is_settled(self) -> Bool { @sweeps.size() == 0 }
 
 pub const database = saved_state.Database<State>.new()
 
@@ -48,7 +52,7 @@ pub State is saved_state.Stored {
 
   fn rules(before: State, after: State, edit tx: Tx) {
     // A new table won't compile until it's listed here.
-    State { keys, stations, levels, soundings, sweeps: _ } = after
+    State { keys, stations, levels, soundings, quadtree: _, sweeps: _ } = after
 
     by_admin = keys.all_changes(before.keys, (_, _, _) => tx.role == Role.admin.code)
     tx.guard_rule("only an admin issues or revokes a key", by_admin)

@@ -4,6 +4,7 @@ import uuid { Uuid }
 import server/http
 import server/jobs
 import server/saved_state { Tx }
+import ./cell { Cell }
 import ./geo { Area }
 import ./sounding { Measurement, Sounding, Tide, no_zone }
 import ./state { State, Station, Sweep, database }
@@ -25,17 +26,26 @@ pub fn add_background_work(edit router: http.Router<Text>) {
 // Files the measurements that are new, and returns the ids of all of them.
 pub fn add(edit state: State, measurements: [Measurement]) -> List<Uuid> {
   stations = state.stations.all().to_list()
-  var ids = List<Uuid>()
-  for measured in measurements {
-    id = measured.id()
-    ids.push(id)
-    if state.soundings.has(id) { continue }
-
-    sounding = with_tide(Sounding { measured, zone: no_zone }, stations, state.levels)
-    state.soundings.insert(id, sounding)
+  ids = measurements.map(measured => measured.id())
+  var added = List<(Uuid, Sounding)>()
+  for i, measured in measurements {
+    if state.soundings.has(ids[i]) { continue }
+    added.push((ids[i], with_tide(Sounding { measured, zone: no_zone }, stations, state.levels)))
   }
 
+  save(edit state, added)
   ids
+}
+
+// Every sounding is saved here, so the quadtree is brought up to date in the same change.
+fn save(edit state: State, changed: [(Uuid, Sounding)]) {
+  var cells = Set<Cell>()
+  for (id, saved) in changed {
+    state.soundings.put(id, saved)
+    cells.add(saved.cell())
+  }
+
+  state.quadtree.set_finest(cells.map(cell => (cell, sounding.summarize(state.soundings, cell))))
 }
 
 // Finds the sounding's zone, and corrects it if that station's levels cover its time. If they
@@ -95,10 +105,12 @@ pub fn continue_sweep(edit state: State, sweep_id: Str, now: Moment, limit: Size
     .to_list()
 
   stations = state.stations.all().to_list()
-  for (id, sounding) in found.first_items(limit) {
+  changed = found.first_items(limit).filter_map(((id, sounding)) => {
     corrected = with_tide(sounding, stations, state.levels)
-    if corrected != sounding { state.soundings.put(id, corrected) }
-  }
+    if corrected == sounding { none } else { (id, corrected) }
+  })
+
+  save(edit state, changed)
 
   (id, next) = found.get(limit) else return state.sweeps.remove(sweep_id)
   due = max(sweep.due + 1ms, now)  // It goes behind the other sweeps that are waiting.
