@@ -34,13 +34,13 @@ pub Admin is verbs.Caller<Text> {
   }
 }
 
-pub check Hydrographer { pub caller: SignedIn<Text> }
+pub check Hydrographer { pub caller: SignedIn<Text>, pub readonly name: Text }
 
 pub Hydrographer is verbs.Caller<Text> {
   checks = ["hydrographer"]
   fn admit(take by: SignedIn<Text>, _: (), edit _tx: NoDatabase) -> Hydrographer {
     require_role(by, [:hydrographer])
-    Hydrographer { caller: by }
+    Hydrographer { name: Role.hydrographer.name_in(by.id), caller: by }
   }
 }
 

@@ -28,6 +28,7 @@ data CellView {
   shallowest_sounding: Uuid?,
   soundings: Int,
   pending: Int,
+  rejected: Int,
 }
 
 CellView is Json { writes_null = true }
@@ -77,5 +78,6 @@ fn view(cell: Cell, summary: Summary) -> CellView {
     shallowest_sounding: summary.shallowest?.sounding,
     soundings: summary.soundings,
     pending: summary.pending,
+    rejected: summary.rejected,
   }
 }

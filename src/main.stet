@@ -10,6 +10,7 @@ import server/saved_state
 import ./access
 import ./grid
 import ./keys
+import ./rulings
 import ./soundings
 import ./state { database }
 import ./stations
@@ -19,6 +20,7 @@ fn add_routes(edit router: http.Router<Text>) {
   keys.add_routes(edit router)
   stations.add_routes(edit router)
   soundings.add_routes(edit router)
+  rulings.add_routes(edit router)
   grid.add_routes(edit router)
   survey.add_background_work(edit router)
   router.health("/healthz", () => true)

@@ -76,3 +76,7 @@ pub fn Bay.look_up(self, id: Str) -> Reply { @hydrographer.get("/soundings/{id}"
 pub fn Bay.cell_at(self, zoom: Int) -> Reply {
   @hydrographer.get("/grid?zoom={zoom}&south=50.5&west=-4.5&north=50.500000001&east=-4.499999999")
 }
+
+pub fn Bay.rule(self, id: Str, verdict: Str) -> Reply {
+  @hydrographer.post("/soundings/{id}/rulings", json.object().put("verdict", verdict).finish())
+}

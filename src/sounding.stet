@@ -1,4 +1,5 @@
 // One sounding: what a boat measured, and what the office has made of it.
+import json { Json }
 import sha256
 import uuid { Uuid }
 import server/store
@@ -27,8 +28,17 @@ pub fn Measurement.id(self) -> Uuid {
 // The water level that a sounding was corrected with.
 pub data Tide { station: Text, level: Level }
 
+// A hydrographer's decision. With `resurvey`, the depth stands but a boat should check it.
+pub type Verdict = accept | resurvey | reject
+pub Verdict is Json
+
 // `zone` is the name of the station whose zone it lies in, or `no_zone`.
-pub data Sounding { measured: Measurement, zone: Text, tide: Tide? = none }
+pub data Sounding {
+  measured: Measurement,
+  zone: Text,
+  tide: Tide? = none,
+  verdict: Verdict? = none,
+}
 
 pub const no_zone = ""
 
@@ -39,12 +49,23 @@ pub fn Sounding.depth(self) -> Depth? {
   tide.corrected(@measured.depth, @measured.sensor_depth, (try @tide).level)
 }
 
+pub fn Sounding.is_rejected(self) -> Bool { @verdict == :reject }
+
+// Returns the depth that the grid takes from this sounding, if any.
+pub fn Sounding.grid_depth(self) -> Depth? {
+  claim (result is none) == (@tide is none or @verdict is some(:reject))
+  claim if result is not none { result == @depth() }
+
+  if @is_rejected() { none } else { @depth() }
+}
+
 pub fn Sounding.cell(self) -> Cell { cell.containing(@measured.position, finest_zoom) }
 
 pub data SoundingIndexes {
   // Those in the grid, by their cell and their depth in millimeters.
   in_grid: store.Index<(Cell, Int)>,
   pending: store.Index<Cell>,
+  by_verdict: store.Index<(Cell, Text)>,
   // The id lets a walk go on from among soundings that have the same time.
   by_zone: store.Index<(Text, Moment, Uuid)>,
 }
@@ -52,9 +73,13 @@ pub data SoundingIndexes {
 pub SoundingIndexes is store.Indexes<Uuid, Sounding> {
   fn add_keys(edit self, id: Uuid, sounding: Sounding) {
     @by_zone.add((sounding.zone, sounding.measured.time, id))
-    match sounding.depth() {
-      some(depth) => @in_grid.add((sounding.cell(), depth.units))
-      none => @pending.add(sounding.cell())
+
+    cell = sounding.cell()
+    if sounding.verdict is some(verdict) { @by_verdict.add((cell, verdict.name)) }
+    if sounding.grid_depth() is some(depth) {
+      @in_grid.add((cell, depth.units))
+    } else if not sounding.is_rejected() {
+      @pending.add(cell)
     }
   }
 }
@@ -70,6 +95,8 @@ pub fn summarize(soundings: Soundings, cell: Cell) -> Summary {
     shallowest: shallowest_in(soundings, cell),
     soundings: in_grid,
     pending,
+    rejected: soundings.count_by(it => it.by_verdict, (cell, Verdict.reject.name)),
+    to_resurvey: soundings.count_by(it => it.by_verdict, (cell, Verdict.resurvey.name)),
     covered_cells: if in_grid > 0 { 1 } else { 0 },
     sounded_cells: if in_grid + pending > 0 { 1 } else { 0 },
   }
@@ -77,5 +104,8 @@ pub fn summarize(soundings: Soundings, cell: Cell) -> Summary {
 
 fn shallowest_in(soundings: Soundings, cell: Cell) -> Shallowest? {
   [(id, first)] = soundings.all_by(it => it.in_grid).under(cell).limit(1).to_list() else return none
-  Shallowest { depth: first.depth() else panic("a sounding in the grid has a depth"), sounding: id }
+  Shallowest {
+    depth: first.grid_depth() else panic("a sounding in the grid has a depth"),
+    sounding: id,
+  }
 }

@@ -7,7 +7,7 @@ import server/verbs { Verbs }
 import ./access { Boat, Office }
 import ./batch { Batch }
 import ./geo { Latitude, Longitude, Position }
-import ./sounding { Measurement, Sounding }
+import ./sounding { Measurement, Sounding, Verdict }
 import ./state { database }
 import ./survey
 import ./tide { Depth, Level, MeasuredDepth, SensorDepth }
@@ -47,6 +47,7 @@ fn add(boat: Boat, request: Request, new: NewSoundings) -> Response {
   })
 }
 
+type Status = pending | in_grid | rejected
 data TideView { station: Text, level: Level }
 
 pub data SoundingView {
@@ -59,6 +60,8 @@ pub data SoundingView {
   sensor_depth: SensorDepth,
   tide: TideView?,
   depth: Depth?,
+  status: Status,
+  verdict: Verdict?,
 }
 
 pub SoundingView is Json { writes_null = true }
@@ -75,6 +78,14 @@ pub fn view(id: Uuid, sounding: Sounding) -> SoundingView {
     sensor_depth: measured.sensor_depth,
     tide: sounding.tide.map(tide => TideView { station: tide.station, level: tide.level }),
     depth: sounding.depth(),
+    status: if sounding.is_rejected() {
+      :rejected
+    } else if sounding.tide is none {
+      :pending
+    } else {
+      :in_grid
+    },
+    verdict: sounding.verdict,
   }
 }
 

@@ -6,7 +6,7 @@ import server/store
 import ./geo { Area }
 import ./quadtree { Quadtree }
 import ./role { Name, Role }
-import ./sounding { Soundings }
+import ./sounding { Soundings, Verdict }
 import ./tide { WaterLevels }
 
 // A credential. Only the hash of its token is kept.
@@ -19,6 +19,9 @@ pub KeyIndexes is store.Indexes<Text, Key> {
 
 // A tide station, whose water levels correct the soundings in its zone.
 pub data Station { zone: Area }
+
+pub type Reason = Text where it.size <= 4_000
+pub data Ruling { verdict: Verdict, reason: Reason, hydrographer: Text, time: Moment }
 
 // Work that's left to do: correcting a zone's soundings again, from `next` through the time `last`.
 pub data Sweep { zone: Text, next: (Moment, Uuid), last: Moment, due: Moment }
@@ -33,6 +36,7 @@ pub type State {
   pub stations: store.Table<Text, Station> = store.Table(),  // by name
   pub levels: WaterLevels = store.Table(),
   pub soundings: Soundings = store.Table(),
+  pub rulings: store.Table<(Uuid, Int), Ruling> = store.Table(),  // by sounding, oldest first
   pub quadtree: Quadtree = Quadtree.new(),
   pub sweeps: store.Table<Text, Sweep, store.InMemory, SweepIndexes> = store.Table(),
 }
@@ -52,7 +56,7 @@ pub State is saved_state.Stored {
 
   fn rules(before: State, after: State, edit tx: Tx) {
     // A new table won't compile until it's listed here.
-    State { keys, stations, levels, soundings, quadtree: _, sweeps: _ } = after
+    State { keys, stations, levels, soundings: _, rulings, quadtree: _, sweeps: _ } = after
 
     by_admin = keys.all_changes(before.keys, (_, _, _) => tx.role == Role.admin.code)
     tx.guard_rule("only an admin issues or revokes a key", by_admin)
@@ -62,12 +66,6 @@ pub State is saved_state.Stored {
     })
 
     tx.guard_rule("a water level is set only by its station, and is never removed", by_own_station)
-
-    as_measured = soundings.all_changes(before.soundings, (_, was, now) => {
-      was is none or was?.measured == now?.measured
-    })
-
-    tx.guard_rule("what a boat measured is never altered or removed", as_measured)
 
     zones_apart = stations.all_changes(before.stations, (name, _, station) => {
       zone = station?.zone else return true
@@ -79,5 +77,40 @@ pub State is saved_state.Stored {
       zones_apart,
       message: "That zone overlaps another station's.",
     )
+
+    tx.guard_rule("a ruling is never changed", rulings.all_old_rows(before.rulings, _ => false))
+    guard_soundings(before, after, edit tx)
   }
+}
+
+fn guard_soundings(before: State, after: State, edit tx: Tx) {
+  as_measured = after.soundings.all_changes(before.soundings, (_, was, now) => {
+    was is none or was?.measured == now?.measured
+  })
+
+  tx.guard_rule("what a boat measured is never altered or removed", as_measured)
+
+  stays_in = after.soundings.all_changes(before.soundings, (_, was, now) => {
+    was?.grid_depth() is none or now?.grid_depth() is not none or now?.verdict == :reject
+  })
+
+  tx.guard_rule("a sounding stays in the grid until it's rejected", stays_in)
+
+  by_hydrographer = after.soundings.all_changes(before.soundings, (id, was, now) => {
+    was?.verdict == now?.verdict
+      or (tx.role == Role.hydrographer.code
+        and after.rulings.count_under(id) > before.rulings.count_under(id))
+  })
+
+  tx.guard_rule("a verdict is a hydrographer's, and is on record", by_hydrographer)
+
+  in_step = after.soundings.all_changes(before.soundings, (id, _, now) => {
+    changed = now else return true
+    least = after.quadtree.summary(changed.cell()).shallowest
+    depth = changed.grid_depth() else return least?.sounding != id
+    least is some(shown)
+      and if shown.sounding == id { shown.depth == depth } else { shown.depth <= depth }
+  })
+
+  tx.guard_rule("a sounding and its cell change together", in_step)
 }

@@ -10,6 +10,8 @@ pub data Summary {
   shallowest: Shallowest? = none,
   soundings: Int = 0,  // those in the grid
   pending: Int = 0,
+  rejected: Int = 0,
+  to_resurvey: Int = 0,
   covered_cells: Int = 0,  // the finest cells that have a depth
   sounded_cells: Int = 0,  // those too that will have one when their tide arrives
 }
@@ -19,6 +21,8 @@ pub fn Summary.merged(self, other: Summary) -> Summary {
     shallowest: shallower(@shallowest, other.shallowest),
     soundings: @soundings + other.soundings,
     pending: @pending + other.pending,
+    rejected: @rejected + other.rejected,
+    to_resurvey: @to_resurvey + other.to_resurvey,
     covered_cells: @covered_cells + other.covered_cells,
     sounded_cells: @sounded_cells + other.sounded_cells,
   }

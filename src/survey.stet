@@ -7,7 +7,7 @@ import server/saved_state { Tx }
 import ./cell { Cell }
 import ./geo { Area }
 import ./sounding { Measurement, Sounding, Tide, no_zone }
-import ./state { State, Station, Sweep, database }
+import ./state { Ruling, State, Station, Sweep, database }
 import ./tide { Level, WaterLevels }
 
 // How many soundings one change in the background may handle, while other writers wait.
@@ -35,6 +35,14 @@ pub fn add(edit state: State, measurements: [Measurement]) -> List<Uuid> {
 
   save(edit state, added)
   ids
+}
+
+// Returns the sounding as it now stands, or none if there's no such sounding.
+pub fn rule(edit state: State, id: Uuid, ruling: Ruling) -> Sounding? {
+  ruled = Sounding { ..try state.soundings.get(id), verdict: ruling.verdict }
+  state.rulings.insert((id, state.rulings.count_under(id)), ruling)
+  save(edit state, [(id, ruled)])
+  ruled
 }
 
 // Every sounding is saved here, so the quadtree is brought up to date in the same change.

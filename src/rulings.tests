@@ -1,0 +1,49 @@
+import uuid
+import server/scenarios { wait }
+import ./scenes { Ping, new_client, post_levels, with_bay }
+
+with scenarios
+
+test "only a hydrographer's rejection takes a shoal out of the grid, and it can be undone" {
+  with_bay(bay => {
+    expect post_levels(bay.station, [("12:00", "0")]) == 204
+    _ = bay.sound(Ping { depth: "20" })
+    shoal = bay.sound(Ping { depth: "4" })
+    for other in [bay.boat, bay.station, new_client("chart_maker", "cato"), scenes.admin()] {
+      expect other.post("/soundings/{shoal}/rulings", `{"verdict":"reject"}`).status() == 403
+    }
+
+    for (verdict, depth) in [("resurvey", "4.000"), ("reject", "20.000"), ("accept", "4.000")] {
+      expect bay.rule(shoal, verdict).text_at("verdict") == verdict
+      for zoom in [0, 11, 22] {
+        expect bay.cell_at(zoom).json_at("cells.0.least_depth") == depth
+      }
+    }
+
+    history = bay.hydrographer.get("/soundings/{shoal}/rulings")
+    expect history.int_at("items.size") == 3 and history.text_at("items.1.verdict") == "reject"
+    expect history.text_at("items.1.hydrographer") == "hana"
+  })
+}
+
+test "a rejected sounding isn't brought back by its tide, or by being sent again" {
+  with_bay(bay => {
+    id = bay.sound(Ping {})
+    expect bay.rule(id, "reject").text_at("status") == "rejected"
+    expect post_levels(bay.station, [("12:00", "0")]) == 204
+    expect bay.sound(Ping {}) == id
+    wait(2s)
+
+    found = bay.cell_at(0)
+    expect found.json_at("cells.0.least_depth") == "null"
+    expect found.int_at("cells.0.rejected") == 1 and found.int_at("cells.0.pending") == 0
+  })
+}
+
+test "accepting a pending sounding doesn't give it a depth" {
+  with_bay(bay => {
+    expect bay.rule(bay.sound(Ping {}), "accept").text_at("status") == "pending"
+    expect bay.cell_at(0).json_at("cells.0.least_depth") == "null"
+    expect bay.rule("{uuid.nil}", "accept").status() == 404
+  })
+}

@@ -1,0 +1,77 @@
+// These tests break each rule in `State.rules` on purpose. The routes never do, so nothing else
+// would notice if a rule were weakened or removed.
+import ./geo { Position }
+import ./sounding { Measurement, Sounding, Tide }
+import ./survey
+
+const noon = Moment.from_seconds(1_800_000_000)
+
+const shoal = Measurement {
+  boat: "petrel",
+  time: noon,
+  position: Position { latitude: 50.5, longitude: -4.5 },
+  depth: 4,
+  sensor_depth: 0,
+}
+
+// Returns the rule that an edit breaks, or "", starting with one accepted sounding in the grid.
+fn broken_by(role: Role, make_edit: fn(edit State)) -> Text {
+  var before = State {}
+  before.stations.put("bay", Station { zone: Area { south: 50, west: -5, north: 51, east: -4 } })
+  before.levels.put(("bay", noon), 0)
+  _ = survey.add(edit before, [shoal])
+  rule(edit before, :accept)
+
+  var after = copy before, tx = saved_state.fake_tx(role.caller_id("bay"), noon, role.code)
+  make_edit(edit after)
+  saved_state.run_rules(before, after, edit tx)
+  tx.broken_rule.map(broken => "{broken.text()}") else ""
+}
+
+fn rule(edit state: State, verdict: Verdict) {
+  _ = survey.rule(edit state, shoal.id(), Ruling {
+    verdict,
+    reason: "",
+    hydrographer: "hana",
+    time: noon,
+  })
+}
+
+fn edit_shoal(edit state: State, change: fn(edit Sounding)) {
+  expect state.soundings.update(shoal.id(), change)
+}
+
+test "only an admin issues a key" {
+  key = Key { role: :hydrographer, name: "eve", hash: "00" }
+  expect broken_by(:admin, state => state.keys.insert("1", key)) == ""
+  expect broken_by(:boat, state => state.keys.insert("1", key)).contains("only an admin")
+}
+
+test "a water level is set only by its station, and is never removed" {
+  expect broken_by(:station, state => state.levels.put(("bay", noon), 1)) == ""
+  expect broken_by(:station, state => state.levels.put(("point", noon), 1)).contains("its station")
+  expect broken_by(:station, state => state.levels.remove(("bay", noon))).contains("its station")
+}
+
+test "what a boat measured is never altered or removed" {
+  expect broken_by(:boat, state => state.soundings.remove(shoal.id())).contains("never altered")
+  expect broken_by(:boat, state => edit_shoal(edit state, it => it.measured.depth = 9))
+    .contains("never altered")
+}
+
+test "only a hydrographer's ruling takes a sounding out of the grid" {
+  expect broken_by(:hydrographer, state => rule(edit state, :reject)) == ""
+  expect broken_by(:boat, state => rule(edit state, :reject)).contains("hydrographer")
+  expect broken_by(:hydrographer, state => edit_shoal(edit state, it => it.verdict = :reject))
+    .contains("on record")
+  expect broken_by(:hydrographer, state => edit_shoal(edit state, it => it.tide = none))
+    .contains("until it's rejected")
+  expect broken_by(:hydrographer, state => state.rulings.remove((shoal.id(), 0)))
+    .contains("never changed")
+}
+
+test "a sounding and its cell change together" {
+  higher = Tide { station: "bay", level: 1 }
+  expect broken_by(:station, state => edit_shoal(edit state, it => it.tide = higher))
+    .contains("its cell")
+}
