@@ -80,3 +80,9 @@ pub fn Bay.cell_at(self, zoom: Int) -> Reply {
 pub fn Bay.rule(self, id: Str, verdict: Str) -> Reply {
   @hydrographer.post("/soundings/{id}/rulings", json.object().put("verdict", verdict).finish())
 }
+
+// Returns the ids of the soundings in a group.
+pub fn Bay.listed(self, group: Str) -> List<Text> {
+  page = @hydrographer.get("/soundings?group={group}&limit=1000")
+  List.filled_by(page.int_at("items.size"), i => page.text_at("items.{i}.id"))
+}

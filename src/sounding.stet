@@ -61,11 +61,21 @@ pub fn Sounding.grid_depth(self) -> Depth? {
 
 pub fn Sounding.cell(self) -> Cell { cell.containing(@measured.position, finest_zoom) }
 
+// The soundings that need attention. One may be in more than one group.
+pub type Group = pending | resurvey | rejected
+
+fn Sounding.is_in(self, group: Group) -> Bool {
+  match group {
+    :pending => @tide is none and not @is_rejected()
+    :resurvey => @verdict == :resurvey
+    :rejected => @is_rejected()
+  }
+}
+
 pub data SoundingIndexes {
   // Those in the grid, by their cell and their depth in millimeters.
   in_grid: store.Index<(Cell, Int)>,
-  pending: store.Index<Cell>,
-  by_verdict: store.Index<(Cell, Text)>,
+  by_group: store.Index<(Text, Cell)>,
   // The id lets a walk go on from among soundings that have the same time.
   by_zone: store.Index<(Text, Moment, Uuid)>,
 }
@@ -75,11 +85,9 @@ pub SoundingIndexes is store.Indexes<Uuid, Sounding> {
     @by_zone.add((sounding.zone, sounding.measured.time, id))
 
     cell = sounding.cell()
-    if sounding.verdict is some(verdict) { @by_verdict.add((cell, verdict.name)) }
-    if sounding.grid_depth() is some(depth) {
-      @in_grid.add((cell, depth.units))
-    } else if not sounding.is_rejected() {
-      @pending.add(cell)
+    if sounding.grid_depth() is some(depth) { @in_grid.add((cell, depth.units)) }
+    for group in Group.all {
+      if sounding.is_in(group) { @by_group.add((group.name, cell)) }
     }
   }
 }
@@ -90,16 +98,20 @@ pub type Soundings = store.Table<Uuid, Sounding, store.InMemory, SoundingIndexes
 // number of them in one cell.
 pub fn summarize(soundings: Soundings, cell: Cell) -> Summary {
   in_grid = soundings.all_by(it => it.in_grid).under(cell).count()
-  pending = soundings.count_by(it => it.pending, cell)
+  pending = count_in(soundings, :pending, cell)
   Summary {
     shallowest: shallowest_in(soundings, cell),
     soundings: in_grid,
     pending,
-    rejected: soundings.count_by(it => it.by_verdict, (cell, Verdict.reject.name)),
-    to_resurvey: soundings.count_by(it => it.by_verdict, (cell, Verdict.resurvey.name)),
+    rejected: count_in(soundings, :rejected, cell),
+    to_resurvey: count_in(soundings, :resurvey, cell),
     covered_cells: if in_grid > 0 { 1 } else { 0 },
     sounded_cells: if in_grid + pending > 0 { 1 } else { 0 },
   }
+}
+
+fn count_in(soundings: Soundings, group: Group, cell: Cell) -> Int {
+  soundings.count_by(it => it.by_group, (group.name, cell))
 }
 
 fn shallowest_in(soundings: Soundings, cell: Cell) -> Shallowest? {

@@ -7,13 +7,15 @@ import server/verbs { Verbs }
 import ./access { Boat, Office }
 import ./batch { Batch }
 import ./geo { Latitude, Longitude, Position }
-import ./sounding { Measurement, Sounding, Verdict }
+import ./paging { Listing }
+import ./sounding { Group, Measurement, Sounding, Verdict }
 import ./state { database }
 import ./survey
 import ./tide { Depth, Level, MeasuredDepth, SensorDepth }
 
 pub fn add_routes(edit router: http.Router<Text>) {
   router.with(batch.options, group => group.write("POST /soundings", add))
+  router.read("GET /soundings", list)
   router.read("GET /soundings/:id", show)
 }
 
@@ -91,4 +93,18 @@ pub fn view(id: Uuid, sounding: Sounding) -> SoundingView {
 
 fn show(_: Office, id: Uuid) -> SoundingView {
   view(id, error.found(database.state().soundings.get(id)))
+}
+
+data Wanted is http.Query {
+  group: Group,
+  from: Text = "",
+  limit: paging.PageSize = paging.default_size,
+}
+
+// Those in one cell come together.
+fn list(_: Office, request: Request, wanted: Wanted) -> Listing<SoundingView> {
+  database.read(request, state => {
+    in_group = state.soundings.all_by(it => it.by_group).under(wanted.group.name)
+    paging.listing(in_group.page(wanted.from, wanted.limit, (id, found) => view(id, found)))
+  })
 }

@@ -53,3 +53,17 @@ test "only a boat posts soundings, and only the office looks them up" {
     expect new_client("chart_maker", "cato").get(path).status() == 200
   })
 }
+
+test "each group of soundings is listed a page at a time" {
+  with_bay(bay => {
+    ids = ["1", "2", "3"].map(depth => bay.sound(Ping { depth }))
+    _ = bay.rule(ids[0], "reject")
+    _ = bay.rule(ids[1], "resurvey")
+    expect bay.listed("rejected") == [ids[0]] and bay.listed("resurvey") == [ids[1]]
+
+    first = bay.hydrographer.get("/soundings?group=pending&limit=1")
+    second = bay.hydrographer.get("/soundings?group=pending&from={first.text_at("next")}")
+    expect [first.text_at("items.0.id"), second.text_at("items.0.id")].sorted() == ids[1..].sorted()
+    expect second.json_at("next") == "null"
+  })
+}
