@@ -41,6 +41,19 @@ pub fn Cell.children(self) -> [Cell; 4] {
   ]
 }
 
+// Returns this cell and those that touch it, even across the 180th meridian.
+pub fn Cell.with_neighbors(self) -> List<Cell> {
+  across = cells_across(@zoom)
+  var found = List<Cell>()
+  for y in max(@y - 1, 0)..min(@y + 2, across) {
+    for x in @x - 1..=@x + 1 {
+      _ = found.push_unique(Cell { zoom: @zoom, x: x.floor_mod(across), y })
+    }
+  }
+
+  found
+}
+
 // These are in degrees. They're exact, since a cell's size is 360 or 180 over a power of two.
 pub fn width(zoom: Zoom) -> F64 { 360.0 / F64(cells_across(zoom)) }
 pub fn height(zoom: Zoom) -> F64 { 180.0 / F64(cells_across(zoom)) }

@@ -43,3 +43,8 @@ test "a window has the cell of each position in its area" (
     expect cells.count(it => it == containing(position, zoom)) == 1
   }
 }
+
+test "neighbors reach across the 180th meridian, but not past a pole" {
+  near = Cell { zoom: 2, x: 0, y: 3 }.with_neighbors().map(cell => (cell.x, cell.y))
+  expect near == [(3, 2), (0, 2), (1, 2), (3, 3), (0, 3), (1, 3)]
+}

@@ -28,6 +28,7 @@ data CellView {
   shallowest_sounding: Uuid?,
   soundings: Int,
   pending: Int,
+  flagged: Int,
   rejected: Int,
 }
 
@@ -78,6 +79,7 @@ fn view(cell: Cell, summary: Summary) -> CellView {
     shallowest_sounding: summary.shallowest?.sounding,
     soundings: summary.soundings,
     pending: summary.pending,
+    flagged: summary.flagged,
     rejected: summary.rejected,
   }
 }

@@ -47,3 +47,37 @@ test "accepting a pending sounding doesn't give it a depth" {
     expect bay.rule("{uuid.nil}", "accept").status() == 404
   })
 }
+
+test "a flagged shoal stays in the grid, and a ruling closes its flag" {
+  with_bay(bay => {
+    expect post_levels(bay.station, [("12:00", "0")]) == 204
+    shoal = bay.sound(Ping { depth: "4" })
+
+    // These are in the cells to its north and south.
+    _ = bay.post([Ping { latitude: "50.50004" }, Ping { latitude: "50.49996" }])
+    wait(2s)
+    expect bay.listed("flagged").has(shoal) and bay.look_up(shoal).text_at("flag") == "shallow"
+    flagged = bay.cell_at(22)
+    expect flagged.json_at("cells.0.least_depth") == "4.000"
+      and flagged.int_at("cells.0.flagged") == 1
+
+    _ = bay.rule(shoal, "accept")
+    _ = bay.sound(Ping {})
+    wait(2s)
+    expect bay.listed("flagged") == [] and bay.cell_at(0).int_at("cells.0.flagged") == 0
+  })
+}
+
+test "a flag is lifted when later soundings bear the reading out" {
+  with_bay(bay => {
+    expect post_levels(bay.station, [("12:00", "0")]) == 204
+    deep = bay.sound(Ping { depth: "10" })
+    _ = bay.sound(Ping { depth: "4" })
+    wait(2s)
+    expect bay.listed("flagged").size == 2
+
+    _ = bay.sound(Ping { depth: "4.1" })
+    wait(2s)
+    expect bay.listed("flagged") == [deep]
+  })
+}

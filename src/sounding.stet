@@ -32,11 +32,18 @@ pub data Tide { station: Text, level: Level }
 pub type Verdict = accept | resurvey | reject
 pub Verdict is Json
 
+// How a sounding disagrees with its neighbors. A flag lasts only until there's a verdict.
+pub type Flag = shallow | deep
+pub Flag is Json
+
+pub fn flag_name(flag: Flag?) -> Str { flag.map(it => it.name) else "" }
+
 // `zone` is the name of the station whose zone it lies in, or `no_zone`.
 pub data Sounding {
   measured: Measurement,
   zone: Text,
   tide: Tide? = none,
+  flag: Flag? = none,
   verdict: Verdict? = none,
 }
 
@@ -62,11 +69,12 @@ pub fn Sounding.grid_depth(self) -> Depth? {
 pub fn Sounding.cell(self) -> Cell { cell.containing(@measured.position, finest_zoom) }
 
 // The soundings that need attention. One may be in more than one group.
-pub type Group = pending | resurvey | rejected
+pub type Group = pending | flagged | resurvey | rejected
 
 fn Sounding.is_in(self, group: Group) -> Bool {
   match group {
     :pending => @tide is none and not @is_rejected()
+    :flagged => @flag is not none
     :resurvey => @verdict == :resurvey
     :rejected => @is_rejected()
   }
@@ -75,6 +83,8 @@ fn Sounding.is_in(self, group: Group) -> Bool {
 pub data SoundingIndexes {
   // Those in the grid, by their cell and their depth in millimeters.
   in_grid: store.Index<(Cell, Int)>,
+  // Those of them that have no verdict, by their cell, their flag's name and their depth.
+  unruled: store.Index<(Cell, Text, Int)>,
   by_group: store.Index<(Text, Cell)>,
   // The id lets a walk go on from among soundings that have the same time.
   by_zone: store.Index<(Text, Moment, Uuid)>,
@@ -85,7 +95,11 @@ pub SoundingIndexes is store.Indexes<Uuid, Sounding> {
     @by_zone.add((sounding.zone, sounding.measured.time, id))
 
     cell = sounding.cell()
-    if sounding.grid_depth() is some(depth) { @in_grid.add((cell, depth.units)) }
+    if sounding.grid_depth() is some(depth) {
+      @in_grid.add((cell, depth.units))
+      if sounding.verdict is none { @unruled.add((cell, flag_name(sounding.flag), depth.units)) }
+    }
+
     for group in Group.all {
       if sounding.is_in(group) { @by_group.add((group.name, cell)) }
     }
@@ -103,6 +117,7 @@ pub fn summarize(soundings: Soundings, cell: Cell) -> Summary {
     shallowest: shallowest_in(soundings, cell),
     soundings: in_grid,
     pending,
+    flagged: count_in(soundings, :flagged, cell),
     rejected: count_in(soundings, :rejected, cell),
     to_resurvey: count_in(soundings, :resurvey, cell),
     covered_cells: if in_grid > 0 { 1 } else { 0 },

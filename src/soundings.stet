@@ -8,7 +8,7 @@ import ./access { Boat, Office }
 import ./batch { Batch }
 import ./geo { Latitude, Longitude, Position }
 import ./paging { Listing }
-import ./sounding { Group, Measurement, Sounding, Verdict }
+import ./sounding { Flag, Group, Measurement, Sounding, Verdict }
 import ./state { database }
 import ./survey
 import ./tide { Depth, Level, MeasuredDepth, SensorDepth }
@@ -44,7 +44,7 @@ fn add(boat: Boat, request: Request, new: NewSoundings) -> Response {
     }
 
     known = state.soundings.size()
-    ids = survey.add(edit state, measurements)
+    ids = survey.add(edit state, measurements, tx.now)
     http.json_of(200, Receipt { added: state.soundings.size() - known, ids })
   })
 }
@@ -63,6 +63,7 @@ pub data SoundingView {
   tide: TideView?,
   depth: Depth?,
   status: Status,
+  flag: Flag?,
   verdict: Verdict?,
 }
 
@@ -87,6 +88,7 @@ pub fn view(id: Uuid, sounding: Sounding) -> SoundingView {
     } else {
       :in_grid
     },
+    flag: sounding.flag,
     verdict: sounding.verdict,
   }
 }

@@ -3,6 +3,7 @@ import error
 import uuid { Uuid }
 import server/saved_state { Tx }
 import server/store
+import ./cell { Cell }
 import ./geo { Area }
 import ./quadtree { Quadtree }
 import ./role { Name, Role }
@@ -31,6 +32,12 @@ pub SweepIndexes is store.Indexes<Text, Sweep> {
   fn add_keys(edit self, _id: Text, sweep: Sweep) { @due.add(sweep.due) }
 }
 
+pub data ReviewIndexes { due: store.Due }
+
+pub ReviewIndexes is store.Indexes<Cell, Moment> {
+  fn add_keys(edit self, _cell: Cell, since: Moment) { @due.add(since) }
+}
+
 pub type State {
   pub keys: store.Table<Text, Key, store.InMemory, KeyIndexes> = store.Table(),
   pub stations: store.Table<Text, Station> = store.Table(),  // by name
@@ -39,11 +46,13 @@ pub type State {
   pub rulings: store.Table<(Uuid, Int), Ruling> = store.Table(),  // by sounding, oldest first
   pub quadtree: Quadtree = Quadtree.new(),
   pub sweeps: store.Table<Text, Sweep, store.InMemory, SweepIndexes> = store.Table(),
+  // The finest cells whose flags may be out of date, and since when.
+  pub to_review: store.Table<Cell, Moment, store.InMemory, ReviewIndexes> = store.Table(),
 }
 
 pub State is store.Tables
 
-pub fn State.is_settled(self) -> Bool { @sweeps.size() == 0 }
+pub fn State.is_settled(self) -> Bool { @sweeps.size() == 0 and @to_review.size() == 0 }
 
 pub const database = saved_state.Database<State>.new()
 
@@ -56,7 +65,8 @@ pub State is saved_state.Stored {
 
   fn rules(before: State, after: State, edit tx: Tx) {
     // A new table won't compile until it's listed here.
-    State { keys, stations, levels, soundings: _, rulings, quadtree: _, sweeps: _ } = after
+    State { keys, stations, levels, soundings: _, rulings, quadtree: _, sweeps: _, to_review: _ } =
+      after
 
     by_admin = keys.all_changes(before.keys, (_, _, _) => tx.role == Role.admin.code)
     tx.guard_rule("only an admin issues or revokes a key", by_admin)

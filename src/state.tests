@@ -19,7 +19,7 @@ fn broken_by(role: Role, make_edit: fn(edit State)) -> Text {
   var before = State {}
   before.stations.put("bay", Station { zone: Area { south: 50, west: -5, north: 51, east: -4 } })
   before.levels.put(("bay", noon), 0)
-  _ = survey.add(edit before, [shoal])
+  _ = survey.add(edit before, [shoal], noon)
   rule(edit before, :accept)
 
   var after = copy before, tx = saved_state.fake_tx(role.caller_id("bay"), noon, role.code)

@@ -10,6 +10,7 @@ pub data Summary {
   shallowest: Shallowest? = none,
   soundings: Int = 0,  // those in the grid
   pending: Int = 0,
+  flagged: Int = 0,
   rejected: Int = 0,
   to_resurvey: Int = 0,
   covered_cells: Int = 0,  // the finest cells that have a depth
@@ -21,6 +22,7 @@ pub fn Summary.merged(self, other: Summary) -> Summary {
     shallowest: shallower(@shallowest, other.shallowest),
     soundings: @soundings + other.soundings,
     pending: @pending + other.pending,
+    flagged: @flagged + other.flagged,
     rejected: @rejected + other.rejected,
     to_resurvey: @to_resurvey + other.to_resurvey,
     covered_cells: @covered_cells + other.covered_cells,

@@ -1,17 +1,19 @@
-// The changes that soundings go through. One upload of water levels can affect millions of them, so
-// that work is saved with the upload, and then done in the background a part at a time.
+// The changes that soundings go through. One upload can change the tide or the flags of any number
+// of others, so that work is saved with the upload, and done in the background a part at a time.
 import uuid { Uuid }
 import server/http
 import server/jobs
 import server/saved_state { Tx }
 import ./cell { Cell }
 import ./geo { Area }
+import ./neighbors
 import ./sounding { Measurement, Sounding, Tide, no_zone }
 import ./state { Ruling, State, Station, Sweep, database }
 import ./tide { Level, WaterLevels }
 
-// How many soundings one change in the background may handle, while other writers wait.
+// How many soundings and cells one change in the background may handle, while other writers wait.
 const step_size = 500
+const cells_per_review = 200
 
 pub fn add_background_work(edit router: http.Router<Text>) {
   router.background(() => {
@@ -21,10 +23,18 @@ pub fn add_background_work(edit router: http.Router<Text>) {
       (state, tx, id) => { continue_sweep(edit state, id, tx.now, step_size) },
     )
   })
+
+  router.background(() => {
+    jobs.when_due(
+      database,
+      state => state.to_review.times(it => it.due),
+      (state, tx, cell) => { review_from(edit state, cell, tx.now, step_size) },
+    )
+  })
 }
 
 // Files the measurements that are new, and returns the ids of all of them.
-pub fn add(edit state: State, measurements: [Measurement]) -> List<Uuid> {
+pub fn add(edit state: State, measurements: [Measurement], now: Moment) -> List<Uuid> {
   stations = state.stations.all().to_list()
   ids = measurements.map(measured => measured.id())
   var added = List<(Uuid, Sounding)>()
@@ -33,28 +43,57 @@ pub fn add(edit state: State, measurements: [Measurement]) -> List<Uuid> {
     added.push((ids[i], with_tide(Sounding { measured, zone: no_zone }, stations, state.levels)))
   }
 
-  save(edit state, added)
+  save(edit state, added, now)
   ids
 }
 
 // Returns the sounding as it now stands, or none if there's no such sounding.
 pub fn rule(edit state: State, id: Uuid, ruling: Ruling) -> Sounding? {
-  ruled = Sounding { ..try state.soundings.get(id), verdict: ruling.verdict }
+  ruled = Sounding { ..try state.soundings.get(id), flag: none, verdict: ruling.verdict }
   state.rulings.insert((id, state.rulings.count_under(id)), ruling)
-  save(edit state, [(id, ruled)])
+  save(edit state, [(id, ruled)], ruling.time)
   ruled
 }
 
-// Every sounding is saved here, so the quadtree is brought up to date in the same change.
-fn save(edit state: State, changed: [(Uuid, Sounding)]) {
-  var cells = Set<Cell>()
+// Every sounding is saved here, so the quadtree is brought up to date in the same change. Where a
+// depth in the grid has changed, the cells around it are queued to have their flags reviewed.
+fn save(edit state: State, changed: [(Uuid, Sounding)], now: Moment) {
+  var cells = Set<Cell>(), disturbed = Set<Cell>()
   for (id, saved) in changed {
-    state.soundings.put(id, saved)
     cells.add(saved.cell())
+    if state.soundings.get(id)?.grid_depth() != saved.grid_depth() {
+      disturbed.extend(saved.cell().with_neighbors())
+    }
+
+    state.soundings.put(id, saved)
   }
 
   state.quadtree.set_finest(cells.map(cell => (cell, sounding.summarize(state.soundings, cell))))
+  for cell in disturbed {
+    if state.quadtree.summary(cell).soundings > 0 and not state.to_review.has(cell) {
+      state.to_review.put(cell, now)
+    }
+  }
 }
+
+// Brings the flags of a queued cell up to date, and those of the next few, changing up to `limit`.
+pub fn review_from(edit state: State, first: Cell, now: Moment, limit: Size) {
+  var changed = List<(Uuid, Sounding)>()
+  for (cell, since) in state.to_review.all().from(first).limit(cells_per_review).to_list() {
+    changed.append(neighbors.reflagged(state.soundings, cell, limit - changed.size))
+    if changed.size == limit {
+      state.to_review.put(cell, next_turn(since, now))  // It may have more.
+      break
+    }
+
+    state.to_review.remove(cell)
+  }
+
+  save(edit state, changed, now)
+}
+
+// Unfinished work goes behind the rest that's waiting. `jobs.when_due` needs its time to change.
+fn next_turn(due: Moment, now: Moment) -> Moment { max(due + 1ms, now) }
 
 // Finds the sounding's zone, and corrects it if that station's levels cover its time. If they
 // don't, it keeps any tide that it has, so that redrawing a zone never takes a depth out of the
@@ -118,9 +157,9 @@ pub fn continue_sweep(edit state: State, sweep_id: Str, now: Moment, limit: Size
     if corrected == sounding { none } else { (id, corrected) }
   })
 
-  save(edit state, changed)
+  save(edit state, changed, now)
 
   (id, next) = found.get(limit) else return state.sweeps.remove(sweep_id)
-  due = max(sweep.due + 1ms, now)  // It goes behind the other sweeps that are waiting.
+  due = next_turn(sweep.due, now)
   state.sweeps.put(sweep_id, Sweep { ..sweep, next: (next.measured.time, id), due })
 }
