@@ -6,6 +6,7 @@ import uuid { Uuid }
 import server/http { Request, SignedIn }
 import server/verbs { Verbs }
 import ./cell { Cell, Zoom }
+import ./coverage { Share, SurveyReason }
 import ./geo { Area }
 import ./state { database }
 import ./summary { Summary }
@@ -17,7 +18,7 @@ pub fn add_routes(edit router: http.Router<Text>) {
 
 const max_cells = 256 * 256
 
-data Wanted is http.Query { zoom: Zoom, area: format.Flat<Area> }
+data Wanted is http.Query { zoom: Zoom, area: format.Flat<Area>, min_coverage: Share = 1 }
 
 data CellView {
   x: Int,
@@ -26,6 +27,8 @@ data CellView {
   west: F64,
   least_depth: Depth?,
   shallowest_sounding: Uuid?,
+  coverage: F64,
+  needs_survey: List<SurveyReason>,
   soundings: Int,
   pending: Int,
   flagged: Int,
@@ -63,11 +66,12 @@ fn show(_: SignedIn<Text>, request: Request, wanted: Wanted) -> Grid {
     cell_width: cell.width(wanted.zoom),
     cell_height: cell.height(wanted.zoom),
     is_settled: state.is_settled(),
-    cells: window.cells().map(shown => view(shown, state.quadtree.summary(shown))),
+    cells: window.cells()
+      .map(shown => view(shown, state.quadtree.summary(shown), wanted.min_coverage)),
   })
 }
 
-fn view(cell: Cell, summary: Summary) -> CellView {
+fn view(cell: Cell, summary: Summary, min_coverage: Share) -> CellView {
   claim result.least_depth == summary.shallowest?.depth
 
   CellView {
@@ -77,6 +81,8 @@ fn view(cell: Cell, summary: Summary) -> CellView {
     west: cell.west(),
     least_depth: summary.shallowest?.depth,
     shallowest_sounding: summary.shallowest?.sounding,
+    coverage: coverage.share_covered(summary, cell.zoom),
+    needs_survey: coverage.survey_reasons(summary, cell.zoom, min_coverage),
     soundings: summary.soundings,
     pending: summary.pending,
     flagged: summary.flagged,
