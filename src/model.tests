@@ -16,8 +16,9 @@ type Tick = Int where 0 <= it < 6
 type Choice = Int where 0 <= it < 4
 type Station = left | right
 
-// The border between the two zones is at this offset, and the top row is in neither.
-type Border = Int where -1 <= it <= 1
+// The two zones meet at the offset `border`, and the rows from `top` on are in neither.
+type Line = Int where -1 <= it <= 1
+data Zones { border: Line = 0, top: Line = 1 }
 
 data Ping { x: Offset, y: Offset, tick: Tick, depth: Choice }
 
@@ -25,7 +26,7 @@ type Action =
   | sound(List<Ping>)
   | level(Station, Tick, Choice)
   | rule(u8, Verdict)
-  | zones(Border)
+  | zones(Zones)
   | work
 
 type Actions = List<Action> where it.size <= 30
@@ -40,11 +41,15 @@ fn Row.depth(self) -> Int? {
   if @verdict == :reject { none } else { depths[@ping.depth] + 250 - try @tide }
 }
 
-data Model { rows: List<Row> = [], levels: Map<(Station, Int), Int> = Map(), border: Border = 0 }
+data Model {
+  rows: List<Row> = [],
+  levels: Map<(Station, Int), Int> = Map(),
+  zones: Zones = Zones {},
+}
 
 fn Model.tide_for(self, ping: Ping) -> Int? {
-  if ping.y == 1 { return none }
-  station: Station = if ping.x < @border { :left } else { :right }
+  if ping.y >= @zones.top { return none }
+  station: Station = if ping.x < @zones.border { :left } else { :right }
   ticks = @levels.keys().filter(key => key.0 == station).map(key => key.1)
   before = try ticks.filter(tick => tick <= ping.tick).max()
   after = try ticks.filter(tick => tick >= ping.tick).min()
@@ -90,8 +95,8 @@ fn measurement(ping: Ping) -> Measurement {
   }
 }
 
-fn set_zones(edit state: State, edit tx: saved_state.Tx, border: Border) {
-  (south, north) = (latitude(-2), latitude(1))
+fn set_zones(edit state: State, edit tx: saved_state.Tx, zones: Zones) {
+  (south, north, border) = (latitude(-2), latitude(zones.top), zones.border)
   survey.set_zone(edit state, edit tx, "left", Area {
     south,
     north,
@@ -146,11 +151,11 @@ fn act(edit state: State, edit model: Model, edit tx: saved_state.Tx, action: Ac
         time: start,
       })
     }
-    :zones(border) => {
+    :zones(zones) => {
       // The tide that a sounding keeps depends on the work that was done by then.
       settle(edit state)
-      set_zones(edit state, edit tx, border)
-      model.border = border
+      set_zones(edit state, edit tx, zones)
+      model.zones = zones
     }
     :work => work(edit state)
   }
@@ -196,7 +201,7 @@ fn compare_cell(state: State, model: Model, cell: Cell, inside: [Row]) {
 
 test "the survey agrees with a plain model" (has_tides: Bool, actions: Actions) {
   var state = State {}, model = Model {}, tx = saved_state.fake_tx("", start)
-  set_zones(edit state, edit tx, model.border)
+  set_zones(edit state, edit tx, model.zones)
   if has_tides {
     for tick in [0, 3, 5] {
       act(edit state, edit model, edit tx, :level(:right, tick, 0))
