@@ -7,7 +7,7 @@ import server/http { Request, Response }
 import server/verbs { Verbs }
 import ./access { Admin }
 import ./paging { Listing }
-import ./role { Name, Role }
+import ./role { KeyRole, Name, Role }
 import ./state { database, Key }
 
 pub fn add_routes(edit router: http.Router<Text>) {
@@ -16,12 +16,10 @@ pub fn add_routes(edit router: http.Router<Text>) {
   router.write("DELETE /keys/:id", revoke)
 }
 
-data NewKey is Json { role: Role, name: Name }
+data NewKey is Json { role: KeyRole, name: Name }
 data KeyView is Json { id: Text, role: Role, name: Text }
 
 fn issue(admin: Admin, request: Request, new: NewKey) -> Response {
-  // An admin who held a key could outlast their removal from the setting.
-  error.check(new.role != :admin, "admins are listed in ADMIN_TOKENS")
   token = auth.new_token()
   database.write(request, admin.caller, (state, tx) => {
     id = tx.new_id()

@@ -12,6 +12,10 @@ pub table Role | code: Int {
 
 pub Role is Json
 
+// An admin who held a key could outlast their removal from the setting.
+pub type KeyRole = Role
+  where it != :admin, "can't be admin, since admins are listed in ADMIN_TOKENS"
+
 const name_characters = ascii_set_where(c => c is 'a'..='z' | '0'..='9' | '-' | '_')
 
 // What a boat, a station or a person is called. It can go in a path as it is.

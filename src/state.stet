@@ -6,12 +6,12 @@ import server/store
 import ./cell { Cell }
 import ./geo { Area }
 import ./quadtree { Quadtree }
-import ./role { Name, Role }
+import ./role { KeyRole, Name, Role }
 import ./sounding { Soundings, Verdict }
 import ./tide { WaterLevels }
 
 // A credential. Only the hash of its token is kept.
-pub data Key { role: Role, name: Name, hash: Text }
+pub data Key { role: KeyRole, name: Name, hash: Text }
 pub data KeyIndexes { hash: store.Index<Text> }
 
 pub KeyIndexes is store.Indexes<Text, Key> {
