@@ -2,6 +2,7 @@
 import exec
 import json { Json }
 import settings
+import tasks
 import unix
 import web
 
@@ -37,9 +38,75 @@ fn new_client(role: Str, name: Str) -> web.Client {
   )
 }
 
+type Degrees = Decimal(5)
+type Meters = Decimal(3)
+data Sounding is Json { time: Moment, latitude: Degrees, longitude: Degrees, depth: Int }
+data Soundings is Json { sensor_depth: Int, soundings: List<Sounding> }
+data Receipt is Json { added: Int }
+data WaterLevel is Json { time: Moment, level: Int }
+data Levels is Json { levels: List<WaterLevel> }
+data Cell is Json { least_depth: Meters?, soundings: Int, flagged: Int }
+data Grid is Json { is_settled: Bool, cells: List<Cell> }
+
+const survey_start = Moment.from_seconds(1_700_000_000)
+const largest_batch = 1_000
+
+// Posts the largest batch, of depths of 20 m with one shoal. `step` is in units of about a meter.
+fn post_line(boat: web.Client, line: Int, latitude: Int, step: Int) {
+  soundings = List.filled_by(largest_batch, i => Sounding {
+    time: survey_start + 1s * (line * largest_batch + i),
+    latitude: Degrees.units(latitude),
+    longitude: Degrees.units(i * step),
+    depth: if i == 500 { 5 } else { 20 },
+  })
+
+  receipt =
+    boat.post_json<Receipt>("/soundings", json.encode(Soundings { sensor_depth: 1, soundings }))
+  if receipt.added != largest_batch { panic("some soundings weren't added") }
+}
+
+// Waits for the background work, and returns the grid of the whole globe.
+fn settled_globe(reader: web.Client, zoom: Int) -> List<Cell> {
+  for _ in 0..600 {
+    if globe(reader, 0).is_settled { return globe(reader, zoom).cells }
+    _ = tasks.sleep(100ms)
+  }
+
+  panic("the grid didn't settle")
+}
+
+fn globe(reader: web.Client, zoom: Int) -> Grid {
+  request = web.Request { max_body: 32 << 20 }
+  json.decode<Grid>(
+    reader.request("/grid?zoom={zoom}&south=-90&west=-180&north=90&east=180", request).body
+  )
+}
+
 fn main() {
+  var server = start()
+  (boat, station) = (new_client("boat", "petrel"), new_client("station", "world"))
+  zone = `{"zone":{"south":-90,"west":-180,"north":90,"east":180}}`
+  _ = new_client("hydrographer", "hana")
+    .request("/stations/world", web.Request { method: "PUT", body: :json(zone) })
+
+  // A close survey, a boat at its mooring, and soundings too far apart to share many coarse cells.
+  for line in 0..20 { post_line(boat, line, latitude: line * 2, step: 3) }
+  for line in 20..40 { post_line(boat, line, latitude: 1_000, step: 0) }
+  post_line(boat, 40, latitude: 5_000_000, step: 18_000)
+
+  // The tide arrives, and the server is killed with the corrections still to make.
+  levels = List.filled_by(largest_batch, i => WaterLevel { time: survey_start + 6m * i, level: 2 })
+  _ = station.post("/water-levels", :json(json.encode(Levels { levels })))
+  _ = exec.stop(server, :kill, 0s)
   server = start()
-  _ = new_client("boat", "petrel")
+
+  cells = settled_globe(boat, 8)
+  if cells.size != 65_536 { panic("the largest grid is incomplete") }
+  if cells.sum(cell => cell.soundings) != 41_000 { panic("soundings are lost or pending") }
+  if cells.filter_map(cell => cell.least_depth).min() != 4 { panic("the least depth is wrong") }
+
+  // The last line's shoal has no neighbors to disagree with.
+  if cells.sum(cell => cell.flagged) != 40 { panic("the flags are wrong") }
 
   // On Windows, :term is a kill.
   stopped = exec.stop(server, :term, 10s)
