@@ -18,10 +18,28 @@ pub fn cells_across(zoom: Zoom) -> Int { 1 << zoom }
 
 // A position on a border belongs to the cell to its north or east, if there is one.
 pub fn containing(position: Position, zoom: Zoom) -> Cell {
+  claim result.zoom == zoom
+  claim is_in_slice(position.meridian().units + 180_000_000_000, 360_000_000_000, result.x, zoom)
+  claim position.latitude == 90
+    or is_in_slice(position.latitude.units + 90_000_000_000, 180_000_000_000, result.y, zoom)
+
   across = cells_across(zoom)
   x = (position.meridian() + 180).units * across / Degrees(360).units
   y = (position.latitude + 90).units * across / Degrees(180).units
   Cell { zoom, x, y: if position.latitude == 90 { across - 1 } else { y } }
+}
+
+// Whether `offset` is in the slice with this index, when `span` is halved `zoom` times.
+spec fn is_in_slice(offset: Int, span: Int, index: Int, zoom: Zoom) -> Bool {
+  index * span <= offset * (1 << zoom) < (index + 1) * span
+}
+
+// Whether this cell is `outer`, or is part of it.
+pub spec fn Cell.is_inside(self, outer: Cell) -> Bool {
+  decreases @zoom
+
+  if @zoom <= outer.zoom { return self == outer }
+  Cell { zoom: @zoom - 1, x: @x / 2, y: @y / 2 }.is_inside(outer)
 }
 
 pub fn Cell.parent(self) -> Cell? {
