@@ -22,13 +22,33 @@ pub fn Quadtree.summary(self, cell: Cell) -> Summary {
 
 // Works up a zoom at a time, so that a coarse cell is summed up once however many cells changed in
 // it.
-pub fn Quadtree.set_finest(edit self, summaries: [(Cell, Summary)]) {
-  require summaries.all(((cell, _)) => cell.zoom == finest_zoom)
+pub fn Quadtree.set_finest(edit self, summaries: Map<Cell, Summary>) {
+  require summaries.all((cell, _) => cell.zoom == finest_zoom)
+  claim every cell: Cell {
+    if cell.zoom == finest_zoom {
+      @least(cell)
+        == if summaries.get(cell) is some(given) {
+          given.shallowest
+        } else {
+          (old self).least(cell)
+        }
+    }
+  }
+
   claim if (old self).is_exact() { @is_exact() }
 
   spec was_exact = @is_exact()
   var stale = Set<Cell>()
-  for (cell, summary) in summaries {
+  for cell, summary in summaries {
+    invariant every other: Cell {
+      @least(other)
+        == if summaries.get(other) is some(given) and not _rest.has(other) {
+          given.shallowest
+        } else {
+          (old self).least(other)
+        }
+    }
+
     invariant if was_exact {
       every other: Cell { @is_exact_at(other) or stale.has(other) }
     }
@@ -38,7 +58,9 @@ pub fn Quadtree.set_finest(edit self, summaries: [(Cell, Summary)]) {
     @set(cell, summary, edit stale)
   }
 
+  spec with_finest = self
   while not stale.is_empty() {
+    invariant @has_finest_of(with_finest)
     invariant if was_exact {
       every other: Cell { @is_exact_at(other) or stale.has(other) }
     }
@@ -58,9 +80,11 @@ fn Quadtree.sum_up(edit self, cells: Set<Cell>) -> Set<Cell> {
   }
 
   claim every other in result { other.zoom < finest_zoom }
+  claim @has_finest_of(old self)
 
   var stale = Set<Cell>()
   for cell in cells {
+    invariant @has_finest_of(old self)
     invariant every other: Cell {
       if (old self).is_exact_at(other) or cells.has(other) {
         @is_exact_at(other) or stale.has(other) or _rest.has(other)
@@ -83,6 +107,12 @@ fn Quadtree.set(edit self, cell: Cell, summary: Summary, edit stale: Set<Cell>) 
 }
 
 pub spec fn Quadtree.least(self, cell: Cell) -> Shallowest? { @cells.row(cell)?.shallowest }
+
+spec fn Quadtree.has_finest_of(self, other: Quadtree) -> Bool {
+  every cell: Cell {
+    if cell.zoom == finest_zoom { @least(cell) == other.least(cell) }
+  }
+}
 
 // Every coarse cell shows the shallowest of its four children.
 pub spec fn Quadtree.is_exact(self) -> Bool {

@@ -16,12 +16,15 @@ test "the shallowest depth reaches the top, and the next one takes over when it'
   globe = Cell { zoom: 0, x: 0, y: 0 }
   expect tree.summary(globe).shallowest is none
 
-  tree.set_finest([(finest(0, 0), with_depth(7)), (finest(4_000_000, 9), with_depth(-1))])
+  tree.set_finest(Map.of_pairs([
+    (finest(0, 0), with_depth(7)),
+    (finest(4_000_000, 9), with_depth(-1)),
+  ]))
   expect tree.summary(globe).shallowest?.depth == -1
   expect tree.summary(Cell { zoom: 1, x: 0, y: 0 }).shallowest?.depth == 7
   expect tree.summary(Cell { zoom: 1, x: 0, y: 1 }).shallowest is none
 
-  tree.set_finest([(finest(4_000_000, 9), Summary {})])
+  tree.set_finest(Map.of_pairs([(finest(4_000_000, 9), Summary {})]))
   expect tree.summary(globe) == with_depth(7)
 }
 
@@ -32,7 +35,7 @@ test "each cell sums up the finest cells inside it" (
 ) {
   var tree = Quadtree.new(), depths = Map<(Int, Int), Depth?>()
   for batch in batches {
-    tree.set_finest(batch.map(((x, y, depth)) => (finest(x, y), with_depth(depth))))
+    tree.set_finest(Map.of_pairs(batch.map(((x, y, depth)) => (finest(x, y), with_depth(depth)))))
     for (x, y, depth) in batch { depths[(x, y)] = depth }
   }
 

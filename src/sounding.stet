@@ -71,15 +71,6 @@ pub fn Sounding.cell(self) -> Cell { cell.containing(@measured.position, finest_
 // The soundings that need attention. One may be in more than one group.
 pub type Group = pending | flagged | resurvey | rejected
 
-fn Sounding.is_in(self, group: Group) -> Bool {
-  match group {
-    :pending => @tide is none and not @is_rejected()
-    :flagged => @flag is not none
-    :resurvey => @verdict == :resurvey
-    :rejected => @is_rejected()
-  }
-}
-
 pub data SoundingIndexes {
   // Those in the grid, by their cell and their depth in millimeters.
   in_grid: store.Index<(Cell, Int)>,
@@ -100,8 +91,12 @@ pub SoundingIndexes is store.Indexes<Uuid, Sounding> {
       if sounding.verdict is none { @unruled.add((cell, flag_name(sounding.flag), depth.units)) }
     }
 
-    for group in Group.all {
-      if sounding.is_in(group) { @by_group.add((group.name, cell)) }
+    if sounding.flag is not none { @by_group.add((Group.flagged.name, cell)) }
+    if sounding.verdict == :resurvey { @by_group.add((Group.resurvey.name, cell)) }
+    if sounding.is_rejected() {
+      @by_group.add((Group.rejected.name, cell))
+    } else if sounding.tide is none {
+      @by_group.add((Group.pending.name, cell))
     }
   }
 }
@@ -111,6 +106,8 @@ pub type Soundings = store.Table<Uuid, Sounding, store.InMemory, SoundingIndexes
 // Summarizes a finest cell. It reads only the shallowest sounding, since a moored boat can put any
 // number of them in one cell.
 pub fn summarize(soundings: Soundings, cell: Cell) -> Summary {
+  claim is_shallowest_in(result.shallowest, soundings, cell)
+
   in_grid = soundings.all_by(it => it.in_grid).under(cell).count()
   pending = count_in(soundings, :pending, cell)
   Summary {
@@ -130,9 +127,27 @@ fn count_in(soundings: Soundings, group: Group, cell: Cell) -> Int {
 }
 
 fn shallowest_in(soundings: Soundings, cell: Cell) -> Shallowest? {
+  claim is_shallowest_in(result, soundings, cell)
+
   [(id, first)] = soundings.all_by(it => it.in_grid).under(cell).limit(1).to_list() else return none
   Shallowest {
     depth: first.grid_depth() else panic("a sounding in the grid has a depth"),
     sounding: id,
   }
+}
+
+// Whether `shown` is a sounding that's in the grid in this finest cell, and no other there is
+// shallower. It's none only if there's no such sounding.
+pub spec fn is_shallowest_in(shown: Shallowest?, soundings: Soundings, cell: Cell) -> Bool {
+  (if shown is some(least) { depth_in(soundings, least.sounding, cell) == least.depth })
+    and every id: Uuid {
+      if depth_in(soundings, id, cell) is some(depth) {
+        shown is some(least) and least.depth <= depth
+      }
+    }
+}
+
+pub spec fn depth_in(soundings: Soundings, id: Uuid, cell: Cell) -> Depth? {
+  found = try soundings.row(id)
+  if found.cell() == cell { found.grid_depth() } else { none }
 }

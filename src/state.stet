@@ -3,11 +3,11 @@ import error
 import uuid { Uuid }
 import server/saved_state { Tx }
 import server/store
-import ./cell { Cell }
+import ./cell { Cell, finest_zoom }
 import ./geo { Area }
 import ./quadtree { Quadtree }
 import ./role { KeyRole, Name, Role }
-import ./sounding { Soundings, Verdict }
+import ./sounding { Sounding, Soundings, Verdict }
 import ./tide { WaterLevels }
 
 // A credential. Only the hash of its token is kept.
@@ -54,6 +54,42 @@ pub State is store.Tables
 
 pub fn State.is_settled(self) -> Bool { @sweeps.size() == 0 and @to_review.size() == 0 }
 
+// Each finest cell shows the shallowest of its soundings, and each coarse one that of its children.
+pub spec fn State.is_grid_exact(self) -> Bool {
+  @quadtree.is_exact() and every cell: Cell {
+    if cell.zoom == finest_zoom {
+      sounding.is_shallowest_in(@quadtree.least(cell), @soundings, cell)
+    }
+  }
+}
+
+pub proof fn new_grid_is_exact() { claim State {}.is_grid_exact() }
+
+// No cell at any zoom looks deeper than a sounding in it that's corrected and hasn't been rejected.
+pub proof fn every_shoal_shows(state: State, id: Uuid, shoal: Sounding, outer: Cell) {
+  require state.is_grid_exact(), state.soundings.row(id) == shoal, shoal.cell().is_inside(outer)
+  claim if shoal.depth() is some(depth) and shoal.verdict != :reject {
+    state.quadtree.least(outer) is some(shown) and shown.depth <= depth
+  }
+
+  quadtree.no_shoal_is_hidden(state.quadtree, shoal.cell(), outer)
+  prove sounding.depth_in(state.soundings, id, shoal.cell()) == shoal.grid_depth()
+}
+
+// A cell's depth is that of a sounding inside it, which has a tide and hasn't been rejected.
+pub proof fn every_depth_was_sounded(state: State, outer: Cell) {
+  require state.is_grid_exact()
+  claim if state.quadtree.least(outer) is some(shown) {
+    state.soundings.row(shown.sounding) is some(source)
+      and source.cell().is_inside(outer)
+      and source.tide is not none
+      and source.verdict != :reject
+      and source.depth() == shown.depth
+  }
+
+  quadtree.no_depth_is_invented(state.quadtree, outer)
+}
+
 pub const database = saved_state.Database<State>.new()
 
 pub State is saved_state.Stored {
@@ -90,6 +126,11 @@ pub State is saved_state.Stored {
 
     tx.guard_rule("a ruling is never changed", rulings.all_old_rows(before.rulings, _ => false))
     guard_soundings(before, after, edit tx)
+
+    // Every route and job has to prove this. The `if` leaves out tests that break rules on purpose.
+    if not tx.skips_proof {
+      proved require if before.is_grid_exact() { after.is_grid_exact() }
+    }
   }
 }
 

@@ -4,11 +4,12 @@ import uuid { Uuid }
 import server/http
 import server/jobs
 import server/saved_state { Tx }
-import ./cell { Cell }
+import ./cell { Cell, finest_zoom }
 import ./geo { Area }
 import ./neighbors
-import ./sounding { Measurement, Sounding, Tide, no_zone }
+import ./sounding { Measurement, Sounding, Soundings, Tide, no_zone }
 import ./state { Ruling, State, Station, Sweep, database }
+import ./summary { Summary }
 import ./tide { Level, WaterLevels }
 
 // How many soundings and cells one change in the background may handle, while other writers wait.
@@ -58,22 +59,42 @@ pub fn rule(edit state: State, id: Uuid, ruling: Ruling) -> Sounding? {
 // Every sounding is saved here, so the quadtree is brought up to date in the same change. Where a
 // depth in the grid has changed, the cells around it are queued to have their flags reviewed.
 fn save(edit state: State, changed: [(Uuid, Sounding)], now: Moment) {
+  claim if (old state).is_grid_exact() { state.is_grid_exact() }
+
   var cells = Set<Cell>(), disturbed = Set<Cell>()
   for (id, saved) in changed {
-    cells.add(saved.cell())
-    if state.soundings.get(id)?.grid_depth() != saved.grid_depth() {
-      disturbed.extend(saved.cell().with_neighbors())
+    invariant every cell in cells { cell.zoom == finest_zoom }
+    invariant every other: Uuid {
+      state.soundings.row(other) == (old state).soundings.row(other)
+        or ((state.soundings.row(other) is some(is_now) and cells.has(is_now.cell()))
+          and if (old state).soundings.row(other) is some(first) { cells.has(first.cell()) })
     }
 
+    was = state.soundings.get(id)
+    if was is some(replaced) { cells.add(replaced.cell()) }
+    cells.add(saved.cell())
+    if was?.grid_depth() != saved.grid_depth() { disturbed.extend(saved.cell().with_neighbors()) }
     state.soundings.put(id, saved)
   }
 
-  state.quadtree.set_finest(cells.map(cell => (cell, sounding.summarize(state.soundings, cell))))
+  state.quadtree.set_finest(summaries_of(state.soundings, cells))
   for cell in disturbed {
     if state.quadtree.summary(cell).soundings > 0 and not state.to_review.has(cell) {
       state.to_review.put(cell, now)
     }
   }
+}
+
+fn summaries_of(soundings: Soundings, cells: Set<Cell>) -> Map<Cell, Summary> {
+  claim every cell: Cell { result.has(cell) == cells.has(cell) }
+  claim every cell, summary in result {
+    sounding.is_shallowest_in(summary.shallowest, soundings, cell)
+  }
+
+  var summaries = Map<Cell, Summary>()
+  for cell in cells { summaries[cell] = sounding.summarize(soundings, cell) }
+
+  summaries
 }
 
 // Brings the flags of a queued cell up to date, and those of the next few, changing up to `limit`.
