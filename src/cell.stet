@@ -42,6 +42,18 @@ pub spec fn Cell.is_inside(self, outer: Cell) -> Bool {
   Cell { zoom: @zoom - 1, x: @x / 2, y: @y / 2 }.is_inside(outer)
 }
 
+// The cells that hold one position lie inside one another.
+pub proof fn zooms_agree(position: Position, fine: Zoom, coarse: Zoom) {
+  require coarse <= fine
+  claim containing(position, fine).is_inside(containing(position, coarse))
+  decreases fine
+
+  if fine > coarse {
+    prove containing(position, fine).parent() == containing(position, fine - 1) by { cases fine }
+    zooms_agree(position, fine - 1, coarse)
+  }
+}
+
 pub fn Cell.parent(self) -> Cell? {
   if @zoom == 0 { return none }
   Cell { zoom: @zoom - 1, x: @x / 2, y: @y / 2 }

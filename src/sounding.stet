@@ -52,6 +52,9 @@ pub const no_zone = ""
 // Returns the depth below chart datum, or none while the sounding is pending.
 pub fn Sounding.depth(self) -> Depth? {
   claim (result is none) == (@tide is none)
+  claim if result is some(depth) and @tide is some(used) {
+    depth + used.level == @measured.depth + @measured.sensor_depth
+  }
 
   tide.corrected(@measured.depth, @measured.sensor_depth, (try @tide).level)
 }

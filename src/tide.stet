@@ -64,6 +64,8 @@ pub type WaterLevels = store.Table<(Text, Moment), Level>  // by station and tim
 
 // Returns none unless the station has a reading at that time, or close ones on both sides of it.
 pub fn level_at(levels: WaterLevels, station: Str, time: Moment) -> Level? {
+  claim if result is some(level) { is_between_readings(level, levels, station, time) }
+
   earlier = try levels.all().under(station).through((station, time)).reversed().first()
   later = try levels.all().under(station).from((station, time)).first()
   interpolate(
@@ -71,4 +73,22 @@ pub fn level_at(levels: WaterLevels, station: Str, time: Moment) -> Level? {
     Reading { time: later.key().1, level: later.value() },
     time,
   )
+}
+
+// Whether the station has two readings within an hour that enclose both the time and the level.
+pub spec fn is_between_readings(
+  level: Level,
+  levels: WaterLevels,
+  station: Str,
+  time: Moment,
+) -> Bool {
+  any first: Moment {
+    any last: Moment {
+      first <= time <= last
+        and last - first <= 1h
+        and levels.row((station, first)) is some(a)
+        and levels.row((station, last)) is some(b)
+        and min(a, b) <= level <= max(a, b)
+    }
+  }
 }
