@@ -48,10 +48,7 @@ pub proof fn zooms_agree(position: Position, fine: Zoom, coarse: Zoom) {
   claim containing(position, fine).is_inside(containing(position, coarse))
   decreases fine
 
-  if fine > coarse {
-    prove containing(position, fine).parent() == containing(position, fine - 1) by { cases fine }
-    zooms_agree(position, fine - 1, coarse)
-  }
+  if fine > coarse { zooms_agree(position, fine - 1, coarse) }
 }
 
 pub fn Cell.parent(self) -> Cell? {

@@ -40,32 +40,17 @@ pub fn Quadtree.set_finest(edit self, summaries: Map<Cell, Summary>) {
   spec was_exact = @is_exact()
   var stale = Set<Cell>()
   for cell, summary in summaries {
-    invariant every other: Cell {
-      @least(other)
-        == if summaries.get(other) is some(given) and not _rest.has(other) {
-          given.shallowest
-        } else {
-          (old self).least(other)
-        }
-    }
-
     invariant if was_exact {
       every other: Cell { @is_exact_at(other) or stale.has(other) }
     }
-
-    invariant every other in stale { other.zoom < finest_zoom }
 
     @set(cell, summary, edit stale)
   }
 
-  spec with_finest = self
   while not stale.is_empty() {
-    invariant @has_finest_of(with_finest)
     invariant if was_exact {
       every other: Cell { @is_exact_at(other) or stale.has(other) }
     }
-
-    invariant every other in stale { other.zoom < finest_zoom }
 
     stale = @sum_up(stale)
   }
@@ -144,7 +129,6 @@ pub proof fn no_shoal_is_hidden(tree: Quadtree, inner: Cell, outer: Cell) {
 
   if inner.zoom > outer.zoom {
     parent = Cell { zoom: inner.zoom - 1, x: inner.x / 2, y: inner.y / 2 }
-    prove tree.is_exact_at(parent)
     no_shoal_is_hidden(tree, parent, outer)
   }
 }
@@ -182,8 +166,5 @@ proof fn source_is_inside(tree: Quadtree, cell: Cell, outer: Cell) {
   claim tree.least(tree.source(cell)) == tree.least(cell)
   decreases finest_zoom - cell.zoom
 
-  if cell.zoom < finest_zoom {
-    prove tree.is_exact_at(cell)
-    source_is_inside(tree, tree.shown_child(cell), outer)
-  }
+  if cell.zoom < finest_zoom { source_is_inside(tree, tree.shown_child(cell), outer) }
 }

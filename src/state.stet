@@ -73,7 +73,6 @@ pub proof fn every_shoal_shows(state: State, id: Uuid, shoal: Sounding, outer: C
   }
 
   quadtree.no_shoal_is_hidden(state.quadtree, shoal.cell(), outer)
-  prove sounding.depth_in(state.soundings, id, shoal.cell()) == shoal.grid_depth()
 }
 
 // A cell's depth is that of a sounding inside it, which has a tide and hasn't been rejected.

@@ -63,7 +63,6 @@ fn save(edit state: State, changed: [(Uuid, Sounding)], now: Moment) {
 
   var cells = Set<Cell>(), disturbed = Set<Cell>()
   for (id, saved) in changed {
-    invariant every cell in cells { cell.zoom == finest_zoom }
     invariant every other: Uuid {
       state.soundings.row(other) == (old state).soundings.row(other)
         or ((state.soundings.row(other) is some(is_now) and cells.has(is_now.cell()))
