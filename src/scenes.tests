@@ -23,17 +23,20 @@ pub fn new_client(role: Str, name: Str) -> TestClient {
 
 pub const bay_zone = `{"zone":{"south":50,"west":-5,"north":51,"east":-4}}`
 
-// A time of day, such as "12:30", on a day before the scene begins.
-pub fn at(clock: Str) -> Text { "2027-02-20T{clock}:00Z" }
+const recent_date = "2027-02-20"  // A few days before a scene begins.
+
+// `clock` is a time of day, such as "12:30".
+fn at(date: Str, clock: Str) -> Text { "{date}T{clock}:00Z" }
 
 // Posts pairs of a time of day and a level, and returns the status.
-pub fn post_levels(station: TestClient, levels: [(Str, Str)]) -> Int {
-  items = levels.map(((clock, level)) => "\{\"time\":\"{at(clock)}\",\"level\":{level}}")
+pub fn post_levels(station: TestClient, levels: [(Str, Str)], date: Str = recent_date) -> Int {
+  items = levels.map(((clock, level)) => "\{\"time\":\"{at(date, clock)}\",\"level\":{level}}")
   station.post("/water-levels", "\{\"levels\":[{items.join(",")}]}").status()
 }
 
 // A sounding to post. By default it's in the bay.
 pub data Ping {
+  date: Text = recent_date,
   clock: Text = "12:00",
   latitude: Text = "50.5",
   longitude: Text = "-4.5",
@@ -43,22 +46,33 @@ pub data Ping {
 
 pub fn Ping.json(self) -> Text {
   place = "\"latitude\":{@latitude},\"longitude\":{@longitude}"
-  "\{\"time\":\"{at(@clock)}\",{place},\"depth\":{@depth}}"
+  "\{\"time\":\"{at(@date, @clock)}\",{place},\"depth\":{@depth}}"
 }
 
-// Those who work in a bay, whose station has a zone and no water levels yet.
+// Those who work in a bay.
 pub data Bay { hydrographer: TestClient, station: TestClient, boat: TestClient }
 
-pub fn with_bay(scene: fn(Bay)) {
+// The bay's station has no zone and no water levels yet.
+pub fn with_unzoned_bay(scene: fn(Bay)) {
   with_server(() => {
-    hydrographer = new_client("hydrographer", "hana")
-    expect hydrographer.put("/stations/bay", bay_zone).status() == 200
     scene(Bay {
-      hydrographer,
+      hydrographer: new_client("hydrographer", "hana"),
       station: new_client("station", "bay"),
       boat: new_client("boat", "petrel"),
     })
   })
+}
+
+// The bay's station has a zone, and no water levels yet.
+pub fn with_bay(scene: fn(Bay)) {
+  with_unzoned_bay(bay => {
+    bay.set_zone("bay", bay_zone)
+    scene(bay)
+  })
+}
+
+pub fn Bay.set_zone(self, station: Str, zone: Str) {
+  expect @hydrographer.put("/stations/{station}", zone).status() == 200
 }
 
 // Posts a batch, which has the sensor depth of its first ping.

@@ -1,5 +1,5 @@
-import server/scenarios { day, kill, start, wait }
-import ./scenes { Ping, bay_zone, new_client, post_levels, with_bay }
+import server/scenarios { Reply, day, kill, start, wait }
+import ./scenes { Bay, Ping, bay_zone, new_client, post_levels, with_bay, with_unzoned_bay }
 
 test "a pending sounding is corrected days later, and again when its tide is refined"
     with scenarios {
@@ -55,5 +55,105 @@ test "a sweep of several steps outlasts a crash, and misses nothing" with scenar
     for i in 0..step_size + 10 {
       expect bay.look_up(sent.text_at("ids.{i}")).json_at("depth") == "{i}.000"
     }
+  })
+}
+
+// With the bay's levels for its date, this is corrected to 3 m.
+const shoal = Ping { date: "1990-06-01", clock: "12:15", depth: "4", sensor_depth: "0.5" }
+
+fn post_bay_levels(bay: Bay, date: Str) {
+  expect post_levels(bay.station, [("12:00", "1"), ("12:30", "2")], date) == 204
+}
+
+// Waits for the background work, and returns a grid of just the shoal's cell.
+fn settled_grid(bay: Bay) -> Reply {
+  wait(2s)
+  grid = bay.hydrographer.get("/grid?zoom=10&south=50.5&west=-4.5&north=50.51&east=-4.49")
+  expect grid.json_at("is_settled") == "true" and grid.int_at("cells.size") == 1
+  grid
+}
+
+test "a zone that's drawn last corrects an old survey along with a recent one" with scenarios {
+  with_unzoned_bay(bay => {
+    id = bay.sound(shoal)
+    _ = bay.sound(Ping { ..shoal, date: "2026-06-01", depth: "12" })
+    for date in [shoal.date, "2026-06-01"] { post_bay_levels(bay, date) }
+    bay.set_zone("bay", bay_zone)
+
+    grid = settled_grid(bay)
+    expect grid.json_at("cells.0.least_depth") == "3.000" and grid.int_at("cells.0.pending") == 0
+    expect grid.int_at("cells.0.soundings") == 2 and grid.int_at("cells.0.flagged") == 2
+
+    found = bay.look_up(id)
+    expect found.text_at("status") == "in_grid" and found.json_at("depth") == "3.000"
+    expect found.json_at("tide") == `{"station":"bay","level":1.500}`
+    expect found.text_at("flag") == "shallow"
+  })
+}
+
+test "an old sounding in a zone that was drawn later is pending until its levels come"
+    with scenarios {
+  with_unzoned_bay(bay => {
+    id = bay.sound(shoal)
+    bay.set_zone("bay", bay_zone)
+    expect settled_grid(bay).json_at("cells.0.least_depth") == "null"
+    expect bay.look_up(id).text_at("status") == "pending"
+
+    post_bay_levels(bay, shoal.date)
+    expect settled_grid(bay).json_at("cells.0.least_depth") == "3.000"
+    expect bay.look_up(id).json_at("depth") == "3.000"
+  })
+}
+
+test "an old sounding whose zone is redrawn takes its new station's tide" with scenarios {
+  with_bay(bay => {
+    post_bay_levels(bay, shoal.date)
+    id = bay.sound(shoal)
+    bay.set_zone("bay", bay_zone.replace("-4", "-4.9"))
+    bay.set_zone("point", bay_zone.replace("-5", "-4.9"))
+    expect settled_grid(bay).json_at("cells.0.least_depth") == "3.000"
+    expect bay.look_up(id).json_at("depth") == "3.000"
+
+    point = new_client("station", "point")
+    expect post_levels(point, [("12:00", "3"), ("12:30", "3")], shoal.date) == 204
+    expect settled_grid(bay).json_at("cells.0.least_depth") == "1.500"
+    expect bay.look_up(id).json_at("depth") == "1.500"
+    expect bay.look_up(id).json_at("tide") == `{"station":"point","level":3.000}`
+  })
+}
+
+test "a zone takes in a sounding from before 1970, back to the first year" with scenarios {
+  date = each("1850-06-01", "0001-01-01", "0000-01-01")
+  with_unzoned_bay(bay => {
+    id = bay.sound(Ping { ..shoal, date })
+    post_bay_levels(bay, date)
+    bay.set_zone("bay", bay_zone)
+    expect settled_grid(bay).json_at("cells.0.least_depth") == "3.000"
+    expect bay.look_up(id).json_at("depth") == "3.000"
+  })
+}
+
+test "an old sounding that was rejected gets its tide, and stays out of the grid" with scenarios {
+  with_unzoned_bay(bay => {
+    id = bay.sound(shoal)
+    expect bay.rule(id, "reject").status() == 200
+    post_bay_levels(bay, shoal.date)
+    bay.set_zone("bay", bay_zone)
+
+    grid = settled_grid(bay)
+    expect grid.json_at("cells.0.least_depth") == "null" and grid.int_at("cells.0.rejected") == 1
+    found = bay.look_up(id)
+    expect found.text_at("status") == "rejected" and found.json_at("depth") == "3.000"
+  })
+}
+
+test "a zone's sweep of an old survey outlasts a crash, and misses nothing" with scenarios {
+  with_unzoned_bay(bay => {
+    _ = bay.post(List.filled_by(step_size + 10, i => Ping { ..shoal, depth: "{4 + i}" }))
+    post_bay_levels(bay, shoal.date)
+    bay.set_zone("bay", bay_zone)
+    kill()
+    start([])
+    expect settled_grid(bay).int_at("cells.0.soundings") == step_size + 10
   })
 }
