@@ -10,7 +10,8 @@ import ./survey
 import ./tide { Meters }
 
 // The world is small, so that actions meet. It's 4 by 4 finest cells around 0° N, 0° E, where the
-// largest cells meet too. Times are in steps of 20 minutes.
+// largest cells meet too. Times are in steps of 20 minutes, from a start that may be of any age.
+type Age = Duration where it >= 0s
 type Offset = Int where -2 <= it < 2
 type Tick = Int where 0 <= it < 6
 type Choice = Int where 0 <= it < 4
@@ -42,14 +43,20 @@ fn Row.depth(self) -> Int? {
 }
 
 data Model {
+  start: Moment,
   rows: List<Row> = [],
   levels: Map<(Station, Int), Int> = Map(),
-  zones: Zones = Zones {},
+  zones: Zones? = none,
+}
+
+fn Model.station_for(self, ping: Ping) -> Station? {
+  zones = try @zones
+  if ping.y >= zones.top { return none }
+  if ping.x < zones.border { Station.left } else { Station.right }
 }
 
 fn Model.tide_for(self, ping: Ping) -> Int? {
-  if ping.y >= @zones.top { return none }
-  station: Station = if ping.x < @zones.border { :left } else { :right }
+  station = try @station_for(ping)
   ticks = @levels.keys().filter(key => key.0 == station).map(key => key.1)
   before = try ticks.filter(tick => tick <= ping.tick).max()
   after = try ticks.filter(tick => tick >= ping.tick).min()
@@ -79,13 +86,13 @@ fn Model.flag(self, row: Row) -> Flag? {
   none
 }
 
-const start = Moment.from_seconds(1_800_000_000)
+const now = Moment.from_seconds(1_800_000_000)
 
 // These are just inside the south-west corner of the cell at an offset.
 fn longitude(x: Int) -> Degrees { Degrees.units(x * 85_830 + 100) }
 fn latitude(y: Int) -> Degrees { Degrees.units(y * 42_915 + 100) }
 
-fn measurement(ping: Ping) -> Measurement {
+fn measurement(ping: Ping, start: Moment) -> Measurement {
   Measurement {
     boat: "petrel",
     time: start + 20m * ping.tick,
@@ -114,12 +121,10 @@ fn set_zones(edit state: State, edit tx: saved_state.Tx, zones: Zones) {
 
 // Takes one step of each kind of background work, with a small limit so that work is left over.
 fn work(edit state: State) {
-  if state.sweeps.all().keys().last() is some(id) {
-    survey.continue_sweep(edit state, id, start, 2)
-  }
+  if state.sweeps.all().keys().last() is some(id) { survey.continue_sweep(edit state, id, now, 2) }
 
   if state.to_review.all().keys().last() is some(cell) {
-    survey.review_from(edit state, cell, start, 2)
+    survey.review_from(edit state, cell, now, 2)
   }
 }
 
@@ -130,14 +135,14 @@ fn settle(edit state: State) {
 fn act(edit state: State, edit model: Model, edit tx: saved_state.Tx, action: Action) {
   match action {
     :sound(pings) => {
-      ids = survey.add(edit state, pings.map(measurement), start)
+      ids = survey.add(edit state, pings.map(ping => measurement(ping, model.start)), now)
       for i, ping in pings {
         if not model.rows.any(row => row.ping == ping) { model.rows.push(Row { id: ids[i], ping }) }
       }
     }
     :level(station, tick, choice) => {
       survey.set_levels(edit state, edit tx, station.name, [
-        (start + 20m * tick, Meters.units(levels[choice])),
+        (model.start + 20m * tick, Meters.units(levels[choice])),
       ])
       model.levels[(station, tick)] = levels[choice]
     }
@@ -148,12 +153,10 @@ fn act(edit state: State, edit model: Model, edit tx: saved_state.Tx, action: Ac
         verdict,
         reason: "",
         hydrographer: "hana",
-        time: start,
+        time: now,
       })
     }
     :zones(zones) => {
-      // The tide that a sounding keeps depends on the work that was done by then.
-      settle(edit state)
       set_zones(edit state, edit tx, zones)
       model.zones = zones
     }
@@ -168,6 +171,7 @@ fn compare(state: State, model: Model) {
   for row in model.rows {
     expect state.soundings.get(row.id) is some(found)
       and found.grid_depth()?.units == row.depth()
+      and found.tide?.level.units == row.tide
       and found.flag == model.flag(row)
   }
 
@@ -199,17 +203,73 @@ fn compare_cell(state: State, model: Model, cell: Cell, inside: [Row]) {
   expect found.sounded_cells == Set.of(kept.map(row => (row.ping.x, row.ping.y))).size
 }
 
-test "the survey agrees with a plain model" (has_tides: Bool, actions: Actions) {
-  var state = State {}, model = Model {}, tx = saved_state.fake_tx("", start)
-  set_zones(edit state, edit tx, model.zones)
-  if has_tides {
+// What's there before the generated actions begin.
+data Outset { age: Age, has_zones: Bool, has_tides: Bool }
+
+fn begin(outset: Outset, edit tx: saved_state.Tx) -> (State, Model) {
+  var state = State {}, model = Model { start: now - outset.age }
+  if outset.has_zones { act(edit state, edit model, edit tx, :zones(Zones {})) }
+  if outset.has_tides {
     for tick in [0, 3, 5] {
       act(edit state, edit model, edit tx, :level(:right, tick, 0))
     }
   }
 
-  for action in actions { act(edit state, edit model, edit tx, action) }
+  (state, model)
+}
+
+test "the survey agrees with a plain model" (outset: Outset, actions: Actions) {
+  var tx = saved_state.fake_tx("", now)
+  var (state, model) = begin(outset, edit tx)
+  for action in actions {
+    // The tide that a sounding keeps depends on the work that was done by then.
+    if action is :zones(_) { settle(edit state) }
+    act(edit state, edit model, edit tx, action)
+  }
 
   settle(edit state)
   compare(state, model)
+}
+
+// A sounding that its station's levels cover has that tide, and one that was never covered has
+// none.
+fn compare_tides(state: State, model: Model) {
+  for row in model.rows {
+    found = state.soundings.get(row.id) else panic("no sounding is lost")
+    if model.tide_for(row.ping) is some(level) {
+      expect found.tide is some(used)
+        and used.level.units == level
+        and Station.from_name(used.station) == model.station_for(row.ping)
+    }
+
+    if row.tide is none { expect found.tide is none }
+  }
+}
+
+test "soundings of any age get their tides, though zones change while work is waiting" (
+  outset: Outset,
+  actions: Actions,
+) {
+  var tx = saved_state.fake_tx("", now)
+  var (state, model) = begin(outset, edit tx)
+  for action in actions { act(edit state, edit model, edit tx, action) }
+
+  settle(edit state)
+  compare_tides(state, model)
+}
+
+test "setting the zones again, unchanged, corrects whatever earlier sweeps missed" (
+  outset: Outset,
+  actions: Actions,
+) {
+  var tx = saved_state.fake_tx("", now)
+  var (state, model) = begin(outset, edit tx)
+  for action in actions {
+    act(edit state, edit model, edit tx, action)
+    for id in state.sweeps.all().keys() { state.sweeps.remove(id) }
+  }
+
+  set_zones(edit state, edit tx, model.zones else return)
+  settle(edit state)
+  compare_tides(state, model)
 }
