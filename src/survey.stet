@@ -16,6 +16,10 @@ import ./tide { Level, WaterLevels }
 const step_size = 500
 const cells_per_review = 200
 
+// The two ends of a Moment's range, so no sounding's time is outside them.
+const earliest = Moment.epoch() - (1 << 59) * 1us
+const latest = Moment.epoch() + (1 << 59) * 1us
+
 pub fn add_background_work(edit router: http.Router<Text>) {
   router.background(() => {
     jobs.when_due(
@@ -144,9 +148,9 @@ fn with_tide(
 pub fn set_zone(edit state: State, edit tx: Tx, station: Str, zone: Area) {
   state.stations.put(station, Station { zone })
 
-  // Soundings may leave the zone, and those in no zone may enter it.
+  // Soundings may leave the zone, and those in no zone may enter it, whatever their age.
   for affected in [station, no_zone] {
-    start_sweep(edit state, edit tx, affected, tx.now - forever, tx.now + forever)
+    start_sweep(edit state, edit tx, affected, earliest, latest)
   }
 }
 

@@ -58,6 +58,10 @@ test "a sweep of several steps outlasts a crash, and misses nothing" with scenar
   })
 }
 
+// No Moment comes before `earliest`, or after `latest`.
+expect Moment.checked_from_micros(earliest.micros() - 1) is none
+expect Moment.checked_from_micros(latest.micros() + 1) is none
+
 // With the bay's levels for its date, this is corrected to 3 m.
 const shoal = Ping { date: "1990-06-01", clock: "12:15", depth: "4", sensor_depth: "0.5" }
 
