@@ -1,10 +1,7 @@
 # Notes
 
 ## Open questions
-- **Which station's tide applies?** The spec doesn't say. A hydrographer gives each station one box-shaped zone, and its levels apply unchanged throughout it. There are no time or range offsets, and no blending of stations.
-- **Are the numbers the office's own?** The spec gives none. These were chosen: finest cells of about 5 m, at most an hour between water levels, and a flag at 0.5 m plus 2%. The cell size can't change without rebuilding the saved cells.
-- **Should neighbors reach farther in deep water?** They're within one finest cell at any depth, so soundings that are more than about 10 m apart may never flag each other.
-- **What needs another survey?** The service knows no coastline, so land counts as unsurveyed. An open flag or an old survey isn't a reason by itself.
+None.
 
 ## Rules that must always hold
 1. **Zooming out never hides a shoal.** A coarse cell's depth is exactly the shallowest of the cells inside it.
@@ -13,18 +10,24 @@
 4. **An empty cell is never given a depth.** Every depth in a grid is that of a real sounding inside its cell.
 5. **The correction never errs on the deep side.** It's the measured depth, plus the sensor's depth, less the tide, and rounding only makes it shallower.
 6. **No sounding that was acknowledged is lost or altered,** and one that's sent twice counts once.
+7. **A sounding's age makes no difference.** Once the grid is settled, every sounding that lies in a station's zone, at a time that its levels cover, has that station's tide, in whatever order the sounding, the levels and the zone came.
 
 ## Other rules
-- A batch is saved whole or not at all. A number with too many decimal places is refused, not rounded, and so is a time that's over five minutes in the future.
+- A batch is saved whole or not at all. A number with too many decimal places is refused, not rounded, and so is a time that's over five minutes in the future. No time is refused for being old.
 - A water level is within 100 m of chart datum. A measured depth or a sensor's depth is from 0 to 12,000 m.
 - Two soundings are the same if their boat, time, position, depth and sensor depth all are. Sending a rejected one again doesn't bring it back.
 - A second water level for the same time replaces the first, and the soundings around it are corrected again. A level can't be withdrawn.
+- Each station has one box-shaped zone, and its levels apply unchanged throughout it. There are no time or range offsets, and no blending of stations.
 - A station may post levels before it has a zone. Its zone can be redrawn, but not removed.
+- Setting a zone, even unchanged, works out the tide again for the soundings that were in it, and for those that were in no zone.
 - A corrected sounding never goes back to pending. If its zone is redrawn, it keeps its tide until its new station has one for it.
 - A zone or a cell has its south and west edges, and not the other two. Longitude 180 is the same as -180.
+- Finest cells of about 5 m, at most an hour between water levels, and a flag at 0.5 m plus 2% are the office's numbers. The cell size can't change without rebuilding the saved cells.
+- Neighbors reach one finest cell at any depth, so soundings that are more than about 10 m apart may never flag each other.
 - A hydrographer may rule on any sounding, flagged or not, and may rule again. A sounding that has a verdict is never flagged again, even if its tide is revised.
 - A flag comes and goes as the neighbors change, until there's a verdict. Two lone soundings that disagree are both flagged.
 - A verdict of `resurvey` stands until a hydrographer gives another. New soundings don't lift it.
+- The only reasons for another survey are `unsurveyed`, `gaps` and `ordered`, so an open flag or an old survey isn't one. Land counts as unsurveyed.
 - A pending sounding adds nothing to `coverage`, but its place doesn't count as a gap, since it needs a tide and not a boat.
 - `is_settled` is about the whole service, and not just the area asked for.
 - Keys with the same role and name are one caller, so a boat can be given a new key. Revoking a key leaves what it posted.

@@ -50,7 +50,7 @@ Send a key as a bearer token. Its role is `boat`, `station`, `hydrographer` or `
 
 A list has `items` and `next`. Pass `next` as `from` for the following page, and `limit` for up to 1,000 items. An error has an `error` code and a `message`.
 
-**Correction.** A sounding's depth is the measured depth, plus the sensor's depth below the waterline, less the tide. It's negative where the bottom dries. The tide lies on a straight line between the station's levels before and after the sounding, which may be at most an hour apart. Without them, or outside every zone, the sounding is pending.
+**Correction.** A sounding's depth is the measured depth, plus the sensor's depth below the waterline, less the tide. It's negative where the bottom dries. The tide lies on a straight line between the station's levels before and after the sounding, which may be at most an hour apart. Without them, or outside every zone, the sounding is pending. It's corrected when its levels and its zone have both arrived, in either order and however old it is. If saved data has soundings that a zone passed over, set each station's zone again, unchanged, to correct them.
 
 **Flags.** A sounding's neighbors are the others in the grid in its finest cell and the eight around it. It's flagged `shallow` or `deep` when more than half of them differ from it that way by over 0.5 m plus 2% of their depth. A flag doesn't change the grid's depths.
 
@@ -75,7 +75,7 @@ A list has `items` and `next`. Pass `next` as `from` for the following page, and
 - Zones don't overlap, only a station sets its own levels, and only an admin changes keys.
 
 **Only tested:**
-- That a sounding is filed by its position, that its tide is interpolated from the nearest levels, and that late levels and new zones reach every sounding that they should.
+- That a sounding is filed by its position, that its tide is interpolated from the nearest levels, and that late levels and new zones reach every sounding that they should, whatever its age, including any that were passed over before.
 - Flags, counts and coverage. These and the line above are compared with a plain model.
 - Which cells a grid has, its reasons for a survey, and the JSON that carries it.
 - Who may call each route.
