@@ -100,8 +100,16 @@ pub State is saved_state.Stored {
 
   fn rules(before: State, after: State, edit tx: Tx) {
     // A new table won't compile until it's listed here.
-    State { keys, stations, levels, soundings: _, rulings, quadtree: _, sweeps: _, to_review: _ } =
-      after
+    State {
+      keys,
+      stations,
+      levels,
+      soundings: _,
+      rulings: _,
+      quadtree: _,
+      sweeps: _,
+      to_review: _,
+    } = after
 
     by_admin = keys.all_changes(before.keys, (_, _, _) => tx.role == Role.admin.code)
     tx.guard_rule("only an admin issues or revokes a key", by_admin)
@@ -123,8 +131,9 @@ pub State is saved_state.Stored {
       message: "That zone overlaps another station's.",
     )
 
-    tx.guard_rule("a ruling is never changed", rulings.all_old_rows(before.rulings, _ => false))
     guard_soundings(before, after, edit tx)
+    guard_rulings(before, after, edit tx)
+    guard_cells(before, after, edit tx)
 
     // Every route and job has to prove this. The `if` leaves out tests that break rules on purpose.
     if not tx.skips_proof {
@@ -145,15 +154,41 @@ fn guard_soundings(before: State, after: State, edit tx: Tx) {
   })
 
   tx.guard_rule("a sounding stays in the grid until it's rejected", stays_in)
+}
 
-  by_hydrographer = after.soundings.all_changes(before.soundings, (id, was, now) => {
+fn guard_rulings(before: State, after: State, edit tx: Tx) {
+  tx.guard_rule("a ruling is never changed", after.rulings.all_old_rows(before.rulings, _ => false))
+
+  by_hydrographer = after.rulings.all_new_values(
+    before.rulings,
+    it => it.hydrographer,
+    name => {
+      tx.role == Role.hydrographer.code and tx.user_id == Role.hydrographer.caller_id(name)
+    },
+  )
+
+  tx.guard_rule("only a hydrographer rules, and in their own name", by_hydrographer)
+
+  verdicts_recorded = after.soundings.all_changes(before.soundings, (id, was, now) => {
     was?.verdict == now?.verdict
-      or (tx.role == Role.hydrographer.code
-        and after.rulings.count_under(id) > before.rulings.count_under(id))
+      or (after.rulings.count_under(id) > before.rulings.count_under(id)
+        and now?.verdict == after.last_verdict(id))
   })
 
-  tx.guard_rule("a verdict is a hydrographer's, and is on record", by_hydrographer)
+  rulings_applied = after.rulings.all_changes(before.rulings, ((id, number), _, _) => {
+    before.rulings.count_under(id) <= number < after.rulings.count_under(id)
+      and after.soundings.get(id)?.verdict == after.last_verdict(id)
+  })
 
+  tx.guard_rule("a verdict is the last one on record", verdicts_recorded and rulings_applied)
+}
+
+// A sounding's rulings are numbered from 0.
+fn State.last_verdict(self, id: Uuid) -> Verdict? {
+  @rulings.get((id, @rulings.count_under(id) - 1))?.verdict
+}
+
+fn guard_cells(before: State, after: State, edit tx: Tx) {
   in_step = after.soundings.all_changes(before.soundings, (id, _, now) => {
     changed = now else return true
     least = after.quadtree.summary(changed.cell()).shallowest

@@ -28,13 +28,13 @@ fn broken_by(role: Role, make_edit: fn(edit State)) -> Text {
   tx.broken_rule.map(broken => "{broken.text()}") else ""
 }
 
+// The caller in these tests is named "bay", whatever their role.
+fn ruling(verdict: Verdict) -> Ruling {
+  Ruling { verdict, reason: "", hydrographer: "bay", time: noon }
+}
+
 fn rule(edit state: State, verdict: Verdict) {
-  _ = survey.rule(edit state, shoal.id(), Ruling {
-    verdict,
-    reason: "",
-    hydrographer: "hana",
-    time: noon,
-  })
+  _ = survey.rule(edit state, shoal.id(), ruling(verdict))
 }
 
 fn edit_shoal(edit state: State, change: fn(edit Sounding)) {
@@ -68,6 +68,31 @@ test "only a hydrographer's ruling takes a sounding out of the grid" {
     .contains("until it's rejected")
   expect broken_by(:hydrographer, state => state.rulings.remove((shoal.id(), 0)))
     .contains("never changed")
+}
+
+test "a verdict has to be the one that its ruling gives" {
+  (recorded, applied) = (each(Verdict.all), each(Verdict.all))
+  broken = broken_by(:hydrographer, state => {
+    rule(edit state, applied)
+    state.rulings.put((shoal.id(), 1), ruling(recorded))
+  })
+
+  if recorded == applied { expect broken == "" } else { expect broken.contains("on record") }
+}
+
+test "a ruling is about a sounding, and goes right after those before it" {
+  key = each((shoal.id(), -1), (shoal.id(), 2), (uuid.nil, 0))
+  expect broken_by(:hydrographer, state => state.rulings.insert(key, ruling(:accept)))
+    .contains("on record")
+}
+
+test "only a hydrographer rules, and in their own name, even if the verdict stays the same" {
+  expect broken_by(:hydrographer, state => rule(edit state, :accept)) == ""
+  expect broken_by(:boat, state => rule(edit state, :accept)).contains("only a hydrographer")
+
+  forged = Ruling { ..ruling(:accept), hydrographer: "hana" }
+  expect broken_by(:hydrographer, state => { _ = survey.rule(edit state, shoal.id(), forged) })
+    .contains("own name")
 }
 
 test "a sounding and its cell change together" {
