@@ -130,7 +130,7 @@ fn with_tide(
   claim result.measured == old sounding.measured
   claim if old sounding.tide is not none { result.tide is not none }
   claim if result.tide is some(found) and result.tide != old sounding.tide {
-    tide.is_between_readings(found.level, levels, found.station, result.measured.time)
+    tide.is_tide_at(found.level, levels, found.station, result.measured.time)
       and stations.any(
         ((name, station)) => name == found.station
           and station.zone.contains(result.measured.position)

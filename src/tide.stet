@@ -64,31 +64,89 @@ pub type WaterLevels = store.Table<(Text, Moment), Level>  // by station and tim
 
 // Returns none unless the station has a reading at that time, or close ones on both sides of it.
 pub fn level_at(levels: WaterLevels, station: Str, time: Moment) -> Level? {
-  claim if result is some(level) { is_between_readings(level, levels, station, time) }
+  claim (result is not none) == is_covered(levels, station, time)
+  claim if result is some(level) { is_tide_at(level, levels, station, time) }
 
-  earlier = try levels.all().under(station).through((station, time)).reversed().first()
-  later = try levels.all().under(station).from((station, time)).first()
-  interpolate(
-    Reading { time: earlier.key().1, level: earlier.value() },
-    Reading { time: later.key().1, level: later.value() },
-    time,
-  )
+  earlier = try reading_before(levels, station, time)
+  later = try reading_after(levels, station, time)
+  interpolate(earlier, later, time)
 }
 
-// Whether the station has two readings within an hour that enclose both the time and the level.
-pub spec fn is_between_readings(
-  level: Level,
-  levels: WaterLevels,
-  station: Str,
-  time: Moment,
-) -> Bool {
+// These two return a reading at the time itself, if there is one.
+fn reading_before(levels: WaterLevels, station: Str, time: Moment) -> Reading? {
+  claim if result is some(found) {
+    found.time <= time and levels.row((station, found.time)) == found.level
+  }
+
+  claim every other: Moment {
+    if other <= time and levels.row((station, other)) is not none {
+      result is some(found) and other <= found.time
+    }
+  }
+
+  row = try levels.all().under(station).through((station, time)).reversed().first()
+  Reading { time: row.key().1, level: row.value() }
+}
+
+fn reading_after(levels: WaterLevels, station: Str, time: Moment) -> Reading? {
+  claim if result is some(found) {
+    time <= found.time and levels.row((station, found.time)) == found.level
+  }
+
+  claim every other: Moment {
+    if time <= other and levels.row((station, other)) is not none {
+      result is some(found) and found.time <= other
+    }
+  }
+
+  row = try levels.all().under(station).from((station, time)).first()
+  Reading { time: row.key().1, level: row.value() }
+}
+
+// Whether the station has readings on both sides of the time, at most an hour apart.
+pub spec fn is_covered(levels: WaterLevels, station: Str, time: Moment) -> Bool {
   any first: Moment {
     any last: Moment {
       first <= time <= last
         and last - first <= 1h
+        and levels.row((station, first)) is not none
+        and levels.row((station, last)) is not none
+    }
+  }
+}
+
+// Whether the level is on the line between the station's nearest readings on each side of the time,
+// and those are at most an hour apart.
+pub spec fn is_tide_at(level: Level, levels: WaterLevels, station: Str, time: Moment) -> Bool {
+  any first: Moment {
+    any last: Moment {
+      last - first <= 1h
+        and are_nearest(first, last, levels, station, time)
         and levels.row((station, first)) is some(a)
         and levels.row((station, last)) is some(b)
         and min(a, b) <= level <= max(a, b)
+        and if first < last {
+          is_rounded_up_from_line(
+            level,
+            Reading { time: first, level: a },
+            Reading { time: last, level: b },
+            time,
+          )
+        }
+    }
+  }
+}
+
+spec fn are_nearest(
+  first: Moment,
+  last: Moment,
+  levels: WaterLevels,
+  station: Str,
+  time: Moment,
+) -> Bool {
+  first <= time <= last and every other: Moment {
+    if levels.row((station, other)) is not none {
+      (if other <= time { other <= first }) and (if time <= other { last <= other })
     }
   }
 }
