@@ -16,17 +16,26 @@ pub Cell is Ordered
 
 pub fn cells_across(zoom: Zoom) -> Int { 1 << zoom }
 
-// A position on a border belongs to the cell to its north or east, if there is one.
 pub fn containing(position: Position, zoom: Zoom) -> Cell {
-  claim result.zoom == zoom
-  claim is_in_slice(position.meridian().units + 180_000_000_000, 360_000_000_000, result.x, zoom)
-  claim position.latitude == 90
-    or is_in_slice(position.latitude.units + 90_000_000_000, 180_000_000_000, result.y, zoom)
+  claim result.zoom == zoom and result.holds(position)
 
   across = cells_across(zoom)
   x = (position.meridian() + 180).units * across / Degrees(360).units
   y = (position.latitude + 90).units * across / Degrees(180).units
   Cell { zoom, x, y: if position.latitude == 90 { across - 1 } else { y } }
+}
+
+// A position on a border belongs to the cell to its north or east. The North Pole is in the top
+// row, and 180° east in the first column. These numbers are in billionths of a degree.
+pub spec fn Cell.holds(self, position: Position) -> Bool {
+  east = if position.longitude == 180 { 0 } else { position.longitude.units + 180_000_000_000 }
+  north = position.latitude.units + 90_000_000_000
+  is_in_slice(east, 360_000_000_000, @x, @zoom)
+    and if position.latitude == 90 {
+      @y == (1 << @zoom) - 1
+    } else {
+      is_in_slice(north, 180_000_000_000, @y, @zoom)
+    }
 }
 
 // Whether `offset` is in the slice with this index, when `span` is halved `zoom` times.
@@ -49,6 +58,29 @@ pub proof fn zooms_agree(position: Position, fine: Zoom, coarse: Zoom) {
   decreases fine
 
   if fine > coarse { zooms_agree(position, fine - 1, coarse) }
+}
+
+// A cell holds just the positions that are filed in the finest cells inside it.
+pub proof fn filed_by_position(position: Position, outer: Cell) {
+  claim outer.holds(position) == containing(position, finest_zoom).is_inside(outer)
+
+  zooms_agree(position, finest_zoom, outer.zoom)
+  only_one_holds(position, outer, containing(position, outer.zoom))
+  inside_only_one(containing(position, finest_zoom), outer, containing(position, outer.zoom))
+}
+
+// At each zoom, a position is in only one cell.
+pub proof fn only_one_holds(position: Position, a: Cell, b: Cell) {
+  claim if a.zoom == b.zoom and a.holds(position) and b.holds(position) { a == b }
+}
+
+proof fn inside_only_one(inner: Cell, a: Cell, b: Cell) {
+  claim if a.zoom == b.zoom and inner.is_inside(a) and inner.is_inside(b) { a == b }
+  decreases inner.zoom
+
+  if inner.zoom > a.zoom {
+    inside_only_one(Cell { zoom: inner.zoom - 1, x: inner.x / 2, y: inner.y / 2 }, a, b)
+  }
 }
 
 pub fn Cell.parent(self) -> Cell? {

@@ -69,7 +69,19 @@ pub fn Sounding.grid_depth(self) -> Depth? {
   if @is_rejected() { none } else { @depth() }
 }
 
-pub fn Sounding.cell(self) -> Cell { cell.containing(@measured.position, finest_zoom) }
+pub fn Sounding.cell(self) -> Cell {
+  claim result.zoom == finest_zoom and result.holds(@measured.position)
+
+  cell.containing(@measured.position, finest_zoom)
+}
+
+// Whether it should count in the grid, with this depth. This is the rule as a chart maker would
+// check it, from what was measured.
+pub spec fn Sounding.counts_as(self, depth: Depth) -> Bool {
+  @verdict != :reject
+    and @tide is some(used)
+    and depth == @measured.depth + @measured.sensor_depth - used.level
+}
 
 // The soundings that need attention. One may be in more than one group.
 pub type Group = pending | flagged | resurvey | rejected

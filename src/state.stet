@@ -8,7 +8,8 @@ import ./geo { Area }
 import ./quadtree { Quadtree }
 import ./role { KeyRole, Name, Role }
 import ./sounding { Sounding, Soundings, Verdict }
-import ./tide { WaterLevels }
+import ./summary { Shallowest }
+import ./tide { Depth, WaterLevels }
 
 // A credential. Only the hash of its token is kept.
 pub data Key { role: KeyRole, name: Name, hash: Text }
@@ -65,28 +66,77 @@ pub spec fn State.is_grid_exact(self) -> Bool {
 
 pub proof fn new_grid_is_exact() { claim State {}.is_grid_exact() }
 
+// Whether a cell should show `shown`: the shallowest of the soundings that count and were taken in
+// it, or none if there aren't any.
+pub spec fn State.is_least_in(self, shown: Shallowest?, cell: Cell) -> Bool {
+  @was_sounded(shown, cell) and @hides_no_shoal(shown, cell)
+}
+
+spec fn State.was_sounded(self, shown: Shallowest?, cell: Cell) -> Bool {
+  if shown is some(least) {
+    @soundings.row(least.sounding) is some(source)
+      and cell.holds(source.measured.position)
+      and source.counts_as(least.depth)
+  }
+}
+
+spec fn State.hides_no_shoal(self, shown: Shallowest?, cell: Cell) -> Bool {
+  every id: Uuid {
+    every depth: Depth {
+      if @soundings.row(id) is some(shoal)
+          and cell.holds(shoal.measured.position)
+          and shoal.counts_as(depth) {
+        shown is some(least) and least.depth <= depth
+      }
+    }
+  }
+}
+
+// At every zoom, a cell has the depth of the shallowest sounding that was taken in it.
+pub proof fn cell_has_least_depth(state: State, outer: Cell) {
+  require state.is_grid_exact()
+  claim state.is_least_in(state.quadtree.least(outer), outer)
+
+  every_depth_was_sounded(state, outer)
+  prove every id: Uuid {
+    every depth: Depth {
+      if state.soundings.row(id) is some(shoal)
+          and outer.holds(shoal.measured.position)
+          and shoal.counts_as(depth) {
+        state.quadtree.least(outer) is some(least) and least.depth <= depth
+      }
+    }
+  } by {
+    every_shoal_shows(state, id, outer)
+  }
+}
+
 // No cell at any zoom looks deeper than a sounding in it that's corrected and hasn't been rejected.
-pub proof fn every_shoal_shows(state: State, id: Uuid, shoal: Sounding, outer: Cell) {
-  require state.is_grid_exact(), state.soundings.row(id) == shoal, shoal.cell().is_inside(outer)
-  claim if shoal.depth() is some(depth) and shoal.verdict != :reject {
+proof fn every_shoal_shows(state: State, id: Uuid, outer: Cell) {
+  require state.is_grid_exact()
+  claim if state.soundings.row(id) is some(shoal)
+      and outer.holds(shoal.measured.position)
+      and shoal.depth() is some(depth)
+      and shoal.verdict != :reject {
     state.quadtree.least(outer) is some(shown) and shown.depth <= depth
   }
 
-  quadtree.no_shoal_is_hidden(state.quadtree, shoal.cell(), outer)
+  if state.soundings.row(id) is some(shoal) and outer.holds(shoal.measured.position) {
+    cell.filed_by_position(shoal.measured.position, outer)
+    quadtree.no_shoal_is_hidden(state.quadtree, shoal.cell(), outer)
+  }
 }
 
 // A cell's depth is that of a sounding inside it, which has a tide and hasn't been rejected.
-pub proof fn every_depth_was_sounded(state: State, outer: Cell) {
+proof fn every_depth_was_sounded(state: State, outer: Cell) {
   require state.is_grid_exact()
-  claim if state.quadtree.least(outer) is some(shown) {
-    state.soundings.row(shown.sounding) is some(source)
-      and source.cell().is_inside(outer)
-      and source.tide is not none
-      and source.verdict != :reject
-      and source.depth() == shown.depth
-  }
+  claim state.was_sounded(state.quadtree.least(outer), outer)
 
   quadtree.no_depth_is_invented(state.quadtree, outer)
+  if state.quadtree.least(outer) is some(shown)
+      and state.soundings.row(shown.sounding) is some(source) {
+    cell.filed_by_position(source.measured.position, outer)
+  }
 }
 
 pub const database = saved_state.Database<State>.new()
