@@ -121,19 +121,74 @@ pub fn Cell.south(self) -> F64 { F64(@y) * height(@zoom) - 90.0 }
 
 // A block of cells, which may wrap around the 180th meridian.
 pub data Window { south_west: Cell, columns: Int, rows: Int }
+  where 1 <= columns <= cells_across(south_west.zoom)
+    and 1 <= rows <= cells_across(south_west.zoom) - south_west.y
+
+pub spec fn Window.has(self, cell: Cell) -> Bool {
+  Cell { zoom, x, y } = @south_west
+  cell.zoom == zoom
+    and y <= cell.y < y + @rows
+    and (x <= cell.x < x + @columns or cell.x + (1 << zoom) < x + @columns)
+}
+
+pub spec fn Cell.touches(self, area: Area) -> Bool {
+  any position: Position { @holds(position) and area.holds(position) }
+}
 
 // Returns the cells that hold any of the area.
 pub fn window_on(area: Area, zoom: Zoom) -> Window {
+  claim result.south_west
+    == containing(Position { latitude: area.south, longitude: area.west }, zoom)
+  claim every cell: Cell {
+    result.has(cell) == (cell.zoom == zoom and cell.touches(area))
+  }
+
   step = Degrees.units(1)  // The area stops just short of its north and east edges.
   first = containing(Position { latitude: area.south, longitude: area.west }, zoom)
   last = containing(Position { latitude: area.north - step, longitude: area.east - step }, zoom)
   across = cells_across(zoom)
   columns = last.x - first.x + 1 + if area.west > area.east { across } else { 0 }
-  Window { south_west: first, columns: min(columns, across), rows: last.y - first.y + 1 }
+  window = Window { south_west: first, columns: min(columns, across), rows: last.y - first.y + 1 }
+
+  // Each cell shares its own south-west corner with the area, or else a point on the area's edge.
+  prove every cell: Cell {
+    if window.has(cell) { cell.touches(area) }
+  } by {
+    corner = cell.first_position()
+    shared = Position {
+      latitude: if cell.y == first.y { area.south } else { corner.latitude },
+      longitude: if cell.x == first.x { area.west } else { corner.longitude },
+    }
+
+    prove cell.holds(shared)
+    prove area.holds(shared)
+  }
+
+  window
 }
 
-// Lists the rows from south to north, each from west to east.
+spec fn Cell.first_position(self) -> Position {
+  claim @holds(result) and result.latitude < 90 and result.longitude < 180
+
+  Position {
+    latitude: Degrees.units((@y * 180_000_000_000).ceil_div(1 << @zoom) - 90_000_000_000),
+    longitude: Degrees.units((@x * 360_000_000_000).ceil_div(1 << @zoom) - 180_000_000_000),
+  }
+}
+
+// Counts along the rows from south to north, each from west to east.
+pub spec fn Window.index_of(self, cell: Cell) -> Int {
+  Cell { zoom, x, y } = @south_west
+  (cell.y - y) * @columns + cell.x - x + if cell.x < x { 1 << zoom } else { 0 }
+}
+
 pub fn Window.cells(self) -> List<Cell> {
+  claim result.size == @columns * @rows
+  claim every i, cell in result { @has(cell) and @index_of(cell) == i }
+  claim every cell: Cell {
+    if @has(cell) { result.get(@index_of(cell)) == cell }
+  }
+
   Cell { zoom, x, y } = @south_west
   List.filled_by(@columns * @rows, i => {
     Cell { zoom, x: (x + i % @columns) % cells_across(zoom), y: y + i / @columns }

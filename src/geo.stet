@@ -22,7 +22,18 @@ pub data Area { south: Latitude, west: Longitude, north: Latitude, east: Longitu
 pub Area is Json
 
 pub fn Area.contains(self, position: Position) -> Bool {
+  claim result == @holds(position)
+
   @spans_latitude(position.latitude) and @spans_meridian(position.meridian())
+}
+
+// Going east from the west edge, one reaches the position before the east edge.
+pub spec fn Area.holds(self, position: Position) -> Bool {
+  full_turn = 360_000_000_000
+  to_position = (position.longitude.units - @west.units).floor_mod(full_turn)
+  to_edge = @east.units - @west.units + if @east < @west { full_turn } else { 0 }
+  to_position < to_edge
+    and (@south <= position.latitude < @north or (position.latitude == 90 and @north == 90))
 }
 
 pub fn Area.overlaps(self, other: Area) -> Bool {

@@ -8,8 +8,8 @@ import server/verbs { Verbs }
 import ./cell { Cell, Zoom }
 import ./coverage { Share, SurveyReason }
 import ./geo { Area }
-import ./state { database }
-import ./summary { Summary }
+import ./state { State, cell_has_least_depth, database }
+import ./summary { Shallowest, Summary }
 import ./tide { Depth }
 
 pub fn add_routes(edit router: http.Router<Text>) {
@@ -51,7 +51,53 @@ data Grid {
 Grid is Json
 
 fn show(_: SignedIn<Text>, request: Request, wanted: Wanted) -> Grid {
-  window = cell.window_on(wanted.area.value, wanted.zoom)
+  database.read(
+    request,
+    state => grid_of(state, wanted.area.value, wanted.zoom, wanted.min_coverage),
+  )
+}
+
+fn grid_of(state: State, area: Area, zoom: Zoom, min_coverage: Share) -> Grid {
+  spec asked = cell.window_on(area, zoom)
+  claim fails == (asked.columns * asked.rows > 65_536)
+  claim if succeeds {
+    result.zoom == zoom
+      and result.is_settled == state.is_settled()
+      and result.columns == asked.columns
+      and result.rows == asked.rows
+      and result.cells.size == asked.columns * asked.rows
+  }
+
+  // It has each cell that touches the area, in order, and no other.
+  claim if succeeds {
+    every wanted: Cell {
+      if wanted.zoom == zoom and wanted.touches(area) {
+        result.cells.get(asked.index_of(wanted)) is some(sent) and sent.is_at(wanted)
+      }
+    }
+  }
+
+  claim if succeeds {
+    every i, sent in result.cells {
+      any wanted: Cell {
+        wanted.zoom == zoom
+          and wanted.touches(area)
+          and asked.index_of(wanted) == i
+          and sent.is_at(wanted)
+      }
+    }
+  }
+
+  // Each has the depth of the shallowest sounding that was taken in it, or none.
+  claim if succeeds and state.is_grid_exact() {
+    every sent in result.cells {
+      every place: Cell {
+        if place.zoom == zoom and sent.is_at(place) { sent.is_true_to(state, place) }
+      }
+    }
+  }
+
+  window = cell.window_on(area, zoom)
   if window.columns * window.rows > max_cells {
     fail error.bad_request(
       "A grid may have 65,536 cells. Ask for less area, or a lower zoom.",
@@ -59,20 +105,41 @@ fn show(_: SignedIn<Text>, request: Request, wanted: Wanted) -> Grid {
     )
   }
 
-  database.read(request, state => Grid {
-    zoom: wanted.zoom,
+  prove every place: Cell {
+    if state.is_grid_exact() { state.is_least_in(state.quadtree.least(place), place) }
+  } by {
+    cell_has_least_depth(state, place)
+  }
+
+  Grid {
+    zoom,
     columns: window.columns,
     rows: window.rows,
-    cell_width: cell.width(wanted.zoom),
-    cell_height: cell.height(wanted.zoom),
+    cell_width: cell.width(zoom),
+    cell_height: cell.height(zoom),
     is_settled: state.is_settled(),
-    cells: window.cells()
-      .map(shown => view(shown, state.quadtree.summary(shown), wanted.min_coverage)),
-  })
+    cells: window.cells().map(shown => view(shown, state.quadtree.summary(shown), min_coverage)),
+  }
+}
+
+spec fn CellView.is_at(self, cell: Cell) -> Bool { @x == cell.x and @y == cell.y }
+
+spec fn CellView.is_true_to(self, state: State, cell: Cell) -> Bool {
+  match (@least_depth, @shallowest_sounding) {
+    (some(depth), some(sounding)) => state.is_least_in(Shallowest { depth, sounding }, cell)
+    (none, none) => state.is_least_in(none, cell)
+    else => false
+  }
+}
+
+// A chart maker who reads the JSON gets the grid that was made.
+pub proof fn grid_reads_back(grid: Grid) {
+  claim identical(json.try_decode<Grid>(json.encode(grid)), some(grid))
 }
 
 fn view(cell: Cell, summary: Summary, min_coverage: Share) -> CellView {
-  claim result.least_depth == summary.shallowest?.depth
+  claim result.is_at(cell) and result.least_depth == summary.shallowest?.depth
+  claim result.shallowest_sounding == summary.shallowest?.sounding
 
   CellView {
     x: cell.x,
