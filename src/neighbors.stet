@@ -30,6 +30,8 @@ const flags: List<Flag?> = [:shallow, none, :deep]
 // Finds up to `limit` of a cell's soundings whose flag is out of date, and returns them with the
 // right one. It reads no others, however many the cell has.
 pub fn reflagged(soundings: Soundings, cell: Cell, limit: Size) -> List<(Uuid, Sounding)> {
+  claim every (id, changed) in result { is_reflagged(changed, soundings.row(id)) }
+
   medians = medians_around(soundings, cell) else return []
   var found = List<(Uuid, Sounding)>()
   for flag in flags {
@@ -46,6 +48,10 @@ pub fn reflagged(soundings: Soundings, cell: Cell, limit: Size) -> List<(Uuid, S
   }
 
   found
+}
+
+pub spec fn is_reflagged(changed: Sounding, stored: Sounding?) -> Bool {
+  stored is some(was) and changed == Sounding { ..was, flag: changed.flag }
 }
 
 // The depths that one cell has in the grid.

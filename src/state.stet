@@ -10,6 +10,7 @@ import ./role { KeyRole, Name, Role }
 import ./sounding { Sounding, Soundings, Verdict }
 import ./summary { Shallowest }
 import ./tide { Depth, WaterLevels }
+import ./tide_rules
 
 // A credential. Only the hash of its token is kept.
 pub data Key { role: KeyRole, name: Name, hash: Text }
@@ -188,6 +189,9 @@ pub State is saved_state.Stored {
     // Every route and job has to prove this. The `if` leaves out tests that break rules on purpose.
     if not tx.skips_proof {
       proved require if before.is_grid_exact() { after.is_grid_exact() }
+      proved require if tide_rules.misses_no_sounding(before) {
+        tide_rules.misses_no_sounding(after)
+      }
     }
   }
 }

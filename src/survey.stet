@@ -11,6 +11,8 @@ import ./sounding { Measurement, Sounding, Soundings, Tide, no_zone }
 import ./state { Ruling, State, Station, Sweep, database }
 import ./summary { Summary }
 import ./tide { Level, WaterLevels }
+import ./tide_rules { is_awaited, is_looked_after, is_up_to_date, misses_no_sounding, will_reach }
+import ./zone_walk
 
 // How many soundings and cells one change in the background may handle, while other writers wait.
 const step_size = 500
@@ -40,12 +42,16 @@ pub fn add_background_work(edit router: http.Router<Text>) {
 
 // Files the measurements that are new, and returns the ids of all of them.
 pub fn add(edit state: State, measurements: [Measurement], now: Moment) -> List<Uuid> {
+  claim if misses_no_sounding(old state) { misses_no_sounding(state) }
+
   stations = state.stations.all().to_list()
   ids = measurements.map(measured => measured.id())
   var added = List<(Uuid, Sounding)>()
   for i, measured in measurements {
+    invariant every (_, new) in added { is_up_to_date(new, state.stations, state.levels) }
+
     if state.soundings.has(ids[i]) { continue }
-    added.push((ids[i], with_tide(Sounding { measured, zone: no_zone }, stations, state.levels)))
+    added.push((ids[i], with_tide(Sounding { measured, zone: no_zone }, stations, state)))
   }
 
   save(edit state, added, now)
@@ -54,6 +60,8 @@ pub fn add(edit state: State, measurements: [Measurement], now: Moment) -> List<
 
 // Returns the sounding as it now stands, or none if there's no such sounding.
 pub fn rule(edit state: State, id: Uuid, ruling: Ruling) -> Sounding? {
+  claim if misses_no_sounding(old state) { misses_no_sounding(state) }
+
   ruled = Sounding { ..try state.soundings.get(id), flag: none, verdict: ruling.verdict }
   state.rulings.insert((id, state.rulings.count_under(id)), ruling)
   save(edit state, [(id, ruled)], ruling.time)
@@ -64,9 +72,15 @@ pub fn rule(edit state: State, id: Uuid, ruling: Ruling) -> Sounding? {
 // depth in the grid has changed, the cells around it are queued to have their flags reviewed.
 fn save(edit state: State, changed: [(Uuid, Sounding)], now: Moment) {
   claim if (old state).is_grid_exact() { state.is_grid_exact() }
+  claim is_saved(changed, (old state).soundings, state.soundings)
+  claim if misses_no_sounding(old state)
+      and (every (id, saved) in changed { is_looked_after(id, saved, old state) }) {
+    misses_no_sounding(state)
+  }
 
   var cells = Set<Cell>(), disturbed = Set<Cell>()
-  for (id, saved) in changed {
+  for done, (id, saved) in changed {
+    invariant is_saved(changed[..done], (old state).soundings, state.soundings)
     invariant every other: Uuid {
       state.soundings.row(other) == (old state).soundings.row(other)
         or ((state.soundings.row(other) is some(is_now) and cells.has(is_now.cell()))
@@ -88,6 +102,14 @@ fn save(edit state: State, changed: [(Uuid, Sounding)], now: Moment) {
   }
 }
 
+// Each id in `changed` has a row from there, and the other rows are as they were.
+spec fn is_saved(changed: [(Uuid, Sounding)], was: Soundings, now: Soundings) -> Bool {
+  (every (id, _) in changed { now.row(id) is some(saved) and changed.has((id, saved)) })
+    and every id: Uuid {
+      now.row(id) == was.row(id) or (now.row(id) is some(saved) and changed.has((id, saved)))
+    }
+}
+
 fn summaries_of(soundings: Soundings, cells: Set<Cell>) -> Map<Cell, Summary> {
   claim every cell: Cell { result.has(cell) == cells.has(cell) }
   claim every cell, summary in result {
@@ -102,8 +124,12 @@ fn summaries_of(soundings: Soundings, cells: Set<Cell>) -> Map<Cell, Summary> {
 
 // Brings the flags of a queued cell up to date, and those of the next few, changing up to `limit`.
 pub fn review_from(edit state: State, first: Cell, now: Moment, limit: Size) {
+  claim if misses_no_sounding(old state) { misses_no_sounding(state) }
+
   var changed = List<(Uuid, Sounding)>()
   for (cell, since) in state.to_review.all().from(first).limit(cells_per_review).to_list() {
+    invariant every (id, new) in changed { neighbors.is_reflagged(new, state.soundings.row(id)) }
+
     changed.append(neighbors.reflagged(state.soundings, cell, limit - changed.size))
     if changed.size == limit {
       state.to_review.put(cell, next_turn(since, now))  // It may have more.
@@ -111,6 +137,12 @@ pub fn review_from(edit state: State, first: Cell, now: Moment, limit: Size) {
     }
 
     state.to_review.remove(cell)
+  }
+
+  prove every (id, new) in changed {
+    if misses_no_sounding(old state) { is_looked_after(id, new, state) }
+  } by {
+    if state.soundings.row(id) is some(was) { tide_rules.flags_change_nothing(id, was, new, state) }
   }
 
   save(edit state, changed, now)
@@ -122,30 +154,23 @@ fn next_turn(due: Moment, now: Moment) -> Moment { max(due + 1ms, now) }
 // Finds the sounding's zone, and corrects it if that station's levels cover its time. If they
 // don't, it keeps any tide that it has, so that redrawing a zone never takes a depth out of the
 // grid.
-fn with_tide(
-  take sounding: Sounding,
-  stations: [(Text, Station)],
-  levels: WaterLevels,
-) -> Sounding {
-  claim result.measured == old sounding.measured
-  claim if old sounding.tide is not none { result.tide is not none }
-  claim if result.tide is some(found) and result.tide != old sounding.tide {
-    tide.is_tide_at(found.level, levels, found.station, result.measured.time)
-      and stations.any(
-        ((name, station)) => name == found.station
-          and station.zone.contains(result.measured.position)
-      )
-  }
+fn with_tide(take sounding: Sounding, stations: [(Text, Station)], state: State) -> Sounding {
+  proved require stations == state.stations.entries()
+  claim result == Sounding { ..old sounding, zone: result.zone, tide: result.tide }
+  claim is_up_to_date(result, state.stations, state.levels)
+  claim result.tide == old sounding.tide or tide_rules.has_true_tide(result, state)
 
   (name, _) = stations.first_where(
     ((_, station)) => station.zone.contains(sounding.measured.position)
   ) else return Sounding { ..sounding, zone: no_zone }
-  level = tide.level_at(levels, name, sounding.measured.time)
+  level = tide.level_at(state.levels, name, sounding.measured.time)
     else return Sounding { ..sounding, zone: name }
   Sounding { ..sounding, zone: name, tide: Tide { station: name, level } }
 }
 
 pub fn set_zone(edit state: State, edit tx: Tx, station: Str, zone: Area) {
+  claim if misses_no_sounding(old state) { misses_no_sounding(state) }
+
   state.stations.put(station, Station { zone })
 
   // Soundings may leave the zone, and those in no zone may enter it, whatever their age.
@@ -155,42 +180,121 @@ pub fn set_zone(edit state: State, edit tx: Tx, station: Str, zone: Area) {
 }
 
 pub fn set_levels(edit state: State, edit tx: Tx, station: Str, readings: [(Moment, Level)]) {
-  for (time, level) in readings { state.levels.put((station, time), level) }
+  claim if misses_no_sounding(old state) { misses_no_sounding(state) }
+
+  put_levels(edit state.levels, station, readings)
 
   times = readings.map(((time, _)) => time)
   if (times.min(), times.max()) is (some(first), some(last)) {
     start_sweep(edit state, edit tx, station, first - tide.longest_gap, last + tide.longest_gap)
+    prove every id: Uuid {
+      if state.soundings.row(id) is some(found)
+          and is_up_to_date(found, state.stations, (old state).levels) {
+        is_looked_after(id, found, state)
+      }
+    } by {
+      if state.soundings.row(id) is some(found)
+          and not (found.zone == station and first - 1h <= found.measured.time <= last + 1h) {
+        tide_rules.far_levels_change_nothing(
+          (old state).levels,
+          state.levels,
+          found,
+          state.stations,
+        )
+      }
+    }
   }
 }
 
+fn put_levels(edit levels: WaterLevels, station: Str, readings: [(Moment, Level)]) {
+  claim if readings.is_empty() { identical(levels, old levels) }
+  claim every (time, _) in readings {
+    levels.row((station, time)) is some(level) and readings.has((time, level))
+  }
+
+  claim every name: Text {
+    every time: Moment {
+      levels.row((name, time)) == (old levels).row((name, time))
+        or (name == station and readings.any(it => it.0 == time))
+    }
+  }
+
+  for (time, level) in readings { levels.put((station, time), level) }
+}
+
 fn start_sweep(edit state: State, edit tx: Tx, zone: Str, first: Moment, last: Moment) {
-  affected =
-    state.soundings.all_by(it => it.by_zone).from((zone, first)).through((zone, last)).limit(1)
-  if affected.count() == 0 { return }
-  state.sweeps.insert(tx.new_id(), Sweep { zone, next: (first, uuid.nil), last, due: tx.now })
+  claim every id: Uuid {
+    if state.soundings.row(id) is some(found)
+        and (is_awaited(id, found, (old state).sweeps)
+          or (found.zone == zone and first <= found.measured.time <= last)) {
+      is_awaited(id, found, state.sweeps)
+    }
+  }
+
+  next = (first, uuid.nil)
+  if zone_walk.next_soundings(state.soundings, zone, next, last, 1).is_empty() { return }
+  state.sweeps.insert(tx.new_id(), Sweep { zone, next, last, due: tx.now })
 }
 
 // Corrects up to `limit` of a sweep's soundings. It goes by the zones and levels as they are now,
 // so sweeps may overlap and run in any order.
 pub fn continue_sweep(edit state: State, sweep_id: Str, now: Moment, limit: Size) {
+  claim if (old state).is_grid_exact() { state.is_grid_exact() }
+  claim if misses_no_sounding(old state) { misses_no_sounding(state) }
+
   sweep = state.sweeps.get(sweep_id) else panic("a sweep that's due is there")
-  (time, first_id) = sweep.next
-  found = state.soundings
-    .all_by(it => it.by_zone)
-    .from((sweep.zone, time, first_id))
-    .through((sweep.zone, sweep.last))
-    .limit(limit + 1)
-    .to_list()
+  found = zone_walk.next_soundings(state.soundings, sweep.zone, sweep.next, sweep.last, limit + 1)
+  correct(edit state, found.first_items(limit), now)
+
+  spec corrected = state
+  spec begun = sweep
+  if found.get(limit) is some((id, next)) {
+    due = next_turn(sweep.due, now)
+    state.sweeps.put(sweep_id, Sweep { ..sweep, next: (next.measured.time, id), due })
+  } else {
+    state.sweeps.remove(sweep_id)
+  }
+
+  prove every id: Uuid {
+    if state.soundings.row(id) is some(other) and will_reach(begun, id, other) {
+      is_up_to_date(other, state.stations, state.levels)
+        or (state.sweeps.row(sweep_id) is some(rest) and will_reach(rest, id, other))
+    }
+  }
+
+  prove every id: Uuid {
+    if state.soundings.row(id) is some(other) and is_looked_after(id, other, corrected) {
+      is_looked_after(id, other, state)
+    }
+  }
+}
+
+// Gives each of these stored soundings the zone and the tide that it should now have.
+fn correct(edit state: State, stored: [(Uuid, Sounding)], now: Moment) {
+  proved require every (id, found) in stored { state.soundings.row(id) == found }
+  claim if (old state).is_grid_exact() { state.is_grid_exact() }
+  claim if misses_no_sounding(old state) { misses_no_sounding(state) }
+  claim every (id, _) in stored {
+    state.soundings.row(id) is some(found) and is_up_to_date(found, state.stations, state.levels)
+  }
+
+  claim every id: Uuid {
+    state.soundings.row(id) == (old state).soundings.row(id) or stored.any(it => it.0 == id)
+  }
 
   stations = state.stations.all().to_list()
-  changed = found.first_items(limit).filter_map(((id, sounding)) => {
-    corrected = with_tide(sounding, stations, state.levels)
+  changed = stored.filter_map(((id, sounding)) => {
+    corrected = with_tide(sounding, stations, state)
     if corrected == sounding { none } else { (id, corrected) }
   })
 
-  save(edit state, changed, now)
+  prove every (id, new) in changed {
+    is_up_to_date(new, state.stations, state.levels) and stored.any(it => it.0 == id)
+  }
 
-  (id, next) = found.get(limit) else return state.sweeps.remove(sweep_id)
-  due = next_turn(sweep.due, now)
-  state.sweeps.put(sweep_id, Sweep { ..sweep, next: (next.measured.time, id), due })
+  prove every (id, was) in stored {
+    is_up_to_date(was, state.stations, state.levels) or changed.any(it => it.0 == id)
+  }
+
+  save(edit state, changed, now)
 }

@@ -1,0 +1,108 @@
+// Says, for the proofs, which tide each sounding should have. `State.rules` holds every change to
+// it.
+import uuid { Uuid }
+import server/store
+import ./geo { Position }
+import ./sounding { Sounding, no_zone }
+import ./state { State, Station, Sweep, SweepIndexes }
+import ./tide { WaterLevels }
+import ./zone_walk
+
+pub type Stations = store.Table<Text, Station>
+pub type Sweeps = store.Table<Text, Sweep, store.InMemory, SweepIndexes>
+
+// Each sounding has the tide that it should, or a sweep that's still to reach it.
+pub spec fn misses_no_sounding(state: State) -> Bool {
+  every id: Uuid {
+    if state.soundings.row(id) is some(found) { is_looked_after(id, found, state) }
+  }
+}
+
+pub spec fn is_looked_after(id: Uuid, sounding: Sounding, state: State) -> Bool {
+  is_up_to_date(sounding, state.stations, state.levels) or is_awaited(id, sounding, state.sweeps)
+}
+
+// `State.rules` checks this at run time.
+spec fn are_zones_apart(stations: Stations) -> Bool {
+  every a: Text {
+    every b: Text {
+      every position: Position {
+        if is_in_zone(position, a, stations) and is_in_zone(position, b, stations) { a == b }
+      }
+    }
+  }
+}
+
+pub proof fn new_state_misses_no_sounding() { claim misses_no_sounding(State {}) }
+
+// Once the grid is settled, a sounding that lies in a station's zone, at a time that its levels
+// cover, has that station's tide. Its age makes no difference, and nor does what came first.
+pub proof fn settled_soundings_have_their_tides(state: State, id: Uuid, station: Text) {
+  require misses_no_sounding(state), are_zones_apart(state.stations), state.is_settled()
+  claim if state.soundings.row(id) is some(found)
+      and is_in_zone(found.measured.position, station, state.stations)
+      and tide.is_covered(state.levels, station, found.measured.time) {
+    has_tide_of(found, station, state.levels)
+  }
+}
+
+// It's filed under a zone that holds it, if any does, and has any tide that the station has for it.
+pub spec fn is_up_to_date(sounding: Sounding, stations: Stations, levels: WaterLevels) -> Bool {
+  opaque
+
+  position = sounding.measured.position
+  if is_in_zone(position, sounding.zone, stations) {
+    if tide.is_covered(levels, sounding.zone, sounding.measured.time) {
+      has_tide_of(sounding, sounding.zone, levels)
+    }
+  } else {
+    sounding.zone == no_zone and every name: Text { not is_in_zone(position, name, stations) }
+  }
+}
+
+// Its tide comes from the levels of a station whose zone holds it.
+pub spec fn has_true_tide(sounding: Sounding, state: State) -> Bool {
+  is_in_zone(sounding.measured.position, sounding.zone, state.stations)
+    and has_tide_of(sounding, sounding.zone, state.levels)
+}
+
+pub spec fn is_in_zone(position: Position, station: Str, stations: Stations) -> Bool {
+  stations.row(station) is some(found) and found.zone.holds(position)
+}
+
+pub spec fn has_tide_of(sounding: Sounding, station: Str, levels: WaterLevels) -> Bool {
+  sounding.tide is some(used)
+    and used.station == station
+    and tide.is_tide_at(used.level, levels, station, sounding.measured.time)
+}
+
+pub spec fn is_awaited(id: Uuid, sounding: Sounding, sweeps: Sweeps) -> Bool {
+  any key: Text {
+    sweeps.row(key) is some(sweep) and will_reach(sweep, id, sounding)
+  }
+}
+
+pub spec fn will_reach(sweep: Sweep, id: Uuid, sounding: Sounding) -> Bool {
+  zone_walk.is_in_range(id, sounding, sweep.zone, sweep.next, sweep.last)
+}
+
+// Levels that are over an hour from a time make no difference to its tide.
+pub proof fn far_levels_change_nothing(
+  was: WaterLevels,
+  now: WaterLevels,
+  sounding: Sounding,
+  stations: Stations,
+) {
+  require every time: Moment {
+    if sounding.measured.time - time <= 1h and time - sounding.measured.time <= 1h {
+      now.row((sounding.zone, time)) == was.row((sounding.zone, time))
+    }
+  }
+
+  claim if is_up_to_date(sounding, stations, was) { is_up_to_date(sounding, stations, now) }
+}
+
+pub proof fn flags_change_nothing(id: Uuid, was: Sounding, now: Sounding, state: State) {
+  require now == Sounding { ..was, flag: now.flag }
+  claim if is_looked_after(id, was, state) { is_looked_after(id, now, state) }
+}
