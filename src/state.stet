@@ -189,6 +189,7 @@ pub State is saved_state.Stored {
     // Every route and job has to prove this. The `if` leaves out tests that break rules on purpose.
     if not tx.skips_proof {
       proved require if before.is_grid_exact() { after.is_grid_exact() }
+      proved require tide_rules.guesses_no_tide(before.soundings, after)
       proved require if tide_rules.misses_no_sounding(before) {
         tide_rules.misses_no_sounding(after)
       }
@@ -201,17 +202,23 @@ fn guard_soundings(before: State, after: State, edit tx: Tx) {
     was is none or was?.measured == now?.measured
   })
 
-  tx.guard_rule("what a boat measured is never altered or removed", as_measured)
+  kept_as_measured = tx.keeps_rule("what a boat measured is never altered or removed", as_measured)
+  proved require kept_as_measured
 
   stays_in = after.soundings.all_changes(before.soundings, (_, was, now) => {
     was?.grid_depth() is none or now?.grid_depth() is not none or now?.verdict == :reject
   })
 
-  tx.guard_rule("a sounding stays in the grid until it's rejected", stays_in)
+  kept_stays_in = tx.keeps_rule("a sounding stays in the grid until it's rejected", stays_in)
+  proved require kept_stays_in
 }
 
 fn guard_rulings(before: State, after: State, edit tx: Tx) {
-  tx.guard_rule("a ruling is never changed", after.rulings.all_old_rows(before.rulings, _ => false))
+  kept_rulings = tx.keeps_rule(
+    "a ruling is never changed",
+    after.rulings.all_old_rows(before.rulings, _ => false),
+  )
+  proved require kept_rulings
 
   by_hydrographer = after.rulings.all_new_values(
     before.rulings,
@@ -234,7 +241,9 @@ fn guard_rulings(before: State, after: State, edit tx: Tx) {
       and after.soundings.get(id)?.verdict == after.last_verdict(id)
   })
 
-  tx.guard_rule("a verdict is the last one on record", verdicts_recorded and rulings_applied)
+  kept_verdicts =
+    tx.keeps_rule("a verdict is the last one on record", verdicts_recorded and rulings_applied)
+  proved require kept_verdicts
 }
 
 // A sounding's rulings are numbered from 0.

@@ -11,7 +11,9 @@ import ./sounding { Measurement, Sounding, Soundings, Tide, no_zone }
 import ./state { Ruling, State, Station, Sweep, database }
 import ./summary { Summary }
 import ./tide { Level, WaterLevels }
-import ./tide_rules { is_awaited, is_looked_after, is_up_to_date, misses_no_sounding, will_reach }
+import ./tide_rules {
+  has_true_tide, is_awaited, is_looked_after, is_up_to_date, misses_no_sounding, will_reach,
+}
 import ./zone_walk
 
 // How many soundings and cells one change in the background may handle, while other writers wait.
@@ -42,13 +44,35 @@ pub fn add_background_work(edit router: http.Router<Text>) {
 
 // Files the measurements that are new, and returns the ids of all of them.
 pub fn add(edit state: State, measurements: [Measurement], now: Moment) -> List<Uuid> {
+  claim result.size == measurements.size
+  claim every i, id in result {
+    id == measurements[i].id() and state.soundings.row(id) is not none
+  }
+
+  // One that's sent again changes nothing, and the rest are saved as they were measured.
+  claim every id: Uuid {
+    if (old state).soundings.row(id) is some(was) {
+      state.soundings.row(id) == was
+    } else if state.soundings.row(id) is some(new) {
+      is_new(id, new, measurements, result, state)
+    } else {
+      true
+    }
+  }
+
   claim if misses_no_sounding(old state) { misses_no_sounding(state) }
 
   stations = state.stations.all().to_list()
   ids = measurements.map(measured => measured.id())
   var added = List<(Uuid, Sounding)>()
   for i, measured in measurements {
-    invariant every (_, new) in added { is_up_to_date(new, state.stations, state.levels) }
+    invariant every (id, new) in added {
+      state.soundings.row(id) is none and is_new(id, new, measurements, ids, state)
+    }
+
+    invariant every j in 0..i {
+      state.soundings.row(ids[j]) is not none or added.any(it => it.0 == ids[j])
+    }
 
     if state.soundings.has(ids[i]) { continue }
     added.push((ids[i], with_tide(Sounding { measured, zone: no_zone }, stations, state)))
@@ -58,8 +82,20 @@ pub fn add(edit state: State, measurements: [Measurement], now: Moment) -> List<
   ids
 }
 
+spec fn is_new(id: Uuid, new: Sounding, sent: [Measurement], ids: [Uuid], state: State) -> Bool {
+  (any i in 0..sent.size { ids.get(i) == id and sent[i] == new.measured })
+    and new.verdict is none
+    and is_up_to_date(new, state.stations, state.levels)
+    and (new.tide is none or has_true_tide(new, state))
+}
+
 // Returns the sounding as it now stands, or none if there's no such sounding.
 pub fn rule(edit state: State, id: Uuid, ruling: Ruling) -> Sounding? {
+  claim (result is none) == ((old state).soundings.row(id) is none)
+  claim if result is some(ruled) {
+    state.soundings.row(id) == ruled and ruled.verdict == ruling.verdict
+  }
+
   claim if misses_no_sounding(old state) { misses_no_sounding(state) }
 
   ruled = Sounding { ..try state.soundings.get(id), flag: none, verdict: ruling.verdict }
@@ -156,9 +192,8 @@ fn next_turn(due: Moment, now: Moment) -> Moment { max(due + 1ms, now) }
 // grid.
 fn with_tide(take sounding: Sounding, stations: [(Text, Station)], state: State) -> Sounding {
   proved require stations == state.stations.entries()
-  claim result == Sounding { ..old sounding, zone: result.zone, tide: result.tide }
+  claim is_correction(old sounding, result, state)
   claim is_up_to_date(result, state.stations, state.levels)
-  claim result.tide == old sounding.tide or tide_rules.has_true_tide(result, state)
 
   (name, _) = stations.first_where(
     ((_, station)) => station.zone.contains(sounding.measured.position)
@@ -166,6 +201,21 @@ fn with_tide(take sounding: Sounding, stations: [(Text, Station)], state: State)
   level = tide.level_at(state.levels, name, sounding.measured.time)
     else return Sounding { ..sounding, zone: name }
   Sounding { ..sounding, zone: name, tide: Tide { station: name, level } }
+}
+
+// Only its zone and its tide may differ, and a tide that differs is a true one.
+spec fn is_correction(was: Sounding, now: Sounding, state: State) -> Bool {
+  now == Sounding { ..was, zone: now.zone, tide: now.tide }
+    and (now.tide == was.tide or has_true_tide(now, state))
+}
+
+spec fn only_corrects(before: Soundings, state: State) -> Bool {
+  every id: Uuid {
+    match (before.row(id), state.soundings.row(id)) {
+      (some(was), some(now)) => is_correction(was, now, state)
+      (was, now) => was == now
+    }
+  }
 }
 
 pub fn set_zone(edit state: State, edit tx: Tx, station: Str, zone: Area) {
@@ -239,6 +289,7 @@ fn start_sweep(edit state: State, edit tx: Tx, zone: Str, first: Moment, last: M
 // Corrects up to `limit` of a sweep's soundings. It goes by the zones and levels as they are now,
 // so sweeps may overlap and run in any order.
 pub fn continue_sweep(edit state: State, sweep_id: Str, now: Moment, limit: Size) {
+  claim only_corrects((old state).soundings, state)
   claim if (old state).is_grid_exact() { state.is_grid_exact() }
   claim if misses_no_sounding(old state) { misses_no_sounding(state) }
 
@@ -272,6 +323,7 @@ pub fn continue_sweep(edit state: State, sweep_id: Str, now: Moment, limit: Size
 // Gives each of these stored soundings the zone and the tide that it should now have.
 fn correct(edit state: State, stored: [(Uuid, Sounding)], now: Moment) {
   proved require every (id, found) in stored { state.soundings.row(id) == found }
+  claim only_corrects((old state).soundings, state)
   claim if (old state).is_grid_exact() { state.is_grid_exact() }
   claim if misses_no_sounding(old state) { misses_no_sounding(state) }
   claim every (id, _) in stored {
@@ -290,6 +342,10 @@ fn correct(edit state: State, stored: [(Uuid, Sounding)], now: Moment) {
 
   prove every (id, new) in changed {
     is_up_to_date(new, state.stations, state.levels) and stored.any(it => it.0 == id)
+  }
+
+  prove every (id, new) in changed {
+    state.soundings.row(id) is some(was) and is_correction(was, new, state)
   }
 
   prove every (id, was) in stored {

@@ -3,13 +3,23 @@
 import uuid { Uuid }
 import server/store
 import ./geo { Position }
-import ./sounding { Sounding, no_zone }
+import ./sounding { Sounding, Soundings, no_zone }
 import ./state { State, Station, Sweep, SweepIndexes }
 import ./tide { WaterLevels }
 import ./zone_walk
 
 pub type Stations = store.Table<Text, Station>
 pub type Sweeps = store.Table<Text, Sweep, store.InMemory, SweepIndexes>
+
+// A tide that's new or revised is the one that the zones and levels now give. So a sounding that
+// they don't cover stays pending.
+pub spec fn guesses_no_tide(before: Soundings, state: State) -> Bool {
+  every id: Uuid {
+    if state.soundings.row(id) is some(found) and found.tide != before.row(id)?.tide {
+      has_true_tide(found, state)
+    }
+  }
+}
 
 // Each sounding has the tide that it should, or a sweep that's still to reach it.
 pub spec fn misses_no_sounding(state: State) -> Bool {
