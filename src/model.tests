@@ -2,16 +2,48 @@
 // sounding and every cell. The model has no indexes, no tree and no background work.
 import uuid { Uuid }
 import server/saved_state
-import ./cell { Cell }
+import ./cell { Cell, Zoom }
 import ./geo { Area, Degrees, Position }
 import ./sounding { Flag, Measurement, Verdict }
 import ./state { Ruling, State }
 import ./survey
-import ./tide { Meters }
+import ./tide { Level, Meters }
 
-// The world is small, so that actions meet. It's 4 by 4 finest cells around 0° N, 0° E, where the
-// largest cells meet too. Times are in steps of 20 minutes, from a start that may be of any age.
+// A world is small, so that actions meet. It has 4 by 4 finest cells, six times, four depths and
+// four levels. Which ones those are is generated.
+data World { place: Place, age: Age, pace: Pace, sea: Sea }
+
+const across = 1 << 22
+
+// The finest cell at the offset (0, 0). The largest cells meet at the first two.
+table Place  | x: Int     | y: Int {
+  equator    | across / 2 | across / 2
+  date_line  | 0          | across / 4
+  bay        | 2_044_723  | 3_273_887
+  north_pole | 1          | across - 2
+  south_pole | across - 1 | 2
+}
+
+// How long before now the survey began.
 type Age = Duration where it >= 0s
+
+const forty_years = Duration.from_seconds(40 * 365 * 86_400)
+
+table Pace   | times: [Duration; 6] {
+  steady     | [0m, 20m, 40m, 60m, 80m, 100m]
+  borderline | [0m, 1us, 1h, 1h + 1us, 2h, 2h + 1us]
+  resumed    | [0m, 7m, 1h, forty_years, forty_years + 53m, forty_years + 1h]
+}
+
+// In millimeters. Some depths are about as far apart as it takes to flag them, and the last two
+// seas reach the least and the greatest depth that there can be.
+table Sea | depths: [Int; 4]                                 | sensor: Int | levels: [Int; 4] {
+  coastal | [4_000, 9_400, 10_000, 10_700]                   | 250         | [0, 100, 1_000, -333]
+  shore   | [0, 500, 511, 1_020]                             | 250         | [750, 760, 1_270, 0]
+  drying  | [0, 2_451, 2_500, 9_000]                         | 0           | [100_000, 99_999, 2_500, -333]
+  ocean   | [10_000_000, 10_440_501, 10_449_490, 12_000_000] | 12_000_000  | [0, -100_000, 1, -333]
+}
+
 type Offset = Int where -2 <= it < 2
 type Tick = Int where 0 <= it < 6
 type Choice = Int where 0 <= it < 4
@@ -25,27 +57,24 @@ data Ping { x: Offset, y: Offset, tick: Tick, depth: Choice }
 
 type Action =
   | sound(List<Ping>)
-  | level(Station, Tick, Choice)
+  | levels(Station, List<(Tick, Choice)>)
   | rule(u8, Verdict)
   | zones(Zones)
   | work
 
 type Actions = List<Action> where it.size <= 30
 
-// In millimeters.
-const depths = [4_000, 9_400, 10_000, 10_700]
-const levels = [0, 100, 1_000, -333]
-
-data Row { id: Uuid, ping: Ping, tide: Int? = none, verdict: Verdict? = none }
+// `sounded` is the depth below the waterline.
+data Row { id: Uuid, ping: Ping, sounded: Int, tide: Int? = none, verdict: Verdict? = none }
 
 fn Row.depth(self) -> Int? {
-  if @verdict == :reject { none } else { depths[@ping.depth] + 250 - try @tide }
+  if @verdict == :reject { none } else { @sounded - try @tide }
 }
 
 data Model {
-  start: Moment,
+  world: World,
   rows: List<Row> = [],
-  levels: Map<(Station, Int), Int> = Map(),
+  levels: Map<(Station, Int), Int> = Map(),  // by microseconds from the start
   zones: Zones? = none,
 }
 
@@ -57,13 +86,14 @@ fn Model.station_for(self, ping: Ping) -> Station? {
 
 fn Model.tide_for(self, ping: Ping) -> Int? {
   station = try @station_for(ping)
-  ticks = @levels.keys().filter(key => key.0 == station).map(key => key.1)
-  before = try ticks.filter(tick => tick <= ping.tick).max()
-  after = try ticks.filter(tick => tick >= ping.tick).min()
+  taken = @world.pace.times[ping.tick].micros()
+  times = @levels.keys().filter(key => key.0 == station).map(key => key.1)
+  before = try times.filter(time => time <= taken).max()
+  after = try times.filter(time => time >= taken).min()
   (first, second) = (try @levels.get((station, before)), try @levels.get((station, after)))
   if before == after { return first }
-  if after - before > 3 { return none }
-  (first * (after - ping.tick) + second * (ping.tick - before)).ceil_div(after - before)
+  if after - before > 3_600_000_000 { return none }
+  (first * (after - taken) + second * (taken - before)).ceil_div(after - before)
 }
 
 fn Model.correct(edit self) {
@@ -81,42 +111,68 @@ fn Model.flag(self, row: Row) -> Flag? {
         and (it.ping.y - row.ping.y).abs() <= 1
     )
     .filter_map(it => it.depth())
-  if others.count(other => other - depth > 500 + other / 50) * 2 > others.size { return :shallow }
-  if others.count(other => depth - other > 500 + other / 50) * 2 > others.size { return :deep }
+  if others.count(other => other - depth > 500 + other.abs() / 50) * 2 > others.size {
+    return :shallow
+  }
+
+  if others.count(other => depth - other > 500 + other.abs() / 50) * 2 > others.size {
+    return :deep
+  }
+
   none
 }
 
 const now = Moment.from_seconds(1_800_000_000)
 
-// These are just inside the south-west corner of the cell at an offset.
-fn longitude(x: Int) -> Degrees { Degrees.units(x * 85_830 + 100) }
-fn latitude(y: Int) -> Degrees { Degrees.units(y * 42_915 + 100) }
+fn Place.column(self, x: Int) -> Int { (@x + x).floor_mod(across) }
+fn Place.row(self, y: Int) -> Int { @y + y }
 
-fn measurement(ping: Ping, start: Moment) -> Measurement {
-  Measurement {
-    boat: "petrel",
-    time: start + 20m * ping.tick,
-    position: Position { latitude: latitude(ping.y), longitude: longitude(ping.x) },
-    depth: Meters.units(depths[ping.depth]),
-    sensor_depth: 0.25,
+// These are the first position in the cell at an offset.
+fn Place.longitude(self, x: Int) -> Degrees {
+  Degrees.units((@column(x) * 360_000_000_000).ceil_div(across)) - 180
+}
+
+fn Place.latitude(self, y: Int) -> Degrees {
+  Degrees.units((@row(y) * 180_000_000_000).ceil_div(across)) - 90
+}
+
+// From the offset `west` up to `east`, and from the world's first row up to `top`.
+fn Place.area(self, west: Int, east: Int, top: Int) -> Area {
+  Area {
+    south: @latitude(-2),
+    west: @longitude(west),
+    north: @latitude(top),
+    east: if @column(east) == 0 { 180 } else { @longitude(east) },
   }
 }
 
-fn set_zones(edit state: State, edit tx: saved_state.Tx, zones: Zones) {
-  (south, north, border) = (latitude(-2), latitude(zones.top), zones.border)
-  survey.set_zone(edit state, edit tx, "left", Area {
-    south,
-    north,
-    west: -1,
-    east: longitude(border),
-  })
+fn Place.zones(self, zones: Zones) -> [(Station, Area); 2] {
+  [(:left, @area(-2, zones.border, zones.top)), (:right, @area(zones.border, 2, zones.top))]
+}
 
-  survey.set_zone(edit state, edit tx, "right", Area {
-    south,
-    north,
-    west: longitude(border),
-    east: 1,
-  })
+fn World.time(self, tick: Tick) -> Moment {
+  start = now - @pace.times[5] - @age
+  start + @pace.times[tick]
+}
+
+fn World.measurement(self, ping: Ping) -> Measurement {
+  Measurement {
+    boat: "petrel",
+    time: @time(ping.tick),
+    position: Position { latitude: @place.latitude(ping.y), longitude: @place.longitude(ping.x) },
+    depth: Meters.units(@sea.depths[ping.depth]),
+    sensor_depth: Meters.units(@sea.sensor),
+  }
+}
+
+fn World.reading(self, tick: Tick, choice: Choice) -> (Moment, Level) {
+  (@time(tick), Meters.units(@sea.levels[choice]))
+}
+
+fn set_zones(edit state: State, edit tx: saved_state.Tx, place: Place, zones: Zones) {
+  for (station, zone) in place.zones(zones) {
+    survey.set_zone(edit state, edit tx, station.name, zone)
+  }
 }
 
 // Takes one step of each kind of background work, with a small limit so that work is left over.
@@ -133,18 +189,26 @@ fn settle(edit state: State) {
 }
 
 fn act(edit state: State, edit model: Model, edit tx: saved_state.Tx, action: Action) {
+  world = model.world
   match action {
     :sound(pings) => {
-      ids = survey.add(edit state, pings.map(ping => measurement(ping, model.start)), now)
+      ids = survey.add(edit state, pings.map(ping => world.measurement(ping)), now)
       for i, ping in pings {
-        if not model.rows.any(row => row.ping == ping) { model.rows.push(Row { id: ids[i], ping }) }
+        if not model.rows.any(row => row.ping == ping) {
+          model.rows.push(Row {
+            id: ids[i],
+            ping,
+            sounded: world.sea.depths[ping.depth] + world.sea.sensor,
+          })
+        }
       }
     }
-    :level(station, tick, choice) => {
-      survey.set_levels(edit state, edit tx, station.name, [
-        (model.start + 20m * tick, Meters.units(levels[choice])),
-      ])
-      model.levels[(station, tick)] = levels[choice]
+    :levels(station, sent) => {
+      readings = sent.map(((tick, choice)) => world.reading(tick, choice))
+      survey.set_levels(edit state, edit tx, station.name, readings)
+      for (tick, choice) in sent {
+        model.levels[(station, world.pace.times[tick].micros())] = world.sea.levels[choice]
+      }
     }
     :rule(which, verdict) => if not model.rows.is_empty() {
       edit row = model.rows[which % model.rows.size]
@@ -157,7 +221,7 @@ fn act(edit state: State, edit model: Model, edit tx: saved_state.Tx, action: Ac
       })
     }
     :zones(zones) => {
-      set_zones(edit state, edit tx, zones)
+      set_zones(edit state, edit tx, world.place, zones)
       model.zones = zones
     }
     :work => work(edit state)
@@ -176,14 +240,23 @@ fn compare(state: State, model: Model) {
   }
 
   for zoom in [22, 21, 20, 11, 1, 0] {
-    index = List.filled_by(4, i => ((1 << 21) + i - 2) >> (22 - zoom))
-    for x in Set.of(index) {
-      for y in Set.of(index) {
-        inside = model.rows.filter(row => index[row.ping.x + 2] == x and index[row.ping.y + 2] == y)
-        compare_cell(state, model, Cell { zoom, x, y }, inside)
-      }
+    for cell in model.world.place.cells(zoom) {
+      compare_cell(state, model, cell, model.rows_in(cell))
     }
   }
+}
+
+fn Place.cell(self, x: Int, y: Int, zoom: Zoom) -> Cell {
+  Cell { zoom, x: @column(x) >> (22 - zoom), y: @row(y) >> (22 - zoom) }
+}
+
+// The cells that the world touches, in rows from the south-west.
+fn Place.cells(self, zoom: Zoom) -> List<Cell> {
+  Set.of(List.filled_by(16, i => @cell(i % 4 - 2, i / 4 - 2, zoom))).keys()
+}
+
+fn Model.rows_in(self, cell: Cell) -> List<Row> {
+  @rows.filter(row => @world.place.cell(row.ping.x, row.ping.y, cell.zoom) == cell)
 }
 
 fn compare_cell(state: State, model: Model, cell: Cell, inside: [Row]) {
@@ -204,15 +277,13 @@ fn compare_cell(state: State, model: Model, cell: Cell, inside: [Row]) {
 }
 
 // What's there before the generated actions begin.
-data Outset { age: Age, has_zones: Bool, has_tides: Bool }
+data Outset { world: World, has_zones: Bool, has_tides: Bool }
 
 fn begin(outset: Outset, edit tx: saved_state.Tx) -> (State, Model) {
-  var state = State {}, model = Model { start: now - outset.age }
+  var state = State {}, model = Model { world: outset.world }
   if outset.has_zones { act(edit state, edit model, edit tx, :zones(Zones {})) }
   if outset.has_tides {
-    for tick in [0, 3, 5] {
-      act(edit state, edit model, edit tx, :level(:right, tick, 0))
-    }
+    act(edit state, edit model, edit tx, :levels(:right, [(0, 0), (3, 0), (5, 0)]))
   }
 
   (state, model)
@@ -269,7 +340,7 @@ test "setting the zones again, unchanged, corrects whatever earlier sweeps misse
     for id in state.sweeps.all().keys() { state.sweeps.remove(id) }
   }
 
-  set_zones(edit state, edit tx, model.zones else return)
+  set_zones(edit state, edit tx, outset.world.place, model.zones else return)
   settle(edit state)
   compare_tides(state, model)
 }
