@@ -1,9 +1,12 @@
 // Runs generated actions on the survey and on a plain model of the rules, and compares every
 // sounding and every cell. The model has no indexes, no tree and no background work.
+import json { Json }
 import uuid { Uuid }
 import server/saved_state
+import server/scenarios { TestClient, power_loss, start, wait }
 import ./cell { Cell, Zoom }
 import ./geo { Area, Degrees, Position }
+import ./scenes { new_client, with_server }
 import ./sounding { Flag, Measurement, Verdict }
 import ./state { Ruling, State }
 import ./survey
@@ -100,6 +103,29 @@ fn Model.correct(edit self) {
   for i in 0..@rows.size { @rows[i].tide = @tide_for(@rows[i].ping) else @rows[i].tide }
 }
 
+// `ids` are those that an action's soundings were given.
+fn Model.follow(edit self, action: Action, ids: [Uuid]) {
+  World { pace, sea, .. } = @world
+  match action {
+    :sound(pings) => for i, ping in pings {
+      if @rows.any(row => row.ping == ping) { continue }
+      @rows.push(Row { id: ids[i], ping, sounded: sea.depths[ping.depth] + sea.sensor })
+    }
+    :levels(station, sent) => for (tick, choice) in sent {
+      @levels[(station, pace.times[tick].micros())] = sea.levels[choice]
+    }
+    :rule(which, verdict) => if not @rows.is_empty() { @rows[which % @rows.size].verdict = verdict }
+    :zones(zones) => @zones = zones
+    :work => {}
+  }
+
+  @correct()
+}
+
+fn Model.chosen(self, which: u8) -> Uuid? {
+  if @rows.is_empty() { none } else { @rows[which % @rows.size].id }
+}
+
 // A sounding is flagged when more than half of its neighbors are much deeper, or much shallower.
 fn Model.flag(self, row: Row) -> Flag? {
   depth = try row.depth()
@@ -151,8 +177,8 @@ fn Place.zones(self, zones: Zones) -> [(Station, Area); 2] {
 }
 
 fn World.time(self, tick: Tick) -> Moment {
-  start = now - @pace.times[5] - @age
-  start + @pace.times[tick]
+  began = now - @pace.times[5] - @age
+  began + @pace.times[tick]
 }
 
 fn World.measurement(self, ping: Ping) -> Measurement {
@@ -190,44 +216,26 @@ fn settle(edit state: State) {
 
 fn act(edit state: State, edit model: Model, edit tx: saved_state.Tx, action: Action) {
   world = model.world
+  var ids = List<Uuid>()
   match action {
-    :sound(pings) => {
-      ids = survey.add(edit state, pings.map(ping => world.measurement(ping)), now)
-      for i, ping in pings {
-        if not model.rows.any(row => row.ping == ping) {
-          model.rows.push(Row {
-            id: ids[i],
-            ping,
-            sounded: world.sea.depths[ping.depth] + world.sea.sensor,
-          })
-        }
-      }
-    }
+    :sound(pings) => ids = survey.add(edit state, pings.map(ping => world.measurement(ping)), now)
     :levels(station, sent) => {
       readings = sent.map(((tick, choice)) => world.reading(tick, choice))
       survey.set_levels(edit state, edit tx, station.name, readings)
-      for (tick, choice) in sent {
-        model.levels[(station, world.pace.times[tick].micros())] = world.sea.levels[choice]
-      }
     }
-    :rule(which, verdict) => if not model.rows.is_empty() {
-      edit row = model.rows[which % model.rows.size]
-      row.verdict = verdict
-      _ = survey.rule(edit state, row.id, Ruling {
+    :rule(which, verdict) => if model.chosen(which) is some(id) {
+      _ = survey.rule(edit state, id, Ruling {
         verdict,
         reason: "",
         hydrographer: "hana",
         time: now,
       })
     }
-    :zones(zones) => {
-      set_zones(edit state, edit tx, world.place, zones)
-      model.zones = zones
-    }
+    :zones(zones) => set_zones(edit state, edit tx, world.place, zones)
     :work => work(edit state)
   }
 
-  model.correct()
+  model.follow(action, ids)
 }
 
 fn compare(state: State, model: Model) {
@@ -272,20 +280,25 @@ fn compare_cell(state: State, model: Model, cell: Cell, inside: [Row]) {
   expect found.rejected == inside.size - kept.size
   expect found.flagged == inside.count(row => model.flag(row) is not none)
   expect found.to_resurvey == inside.count(row => row.verdict == :resurvey)
-  expect found.covered_cells == Set.of(in_grid.map(row => (row.ping.x, row.ping.y))).size
-  expect found.sounded_cells == Set.of(kept.map(row => (row.ping.x, row.ping.y))).size
+  expect found.covered_cells == cells_with(in_grid)
+  expect found.sounded_cells == cells_with(kept)
 }
+
+fn cells_with(rows: [Row]) -> Int { Set.of(rows.map(row => (row.ping.x, row.ping.y))).size }
 
 // What's there before the generated actions begin.
 data Outset { world: World, has_zones: Bool, has_tides: Bool }
 
+fn Outset.actions(self) -> List<Action> {
+  var actions = List<Action>()
+  if @has_zones { actions.push(:zones(Zones {})) }
+  if @has_tides { actions.push(:levels(:right, [(0, 0), (3, 0), (5, 0)])) }
+  actions
+}
+
 fn begin(outset: Outset, edit tx: saved_state.Tx) -> (State, Model) {
   var state = State {}, model = Model { world: outset.world }
-  if outset.has_zones { act(edit state, edit model, edit tx, :zones(Zones {})) }
-  if outset.has_tides {
-    act(edit state, edit model, edit tx, :levels(:right, [(0, 0), (3, 0), (5, 0)]))
-  }
-
+  for action in outset.actions() { act(edit state, edit model, edit tx, action) }
   (state, model)
 }
 
@@ -343,4 +356,146 @@ test "setting the zones again, unchanged, corrects whatever earlier sweeps misse
   set_zones(edit state, edit tx, outset.world.place, model.zones else return)
   settle(edit state)
   compare_tides(state, model)
+}
+
+// The rest sends the same actions to the whole server, and reads what a chart maker is sent.
+data Callers { hydrographer: TestClient, boat: TestClient, left: TestClient, right: TestClient }
+
+data SentSounding is Json { time: Moment, latitude: Degrees, longitude: Degrees, depth: Meters }
+data SentSoundings is Json { sensor_depth: Meters, soundings: List<SentSounding> }
+data Receipt is Json { ids: List<Uuid> }
+data SentLevel is Json { time: Moment, level: Meters }
+data SentLevels is Json { levels: List<SentLevel> }
+data SentZone is Json { zone: Area }
+
+fn Callers.send(self, edit model: Model, action: Action) {
+  world = model.world
+  var ids = List<Uuid>()
+  match action {
+    :sound([]) | :levels(_, []) => {}  // The routes refuse an empty batch.
+    :sound(pings) => ids = @post_soundings(world, pings)
+    :levels(station, sent) => {
+      levels = sent.map(((tick, choice)) => {
+        (time, level) = world.reading(tick, choice)
+        SentLevel { time, level }
+      })
+
+      client = if station == :left { @left } else { @right }
+      expect client.post("/water-levels", json.encode(SentLevels { levels })).status() == 204
+    }
+    :rule(which, verdict) => if model.chosen(which) is some(id) {
+      body = json.object().put("verdict", verdict.name).finish()
+      expect @hydrographer.post("/soundings/{id}/rulings", body).status() == 200
+    }
+    :zones(zones) => @put_zones(model, zones)
+    :work => {
+      power_loss()  // The work has to go on by itself.
+      start([])
+    }
+  }
+
+  model.follow(action, ids)
+}
+
+fn Callers.post_soundings(self, world: World, pings: [Ping]) -> List<Uuid> {
+  soundings = pings.map(ping => {
+    Measurement { time, position, depth, .. } = world.measurement(ping)
+    SentSounding { time, latitude: position.latitude, longitude: position.longitude, depth }
+  })
+
+  body = json.encode(SentSoundings { sensor_depth: Meters.units(world.sea.sensor), soundings })
+  json.decode<Receipt>(@boat.post("/soundings", body).body).ids
+}
+
+fn Callers.put_zones(self, model: Model, zones: Zones) {
+  wait(5s)  // The tide that a sounding keeps depends on the work that was done by then.
+
+  // The zone that shrinks goes first, or they'd overlap.
+  var drawn = model.world.place.zones(zones)
+  if zones.border > (model.zones?.border else 0) { drawn.reverse() }
+  for (station, zone) in drawn {
+    body = json.encode(SentZone { zone })
+    expect @hydrographer.put("/stations/{station.name}", body).status() == 200
+  }
+}
+
+data ShownCell {
+  x: Int,
+  y: Int,
+  south: F64,
+  west: F64,
+  least_depth: Meters?,
+  shallowest_sounding: Uuid?,
+  coverage: F64,
+  needs_survey: List<Text>,
+  soundings: Int,
+  pending: Int,
+  flagged: Int,
+  rejected: Int,
+}
+
+data ShownGrid is Json {
+  cell_width: F64,
+  cell_height: F64,
+  is_settled: Bool,
+  cells: List<ShownCell>,
+}
+
+fn compare_grid(reader: TestClient, model: Model, zoom: Zoom) {
+  place = model.world.place
+  north = if place == :north_pole { Degrees(90) } else { place.latitude(2) - 0.000000001 }
+  east = place.longitude(1) + 0.000000001
+  area = "south={place.latitude(-2)}&west={place.longitude(-2)}&north={north}&east={east}"
+  grid = json.decode<ShownGrid>(reader.get("/grid?zoom={zoom}&{area}&min_coverage=0.5").body)
+
+  expect grid.is_settled
+  expect grid.cell_width * F64(1 << zoom) == 360.0 and grid.cell_height * F64(1 << zoom) == 180.0
+  expect grid.cells.map(shown => Cell { zoom, x: shown.x, y: shown.y }) == place.cells(zoom)
+  for shown in grid.cells {
+    expect (shown.west + 180.0) / grid.cell_width == F64(shown.x)
+    expect (shown.south + 90.0) / grid.cell_height == F64(shown.y)
+    compare_shown(shown, model, Cell { zoom, x: shown.x, y: shown.y })
+  }
+}
+
+fn compare_shown(shown: ShownCell, model: Model, cell: Cell) {
+  inside = model.rows_in(cell)
+  in_grid = inside.filter(row => row.depth() is not none)
+  kept = inside.filter(row => row.verdict != :reject)
+  expect shown.least_depth?.units == in_grid.filter_map(row => row.depth()).min()
+  expect in_grid.first_where(row => row.id == shown.shallowest_sounding)?.depth()
+    == shown.least_depth?.units
+  expect shown.soundings == in_grid.size and shown.pending == kept.size - in_grid.size
+  expect shown.rejected == inside.size - kept.size
+  expect shown.flagged == inside.count(row => model.flag(row) is not none)
+
+  finest_cells = 1 << (2 * (22 - cell.zoom))
+  expect shown.coverage * F64(finest_cells) == F64(cells_with(in_grid))
+
+  var reasons = List<Text>()
+  if kept.is_empty() { reasons.push("unsurveyed") }
+  if 0 < cells_with(kept) * 2 < finest_cells { reasons.push("gaps") }
+  if inside.any(row => row.verdict == :resurvey) { reasons.push("ordered") }
+  expect shown.needs_survey == reasons
+}
+
+test "a chart maker is sent the model's grid, whenever the power fails" (
+  outset: Outset,
+  actions: Actions,
+) with scenarios {
+  with_server(() => {
+    callers = Callers {
+      hydrographer: new_client("hydrographer", "hana"),
+      boat: new_client("boat", "petrel"),
+      left: new_client("station", "left"),
+      right: new_client("station", "right"),
+    }
+
+    var model = Model { world: outset.world }
+    for action in outset.actions() + actions { callers.send(edit model, action) }
+
+    wait(5s)
+    chart_maker = new_client("chart_maker", "cato")
+    for zoom in [22, 21, 20, 11, 1, 0] { compare_grid(chart_maker, model, zoom) }
+  })
 }
