@@ -58,6 +58,22 @@ test "a sweep of several steps outlasts a crash, and misses nothing" with scenar
   })
 }
 
+test "a late level reaches a sounding that's just under an hour before or after it" with scenarios {
+  (first, late, time) =
+    each(("12:00", "13:00", "12:00:00.000001"), ("13:00", "12:00", "12:59:59.999999"))
+  with_bay(bay => {
+    expect post_levels(bay.station, [(first, "1")]) == 204
+    sent = Ping {}.json().replace("12:00:00", time)
+    id = bay.boat.post("/soundings", "\{\"sensor_depth\":0,\"soundings\":[{sent}]}")
+      .text_at("ids.0")
+    expect bay.look_up(id).text_at("status") == "pending"
+
+    expect post_levels(bay.station, [(late, "1")]) == 204
+    wait(2s)
+    expect bay.look_up(id).json_at("depth") == "9.000"
+  })
+}
+
 // No Moment comes before `earliest`, or after `latest`.
 expect Moment.checked_from_micros(earliest.micros() - 1) is none
 expect Moment.checked_from_micros(latest.micros() + 1) is none
