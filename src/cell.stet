@@ -65,7 +65,6 @@ pub proof fn filed_by_position(position: Position, outer: Cell) {
   claim outer.holds(position) == containing(position, finest_zoom).is_inside(outer)
 
   zooms_agree(position, finest_zoom, outer.zoom)
-  only_one_holds(position, outer, containing(position, outer.zoom))
   inside_only_one(containing(position, finest_zoom), outer, containing(position, outer.zoom))
 }
 
@@ -160,8 +159,7 @@ pub fn window_on(area: Area, zoom: Zoom) -> Window {
       longitude: if cell.x == first.x { area.west } else { corner.longitude },
     }
 
-    prove cell.holds(shared)
-    prove area.holds(shared)
+    prove cell.holds(shared) and area.holds(shared)  // That's what it is to touch it.
   }
 
   window

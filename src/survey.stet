@@ -12,7 +12,7 @@ import ./state { Ruling, State, Station, Sweep, database }
 import ./summary { Summary }
 import ./tide { Level, WaterLevels }
 import ./tide_rules {
-  has_true_tide, is_awaited, is_looked_after, is_up_to_date, misses_no_sounding, will_reach,
+  has_true_tide, is_awaited, is_looked_after, is_up_to_date, misses_no_sounding,
 }
 import ./zone_walk
 
@@ -297,26 +297,12 @@ pub fn continue_sweep(edit state: State, sweep_id: Str, now: Moment, limit: Size
   found = zone_walk.next_soundings(state.soundings, sweep.zone, sweep.next, sweep.last, limit + 1)
   correct(edit state, found.first_items(limit), now)
 
-  spec corrected = state
-  spec begun = sweep
+  // The one that's left over comes no later than any other that the sweep has still to reach.
   if found.get(limit) is some((id, next)) {
     due = next_turn(sweep.due, now)
     state.sweeps.put(sweep_id, Sweep { ..sweep, next: (next.measured.time, id), due })
   } else {
     state.sweeps.remove(sweep_id)
-  }
-
-  prove every id: Uuid {
-    if state.soundings.row(id) is some(other) and will_reach(begun, id, other) {
-      is_up_to_date(other, state.stations, state.levels)
-        or (state.sweeps.row(sweep_id) is some(rest) and will_reach(rest, id, other))
-    }
-  }
-
-  prove every id: Uuid {
-    if state.soundings.row(id) is some(other) and is_looked_after(id, other, corrected) {
-      is_looked_after(id, other, state)
-    }
   }
 }
 

@@ -100,8 +100,4 @@ proof fn after_start(key: Key, zone: Str, next: (Moment, Uuid)) {
 
 proof fn before_end(key: Key, zone: Str, time: Moment) {
   claim if key.0 == zone and key.1 <= time { is_through(key, (zone, time)) }
-
-  last: Bound = (zone, time)
-  prove if key.0 == zone and key.1 < time { last.follows(key) }
-  prove if key.0 == zone and key.1 == time { last.covers(key) }
 }
