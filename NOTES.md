@@ -11,6 +11,7 @@ None.
 5. **The correction never errs on the deep side.** It's the measured depth, plus the sensor's depth, less the tide, and rounding only makes it shallower.
 6. **No sounding that was acknowledged is lost or altered,** and one that's sent twice counts once.
 7. **A sounding's age makes no difference.** Once the grid is settled, every sounding that lies in a station's zone, at a time that its levels cover, has that station's tide, in whatever order the sounding, the levels and the zone came.
+8. **A verdict is a hydrographer's, and is on record.** A sounding's verdict is that of its last ruling, which names the hydrographer who made it. No ruling is changed or removed.
 
 ## Other rules
 - A batch is saved whole or not at all. A number with too many decimal places is refused, not rounded, and so is a time that's over five minutes in the future. No time is refused for being old.

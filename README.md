@@ -63,20 +63,37 @@ A list has `items` and `next`. Pass `next` as `from` for the following page, and
 
 ## How sure it is
 
-**Proved,** taking the store library's word for what its tables do:
-- After every change, by any route or job, a cell's stored depth at any zoom is exactly that of the shallowest sounding inside it that has a tide and isn't rejected. If it has no such sounding, it has no depth. Flags make no difference to that.
-- The cell that's worked out for a position is the one that it lies in, and its cells at different zooms lie inside one another. The North Pole's cell is only tested.
-- A corrected depth is the measured depth, plus the sensor's, less the tide. Interpolating between two levels rounds the tide up, by less than a millimeter, so rounding never adds depth.
-- The function that finds a sounding's tide takes it only from a station whose zone holds the sounding, between two of its levels that are at most an hour apart and enclose the sounding's time.
+**Proved,** taking the store library's word for what its tables do. The numbers are those of the rules in NOTES.md.
+
+*What a chart maker is sent* (rules 1, 2, 4 and 5):
+- A grid has just the cells that touch the area, each once, in rows from the south-west. For a valid area and zoom, the function that makes it fails only if that's over 65,536 cells.
+- Each cell's `least_depth` is exactly that of the shallowest sounding that was taken in it, has a tide and isn't rejected, and `shallowest_sounding` is that one. If there's no such sounding, both are null. That holds at every zoom and after every change, settled or not, and flags make no difference.
+- That depth is the measured depth, plus the sensor's, less the tide.
+- The grid's JSON reads back as the same grid.
+
+*Tides* (rules 3, 5 and 7), for every route and job:
+- A sounding is only ever given a tide by a station whose zone holds it. The tide is on the line between that station's nearest levels before and after it, which are at most an hour apart. It's rounded up by less than a millimeter, so rounding never adds depth. Until there's such a tide, the sounding is pending.
+- When a grid says `is_settled`, every sounding that's in a station's zone, at a time that its levels cover, has the tide that those levels now give. Its age makes no difference, and nor does the order in which it, the levels and the zone came. This relies on zones not overlapping, which is checked at run time.
+
+*Soundings and rulings* (rules 2, 6 and 8):
+- No change alters or removes what a boat measured, or a ruling, and a sounding leaves the grid only by being rejected.
+- A verdict changes only with a new ruling, and is then that of the last one.
+- The function that files a batch leaves a sounding under each measurement's id. It saves a new one as it was measured, and changes none that's already there.
+
+**Where the proofs stop:**
+- They begin once a request has been read, and end at the grid that a handler returns. Handlers' passing on what was sent is only tested.
+- They show that a new server is right, and that each change keeps it so. Nothing checks data that was saved earlier, so soundings that an older version's zone passed over still need the zone set again.
+- They don't show that the background work finishes, so that `is_settled` becomes true.
+- They take a sounding's id as given. That it differs whenever a measurement does is only tested, and rests on SHA-256.
 
 **Checked at run time,** on every change, which is refused if it breaks one of these:
-- A sounding leaves the grid only by being rejected, and a verdict changes only with a hydrographer's recorded ruling.
-- What a boat measured is never altered or removed, and nor is a ruling.
+- Only a hydrographer adds a ruling, and only in their own name.
 - Zones don't overlap, only a station sets its own levels, and only an admin changes keys.
+- The first two points under *Soundings and rulings*, as well as being proved.
 
 **Only tested:**
-- That a sounding is filed by its position, that its tide is interpolated from the nearest levels, and that late levels and new zones reach every sounding that they should, whatever its age, including any that were passed over before.
-- Flags, counts and coverage. These and the line above are compared with a plain model.
-- Which cells a grid has, its reasons for a survey, and the JSON that carries it.
-- Who may call each route.
-- That acknowledged soundings and unfinished work survive crashes, power losses and disk faults, and that a repeat counts once.
+- Flags, counts, coverage, reasons for a survey, and a cell's `south`, `west` and size.
+- That the work finishes, and that setting a zone again corrects soundings that were passed over.
+- Those two lines and the grid's depths are compared with a plain model: at the equator, the date line and the poles, from drying banks to the deepest ocean, and with times from a microsecond to forty years apart. Its grids are also compared with those that the whole server sends.
+- Who may call each route, and the replies other than grids.
+- That acknowledged soundings and unfinished work survive crashes, power losses and disk faults.
