@@ -1,4 +1,6 @@
+import server/saved_state
 import server/scenarios { Reply, day, kill, start, wait }
+import ./geo { Degrees, Position }
 import ./scenes { Bay, Ping, bay_zone, new_client, post_levels, with_bay, with_unzoned_bay }
 
 test "a pending sounding is corrected days later, and again when its tide is refined"
@@ -176,4 +178,60 @@ test "a zone's sweep of an old survey outlasts a crash, and misses nothing" with
     start([])
     expect settled_grid(bay).int_at("cells.0.soundings") == step_size + 10
   })
+}
+
+const hundred_days = List.filled_by(100, i => Moment.from_seconds(1_700_000_000) + day * i)
+
+fn box(west: Int) -> Area {
+  Area { south: 50, west: Degrees(west), north: 51, east: Degrees(west + 1) }
+}
+
+// Does the waiting work a sounding at a time, and returns how many it went through.
+fn soundings_swept(edit state: State) -> Int {
+  var swept = 0
+  while state.sweeps.all().keys().first() is some(id) {
+    continue_sweep(edit state, id, Moment.epoch(), 1)
+    swept += 1
+  }
+
+  swept
+}
+
+// A sounding a day in the bay, which has no zone yet.
+fn daily_survey() -> State {
+  var state = State {}
+  position = Position { latitude: 50.5, longitude: -4.5 }
+  measurements = hundred_days.map(time => {
+    Measurement { boat: "petrel", time, position, depth: 10, sensor_depth: 0 }
+  })
+
+  _ = add(edit state, measurements, Moment.epoch())
+  state
+}
+
+test "many zones that are drawn together go through the soundings in no zone once" {
+  var state = daily_survey(), tx = saved_state.fake_tx("", Moment.epoch())
+  for west in 0..20 { set_zone(edit state, edit tx, "s{west}", box(west)) }
+
+  expect soundings_swept(edit state) == 100
+}
+
+test "levels that are far apart in one batch leave the soundings between them alone" {
+  var state = daily_survey(), tx = saved_state.fake_tx("", Moment.epoch())
+  set_zone(edit state, edit tx, "bay", box(-5))
+  _ = soundings_swept(edit state)
+
+  set_levels(edit state, edit tx, "bay", [(hundred_days[0], 1), (hundred_days[99], 1)])
+  expect soundings_swept(edit state) == 2
+}
+
+test "levels that are sent again, unchanged, make no more work" {
+  var state = daily_survey(), tx = saved_state.fake_tx("", Moment.epoch())
+  set_zone(edit state, edit tx, "bay", box(-5))
+  readings: List<(Moment, Level)> = hundred_days.map(time => (time, 1))
+  set_levels(edit state, edit tx, "bay", readings)
+  _ = soundings_swept(edit state)
+
+  set_levels(edit state, edit tx, "bay", readings)
+  expect soundings_swept(edit state) == 0
 }
