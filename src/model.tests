@@ -7,10 +7,11 @@ import server/scenarios { TestClient, power_loss, start, wait }
 import ./cell { Cell, Zoom }
 import ./geo { Area, Degrees, Position }
 import ./scenes { new_client, with_server }
-import ./sounding { Flag, Measurement, Verdict }
+import ./sounding { Flag, Measurement, Sounding, Verdict }
 import ./state { Ruling, State }
 import ./survey
 import ./tide { Level, Meters }
+import ./zone_walk
 
 // A world is small, so that actions meet. It has 4 by 4 finest cells, six times, four depths and
 // four levels. Which ones those are is generated.
@@ -356,6 +357,42 @@ test "setting the zones again, unchanged, corrects whatever earlier sweeps misse
   set_zones(edit state, edit tx, outset.world.place, model.zones else return)
   settle(edit state)
   compare_tides(state, model)
+}
+
+// The soundings that the sweeps have still to go through, once for each sweep.
+fn waiting(state: State) -> List<Uuid> {
+  state.sweeps.all().values().flat_map(sweep => {
+    zone_walk.next_soundings(state.soundings, sweep.zone, sweep.next, sweep.last, 1_000_000)
+      .map(((id, _)) => id)
+  })
+}
+
+// Whether a level that's new or revised is near enough to change the sounding's tide.
+fn is_near_new_level(sounding: Sounding, before: State, after: State) -> Bool {
+  after.levels.all().to_list().any((((station, time), level)) => {
+    station == sounding.zone
+      and before.levels.get((station, time)) != level
+      and time - 1h <= sounding.measured.time <= time + 1h
+  })
+}
+
+test "no sounding waits twice, or for levels that can't change its tide" (
+  outset: Outset,
+  actions: Actions,
+) {
+  var tx = saved_state.fake_tx("", now)
+  var (state, model) = begin(outset, edit tx)
+  for action in actions {
+    before = copy state
+    act(edit state, edit model, edit tx, action)
+
+    (was_waiting, is_waiting) = (waiting(before), waiting(state))
+    expect Set.of(is_waiting).size == is_waiting.size
+    if action is not :levels(_, _) { continue }
+    for id in is_waiting.filter(id => not was_waiting.has(id)) {
+      expect state.soundings.get(id) is some(found) and is_near_new_level(found, before, state)
+    }
+  }
 }
 
 // The rest sends the same actions to the whole server, and reads what a chart maker is sent.
