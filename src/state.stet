@@ -28,10 +28,13 @@ pub data Ruling { verdict: Verdict, reason: Reason, hydrographer: Text, time: Mo
 
 // Work that's left to do: correcting a zone's soundings again, from `next` through the time `last`.
 pub data Sweep { zone: Text, next: (Moment, Uuid), last: Moment, due: Moment }
-pub data SweepIndexes { due: store.Due }
+pub data SweepIndexes { due: store.Due, by_end: store.Index<(Text, Moment)> }
 
 pub SweepIndexes is store.Indexes<Text, Sweep> {
-  fn add_keys(edit self, _id: Text, sweep: Sweep) { @due.add(sweep.due) }
+  fn add_keys(edit self, _id: Text, sweep: Sweep) {
+    @due.add(sweep.due)
+    @by_end.add((sweep.zone, sweep.last))
+  }
 }
 
 pub data ReviewIndexes { due: store.Due }

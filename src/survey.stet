@@ -10,9 +10,9 @@ import ./neighbors
 import ./sounding { Measurement, Sounding, Soundings, Tide, no_zone }
 import ./state { Ruling, State, Station, Sweep, database }
 import ./summary { Summary }
-import ./tide { Level, WaterLevels }
+import ./tide { Level }
 import ./tide_rules {
-  has_true_tide, is_awaited, is_looked_after, is_up_to_date, misses_no_sounding,
+  Sweeps, has_true_tide, is_awaited, is_looked_after, is_up_to_date, misses_no_sounding,
 }
 import ./zone_walk
 
@@ -231,47 +231,45 @@ pub fn set_zone(edit state: State, edit tx: Tx, station: Str, zone: Area) {
 
 pub fn set_levels(edit state: State, edit tx: Tx, station: Str, readings: [(Moment, Level)]) {
   claim if misses_no_sounding(old state) { misses_no_sounding(state) }
-
-  put_levels(edit state.levels, station, readings)
-
-  times = readings.map(((time, _)) => time)
-  if (times.min(), times.max()) is (some(first), some(last)) {
-    start_sweep(edit state, edit tx, station, first - tide.longest_gap, last + tide.longest_gap)
-    prove every id: Uuid {
-      if state.soundings.row(id) is some(found)
-          and is_up_to_date(found, state.stations, (old state).levels) {
-        is_looked_after(id, found, state)
-      }
-    } by {
-      if state.soundings.row(id) is some(found)
-          and not (found.zone == station and first - 1h <= found.measured.time <= last + 1h) {
-        tide_rules.far_levels_change_nothing(
-          (old state).levels,
-          state.levels,
-          found,
-          state.stations,
-        )
-      }
-    }
-  }
-}
-
-fn put_levels(edit levels: WaterLevels, station: Str, readings: [(Moment, Level)]) {
-  claim if readings.is_empty() { identical(levels, old levels) }
   claim every (time, _) in readings {
-    levels.row((station, time)) is some(level) and readings.has((time, level))
+    state.levels.row((station, time)) is some(level) and readings.has((time, level))
   }
 
   claim every name: Text {
     every time: Moment {
-      levels.row((name, time)) == (old levels).row((name, time))
+      state.levels.row((name, time)) == (old state).levels.row((name, time))
         or (name == station and readings.any(it => it.0 == time))
     }
   }
 
-  for (time, level) in readings { levels.put((station, time), level) }
+  for (time, level) in readings { set_level(edit state, edit tx, station, time, level) }
 }
 
+// Only a level that's new or revised can change a tide, and only within `longest_gap` of it.
+fn set_level(edit state: State, edit tx: Tx, station: Str, time: Moment, level: Level) {
+  claim if misses_no_sounding(old state) { misses_no_sounding(state) }
+  claim state.levels.row((station, time)) == level
+  claim state.levels.differs_only_at((old state).levels, (station, time))
+
+  if state.levels.get((station, time)) == level { return }
+  state.levels.put((station, time), level)
+  start_sweep(edit state, edit tx, station, time - tide.longest_gap, time + tide.longest_gap)
+
+  prove every id: Uuid {
+    if state.soundings.row(id) is some(found)
+        and is_up_to_date(found, state.stations, (old state).levels) {
+      is_looked_after(id, found, state)
+    }
+  } by {
+    if state.soundings.row(id) is some(found)
+        and not (found.zone == station and time - 1h <= found.measured.time <= time + 1h) {
+      tide_rules.far_levels_change_nothing((old state).levels, state.levels, found, state.stations)
+    }
+  }
+}
+
+// The new sweep takes over any that it overlaps, so a sounding waits for only one, however many
+// requests have called for it.
 fn start_sweep(edit state: State, edit tx: Tx, zone: Str, first: Moment, last: Moment) {
   claim every id: Uuid {
     if state.soundings.row(id) is some(found)
@@ -281,9 +279,31 @@ fn start_sweep(edit state: State, edit tx: Tx, zone: Str, first: Moment, last: M
     }
   }
 
-  next = (first, uuid.nil)
-  if zone_walk.next_soundings(state.soundings, zone, next, last, 1).is_empty() { return }
-  state.sweeps.insert(tx.new_id(), Sweep { zone, next, last, due: tx.now })
+  var sweep = Sweep { zone, next: (first, uuid.nil), last, due: tx.now }
+  if zone_walk.next_soundings(state.soundings, zone, sweep.next, last, 1).is_empty() { return }
+  while overlapping(state.sweeps, sweep) is some((key, other)) {
+    invariant sweep.zone == zone and sweep.next <= (first, uuid.nil) and last <= sweep.last
+    invariant every id: Uuid {
+      if state.soundings.row(id) is some(found) and is_awaited(id, found, (old state).sweeps) {
+        is_awaited(id, found, state.sweeps) or tide_rules.will_reach(sweep, id, found)
+      }
+    }
+
+    state.sweeps.remove(key)
+    sweep.next = min(sweep.next, other.next)
+    sweep.last = max(sweep.last, other.last)
+  }
+
+  state.sweeps.insert(tx.new_id(), sweep)
+}
+
+// A zone's sweeps lie apart, so if any overlaps this one, the first to end after its start does.
+fn overlapping(sweeps: Sweeps, sweep: Sweep) -> (Text, Sweep)? {
+  claim if result is some((key, other)) { sweeps.row(key) == other and other.zone == sweep.zone }
+
+  in_zone = sweeps.all_by(it => it.by_end).under(sweep.zone)
+  [(key, other)] = in_zone.from((sweep.zone, sweep.next.0)).limit(1).to_list() else return none
+  if other.next.0 <= sweep.last { (key, other) } else { none }
 }
 
 // Corrects up to `limit` of a sweep's soundings. It goes by the zones and levels as they are now,

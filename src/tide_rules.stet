@@ -92,7 +92,7 @@ pub spec fn is_awaited(id: Uuid, sounding: Sounding, sweeps: Sweeps) -> Bool {
   }
 }
 
-spec fn will_reach(sweep: Sweep, id: Uuid, sounding: Sounding) -> Bool {
+pub spec fn will_reach(sweep: Sweep, id: Uuid, sounding: Sounding) -> Bool {
   zone_walk.is_in_range(id, sounding, sweep.zone, sweep.next, sweep.last)
 }
 
