@@ -219,6 +219,8 @@ spec fn only_corrects(before: Soundings, state: State) -> Bool {
 }
 
 pub fn set_zone(edit state: State, edit tx: Tx, station: Str, zone: Area) {
+  claim state.stations.row(station) == Station { zone }
+  claim state.stations.differs_only_at((old state).stations, station)
   claim if misses_no_sounding(old state) { misses_no_sounding(state) }
 
   state.stations.put(station, Station { zone })
