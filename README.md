@@ -9,6 +9,8 @@ An HTTP service that reduces ships' depth soundings to a zoomable grid. It corre
 
 `ADMIN_TOKENS` lists the admins as `name:token,name:token`. It listens on `HOST` and `PORT` (127.0.0.1:8080), and saves its data in the folder `DATA` (data/). The data is also held in memory: a million closely spaced soundings took 290 MB, and went in at over 20,000 a second.
 
+Leave memory to spare, since a pending sounding takes more once it's corrected. Near the limit (`STET_MEMORY`, or the machine's), uploads and rulings are refused, large grids may be too, and the background work stops with `is_settled` false. It goes on after a restart with more memory.
+
 In another shell:
 
     api() { token=$1 path=$2; shift 2; curl -s -H "Authorization: Bearer $token" "127.0.0.1:8080$path" "$@"; }
@@ -74,6 +76,7 @@ A list has `items` and `next`. Pass `next` as `from` for the following page, and
 *Tides* (rules 3, 5 and 7), for every route and job:
 - A sounding is only ever given a tide by a station whose zone holds it. The tide is on the line between that station's nearest levels before and after it, which are at most an hour apart. It's rounded up by less than a millimeter, so rounding never adds depth. Until there's such a tide, the sounding is pending.
 - When a grid says `is_settled`, every sounding that's in a station's zone, at a time that its levels cover, has the tide that those levels now give. Its age makes no difference, and nor does the order in which it, the levels and the zone came. This relies on zones not overlapping, which is checked at run time.
+- The functions that save a zone and a batch of levels save what they're given, and change no other zone or level.
 
 *Soundings and rulings* (rules 2, 6 and 8):
 - No change alters or removes what a boat measured, or a ruling, and a sounding leaves the grid only by being rejected.
@@ -83,6 +86,7 @@ A list has `items` and `next`. Pass `next` as `from` for the following page, and
 **Where the proofs stop:**
 - They begin once a request has been read, and end at the grid that a handler returns. Handlers' passing on what was sent is only tested.
 - They show that a new server is right, and that each change keeps it so. Nothing checks data that was saved earlier, so soundings that an older version's zone passed over still need the zone set again.
+- They don't keep a tide up to date once a redrawn zone has left its sounding without coverage. It keeps the tide that it had, even if the old station revises its levels, so its depth can be too great in a settled grid.
 - They don't show that the background work finishes, so that `is_settled` becomes true.
 - They take a sounding's id as given. That it differs whenever a measurement does is only tested, and rests on SHA-256.
 
@@ -93,7 +97,7 @@ A list has `items` and `next`. Pass `next` as `from` for the following page, and
 
 **Only tested:**
 - Flags, counts, coverage, reasons for a survey, and a cell's `south`, `west` and size.
-- That the work finishes, and that setting a zone again corrects soundings that were passed over.
+- That the work finishes, that it doesn't pile up (rule 9), and that setting a zone again corrects soundings that were passed over.
 - Those two lines and the grid's depths are compared with a plain model: at the equator, the date line and the poles, from drying banks to the deepest ocean, and with times from a microsecond to forty years apart. Its grids are also compared with those that the whole server sends.
 - Who may call each route, and the replies other than grids.
 - That acknowledged soundings and unfinished work survive crashes, power losses and disk faults.
