@@ -235,3 +235,15 @@ test "levels that are sent again, unchanged, make no more work" {
   set_levels(edit state, edit tx, "bay", readings)
   expect soundings_swept(edit state) == 0
 }
+
+test "of two levels for one time in a batch, only the last counts" {
+  var state = daily_survey(), tx = saved_state.fake_tx("", Moment.epoch())
+  set_zone(edit state, edit tx, "bay", box(-5))
+  readings: List<(Moment, Level)> = [(hundred_days[0], 2), (hundred_days[0], 1)]
+  set_levels(edit state, edit tx, "bay", readings)
+  expect state.levels.get(("bay", hundred_days[0])) == 1
+  _ = soundings_swept(edit state)
+
+  set_levels(edit state, edit tx, "bay", readings)
+  expect soundings_swept(edit state) == 0
+}
