@@ -244,7 +244,12 @@ pub fn set_levels(edit state: State, edit tx: Tx, station: Str, readings: [(Mome
     }
   }
 
-  for (time, level) in readings { set_level(edit state, edit tx, station, time, level) }
+  by_time = Map.of_pairs(readings)  // Of two for one time, only the last counts.
+  prove every (time, _) in readings { by_time.has(time) }
+  prove every time, level in by_time { readings.has((time, level)) }
+  for time, level in by_time { set_level(edit state, edit tx, station, time, level) }
+
+  prove every time, level in by_time { state.levels.row((station, time)) == level }
 }
 
 // Only a level that's new or revised can change a tide, and only within `longest_gap` of it.
