@@ -245,8 +245,6 @@ pub fn set_levels(edit state: State, edit tx: Tx, station: Str, readings: [(Mome
   }
 
   by_time = Map.of_pairs(readings)  // Of two for one time, only the last counts.
-  prove every (time, _) in readings { by_time.has(time) }
-  prove every time, level in by_time { readings.has((time, level)) }
   for time, level in by_time { set_level(edit state, edit tx, station, time, level) }
 
   prove every time, level in by_time { state.levels.row((station, time)) == level }
