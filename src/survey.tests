@@ -1,5 +1,5 @@
 import server/saved_state
-import server/scenarios { Reply, day, kill, start, wait }
+import server/scenarios { Reply, TestClient, day, kill, start, wait }
 import ./geo { Degrees, Position }
 import ./scenes { Bay, Ping, bay_zone, new_client, post_levels, with_bay, with_unzoned_bay }
 
@@ -246,4 +246,118 @@ test "of two levels for one time in a batch, only the last counts" {
 
   set_levels(edit state, edit tx, "bay", readings)
   expect soundings_swept(edit state) == 0
+}
+
+// With the bay's level of 1, this is corrected to 3 m.
+const june_shoal = Ping { date: "2026-06-01", clock: "12:15", depth: "4" }
+
+fn post_steady_level(station: TestClient, level: Str) {
+  expect post_levels(station, [("12:00", level), ("12:30", level)], june_shoal.date) == 204
+}
+
+// The scene is given the shoal's id.
+fn with_corrected_shoal(scene: fn(Bay, Str)) {
+  with_bay(bay => {
+    post_steady_level(bay.station, "1")
+    scene(bay, bay.sound(june_shoal))
+  })
+}
+
+// Leaves the shoal outside the bay's zone.
+fn shrink(bay: Bay) { bay.set_zone("bay", bay_zone.replace("-4", "-4.9")) }
+
+fn expect_settled_shoal(bay: Bay, id: Str, depth: Str, station: Str, level: Str) {
+  expect settled_grid(bay).json_at("cells.0.least_depth") == depth
+  found = bay.look_up(id)
+  expect found.json_at("depth") == depth
+  expect found.text_at("tide.station") == station and found.json_at("tide.level") == level
+}
+
+test "a kept tide follows its station's revisions, up and down" with scenarios {
+  with_corrected_shoal((bay, id) => {
+    shrink(bay)
+    expect_settled_shoal(bay, id, "3.000", "bay", "1.000")
+    post_steady_level(bay.station, "3")
+    expect_settled_shoal(bay, id, "1.000", "bay", "3.000")
+    post_steady_level(bay.station, "0.5")
+    expect_settled_shoal(bay, id, "3.500", "bay", "0.500")
+  })
+}
+
+test "a kept tide follows a new level of its station's" with scenarios {
+  with_corrected_shoal((bay, id) => {
+    shrink(bay)
+    wait(2s)
+    expect post_levels(bay.station, [("12:10", "2")], june_shoal.date) == 204
+    expect_settled_shoal(bay, id, "2.250", "bay", "1.750")
+  })
+}
+
+test "a kept tide follows its station in another's zone, until that one takes over" with scenarios {
+  with_corrected_shoal((bay, id) => {
+    shrink(bay)
+    bay.set_zone("point", bay_zone.replace("-5", "-4.9"))
+    wait(2s)
+    post_steady_level(bay.station, "3")
+    expect_settled_shoal(bay, id, "1.000", "bay", "3.000")
+
+    post_steady_level(new_client("station", "point"), "2")
+    expect_settled_shoal(bay, id, "2.000", "point", "2.000")
+    post_steady_level(bay.station, "0")
+    expect_settled_shoal(bay, id, "2.000", "point", "2.000")
+  })
+}
+
+test "a revision just before a redraw reaches every sounding" with scenarios {
+  with_corrected_shoal((bay, _) => {
+    line = List.filled_by(step_size + 10, i => Degrees.units(50_500_010_000 + 10_000 * i))
+    sent = bay.post(line.map(latitude => Ping { ..june_shoal, latitude: "{latitude}" }))
+    post_steady_level(bay.station, "3")
+    shrink(bay)
+
+    _ = settled_grid(bay)
+    for i in 0..line.size {
+      expect bay.look_up(sent.text_at("ids.{i}")).json_at("depth") == "1.000"
+    }
+  })
+}
+
+test "a tide from a zone that was drawn by mistake is kept, and followed while it's rejected"
+    with scenarios {
+  with_corrected_shoal((bay, _) => {
+    far = bay.sound(Ping { ..june_shoal, latitude: "55", depth: "6" })
+    expect bay.look_up(far).text_at("status") == "pending"
+    for north in ["56", "51"] {
+      bay.set_zone("bay", bay_zone.replace("51", north))
+      wait(2s)
+    }
+
+    kept = bay.look_up(far)
+    expect kept.text_at("status") == "in_grid" and kept.json_at("depth") == "5.000"
+
+    expect bay.rule(far, "reject").status() == 200
+    post_steady_level(bay.station, "3")
+    wait(2s)
+    accepted = bay.rule(far, "accept")
+    expect accepted.text_at("status") == "in_grid" and accepted.json_at("depth") == "3.000"
+  })
+}
+
+test "flags follow a kept tide, and stay when its zone is given back" with scenarios {
+  with_corrected_shoal((bay, id) => {
+    expect post_levels(bay.station, [("18:00", "1")], june_shoal.date) == 204
+    other = bay.sound(Ping { ..june_shoal, clock: "18:00" })
+    shrink(bay)
+    expect_settled_shoal(bay, id, "3.000", "bay", "1.000")
+    expect bay.look_up(other).json_at("depth") == "3.000" and bay.listed("flagged").is_empty()
+
+    post_steady_level(bay.station, "3")
+    for is_given_back in [false, true] {
+      if is_given_back { bay.set_zone("bay", bay_zone) }
+      expect_settled_shoal(bay, id, "1.000", "bay", "3.000")
+      expect bay.look_up(id).text_at("flag") == "shallow"
+      deeper = bay.look_up(other)
+      expect deeper.json_at("depth") == "3.000" and deeper.text_at("flag") == "deep"
+    }
+  })
 }
