@@ -68,8 +68,15 @@ type Action =
 
 type Actions = List<Action> where it.size <= 30
 
-// `sounded` is the depth below the waterline.
-data Row { id: Uuid, ping: Ping, sounded: Int, tide: Int? = none, verdict: Verdict? = none }
+// `sounded` is the depth below the waterline, and `station` is the one that its tide is from.
+data Row {
+  id: Uuid,
+  ping: Ping,
+  sounded: Int,
+  station: Station? = none,
+  tide: Int? = none,
+  verdict: Verdict? = none,
+}
 
 fn Row.depth(self) -> Int? {
   if @verdict == :reject { none } else { @sounded - try @tide }
@@ -88,8 +95,9 @@ fn Model.station_for(self, ping: Ping) -> Station? {
   if ping.x < zones.border { Station.left } else { Station.right }
 }
 
-fn Model.tide_for(self, ping: Ping) -> Int? {
-  station = try @station_for(ping)
+fn Model.tide_for(self, ping: Ping) -> Int? { @tide_from(try @station_for(ping), ping) }
+
+fn Model.tide_from(self, station: Station, ping: Ping) -> Int? {
   taken = @world.pace.times[ping.tick].micros()
   times = @levels.keys().filter(key => key.0 == station).map(key => key.1)
   before = try times.filter(time => time <= taken).max()
@@ -100,8 +108,13 @@ fn Model.tide_for(self, ping: Ping) -> Int? {
   (first * (after - taken) + second * (taken - before)).ceil_div(after - before)
 }
 
+// A sounding keeps its station until one whose zone holds it has a tide for it.
 fn Model.correct(edit self) {
-  for i in 0..@rows.size { @rows[i].tide = @tide_for(@rows[i].ping) else @rows[i].tide }
+  for i in 0..@rows.size {
+    ping = @rows[i].ping
+    if @tide_for(ping) is not none { @rows[i].station = @station_for(ping) }
+    if @rows[i].station is some(station) { @rows[i].tide = @tide_from(station, ping) }
+  }
 }
 
 // `ids` are those that an action's soundings were given.
@@ -239,12 +252,15 @@ fn act(edit state: State, edit model: Model, edit tx: saved_state.Tx, action: Ac
   model.follow(action, ids)
 }
 
+fn station_of(sounding: Sounding) -> Station? { Station.from_name((try sounding.tide).station) }
+
 fn compare(state: State, model: Model) {
   expect state.soundings.size() == model.rows.size
   for row in model.rows {
     expect state.soundings.get(row.id) is some(found)
       and found.grid_depth()?.units == row.depth()
       and found.tide?.level.units == row.tide
+      and station_of(found) == row.station
       and found.flag == model.flag(row)
   }
 
@@ -317,7 +333,7 @@ test "the survey agrees with a plain model" (outset: Outset, actions: Actions) {
 }
 
 // A sounding that its station's levels cover has that tide, and one that was never covered has
-// none.
+// none. Whichever station a tide is from, it's what that station's levels now give.
 fn compare_tides(state: State, model: Model) {
   for row in model.rows {
     found = state.soundings.get(row.id) else panic("no sounding is lost")
@@ -328,6 +344,9 @@ fn compare_tides(state: State, model: Model) {
     }
 
     if row.tide is none { expect found.tide is none }
+    if station_of(found) is some(station) {
+      expect found.tide?.level.units == model.tide_from(station, row.ping)
+    }
   }
 }
 
