@@ -1,9 +1,8 @@
 # Notes
 
 ## Open questions
-1. **Should a tide that's kept after a redraw follow its station's revisions?** Today it doesn't, so a settled grid can be too deep. A 4 m sounding is corrected to 3 m with bay's level of 1, and bay's zone is redrawn without it. Bay then revises the level to 3. The sounding stays at 3 m, and not 1 m, until a new station has a tide for it. A revision made just before the redraw is missed too, if the background work hadn't reached the sounding. The alternative is to go on correcting it from bay's levels, though bay's zone no longer holds it.
-2. **Should a zone that was drawn by mistake be undoable?** Today a zone that's drawn too large gives its tide to pending soundings, however far away, and they keep it when the zone is put right. Nothing lists them. The alternatives are to list them, or to send a sounding that's left in no zone back to pending, which could take a shoal out of the grid.
-3. **Should the server repair data from before the fix for old surveys by itself?** Today a shoal that an older version's zone passed over stays pending, in a settled grid, until the zone is set again. The alternative is to go through every zone once, at the first start.
+1. **Should a zone that was drawn by mistake be undoable?** Today a zone that's drawn too large gives its tide to pending soundings, however far away, and they keep it when the zone is put right. Nothing lists them. The alternatives are to list them, or to send a sounding that's left in no zone back to pending, which could take a shoal out of the grid.
+2. **Should the server repair data from before the fix for old surveys by itself?** Today a shoal that an older version's zone passed over stays pending, in a settled grid, until the zone is set again. The alternative is to go through every zone once, at the first start.
 
 ## Rules that must always hold
 1. **Zooming out never hides a shoal.** A coarse cell's depth is exactly the shallowest of the cells inside it.
@@ -14,17 +13,20 @@
 6. **No sounding that was acknowledged is lost or altered,** and one that's sent twice counts once.
 7. **A sounding's age makes no difference.** Once the grid is settled, every sounding that lies in a station's zone, at a time that its levels cover, has that station's tide, in whatever order the sounding, the levels and the zone came.
 8. **A verdict is a hydrographer's, and is on record.** A sounding's verdict is that of its last ruling, which names the hydrographer who made it. No ruling is changed or removed.
-9. **Background work doesn't pile up.** A sounding waits to be corrected just once, however many requests have called for it. A level makes work only if it's new or revised, and only for the soundings within an hour of it.
+9. **Background work doesn't pile up.** A sounding waits to be corrected just once, however many requests have called for it. One that's outside its station's zone may wait once for that station, and once for where it lies. A level makes work only if it's new or revised, and only for the soundings within an hour of it.
+10. **No tide goes stale.** Once the grid is settled, every corrected sounding, rejected or not, has the tide that its station's levels now give, whether or not that station's zone still holds it.
+11. **A sounding only ever takes a new station from a zone that holds it,** and a corrected one never goes back to pending.
 
 ## Other rules
 - A batch is saved whole or not at all. A number with too many decimal places is refused, not rounded, and so is a time that's over five minutes in the future. No time is refused for being old. A time is cut to the microsecond.
 - A water level is within 100 m of chart datum. A measured depth or a sensor's depth is from 0 to 12,000 m.
 - Two soundings are the same if their boat, time, position, depth and sensor depth all are. Sending a rejected one again doesn't bring it back.
-- A second water level for the same time replaces the first, and the soundings around it that are in the station's zone are corrected again. A level can't be withdrawn.
+- A second water level for the same time replaces the first, and the soundings around it that are in the station's zone, or have its tide, are corrected again. A level can't be withdrawn.
 - Each station has one box-shaped zone, and its levels apply unchanged throughout it. There are no time or range offsets, and no blending of stations.
 - A station may post levels before it has a zone. Its zone can be redrawn, but not removed.
 - Setting a zone, even unchanged, works out the tide again for the soundings that were in it, and for those that were in no zone.
-- A corrected sounding never goes back to pending. If its zone is redrawn, it keeps its tide until its new station has one for it.
+- A sounding that's left outside its station's zone keeps that station, through any number of redraws, until a station whose zone holds it has a tide for it.
+- A sounding takes a station when the background work reaches it. A zone that has moved off it again by then gives it nothing, so it stays pending or keeps the station that it had.
 - A zone or a cell has its south and west edges, and not the other two. Longitude 180 is the same as -180.
 - Finest cells of about 5 m, at most an hour between water levels, and a flag at 0.5 m plus 2% are the office's numbers. The cell size can't change without rebuilding the saved cells.
 - Neighbors reach one finest cell at any depth, so soundings that are more than about 10 m apart may never flag each other.

@@ -378,24 +378,24 @@ test "setting the zones again, unchanged, corrects whatever earlier sweeps misse
   compare_tides(state, model)
 }
 
-// The soundings that the sweeps have still to go through, once for each sweep.
-fn waiting(state: State) -> List<Uuid> {
+// The soundings that the sweeps have still to go through, once for each sweep, with its station.
+fn waiting(state: State) -> List<(Text, Uuid)> {
   state.sweeps.all().values().flat_map(sweep => {
     zone_walk.next_soundings(state.soundings, sweep.zone, sweep.next, sweep.last, 1_000_000)
-      .map(((id, _)) => id)
+      .map(((id, _)) => (sweep.zone, id))
   })
 }
 
-// Whether a level that's new or revised is near enough to change the sounding's tide.
-fn is_near_new_level(sounding: Sounding, before: State, after: State) -> Bool {
+// Whether `sender` has a new or revised level that's near enough to change the sounding's tide.
+fn is_near_new_level(sounding: Sounding, sender: Str, before: State, after: State) -> Bool {
   after.levels.all().to_list().any((((station, time), level)) => {
-    station == sounding.zone
+    station == sender
       and before.levels.get((station, time)) != level
       and time - 1h <= sounding.measured.time <= time + 1h
   })
 }
 
-test "no sounding waits twice, or for levels that can't change its tide" (
+test "no sounding waits twice for one station, or for levels that can't change its tide" (
   outset: Outset,
   actions: Actions,
 ) {
@@ -407,9 +407,12 @@ test "no sounding waits twice, or for levels that can't change its tide" (
 
     (was_waiting, is_waiting) = (waiting(before), waiting(state))
     expect Set.of(is_waiting).size == is_waiting.size
-    if action is not :levels(_, _) { continue }
-    for id in is_waiting.filter(id => not was_waiting.has(id)) {
-      expect state.soundings.get(id) is some(found) and is_near_new_level(found, before, state)
+    for (station, id) in is_waiting {
+      found = state.soundings.get(id) else panic("no sounding is lost")
+      expect station == found.zone or station == found.tide?.station
+      if action is :levels(_, _) and not was_waiting.has((station, id)) {
+        expect is_near_new_level(found, station, before, state)
+      }
     }
   }
 }

@@ -49,6 +49,17 @@ pub data Sounding {
 
 pub const no_zone = ""
 
+// Returns the station whose tide it has kept, if that station's zone no longer holds it.
+pub fn Sounding.kept_station(self) -> Text? {
+  station = (try @tide).station
+  if station == @zone { none } else { station }
+}
+
+// Whether this station's sweeps go through it.
+pub spec fn Sounding.is_filed_under(self, station: Str) -> Bool {
+  @zone == station or (@tide is some(used) and used.station == station)
+}
+
 // Returns the depth below chart datum, or none while the sounding is pending.
 pub fn Sounding.depth(self) -> Depth? {
   claim (result is none) == (@tide is none)
@@ -92,13 +103,15 @@ pub data SoundingIndexes {
   // Those of them that have no verdict, by their cell, their flag's name and their depth.
   unruled: store.Index<(Cell, Text, Int)>,
   by_group: store.Index<(Text, Cell)>,
-  // The id lets a walk go on from among soundings that have the same time.
+  // Each is under its zone, and under any station whose tide it has kept. The id lets a walk go on
+  // from among soundings that have the same time.
   by_zone: store.Index<(Text, Moment, Uuid)>,
 }
 
 pub SoundingIndexes is store.Indexes<Uuid, Sounding> {
   fn add_keys(edit self, id: Uuid, sounding: Sounding) {
     @by_zone.add((sounding.zone, sounding.measured.time, id))
+    if sounding.kept_station() is some(kept) { @by_zone.add((kept, sounding.measured.time, id)) }
 
     cell = sounding.cell()
     if sounding.grid_depth() is some(depth) {

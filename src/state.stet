@@ -27,6 +27,7 @@ pub type Reason = Text where it.size <= 4_000
 pub data Ruling { verdict: Verdict, reason: Reason, hydrographer: Text, time: Moment }
 
 // Work that's left to do: correcting a zone's soundings again, from `next` through the time `last`.
+// Those include any that have left the zone and kept its station's tide.
 pub data Sweep { zone: Text, next: (Moment, Uuid), last: Moment, due: Moment }
 pub data SweepIndexes { due: store.Due, by_end: store.Index<(Text, Moment)> }
 

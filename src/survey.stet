@@ -10,7 +10,7 @@ import ./neighbors
 import ./sounding { Measurement, Sounding, Soundings, Tide, no_zone }
 import ./state { Ruling, State, Station, Sweep, database }
 import ./summary { Summary }
-import ./tide { Level }
+import ./tide { Level, WaterLevels }
 import ./tide_rules {
   Sweeps, has_true_tide, is_awaited, is_looked_after, is_up_to_date, misses_no_sounding,
 }
@@ -188,8 +188,8 @@ pub fn review_from(edit state: State, first: Cell, now: Moment, limit: Size) {
 fn next_turn(due: Moment, now: Moment) -> Moment { max(due + 1ms, now) }
 
 // Finds the sounding's zone, and corrects it if that station's levels cover its time. If they
-// don't, it keeps any tide that it has, so that redrawing a zone never takes a depth out of the
-// grid.
+// don't, it goes by the station that it already has, if any, so that redrawing a zone never takes a
+// depth out of the grid.
 fn with_tide(take sounding: Sounding, stations: [(Text, Station)], state: State) -> Sounding {
   proved require stations == state.stations.entries()
   claim is_correction(old sounding, result, state)
@@ -197,16 +197,24 @@ fn with_tide(take sounding: Sounding, stations: [(Text, Station)], state: State)
 
   (name, _) = stations.first_where(
     ((_, station)) => station.zone.contains(sounding.measured.position)
-  ) else return Sounding { ..sounding, zone: no_zone }
+  ) else return Sounding { ..sounding, zone: no_zone, tide: kept_tide(sounding, state.levels) }
   level = tide.level_at(state.levels, name, sounding.measured.time)
-    else return Sounding { ..sounding, zone: name }
+    else return Sounding { ..sounding, zone: name, tide: kept_tide(sounding, state.levels) }
   Sounding { ..sounding, zone: name, tide: Tide { station: name, level } }
 }
 
-// Only its zone and its tide may differ, and a tide that differs is a true one.
+// Returns the tide that the sounding's own station now gives, or none if it's pending.
+fn kept_tide(sounding: Sounding, levels: WaterLevels) -> Tide? {
+  station = (try sounding.tide).station
+  level = tide.level_at(levels, station, sounding.measured.time)
+    else panic("no level is removed, so a time that was covered stays covered")
+  Tide { station, level }
+}
+
+// Only its zone and its tide may differ, and a tide that differs is no guess.
 spec fn is_correction(was: Sounding, now: Sounding, state: State) -> Bool {
   now == Sounding { ..was, zone: now.zone, tide: now.tide }
-    and (now.tide == was.tide or has_true_tide(now, state))
+    and tide_rules.is_no_guess(was.tide, now, state)
 }
 
 spec fn only_corrects(before: Soundings, state: State) -> Bool {
@@ -267,7 +275,7 @@ fn set_level(edit state: State, edit tx: Tx, station: Str, time: Moment, level: 
     }
   } by {
     if state.soundings.row(id) is some(found)
-        and not (found.zone == station and time - 1h <= found.measured.time <= time + 1h) {
+        and not (found.is_filed_under(station) and time - 1h <= found.measured.time <= time + 1h) {
       tide_rules.far_levels_change_nothing((old state).levels, state.levels, found, state.stations)
     }
   }
@@ -279,7 +287,7 @@ fn start_sweep(edit state: State, edit tx: Tx, zone: Str, first: Moment, last: M
   claim every id: Uuid {
     if state.soundings.row(id) is some(found)
         and (is_awaited(id, found, (old state).sweeps)
-          or (found.zone == zone and first <= found.measured.time <= last)) {
+          or (found.is_filed_under(zone) and first <= found.measured.time <= last)) {
       is_awaited(id, found, state.sweeps)
     }
   }

@@ -3,7 +3,7 @@
 import uuid { Uuid }
 import server/store
 import ./geo { Position }
-import ./sounding { Sounding, Soundings, no_zone }
+import ./sounding { Sounding, Soundings, Tide, no_zone }
 import ./state { State, Station, Sweep, SweepIndexes }
 import ./tide { WaterLevels }
 import ./zone_walk
@@ -15,10 +15,16 @@ pub type Sweeps = store.Table<Text, Sweep, store.InMemory, SweepIndexes>
 // they don't cover stays pending.
 pub spec fn guesses_no_tide(before: Soundings, state: State) -> Bool {
   every id: Uuid {
-    if state.soundings.row(id) is some(found) and found.tide != before.row(id)?.tide {
-      has_true_tide(found, state)
-    }
+    if state.soundings.row(id) is some(found) { is_no_guess(before.row(id)?.tide, found, state) }
   }
+}
+
+// Only a station whose zone holds a sounding can give it a first tide, or take it over. The station
+// that it already has may revise its tide from anywhere, and nothing takes its tide away.
+pub spec fn is_no_guess(was: Tide?, now: Sounding, state: State) -> Bool {
+  now.tide == was
+    or has_true_tide(now, state)
+    or (was is some(kept) and has_tide_of(now, kept.station, state.levels))
 }
 
 // Each sounding has the tide that it should, or a sweep that's still to reach it.
@@ -103,9 +109,13 @@ pub proof fn far_levels_change_nothing(
   sounding: Sounding,
   stations: Stations,
 ) {
-  require every time: Moment {
-    if sounding.measured.time - time <= 1h and time - sounding.measured.time <= 1h {
-      now.row((sounding.zone, time)) == was.row((sounding.zone, time))
+  require every station: Text {
+    every time: Moment {
+      if sounding.is_filed_under(station)
+          and sounding.measured.time - time <= 1h
+          and time - sounding.measured.time <= 1h {
+        now.row((station, time)) == was.row((station, time))
+      }
     }
   }
 

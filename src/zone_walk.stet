@@ -13,7 +13,7 @@ pub fn next_soundings(
   count: Count,
 ) -> List<(Uuid, Sounding)> {
   claim result.size <= count
-  claim every (id, found) in result { soundings.row(id) == found and found.zone == zone }
+  claim every (id, found) in result { soundings.row(id) == found and found.is_filed_under(zone) }
   claim every id: Uuid {
     if soundings.row(id) is some(found) and is_in_range(id, found, zone, next, last) {
       result.has((id, found))
@@ -24,12 +24,12 @@ pub fn next_soundings(
 
   prove every id: Uuid {
     if soundings.row(id) is some(found) and is_in_range(id, found, zone, next, last) {
-      is_between(key_of(id, found), (zone, next.0, next.1), (zone, last))
+      is_between(key_of(zone, id, found), (zone, next.0, next.1), (zone, last))
     }
   } by {
     if soundings.row(id) is some(found) {
-      after_start(key_of(id, found), zone, next)
-      before_end(key_of(id, found), zone, last)
+      after_start(key_of(zone, id, found), zone, next)
+      before_end(key_of(zone, id, found), zone, last)
     }
   }
 
@@ -43,7 +43,7 @@ pub spec fn is_in_range(
   next: (Moment, Uuid),
   last: Moment,
 ) -> Bool {
-  found.zone == zone and next <= (found.measured.time, id) and found.measured.time <= last
+  found.is_filed_under(zone) and next <= (found.measured.time, id) and found.measured.time <= last
 }
 
 // As many soundings as one change could handle.
@@ -61,19 +61,19 @@ fn between(
   count: Count,
 ) -> List<(Uuid, Sounding)> {
   claim result.size <= count
-  claim every (id, found) in result { soundings.row(id) == found and found.zone == zone }
+  claim every (id, found) in result { soundings.row(id) == found and found.is_filed_under(zone) }
   claim every id: Uuid {
     if soundings.row(id) is some(found)
-        and found.zone == zone
-        and is_between(key_of(id, found), first, last) {
+        and found.is_filed_under(zone)
+        and is_between(key_of(zone, id, found), first, last) {
       result.has((id, found)) or result.size == count
     }
   }
 
   claim every id: Uuid {
     if soundings.row(id) is some(found)
-        and found.zone == zone
-        and is_between(key_of(id, found), first, last)
+        and found.is_filed_under(zone)
+        and is_between(key_of(zone, id, found), first, last)
         and not result.has((id, found)) {
       every (other_id, other) in result {
         (other.measured.time, other_id) <= (found.measured.time, id)
@@ -84,7 +84,7 @@ fn between(
   soundings.all_by(it => it.by_zone).under(zone).from(first).through(last).limit(count).to_list()
 }
 
-spec fn key_of(id: Uuid, found: Sounding) -> Key { (found.zone, found.measured.time, id) }
+spec fn key_of(zone: Str, id: Uuid, found: Sounding) -> Key { (zone, found.measured.time, id) }
 
 spec fn is_between(key: Key, first: Bound, last: Bound) -> Bool {
   is_from(key, first) and is_through(key, last)
