@@ -277,6 +277,8 @@ test "a kept tide follows its station's revisions, up and down" with scenarios {
   with_corrected_shoal((bay, id) => {
     shrink(bay)
     expect_settled_shoal(bay, id, "3.000", "bay", "1.000")
+    expect bay.listed("out_of_zone") == [id]
+
     post_steady_level(bay.station, "3")
     expect_settled_shoal(bay, id, "1.000", "bay", "3.000")
     post_steady_level(bay.station, "0.5")
@@ -300,9 +302,12 @@ test "a kept tide follows its station in another's zone, until that one takes ov
     wait(2s)
     post_steady_level(bay.station, "3")
     expect_settled_shoal(bay, id, "1.000", "bay", "3.000")
+    expect bay.listed("out_of_zone") == [id]
 
     post_steady_level(new_client("station", "point"), "2")
     expect_settled_shoal(bay, id, "2.000", "point", "2.000")
+    expect bay.listed("out_of_zone").is_empty()
+
     post_steady_level(bay.station, "0")
     expect_settled_shoal(bay, id, "2.000", "point", "2.000")
   })
@@ -319,14 +324,16 @@ test "a revision just before a redraw reaches every sounding" with scenarios {
     for i in 0..line.size {
       expect bay.look_up(sent.text_at("ids.{i}")).json_at("depth") == "1.000"
     }
+
+    expect Set.of(bay.listed("out_of_zone")).size == line.size + 1
   })
 }
 
-test "a tide from a zone that was drawn by mistake is kept, and followed while it's rejected"
+test "a tide from a zone that was drawn by mistake is listed, and followed while it's rejected"
     with scenarios {
   with_corrected_shoal((bay, _) => {
     far = bay.sound(Ping { ..june_shoal, latitude: "55", depth: "6" })
-    expect bay.look_up(far).text_at("status") == "pending"
+    expect bay.look_up(far).text_at("status") == "pending" and bay.listed("out_of_zone").is_empty()
     for north in ["56", "51"] {
       bay.set_zone("bay", bay_zone.replace("51", north))
       wait(2s)
@@ -334,12 +341,16 @@ test "a tide from a zone that was drawn by mistake is kept, and followed while i
 
     kept = bay.look_up(far)
     expect kept.text_at("status") == "in_grid" and kept.json_at("depth") == "5.000"
+    expect bay.listed("out_of_zone") == [far]
 
-    expect bay.rule(far, "reject").status() == 200
+    expect bay.rule(far, "reject").status() == 200 and bay.listed("out_of_zone").is_empty()
     post_steady_level(bay.station, "3")
     wait(2s)
     accepted = bay.rule(far, "accept")
     expect accepted.text_at("status") == "in_grid" and accepted.json_at("depth") == "3.000"
+    expect bay.listed("out_of_zone") == [far]
+    expect bay.rule(far, "resurvey").status() == 200 and bay.listed("out_of_zone") == [far]
+    expect bay.boat.get("/soundings?group=out_of_zone").status() == 403
   })
 }
 
@@ -350,6 +361,7 @@ test "flags follow a kept tide, and stay when its zone is given back" with scena
     shrink(bay)
     expect_settled_shoal(bay, id, "3.000", "bay", "1.000")
     expect bay.look_up(other).json_at("depth") == "3.000" and bay.listed("flagged").is_empty()
+    expect Set.of(bay.listed("out_of_zone")) == Set.of([other, id])
 
     post_steady_level(bay.station, "3")
     for is_given_back in [false, true] {
@@ -358,6 +370,7 @@ test "flags follow a kept tide, and stay when its zone is given back" with scena
       expect bay.look_up(id).text_at("flag") == "shallow"
       deeper = bay.look_up(other)
       expect deeper.json_at("depth") == "3.000" and deeper.text_at("flag") == "deep"
+      expect bay.listed("out_of_zone").is_empty() == is_given_back
     }
   })
 }
