@@ -117,6 +117,10 @@ fn Model.correct(edit self) {
   }
 }
 
+fn Model.is_out_of_zone(self, row: Row) -> Bool {
+  row.verdict != :reject and row.station is not none and row.station != @station_for(row.ping)
+}
+
 // `ids` are those that an action's soundings were given.
 fn Model.follow(edit self, action: Action, ids: [Uuid]) {
   World { pace, sea, .. } = @world
@@ -333,8 +337,10 @@ test "the survey agrees with a plain model" (outset: Outset, actions: Actions) {
 }
 
 // A sounding that its station's levels cover has that tide, and one that was never covered has
-// none. Whichever station a tide is from, it's what that station's levels now give.
+// none. Whichever station a tide is from, it's what that station's levels now give, and it's listed
+// if that station's zone doesn't hold it.
 fn compare_tides(state: State, model: Model) {
+  listed = state.soundings.all_by(it => it.by_group).under("out_of_zone").keys()
   for row in model.rows {
     found = state.soundings.get(row.id) else panic("no sounding is lost")
     if model.tide_for(row.ping) is some(level) {
@@ -347,6 +353,8 @@ fn compare_tides(state: State, model: Model) {
     if station_of(found) is some(station) {
       expect found.tide?.level.units == model.tide_from(station, row.ping)
     }
+
+    expect listed.has(row.id) == model.is_out_of_zone(Row { ..row, station: station_of(found) })
   }
 }
 
@@ -538,6 +546,15 @@ fn compare_shown(shown: ShownCell, model: Model, cell: Cell) {
   expect shown.needs_survey == reasons
 }
 
+data Listed { id: Uuid }
+data ShownList is Json { items: List<Listed> }
+
+fn compare_list(reader: TestClient, model: Model) {
+  list = json.decode<ShownList>(reader.get("/soundings?group=out_of_zone&limit=1000").body)
+  expect list.items.map(item => item.id).sorted()
+    == model.rows.filter(row => model.is_out_of_zone(row)).map(row => row.id).sorted()
+}
+
 test "a chart maker is sent the model's grid, whenever the power fails" (
   outset: Outset,
   actions: Actions,
@@ -556,5 +573,6 @@ test "a chart maker is sent the model's grid, whenever the power fails" (
     wait(5s)
     chart_maker = new_client("chart_maker", "cato")
     for zoom in [22, 21, 20, 11, 1, 0] { compare_grid(chart_maker, model, zoom) }
+    compare_list(chart_maker, model)
   })
 }
