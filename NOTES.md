@@ -1,8 +1,7 @@
 # Notes
 
 ## Open questions
-1. **Should a zone that was drawn by mistake be undoable?** Today a zone that's drawn too large gives its tide to pending soundings, however far away, and they keep it when the zone is put right. Nothing lists them. The alternatives are to list them, or to send a sounding that's left in no zone back to pending, which could take a shoal out of the grid.
-2. **Should the server repair data from before the fix for old surveys by itself?** Today a shoal that an older version's zone passed over stays pending, in a settled grid, until the zone is set again. The alternative is to go through every zone once, at the first start.
+1. **Should the server repair data from before the fix for old surveys by itself?** Today a shoal that an older version's zone passed over stays pending, in a settled grid, until the zone is set again. The alternative is to go through every zone once, at the first start.
 
 ## Rules that must always hold
 1. **Zooming out never hides a shoal.** A coarse cell's depth is exactly the shallowest of the cells inside it.
@@ -16,6 +15,7 @@
 9. **Background work doesn't pile up.** A sounding waits to be corrected just once, however many requests have called for it. One that's outside its station's zone may wait once for that station, and once for where it lies. A level makes work only if it's new or revised, and only for the soundings within an hour of it.
 10. **No tide goes stale.** Once the grid is settled, every corrected sounding, rejected or not, has the tide that its station's levels now give, whether or not that station's zone still holds it.
 11. **A sounding only ever takes a new station from a zone that holds it,** and a corrected one never goes back to pending.
+12. **A tide from outside its zone shows.** Once the grid is settled, every depth in it that rests on a tide from outside that station's zone is listed as `out_of_zone`.
 
 ## Other rules
 - A batch is saved whole or not at all. A number with too many decimal places is refused, not rounded, and so is a time that's over five minutes in the future. No time is refused for being old. A time is cut to the microsecond.

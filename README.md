@@ -44,7 +44,7 @@ Send a key as a bearer token. Its role is `boat`, `station`, `hydrographer` or `
 | `GET /stations`, `GET /stations/:name/water-levels` | any key | Lists zones, and a station's levels from the latest back |
 | `POST /soundings` | boat | Saves up to 1,000 `soundings`, and returns their `ids` and how many were `added` |
 | `GET /soundings/:id` | the office | Shows a sounding's tide, corrected `depth`, `status`, `flag` and `verdict` |
-| `GET /soundings?group=` | the office | Lists those that are `flagged`, `pending`, `rejected` or marked `resurvey` |
+| `GET /soundings?group=` | the office | Lists those that are `flagged`, `pending`, `rejected`, `out_of_zone` or marked `resurvey` |
 | `POST /soundings/:id/rulings` | hydrographer | Gives the `verdict` `accept`, `resurvey` or `reject`, with an optional `reason` |
 | `GET /soundings/:id/rulings` | the office | Lists a sounding's rulings. The last one stands |
 | `GET /grid?zoom=&south=&west=&north=&east=` | any key | Returns up to 65,536 cells |
@@ -53,6 +53,8 @@ Send a key as a bearer token. Its role is `boat`, `station`, `hydrographer` or `
 A list has `items` and `next`. Pass `next` as `from` for the following page, and `limit` for up to 1,000 items. An error has an `error` code and a `message`.
 
 **Correction.** A sounding's depth is the measured depth, plus the sensor's depth below the waterline, less the tide. It's negative where the bottom dries. The tide lies on a straight line between the station's levels before and after the sounding, which may be at most an hour apart. Without them, or outside every zone, the sounding is pending. It's corrected when its levels and its zone have both arrived, in either order and however old it is. If saved data has soundings that a zone passed over, set each station's zone again, unchanged, to correct them.
+
+**Redrawn zones.** A corrected sounding that's left outside its station's zone stays in the grid, and its tide goes on following that station's levels. That lasts until a station whose zone holds it has a tide for it, and takes over. Until then it's listed as `out_of_zone`, unless it's rejected. The list is complete once the grid is settled, so read it after you put a zone right.
 
 **Flags.** A sounding's neighbors are the others in the grid in its finest cell and the eight around it. It's flagged `shallow` or `deep` when more than half of them differ from it that way by over 0.5 m plus 2% of their depth. A flag doesn't change the grid's depths.
 
@@ -86,7 +88,6 @@ A list has `items` and `next`. Pass `next` as `from` for the following page, and
 **Where the proofs stop:**
 - They begin once a request has been read, and end at the grid that a handler returns. Handlers' passing on what was sent is only tested.
 - They show that a new server is right, and that each change keeps it so. Nothing checks data that was saved earlier, so soundings that an older version's zone passed over still need the zone set again.
-- They don't keep a tide up to date once a redrawn zone has left its sounding without coverage. It keeps the tide that it had, even if the old station revises its levels, so its depth can be too great in a settled grid.
 - They don't show that the background work finishes, so that `is_settled` becomes true.
 - They take a sounding's id as given. That it differs whenever a measurement does is only tested, and rests on SHA-256.
 

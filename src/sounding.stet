@@ -95,7 +95,7 @@ pub spec fn Sounding.counts_as(self, depth: Depth) -> Bool {
 }
 
 // The soundings that need attention. One may be in more than one group.
-pub type Group = pending | flagged | resurvey | rejected
+pub type Group = pending | flagged | resurvey | rejected | out_of_zone
 
 pub data SoundingIndexes {
   // Those in the grid, by their cell and their depth in millimeters.
@@ -125,6 +125,8 @@ pub SoundingIndexes is store.Indexes<Uuid, Sounding> {
       @by_group.add((Group.rejected.name, cell))
     } else if sounding.tide is none {
       @by_group.add((Group.pending.name, cell))
+    } else if sounding.kept_station() is not none {
+      @by_group.add((Group.out_of_zone.name, cell))
     }
   }
 }
