@@ -9,6 +9,13 @@ pub fn with_server(scene: fn()) {
   scenarios.run(main.main, settings: ["ADMIN_TOKENS=root:{admin_token}"], scene)
 }
 
+// The data folder has these files, and the scene starts the server itself.
+pub fn with_saved_data(saved: [(Str, [u8])], scene: fn()) {
+  paths = saved.map(((name, _)) => "data/{name}")
+  files = List.filled_by(saved.size, i => (paths[i][..], saved[i].1))
+  scenarios.run(main.main, autostart: false, settings: ["ADMIN_TOKENS=root:{admin_token}"], files: files, scene)
+}
+
 pub fn holder_of(name: Str, token: Str) -> TestClient {
   as_user(name).with_header("authorization", "Bearer {token}")
 }

@@ -1,0 +1,2 @@
+
+674183273 6182 12 2 2681

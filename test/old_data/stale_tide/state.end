@@ -1,0 +1,2 @@
+
+1636379036 5396 14 2 2681
