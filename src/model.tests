@@ -386,6 +386,30 @@ test "setting the zones again, unchanged, corrects whatever earlier sweeps misse
   compare_tides(state, model)
 }
 
+test "the repair corrects whatever earlier sweeps missed, though requests come meanwhile" (
+  outset: Outset,
+  actions: Actions,
+  since_upgrade: Choice,
+) {
+  var tx = saved_state.fake_tx("", now)
+  var (state, model) = begin(outset, edit tx)
+  later = actions.last_items(since_upgrade)
+  for action in actions[..actions.size - later.size] {
+    // The earlier version loses any work that the next request finds waiting.
+    if action is not :work {
+      for id in state.sweeps.all().keys() { state.sweeps.remove(id) }
+    }
+
+    act(edit state, edit model, edit tx, action)
+  }
+
+  survey.start_repair(edit state, edit tx)
+  for action in later { act(edit state, edit model, edit tx, action) }
+
+  settle(edit state)
+  compare_tides(state, model)
+}
+
 // The soundings that the sweeps have still to go through, once for each sweep, with its station.
 fn waiting(state: State) -> List<(Text, Uuid)> {
   state.sweeps.all().values().flat_map(sweep => {

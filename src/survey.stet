@@ -281,6 +281,9 @@ fn set_level(edit state: State, edit tx: Tx, station: Str, time: Moment, level: 
   }
 }
 
+// What the server does about data that an earlier version saved.
+pub fn start_repair(edit _state: State, edit _tx: Tx) {}
+
 // The new sweep takes over any that it overlaps, so a sounding waits for only one, however many
 // requests have called for it.
 fn start_sweep(edit state: State, edit tx: Tx, zone: Str, first: Moment, last: Moment) {
