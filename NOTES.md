@@ -1,8 +1,5 @@
 # Notes
 
-## Open questions
-1. **Should the server repair data from before the fix for old surveys by itself?** Today a shoal that an older version's zone passed over stays pending, in a settled grid, until the zone is set again. The alternative is to go through every zone once, at the first start.
-
 ## Rules that must always hold
 1. **Zooming out never hides a shoal.** A coarse cell's depth is exactly the shallowest of the cells inside it.
 2. **A shallow reading stays in the grid until a hydrographer rejects it,** however suspicious it looks.
@@ -16,6 +13,7 @@
 10. **No tide goes stale.** Once the grid is settled, every corrected sounding, rejected or not, has the tide that its station's levels now give, whether or not that station's zone still holds it.
 11. **A sounding only ever takes a new station from a zone that holds it,** and a corrected one never goes back to pending.
 12. **A tide from outside its zone shows.** Once the grid is settled, every depth in it that rests on a tide from outside that station's zone is listed as `out_of_zone`.
+13. **Old data is put right without being asked.** Rules 7, 10 and 12 hold of data that any earlier version saved, from the server's first reply. A crash doesn't lose the repair, and later starts don't repeat it.
 
 ## Other rules
 - A batch is saved whole or not at all. A number with too many decimal places is refused, not rounded, and so is a time that's over five minutes in the future. No time is refused for being old. A time is cut to the microsecond.

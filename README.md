@@ -11,6 +11,8 @@ An HTTP service that reduces ships' depth soundings to a zoomable grid. It corre
 
 Leave memory to spare, since a pending sounding takes more once it's corrected. Near the limit (`STET_MEMORY`, or the machine's), uploads and rulings are refused, large grids may be too, and the background work stops with `is_settled` false. It goes on after a restart with more memory.
 
+The first time that it starts on an earlier version's data, it works out every sounding's tide again in the background. It answers requests meanwhile, with `is_settled` false until it's done.
+
 In another shell:
 
     api() { token=$1 path=$2; shift 2; curl -s -H "Authorization: Bearer $token" "127.0.0.1:8080$path" "$@"; }
@@ -52,7 +54,7 @@ Send a key as a bearer token. Its role is `boat`, `station`, `hydrographer` or `
 
 A list has `items` and `next`. Pass `next` as `from` for the following page, and `limit` for up to 1,000 items. An error has an `error` code and a `message`.
 
-**Correction.** A sounding's depth is the measured depth, plus the sensor's depth below the waterline, less the tide. It's negative where the bottom dries. The tide lies on a straight line between the station's levels before and after the sounding, which may be at most an hour apart. Without them, or outside every zone, the sounding is pending. It's corrected when its levels and its zone have both arrived, in either order and however old it is. If saved data has soundings that a zone passed over, set each station's zone again, unchanged, to correct them.
+**Correction.** A sounding's depth is the measured depth, plus the sensor's depth below the waterline, less the tide. It's negative where the bottom dries. The tide lies on a straight line between the station's levels before and after the sounding, which may be at most an hour apart. Without them, or outside every zone, the sounding is pending. It's corrected when its levels and its zone have both arrived, in either order and however old it is.
 
 **Redrawn zones.** A corrected sounding that's left outside its station's zone stays in the grid, and its tide goes on following that station's levels. That lasts until a station whose zone holds it has a tide for it, and takes over. Until then it's listed as `out_of_zone`, unless it's rejected. The list is complete once the grid is settled, so read it after you put a zone right.
 
@@ -87,7 +89,7 @@ A list has `items` and `next`. Pass `next` as `from` for the following page, and
 
 **Where the proofs stop:**
 - They begin once a request has been read, and end at the grid that a handler returns. Handlers' passing on what was sent is only tested.
-- They show that a new server is right, and that each change keeps it so. Nothing checks data that was saved earlier, so soundings that an older version's zone passed over still need the zone set again.
+- They show that a new server is right, and that each change keeps it so.
 - They don't show that the background work finishes, so that `is_settled` becomes true.
 - They take a sounding's id as given. That it differs whenever a measurement does is only tested, and rests on SHA-256.
 

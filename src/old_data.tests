@@ -1,5 +1,5 @@
 // Starts the server on data folders that earlier builds wrote.
-import server/scenarios { Reply, kill, start, wait }
+import server/scenarios { Reply, kill, set_disk_fault, start, wait }
 import ./scenes { admin, new_client, with_saved_data }
 
 with scenarios
@@ -12,25 +12,25 @@ const stale_tide = embed "../test/old_data/stale_tide/"
 // settled grid gave 11 m, from a sounding of 2026.
 const pending_shoal = embed "../test/old_data/pending_shoal/"
 
-fn grid() -> Reply {
-  admin().get("/grid?zoom=10&south=50.5&west=-4.5&north=50.51&east=-4.49")
-}
-
-fn first_settled_grid() -> Reply {
-  for _ in 0..1_000 {
-    reply = grid()
-    if reply.json_at("is_settled") == "true" { return reply }
-    wait(100ms)
+// Asks for the shoal's cell until a reply passes. The server may not be listening at first.
+fn first_grid(passes: fn(Reply) -> Bool) -> Reply {
+  for _ in 0..10_000 {
+    reply = admin().get("/grid?zoom=10&south=50.5&west=-4.5&north=50.51&east=-4.49")
+    if reply.end is :status(200) and passes(reply) { return reply }
+    wait(20ms)
   }
 
-  panic("the grid didn't settle")
+  panic("there was no such grid")
 }
+
+fn is_settled(grid: Reply) -> Bool { grid.json_at("is_settled") == "true" }
 
 test "a saved tide that's stale is put right and listed, at the first start only" {
   with_saved_data(stale_tide, () => {
+    set_disk_fault(:slow(200ms))  // Or a repair would be over before the first request.
     start([])
-    expect grid().json_at("is_settled") == "false"
-    settled = first_settled_grid()
+    expect not is_settled(first_grid(_ => true))
+    settled = first_grid(is_settled)
     expect settled.json_at("cells.0.least_depth") == "1.000"
 
     listed = new_client("chart_maker", "cato").get("/soundings?group=out_of_zone")
@@ -39,7 +39,7 @@ test "a saved tide that's stale is put right and listed, at the first start only
 
     kill()
     start([])
-    expect grid().json_at("is_settled") == "true"
+    expect is_settled(first_grid(_ => true))
   })
 }
 
@@ -50,7 +50,7 @@ test "a saved shoal that a zone passed over is corrected, whatever fails at the 
       wait(1s)  // The repair is done in this time.
     })
 
-    settled = first_settled_grid()
+    settled = first_grid(is_settled)
     expect settled.json_at("cells.0.least_depth") == "3.000"
     expect settled.int_at("cells.0.pending") == 0 and settled.int_at("cells.0.flagged") == 2
   })

@@ -13,7 +13,13 @@ pub fn with_server(scene: fn()) {
 pub fn with_saved_data(saved: [(Str, [u8])], scene: fn()) {
   paths = saved.map(((name, _)) => "data/{name}")
   files = List.filled_by(saved.size, i => (paths[i][..], saved[i].1))
-  scenarios.run(main.main, autostart: false, settings: ["ADMIN_TOKENS=root:{admin_token}"], files: files, scene)
+  scenarios.run(
+    main.main,
+    autostart: false,
+    settings: ["ADMIN_TOKENS=root:{admin_token}"],
+    files: files,
+    scene,
+  )
 }
 
 pub fn holder_of(name: Str, token: Str) -> TestClient {

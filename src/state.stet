@@ -54,6 +54,8 @@ pub type State {
   pub sweeps: store.Table<Text, Sweep, store.InMemory, SweepIndexes> = store.Table(),
   // The finest cells whose flags may be out of date, and since when.
   pub to_review: store.Table<Cell, Moment, store.InMemory, ReviewIndexes> = store.Table(),
+  // It's saved along with the repair's sweeps, so those are queued only once.
+  pub has_started_repair: Bool = false,
 }
 
 pub State is store.Tables
@@ -164,6 +166,7 @@ pub State is saved_state.Stored {
       quadtree: _,
       sweeps: _,
       to_review: _,
+      has_started_repair: _,
     } = after
 
     by_admin = keys.all_changes(before.keys, (_, _, _) => tx.role == Role.admin.code)

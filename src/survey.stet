@@ -3,6 +3,7 @@
 import uuid { Uuid }
 import server/http
 import server/jobs
+import server/rules
 import server/saved_state { Tx }
 import ./cell { Cell, finest_zoom }
 import ./geo { Area }
@@ -39,6 +40,15 @@ pub fn add_background_work(edit router: http.Router<Text>) {
       state => state.to_review.times(it => it.due),
       (state, tx, cell) => { review_from(edit state, cell, tx.now, step_size) },
     )
+  })
+}
+
+// Call this before serving, so that no grid of an earlier version's data is called settled.
+pub fn repair_once() {
+  if database.state().has_started_repair { return }
+  database.change(rules.no_caller(), (state, tx) => {
+    tx.allow_when_full()  // A server that's short of room still has to start.
+    start_repair(edit state, edit tx)
   })
 }
 
@@ -281,8 +291,15 @@ fn set_level(edit state: State, edit tx: Tx, station: Str, time: Moment, level: 
   }
 }
 
-// What the server does about data that an earlier version saved.
-pub fn start_repair(edit _state: State, edit _tx: Tx) {}
+// Queues every sounding to be corrected again, since earlier versions' sweeps missed some.
+pub fn start_repair(edit state: State, edit tx: Tx) {
+  start_sweep(edit state, edit tx, no_zone, earliest, latest)
+  for station in state.stations.all().keys() {
+    start_sweep(edit state, edit tx, station, earliest, latest)
+  }
+
+  state.has_started_repair = true
+}
 
 // The new sweep takes over any that it overlaps, so a sounding waits for only one, however many
 // requests have called for it.
