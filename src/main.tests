@@ -26,6 +26,24 @@ test "boats, a station and a hydrographer who act at once leave one grid, in any
   })
 }
 
+test "a revision, a redraw and a ruling that come at once leave no stale tide, in any order" {
+  with_bay(bay => {
+    expect post_levels(bay.station, [("12:00", "1")]) == 204
+    shoal = bay.sound(Ping { depth: "4" })
+    statuses = simulate(only: [], () => tasks.map_index(3, i => match i {
+      0 => post_levels(bay.station, [("12:00", "3")])
+      1 => bay.hydrographer.put("/stations/bay", bay_zone.replace("-4", "-4.9")).status()
+      else => bay.rule(shoal, "accept").status()
+    }))
+
+    expect statuses == [204, 200, 200]
+    wait(2s)
+    grid = bay.cell_at(3)
+    expect grid.json_at("is_settled") == "true" and grid.json_at("cells.0.least_depth") == "1.000"
+    expect bay.listed("out_of_zone") == [shoal]
+  })
+}
+
 fn upload(bay: Bay, i: Int) -> Reply { bay.post([Ping { depth: "{4 + 6 * i}" }]) }
 
 // This runs many times, each with a different crash, power loss or disk fault inside `simulate`.

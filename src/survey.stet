@@ -293,6 +293,9 @@ fn set_level(edit state: State, edit tx: Tx, station: Str, time: Moment, level: 
 
 // Queues every sounding to be corrected again, since earlier versions' sweeps missed some.
 pub fn start_repair(edit state: State, edit tx: Tx) {
+  claim if tide_rules.has_known_zones(old state) { misses_no_sounding(state) }
+  claim if misses_no_sounding(old state) { misses_no_sounding(state) }
+
   start_sweep(edit state, edit tx, no_zone, earliest, latest)
   for station in state.stations.all().keys() {
     start_sweep(edit state, edit tx, station, earliest, latest)
@@ -347,14 +350,16 @@ pub fn continue_sweep(edit state: State, sweep_id: Str, now: Moment, limit: Size
   claim if misses_no_sounding(old state) { misses_no_sounding(state) }
 
   sweep = state.sweeps.get(sweep_id) else panic("a sweep that's due is there")
-  found = zone_walk.next_soundings(state.soundings, sweep.zone, sweep.next, sweep.last, limit + 1)
-  correct(edit state, found.first_items(limit), now)
-
-  // The one that's left over comes no later than any other that the sweep has still to reach.
-  if found.get(limit) is some((id, next)) {
-    due = next_turn(sweep.due, now)
-    state.sweeps.put(sweep_id, Sweep { ..sweep, next: (next.measured.time, id), due })
+  ahead = zone_walk.next_soundings(state.soundings, sweep.zone, sweep.next, sweep.last, limit + 1)
+  if ahead.get(limit) is some((id, left_over)) {
+    // The others are read again by their range, since the prover can't follow the order of an index
+    // that has a row under two keys.
+    next = (left_over.measured.time, id)
+    found = zone_walk.soundings_before(state.soundings, sweep.zone, sweep.next, next)
+    correct(edit state, found, now)
+    state.sweeps.put(sweep_id, Sweep { ..sweep, next, due: next_turn(sweep.due, now) })
   } else {
+    correct(edit state, ahead, now)
     state.sweeps.remove(sweep_id)
   }
 }

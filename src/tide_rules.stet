@@ -3,7 +3,7 @@
 import uuid { Uuid }
 import server/store
 import ./geo { Position }
-import ./sounding { Sounding, Soundings, Tide, no_zone }
+import ./sounding { Group, Sounding, Soundings, Tide, no_zone }
 import ./state { State, Station, Sweep, SweepIndexes }
 import ./tide { WaterLevels }
 import ./zone_walk
@@ -38,6 +38,15 @@ pub spec fn is_looked_after(id: Uuid, sounding: Sounding, state: State) -> Bool 
   is_up_to_date(sounding, state.stations, state.levels) or is_awaited(id, sounding, state.sweeps)
 }
 
+// All that the repair needs of an earlier version's tides and zones. None ever removed a station.
+pub spec fn has_known_zones(state: State) -> Bool {
+  every id: Uuid {
+    if state.soundings.row(id) is some(found) {
+      found.zone == no_zone or state.stations.row(found.zone) is not none
+    }
+  }
+}
+
 // `State.rules` checks this at run time.
 spec fn are_zones_apart(stations: Stations) -> Bool {
   every a: Text {
@@ -62,10 +71,37 @@ pub proof fn settled_soundings_have_their_tides(state: State, id: Uuid, station:
   }
 }
 
-// It's filed under a zone that holds it, if any does, and has any tide that the station has for it.
+// Once the grid is settled, a corrected sounding has the tide that its station's levels now give,
+// wherever that station's zone is.
+pub proof fn no_settled_tide_is_stale(state: State, id: Uuid) {
+  require misses_no_sounding(state), state.is_settled()
+  claim if state.soundings.row(id) is some(found) and found.tide is some(used) {
+    tide.is_tide_at(used.level, state.levels, used.station, found.measured.time)
+  }
+}
+
+// Once the grid is settled, the group `out_of_zone` has exactly the soundings that aren't rejected,
+// and whose tide is from a station whose zone doesn't hold them. No station is named `no_zone`,
+// since a Name can't be empty.
+pub proof fn tides_from_outside_are_listed(state: State, id: Uuid) {
+  require misses_no_sounding(state), are_zones_apart(state.stations), state.is_settled()
+  claim if state.soundings.row(id) is some(found) and found.tide?.station != no_zone {
+    state.soundings.all_by(it => it.by_group).under(Group.out_of_zone.name).keys().has(id)
+      == (found.verdict != :reject
+        and found.tide is some(used)
+        and not is_in_zone(found.measured.position, used.station, state.stations))
+  }
+}
+
 pub spec fn is_up_to_date(sounding: Sounding, stations: Stations, levels: WaterLevels) -> Bool {
   opaque
 
+  follows_its_zone(sounding, stations, levels)
+    and if sounding.tide is some(used) { has_tide_of(sounding, used.station, levels) }
+}
+
+// It's filed under a zone that holds it, if any does, and has any tide that the station has for it.
+spec fn follows_its_zone(sounding: Sounding, stations: Stations, levels: WaterLevels) -> Bool {
   position = sounding.measured.position
   if is_in_zone(position, sounding.zone, stations) {
     if tide.is_covered(levels, sounding.zone, sounding.measured.time) {

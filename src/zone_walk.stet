@@ -4,7 +4,7 @@ import server/store
 import ./sounding { Sounding, Soundings }
 
 // Returns a zone's first `count` soundings in order of time and id, from `next` through the time
-// `last`. It passes over none.
+// `last`. If it returns fewer, there are no others.
 pub fn next_soundings(
   soundings: Soundings,
   zone: Str,
@@ -16,9 +16,7 @@ pub fn next_soundings(
   claim every (id, found) in result { soundings.row(id) == found and found.is_filed_under(zone) }
   claim every id: Uuid {
     if soundings.row(id) is some(found) and is_in_range(id, found, zone, next, last) {
-      result.has((id, found))
-        or (result.get(count - 1) is some((final_id, final))
-          and (final.measured.time, final_id) <= (found.measured.time, id))
+      result.has((id, found)) or result.size == count
     }
   }
 
@@ -34,6 +32,40 @@ pub fn next_soundings(
   }
 
   between(soundings, zone, (zone, next.0, next.1), (zone, last), count)
+}
+
+// Returns all of a zone's soundings from `next` up to `stop`, and not that one.
+pub fn soundings_before(
+  soundings: Soundings,
+  zone: Str,
+  next: (Moment, Uuid),
+  stop: (Moment, Uuid),
+) -> List<(Uuid, Sounding)> {
+  claim every (id, found) in result { soundings.row(id) == found }
+  claim every id: Uuid {
+    if soundings.row(id) is some(found)
+        and found.is_filed_under(zone)
+        and next <= (found.measured.time, id)
+        and (found.measured.time, id) < stop {
+      result.has((id, found))
+    }
+  }
+
+  prove every id: Uuid {
+    if soundings.row(id) is some(found)
+        and next <= (found.measured.time, id)
+        and (found.measured.time, id) < stop {
+      is_from(key_of(zone, id, found), (zone, next.0, next.1))
+        and not is_from(key_of(zone, id, found), (zone, stop.0, stop.1))
+    }
+  } by {
+    if soundings.row(id) is some(found) {
+      after_start(key_of(zone, id, found), zone, next)
+      after_start(key_of(zone, id, found), zone, stop)
+    }
+  }
+
+  short_of(soundings, zone, (zone, next.0, next.1), (zone, stop.0, stop.1))
 }
 
 pub spec fn is_in_range(
@@ -52,7 +84,7 @@ pub type Count = Int where 1 <= it <= 1_000_000
 type Key = (Text, Moment, Uuid)
 type Bound = store.Prefix<Key>
 
-// The prover only follows this walk if its bounds are parameters, and aren't built here.
+// The prover only follows these walks if their bounds are parameters, and aren't built here.
 fn between(
   soundings: Soundings,
   zone: Str,
@@ -70,18 +102,21 @@ fn between(
     }
   }
 
+  soundings.all_by(it => it.by_zone).under(zone).from(first).through(last).limit(count).to_list()
+}
+
+fn short_of(soundings: Soundings, zone: Str, first: Bound, stop: Bound) -> List<(Uuid, Sounding)> {
+  claim every (id, found) in result { soundings.row(id) == found and found.is_filed_under(zone) }
   claim every id: Uuid {
     if soundings.row(id) is some(found)
         and found.is_filed_under(zone)
-        and is_between(key_of(zone, id, found), first, last)
-        and not result.has((id, found)) {
-      every (other_id, other) in result {
-        (other.measured.time, other_id) <= (found.measured.time, id)
-      }
+        and is_from(key_of(zone, id, found), first)
+        and not is_from(key_of(zone, id, found), stop) {
+      result.has((id, found))
     }
   }
 
-  soundings.all_by(it => it.by_zone).under(zone).from(first).through(last).limit(count).to_list()
+  soundings.all_by(it => it.by_zone).under(zone).from(first).before(stop).to_list()
 }
 
 spec fn key_of(zone: Str, id: Uuid, found: Sounding) -> Key { (zone, found.measured.time, id) }
@@ -95,7 +130,9 @@ spec fn is_from(key: Key, first: Bound) -> Bool { not first.follows(key) }
 spec fn is_through(key: Key, last: Bound) -> Bool { last.follows(key) or last.covers(key) }
 
 proof fn after_start(key: Key, zone: Str, next: (Moment, Uuid)) {
-  claim if key.0 == zone and next <= (key.1, key.2) { is_from(key, (zone, next.0, next.1)) }
+  claim if key.0 == zone {
+    is_from(key, (zone, next.0, next.1)) == (next <= (key.1, key.2))
+  }
 }
 
 proof fn before_end(key: Key, zone: Str, time: Moment) {

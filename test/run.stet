@@ -47,6 +47,9 @@ data WaterLevel is Json { time: Moment, level: Int }
 data Levels is Json { levels: List<WaterLevel> }
 data Cell is Json { least_depth: Meters?, soundings: Int, flagged: Int }
 data Grid is Json { is_settled: Bool, cells: List<Cell> }
+data Tide { level: Meters }
+data Listed { id: Text, tide: Tide }
+data Page is Json { items: List<Listed>, next: Text? }
 
 const survey_start = Moment.from_seconds(1_700_000_000)
 const largest_batch = 1_000
@@ -82,12 +85,32 @@ fn globe(reader: web.Client, zoom: Int) -> Grid {
   )
 }
 
+fn set_zone(hydrographer: web.Client, north: Int) {
+  area = json.object().put("south", -90).put("west", -180).put("north", north).put("east", 180)
+  zone = json.object().object("zone", area).finish()
+  _ = hydrographer.request("/stations/world", web.Request { method: "PUT", body: :json(zone) })
+}
+
+// Posts the largest batch, which covers the whole survey.
+fn post_levels(station: web.Client, level: Int) {
+  levels = List.filled_by(largest_batch, i => WaterLevel { time: survey_start + 6m * i, level })
+  _ = station.post("/water-levels", :json(json.encode(Levels { levels })))
+}
+
+fn out_of_zone(reader: web.Client) -> List<Listed> {
+  var listed = List<Listed>(), cursor = ""
+  loop {
+    page = reader.get_json<Page>("/soundings?group=out_of_zone&limit=1000&from={cursor}")
+    listed.extend(page.items)
+    cursor = page.next else return listed
+  }
+}
+
 fn main() {
   var server = start()
   (boat, station) = (new_client("boat", "petrel"), new_client("station", "world"))
-  zone = `{"zone":{"south":-90,"west":-180,"north":90,"east":180}}`
-  _ = new_client("hydrographer", "hana")
-    .request("/stations/world", web.Request { method: "PUT", body: :json(zone) })
+  hydrographer = new_client("hydrographer", "hana")
+  set_zone(hydrographer, north: 90)
 
   // A close survey, a boat at its mooring, and soundings too far apart to share many coarse cells.
   for line in 0..20 { post_line(boat, line, latitude: line * 2, step: 3) }
@@ -95,8 +118,7 @@ fn main() {
   post_line(boat, 40, latitude: 5_000_000, step: 18_000)
 
   // The tide arrives, and the server is killed with the corrections still to make.
-  levels = List.filled_by(largest_batch, i => WaterLevel { time: survey_start + 6m * i, level: 2 })
-  _ = station.post("/water-levels", :json(json.encode(Levels { levels })))
+  post_levels(station, 2)
   _ = exec.stop(server, :kill, 0s)
   server = start()
 
@@ -107,6 +129,16 @@ fn main() {
 
   // The last line's shoal has no neighbors to disagree with.
   if cells.sum(cell => cell.flagged) != 40 { panic("the flags are wrong") }
+
+  // The tide is revised, and at once the zone is redrawn without any of the survey.
+  post_levels(station, 4)
+  set_zone(hydrographer, north: -1)
+  if settled_globe(boat, 0)[0].least_depth != 2 { panic("the least depth is stale") }
+  listed = out_of_zone(hydrographer)
+  if listed.any(item => item.tide.level != 4) { panic("a kept tide is stale") }
+  if listed.size != 41_000 or Set.of(listed.map(item => item.id)).size != 41_000 {
+    panic("the list doesn't have each sounding once")
+  }
 
   // On Windows, :term is a kill.
   stopped = exec.stop(server, :term, 10s)
