@@ -1,5 +1,8 @@
 # Notes
 
+## Open questions
+1. **Is it all right that a sounding outside its station's zone can wait twice?** Two stations' levels can change its tide, so rule 9 lets it wait once for each. More requests add nothing, which is how "still doesn't pile up" is read here. The alternative is separate work for each pair of stations, which makes posting levels slower the more zones a station's soundings lie in.
+
 ## Rules that must always hold
 1. **Zooming out never hides a shoal.** A coarse cell's depth is exactly the shallowest of the cells inside it.
 2. **A shallow reading stays in the grid until a hydrographer rejects it,** however suspicious it looks.

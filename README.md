@@ -11,7 +11,7 @@ An HTTP service that reduces ships' depth soundings to a zoomable grid. It corre
 
 Leave memory to spare, since a pending sounding takes more once it's corrected. Near the limit (`STET_MEMORY`, or the machine's), uploads and rulings are refused, large grids may be too, and the background work stops with `is_settled` false. It goes on after a restart with more memory.
 
-The first time that it starts on an earlier version's data, it works out every sounding's tide again in the background. It answers requests meanwhile, with `is_settled` false until it's done.
+The first time that it starts on an earlier version's data, it works out every sounding's tide again in the background. It answers requests meanwhile, with `is_settled` false until it's done, which took about 12 s for 200,000 soundings. An earlier version won't start on the data after that, so take a backup first.
 
 In another shell:
 
@@ -77,9 +77,11 @@ A list has `items` and `next`. Pass `next` as `from` for the following page, and
 - That depth is the measured depth, plus the sensor's, less the tide.
 - The grid's JSON reads back as the same grid.
 
-*Tides* (rules 3, 5 and 7), for every route and job:
-- A sounding is only ever given a tide by a station whose zone holds it. The tide is on the line between that station's nearest levels before and after it, which are at most an hour apart. It's rounded up by less than a millimeter, so rounding never adds depth. Until there's such a tide, the sounding is pending.
+*Tides* (rules 3, 5, 7 and 10 to 12), for every route and job:
+- A sounding only ever gets its first tide, or a different station's, from a station whose zone holds it, and never goes back to pending. A tide that's given or revised is on the line between its station's nearest levels before and after it, which are at most an hour apart. It's rounded up by less than a millimeter, so rounding never adds depth. Until there's such a tide, the sounding is pending.
 - When a grid says `is_settled`, every sounding that's in a station's zone, at a time that its levels cover, has the tide that those levels now give. Its age makes no difference, and nor does the order in which it, the levels and the zone came. This relies on zones not overlapping, which is checked at run time.
+- When a grid says `is_settled`, every corrected sounding has the tide that its station's levels now give, whether or not that station's zone still holds it. That those levels still cover its time is checked at each correction, and follows from no level's being removed.
+- The group `out_of_zone` then has exactly the soundings that aren't rejected and whose tide is from a station whose zone doesn't hold them. This also relies on zones not overlapping, and on no station's name being empty. Sending the group in pages is only tested.
 - The functions that save a zone and a batch of levels save what they're given, and change no other zone or level.
 
 *Soundings and rulings* (rules 2, 6 and 8):
@@ -89,7 +91,7 @@ A list has `items` and `next`. Pass `next` as `from` for the following page, and
 
 **Where the proofs stop:**
 - They begin once a request has been read, and end at the grid that a handler returns. Handlers' passing on what was sent is only tested.
-- They show that a new server is right, and that each change keeps it so.
+- They show that a new server is right, and that each change keeps it so. Of an earlier version's data, they show that starting the repair makes the points about a settled grid hold, provided that each sounding is filed under a known station or none. They take it that its saved cells agree with its soundings.
 - They don't show that the background work finishes, so that `is_settled` becomes true.
 - They take a sounding's id as given. That it differs whenever a measurement does is only tested, and rests on SHA-256.
 
@@ -102,5 +104,6 @@ A list has `items` and `next`. Pass `next` as `from` for the following page, and
 - Flags, counts, coverage, reasons for a survey, and a cell's `south`, `west` and size.
 - That the work finishes, that it doesn't pile up (rule 9), and that setting a zone again corrects soundings that were passed over.
 - Those two lines and the grid's depths are compared with a plain model: at the equator, the date line and the poles, from drying banks to the deepest ocean, and with times from a microsecond to forty years apart. Its grids are also compared with those that the whole server sends.
+- That the repair starts before the first reply, outlasts crashes and isn't repeated (rule 13). This runs on data that two earlier builds wrote, in test/old_data/.
 - Who may call each route, and the replies other than grids.
 - That acknowledged soundings and unfinished work survive crashes, power losses and disk faults.
