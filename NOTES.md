@@ -1,7 +1,7 @@
 # Notes
 
 ## Open questions
-1. **Is it all right that a sounding outside its station's zone can wait twice?** Two stations' levels can change its tide, so rule 9 lets it wait once for each. More requests add nothing, which is how "still doesn't pile up" is read here. The alternative is separate work for each pair of stations, which makes posting levels slower the more zones a station's soundings lie in.
+None.
 
 ## Rules that must always hold
 1. **Zooming out never hides a shoal.** A coarse cell's depth is exactly the shallowest of the cells inside it.
@@ -11,12 +11,15 @@
 5. **The correction never errs on the deep side.** It's the measured depth, plus the sensor's depth, less the tide, and rounding only makes it shallower.
 6. **No sounding that was acknowledged is lost or altered,** and one that's sent twice counts once.
 7. **A sounding's age makes no difference.** Once the grid is settled, every sounding that lies in a station's zone, at a time that its levels cover, has that station's tide, in whatever order the sounding, the levels and the zone came.
-8. **A verdict is a hydrographer's, and is on record.** A sounding's verdict is that of its last ruling, which names the hydrographer who made it. No ruling is changed or removed.
+8. **A verdict is a hydrographer's, and is on record.** A sounding's verdict is that of its last ruling that isn't undone. Every ruling and every undo names the hydrographer who gave it, and none is changed or removed. Only a bulk ruling can be undone, and only once.
 9. **Background work doesn't pile up.** A sounding waits to be corrected just once, however many requests have called for it. One that's outside its station's zone may wait once for that station, and once for where it lies. A level makes work only if it's new or revised, and only for the soundings within an hour of it.
 10. **No tide goes stale.** Once the grid is settled, every corrected sounding, rejected or not, has the tide that its station's levels now give, whether or not that station's zone still holds it.
 11. **A sounding only ever takes a new station from a zone that holds it,** and a corrected one never goes back to pending.
 12. **A tide from outside its zone shows.** Once the grid is settled, every depth in it that rests on a tide from outside that station's zone is listed as `out_of_zone`.
 13. **Old data is put right without being asked.** Rules 7, 10 and 12 hold of data that any earlier version saved, from the server's first reply. A crash doesn't lose the repair, and later starts don't repeat it.
+14. **A bulk ruling takes exactly the soundings that were previewed,** and never overrides a ruling on a single sounding. It never reaches a sounding that arrives, or comes to match, afterwards.
+15. **An undo leaves no trace in the grid.** After it, every verdict, and the settled grid, is as if that bulk ruling had never been made. Later rulings still stand on the soundings that they took.
+16. **A bulk ruling or an undo is saved whole or not at all,** and reads are answered meanwhile.
 
 ## Other rules
 - A batch is saved whole or not at all. A number with too many decimal places is refused, not rounded, and so is a time that's over five minutes in the future. No time is refused for being old. A time is cut to the microsecond.
@@ -31,9 +34,13 @@
 - A zone or a cell has its south and west edges, and not the other two. Longitude 180 is the same as -180.
 - Finest cells of about 5 m, at most an hour between water levels, and a flag at 0.5 m plus 2% are the office's numbers. The cell size can't change without rebuilding the saved cells.
 - Neighbors reach one finest cell at any depth, so soundings that are more than about 10 m apart may never flag each other.
-- A hydrographer may rule on any sounding, flagged or not, and may rule again. A sounding that has a verdict is never flagged again, even if its tide is revised.
+- A hydrographer may rule on any sounding, flagged or not, and may rule again. A sounding isn't flagged while it has a verdict, even if its tide is revised. If an undo leaves it with none, it can be flagged again.
 - A flag comes and goes as the neighbors change, until there's a verdict. Two lone soundings that disagree are both flagged.
-- A verdict of `resurvey` stands until a hydrographer gives another. New soundings don't lift it.
+- A verdict of `resurvey` stands until a hydrographer gives another, or undoes the bulk ruling that gave it. New soundings don't lift it.
+- A part of a selection that's null or empty, as in `boat=`, is refused, since ignoring it would select more. So is a `boat` that no key could be named.
+- A fingerprint doesn't expire, and isn't tied to a hydrographer or to how the soundings were selected. A revised tide doesn't change it. If it still fits when a ruling is sent again, that makes a second bulk ruling, unless both requests have the same `idempotency-key`.
+- The limit of 200,000 doesn't count spared soundings. A ruling that's over it gets `too_many_soundings`, whatever its fingerprint.
+- A reason may have up to 4,000 bytes, for any ruling or undo.
 - The only reasons for another survey are `unsurveyed`, `gaps` and `ordered`, so an open flag or an old survey isn't one. Land counts as unsurveyed.
 - A pending sounding adds nothing to `coverage`, but its place doesn't count as a gap, since it needs a tide and not a boat.
 - `is_settled` is about the whole service, and not just the area asked for.
