@@ -46,7 +46,7 @@ Send a key as a bearer token. Its role is `boat`, `station`, `hydrographer` or `
 | `GET /stations`, `GET /stations/:name/water-levels` | any key | Lists zones, and a station's levels from the latest back |
 | `POST /soundings` | boat | Saves up to 1,000 `soundings`, and returns their `ids` and how many were `added` |
 | `GET /soundings/:id` | the office | Shows a sounding's tide, corrected `depth`, `status`, `flag` and `verdict` |
-| `GET /soundings?group=` | the office | Lists those that are `flagged`, `pending`, `rejected`, `out_of_zone` or marked `resurvey` |
+| `GET /soundings?` | the office | Lists those that match the selection in its query |
 | `POST /soundings/:id/rulings` | hydrographer | Gives the `verdict` `accept`, `resurvey` or `reject`, with an optional `reason` |
 | `GET /soundings/:id/rulings` | the office | Lists a sounding's rulings. The last one stands |
 | `GET /grid?zoom=&south=&west=&north=&east=` | any key | Returns up to 65,536 cells |
@@ -59,6 +59,8 @@ A list has `items` and `next`. Pass `next` as `from` for the following page, and
 **Redrawn zones.** A corrected sounding that's left outside its station's zone stays in the grid, and its tide goes on following that station's levels. That lasts until a station whose zone holds it has a tide for it, and takes over. Until then it's listed as `out_of_zone`, unless it's rejected. The list is complete once the grid is settled, so read it after you put a zone right.
 
 **Flags.** A sounding's neighbors are the others in the grid in its finest cell and the eight around it. It's flagged `shallow` or `deep` when more than half of them differ from it that way by over 0.5 m plus 2% of their depth. A flag doesn't change the grid's depths.
+
+**Selections.** A selection has any of `group`, `boat`, `sensor_depth`, `since`, `before`, and an area (`south`, `west`, `north` and `east`), and needs a group, a boat or an area. A sounding has to match all that's given. The groups are `flagged`, `pending`, `rejected`, `out_of_zone` and `resurvey`, and without one every status matches. A time may equal `since`, but not `before`, and an area holds positions as a zone does. Any other name gets 400. A selection without a group goes through all the soundings, at about 0.2 s a million.
 
 **Grids.** Zoom 0 is one cell for the globe, and each zoom halves a cell both ways, down to about 5 m by 6 m at zoom 22 and 50° north. A grid has every cell that touches the area, in rows from the south-west. If `west` is greater than `east`, it crosses the 180th meridian. Late tides and flags are worked out in the background, so before you chart a grid, see that its `is_settled` is true. Each cell has:
 - `x`, `y`, `south` and `west`: where it is.

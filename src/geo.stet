@@ -16,10 +16,14 @@ pub fn Position.meridian(self) -> Longitude {
 // A box that has its south and west edges, and leaves the other two to the boxes beside it. It runs
 // east from `west`, so it crosses the 180th meridian if `west` is the greater.
 pub data Area { south: Latitude, west: Longitude, north: Latitude, east: Longitude }
-  where south < north and west != east and west != 180 and east != -180,
+  where are_edges(south, west, north, east),
     "needs south < north and west != east, with 180 written as -180 for west and 180 for east"
 
 pub Area is Json
+
+pub fn are_edges(south: Latitude, west: Longitude, north: Latitude, east: Longitude) -> Bool {
+  south < north and west != east and west != 180 and east != -180
+}
 
 pub fn Area.contains(self, position: Position) -> Bool {
   claim result == @holds(position)

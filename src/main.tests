@@ -90,6 +90,9 @@ fn set_up_office(name: Str) -> Customer {
   expect post_levels(station, [("12:00", "1")]) == 204
   expect bay.rule(bay.sound(Ping { latitude: "{south}.5" }), "resurvey").status() == 200
   expect bay.listed("resurvey").size > 0 and bay.cell_at(3).status() == 200
+  span = "since=2027-01-01T00:00:00Z&before=2027-03-01T00:00:00Z"
+  area = "south=50&west=-5&north=53&east=-4"
+  expect bay.selected("boat={name}&sensor_depth=0&{span}&{area}&from=").size == 1
 
   writes = "POST PUT DELETE /*"
   Customer {

@@ -1,6 +1,6 @@
 // Helpers for tests that run the real server on a simulated network, disk and clock.
 import json
-import server/scenarios { Reply, TestClient, as_user }
+import server/scenarios { Reply, TestClient, as_user, wait }
 import ./main
 
 const admin_token = "the-admin-token-for-tests"
@@ -109,7 +109,40 @@ pub fn Bay.rule(self, id: Str, verdict: Str) -> Reply {
 }
 
 // Returns the ids of the soundings in a group.
-pub fn Bay.listed(self, group: Str) -> List<Text> {
-  page = @hydrographer.get("/soundings?group={group}&limit=1000")
+pub fn Bay.listed(self, group: Str) -> List<Text> { @selected("group={group}") }
+
+pub fn Bay.selected(self, query: Str) -> List<Text> {
+  page = @hydrographer.get("/soundings?{query}&limit=1000")
   List.filled_by(page.int_at("items.size"), i => page.text_at("items.{i}.id"))
+}
+
+// The ids of petrel's soundings of June 1, which are at 10 m, 10 m and 4 m, in three cells.
+pub data OldSurvey { a: Text, b: Text, wreck: Text }
+
+pub const ping_a = Ping { date: "2026-06-01", clock: "12:15", depth: "11" }
+
+// The bay has the level 1 from 12:00 to 12:30, on June 1 and June 2.
+pub fn with_old_survey(scene: fn(Bay, OldSurvey)) {
+  with_bay(bay => {
+    for date in ["2026-06-01", "2026-06-02"] {
+      expect post_levels(bay.station, [("12:00", "1"), ("12:30", "1")], date) == 204
+    }
+
+    survey = OldSurvey {
+      a: bay.sound(ping_a),
+      b: bay.sound(Ping { ..ping_a, latitude: "50.501" }),
+      wreck: bay.sound(Ping { ..ping_a, latitude: "50.502", depth: "5" }),
+    }
+
+    wait(2s)
+    scene(bay, survey)
+  })
+}
+
+// Has another boat, skua, post a sounding at A's place on June 2, and waits for the flags.
+pub fn Bay.sound_as_skua(self, depth: Str, sensor_depth: Str = "0") -> Text {
+  with_skua = Bay { ..self, boat: new_client("boat", "skua") }
+  id = with_skua.sound(Ping { ..ping_a, date: "2026-06-02", depth, sensor_depth })
+  wait(2s)
+  id
 }

@@ -96,6 +96,17 @@ pub spec fn Sounding.counts_as(self, depth: Depth) -> Bool {
 
 // The soundings that need attention. One may be in more than one group.
 pub type Group = pending | flagged | resurvey | rejected | out_of_zone
+pub Group is Json
+
+pub fn Sounding.is_in(self, group: Group) -> Bool {
+  match group {
+    :pending => not @is_rejected() and @tide is none
+    :flagged => @flag is not none
+    :resurvey => @verdict == :resurvey
+    :rejected => @is_rejected()
+    :out_of_zone => not @is_rejected() and @kept_station() is not none
+  }
+}
 
 pub data SoundingIndexes {
   // Those in the grid, by their cell and their depth in millimeters.

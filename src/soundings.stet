@@ -1,6 +1,7 @@
 // The routes by which boats post soundings, and the office looks them up.
 import error
 import json { Json }
+import url
 import uuid { Uuid }
 import server/http { Request, Response }
 import server/verbs { Verbs }
@@ -8,14 +9,15 @@ import ./access { Boat, Office }
 import ./batch { Batch }
 import ./geo { Latitude, Longitude, Position }
 import ./paging { Listing }
-import ./sounding { Flag, Group, Measurement, Sounding, Verdict }
+import ./selection { Selection }
+import ./sounding { Flag, Measurement, Sounding, Verdict }
 import ./state { database }
 import ./survey
 import ./tide { Depth, Level, MeasuredDepth, SensorDepth }
 
 pub fn add_routes(edit router: http.Router<Text>) {
   router.with(batch.options, group => group.write("POST /soundings", add))
-  router.read("GET /soundings", list)
+  router.with(http.Options { slow: :finish }, group => group.read("GET /soundings", list))
   router.read("GET /soundings/:id", show)
 }
 
@@ -97,16 +99,26 @@ fn show(_: Office, id: Uuid) -> SoundingView {
   view(id, error.found(database.state().soundings.get(id)))
 }
 
-data Wanted is http.Query {
-  group: Group,
-  from: Text = "",
-  limit: paging.PageSize = paging.default_size,
+// Those of a group that are in one cell come together.
+fn list(
+  _: Office,
+  request: Request,
+  select: Selection,
+  wanted: paging.Wanted,
+) -> Listing<SoundingView> {
+  refuse_unknown_names(request)
+  database.read(request, state => {
+    page = select.page(state.soundings, wanted.from, wanted.limit)
+    Listing { items: page.items.map(((id, found)) => view(id, found)), next: page.next }
+  })
 }
 
-// Those in one cell come together.
-fn list(_: Office, request: Request, wanted: Wanted) -> Listing<SoundingView> {
-  database.read(request, state => {
-    in_group = state.soundings.all_by(it => it.by_group).under(wanted.group.name)
-    paging.listing(in_group.page(wanted.from, wanted.limit, (id, found) => view(id, found)))
-  })
+// The server library would ignore them.
+fn refuse_unknown_names(request: Request) {
+  (_, query) = request.target().cut('?')
+  for given in url.parse_query(query else "") {
+    if not selection.names.has(given.name) and given.name is not "from" | "limit" {
+      fail error.with_field(error.bad_request("isn't part of a selection"), given.name)
+    }
+  }
 }

@@ -1,0 +1,83 @@
+// Picks out soundings by their group, boat, sensor depth, time and place.
+import json { Json }
+import uuid { Uuid }
+import server/http
+import server/store
+import ./geo { Area, Latitude, Longitude }
+import ./role { Name }
+import ./sounding { Group, Sounding, Soundings }
+import ./tide { SensorDepth }
+
+// A sounding has to match all that's given.
+pub data Selection {
+  group: Group? = none,
+  boat: Name? = none,
+  sensor_depth: SensorDepth? = none,
+  since: Moment? = none,
+  before: Moment? = none,
+  south: Latitude? = none,
+  west: Longitude? = none,
+  north: Latitude? = none,
+  east: Longitude? = none,
+}
+  where is_area_or_absent(south, west, north, east),
+    "needs all four edges of an area or none, and they have to be valid for a zone",
+    group is not none or boat is not none or south is not none, "needs a group, a boat or an area",
+    is_in_order(since, before), "needs `since` to be earlier than `before`"
+
+// A blank or misspelled part is refused, since leaving it out would select more.
+pub Selection is Json { null_is_none = false }
+pub Selection is http.Query { null_is_none = false }
+
+pub const names: List<Text> = [
+  "group", "boat", "sensor_depth", "since", "before", "south", "west", "north", "east",
+]
+
+fn is_area_or_absent(
+  south: Latitude?,
+  west: Longitude?,
+  north: Latitude?,
+  east: Longitude?,
+) -> Bool {
+  match (south, west, north, east) {
+    (some(s), some(w), some(n), some(e)) => geo.are_edges(s, w, n, e)
+    (none, none, none, none) => true
+    else => false
+  }
+}
+
+fn is_in_order(since: Moment?, before: Moment?) -> Bool {
+  (since else return true) < (before else return true)
+}
+
+fn Selection.area(self) -> Area? {
+  Area { south: try @south, west: try @west, north: try @north, east: try @east }
+}
+
+pub fn Selection.matches(self, sounding: Sounding) -> Bool {
+  measured = sounding.measured
+  if @group is some(group) and not sounding.is_in(group) { return false }
+  if @boat is some(boat) and measured.boat != boat { return false }
+  if @sensor_depth is some(depth) and measured.sensor_depth != depth { return false }
+  if @since is some(since) and measured.time < since { return false }
+  if @before is some(before) and measured.time >= before { return false }
+  if @area() is some(area) and not area.contains(measured.position) { return false }
+  true
+}
+
+// Returns a page of the soundings that match. Only a group has an index. The rest would each slow
+// every upload, and going through a million soundings takes about 0.2 s.
+pub fn Selection.page(
+  self,
+  soundings: Soundings,
+  cursor: Str,
+  limit: Int,
+) -> store.Page<(Uuid, Sounding)> {
+  group = @group else return soundings.all().page(cursor, limit, (id, it) => @item(id, it))
+  in_group = soundings.all_by(it => it.by_group).under(group.name)
+  in_group.page(cursor, limit, (id, it) => @item(id, it))
+}
+
+fn Selection.item(self, id: Uuid, sounding: Sounding) -> (Uuid, Sounding)? {
+  if @matches(sounding) { (id, sounding) } else { none }
+}

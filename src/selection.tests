@@ -1,0 +1,73 @@
+import server/scenarios
+import ./scenes { Ping, ping_a, with_bay, with_old_survey }
+
+with scenarios
+
+const a_alone = "south=50.5&west=-4.5&north=50.501&east=-4.4"
+
+test "soundings are listed by boat, group, sensor depth, time and area" {
+  with_old_survey((bay, survey) => {
+    deeper = bay.sound_as_skua("13")
+    petrels = [survey.a, survey.b, survey.wreck].sorted()
+    expect bay.selected("boat=petrel").sorted() == petrels
+    expect bay.selected("boat=petrel&group=flagged") == [survey.a]
+    expect bay.selected("boat=petrel&since=2026-06-01T12:15:00Z").sorted() == petrels
+    expect bay.selected("boat=petrel&since=2026-06-01T12:15:00.000001Z").is_empty()
+    expect bay.selected("boat=petrel&before=2026-06-01T12:15:00Z").is_empty()
+    expect bay.selected("boat=petrel&before=2026-06-01T12:15:00.000001Z").sorted() == petrels
+    expect bay.selected(a_alone).sorted() == [survey.a, deeper].sorted()
+    expect bay.selected("boat=skua&sensor_depth=0.0") == [deeper]
+    expect bay.selected("boat=skua&sensor_depth=0.001").is_empty()
+    expect bay.selected("boat=pet").is_empty()
+  })
+}
+
+test "a selection that's partial, misspelled, blank or too wide is refused" {
+  with_bay(bay => {
+    for query in [
+      "boat=petrel&south=50",
+      "boat=petrel&south=50&west=-5&north=51",
+      "south=51&west=-5&north=50&east=-4",
+      "south=50&west=180&north=51&east=-4",
+      "group=flagged&baot=skua",
+      "group=flagged&baot",
+      "group=flagged&boat=",
+      "group=flagged&boat=skua&boat=petrel",
+      "group=&boat=skua",
+      "group=lost",
+      "since=2026-06-01T12:15:00Z",
+      "sensor_depth=0",
+      "",
+      "boat=petrel&since=2026-06-01T12:15:00Z&before=2026-06-01T12:15:00Z",
+      "boat=petrel&since=2026-06-02T12:15:00Z&before=2026-06-01T12:15:00Z",
+    ] {
+      expect (query, bay.hydrographer.get("/soundings?{query}").status()) == (query, 400)
+    }
+  })
+}
+
+test "an area may cross the 180th meridian" {
+  with_bay(bay => {
+    ids = ["179.5", "180", "-179.5", "-179", "0"].map(longitude => bay.sound(Ping { longitude }))
+    expect bay.selected("south=50&west=179.5&north=51&east=-179").sorted() == ids[..3].sorted()
+  })
+}
+
+test "pages have each match once, whatever its status, though rulings come between them" {
+  query = each("boat=petrel", "south=50&west=-5&north=51&east=-4")
+  with_old_survey((bay, survey) => {
+    pending = bay.sound(Ping { ..ping_a, clock: "14:00" })
+    _ = bay.rule(survey.b, "reject")
+
+    var listed = List<Text>(), cursor = ""
+    loop {
+      page = bay.hydrographer.get("/soundings?{query}&limit=1&from={cursor}")
+      listed.push(page.text_at("items.0.id"))
+      _ = bay.rule(page.text_at("items.0.id"), "resurvey")
+      if page.json_at("next") == "null" { break }
+      cursor = page.text_at("next")
+    }
+
+    expect listed.sorted() == [survey.a, survey.b, survey.wreck, pending].sorted()
+  })
+}
