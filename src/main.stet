@@ -8,6 +8,7 @@ import server/config
 import server/http
 import server/saved_state
 import ./access
+import ./bulk_rulings
 import ./grid
 import ./keys
 import ./rulings
@@ -21,6 +22,7 @@ fn add_routes(edit router: http.Router<Text>) {
   stations.add_routes(edit router)
   soundings.add_routes(edit router)
   rulings.add_routes(edit router)
+  bulk_rulings.add_routes(edit router)
   grid.add_routes(edit router)
   survey.add_background_work(edit router)
   router.health("/healthz", () => true)

@@ -93,6 +93,7 @@ fn set_up_office(name: Str) -> Customer {
   span = "since=2027-01-01T00:00:00Z&before=2027-03-01T00:00:00Z"
   area = "south=50&west=-5&north=53&east=-4"
   expect bay.selected("boat={name}&sensor_depth=0&{span}&{area}&from=").size == 1
+  expect bay.preview("reject", `{"group":"resurvey"}`).status() == 200
 
   writes = "POST PUT DELETE /*"
   Customer {

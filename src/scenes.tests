@@ -108,6 +108,15 @@ pub fn Bay.rule(self, id: Str, verdict: Str) -> Reply {
   @hydrographer.post("/soundings/{id}/rulings", json.object().put("verdict", verdict).finish())
 }
 
+// `select` is a selection's JSON.
+pub fn Bay.preview(self, verdict: Str, select: Str) -> Reply {
+  @hydrographer.post("/bulk-rulings/preview", "\{\"verdict\":\"{verdict}\",\"select\":{select}}")
+}
+
+pub fn Bay.fingerprint(self, verdict: Str, select: Str) -> Text {
+  @preview(verdict, select).text_at("fingerprint")
+}
+
 // Returns the ids of the soundings in a group.
 pub fn Bay.listed(self, group: Str) -> List<Text> { @selected("group={group}") }
 

@@ -65,8 +65,24 @@ pub fn Selection.matches(self, sounding: Sounding) -> Bool {
   true
 }
 
-// Returns a page of the soundings that match. Only a group has an index. The rest would each slow
-// every upload, and going through a million soundings takes about 0.2 s.
+// Only a group has an index. Any other would slow every upload, and going through a million
+// soundings takes about 0.2 s.
+pub fn Selection.ids_in(self, soundings: Soundings) -> List<Uuid> {
+  var ids = List<Uuid>()
+  if @group is some(group) {
+    for row in soundings.all_by(it => it.by_group).under(group.name) {
+      if @matches(row.value()) { ids.push(row.key()) }
+    }
+  } else {
+    for row in soundings.all() {
+      if @matches(row.value()) { ids.push(row.key()) }
+    }
+  }
+
+  ids
+}
+
+// Returns a page of the soundings that `ids_in` finds.
 pub fn Selection.page(
   self,
   soundings: Soundings,

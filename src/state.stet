@@ -62,6 +62,8 @@ pub State is store.Tables
 
 pub fn State.is_settled(self) -> Bool { @sweeps.size() == 0 and @to_review.size() == 0 }
 
+pub fn State.is_ruled_singly(self, id: Uuid) -> Bool { @rulings.count_under(id) > 0 }
+
 // Each finest cell shows the shallowest of its soundings, and each coarse one that of its children.
 pub spec fn State.is_grid_exact(self) -> Bool {
   @quadtree.is_exact() and every cell: Cell {
