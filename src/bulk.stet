@@ -1,12 +1,14 @@
-// Works out which soundings a bulk ruling takes, and what it would do to the grid.
+// Rules on all the soundings of a selection at once, and shows beforehand what that would do.
 import codec
 import error
+import json { Json }
 import sha256
 import uuid { Uuid }
 import ./cell { Cell }
 import ./selection { Selection }
 import ./sounding { Sounding, Verdict }
-import ./state { State }
+import ./state { BulkRuling, Reason, Ruling, State }
+import ./survey
 
 pub const max_soundings = 200_000
 
@@ -61,4 +63,44 @@ fn cells_emptied(state: State, leaving: [(Uuid, Sounding)]) -> Int {
   for (_, found) in leaving { counts.increment(found.cell()) }
 
   counts.count((cell, count) => count == state.quadtree.summary(cell).soundings)
+}
+
+// `fingerprint` is that of the preview which the hydrographer saw.
+pub data Order { verdict: Verdict, select: Selection, fingerprint: Text, reason: GivenReason }
+pub Order is Json
+
+pub type GivenReason = Reason where not it.is_empty(), "can't be empty"
+
+pub fn rule(
+  edit state: State,
+  id: Str,
+  order: Order,
+  hydrographer: Str,
+  time: Moment,
+  limit: Size,
+) -> BulkRuling {
+  Order { verdict, select, reason, .. } = order
+  taken = reach(state, select, limit).taken
+  if fingerprint(verdict, taken) != order.fingerprint {
+    fail error.conflict(
+      "That isn't the verdict or the soundings that were previewed. Preview it again.",
+      code: "selection_changed",
+    )
+  }
+
+  if taken.is_empty() {
+    fail error.bad_request("That takes no sounding.", code: "nothing_selected")
+  }
+
+  made = BulkRuling { verdict, select, reason, hydrographer, time, soundings: taken.size }
+  state.bulk_rulings.insert(id, made)
+  survey.rule_each(edit state, taken, Ruling {
+    verdict,
+    reason: "",
+    hydrographer,
+    time,
+    bulk_ruling: id,
+  })
+
+  made
 }

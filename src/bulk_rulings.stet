@@ -1,18 +1,24 @@
 // The routes by which hydrographers rule on many soundings at once.
+import error
 import json { Json }
-import server/http { Request }
+import server/http { Request, Response }
 import server/verbs { Verbs }
-import ./access { Hydrographer }
+import ./access { Hydrographer, Office }
 import ./bulk { max_soundings }
+import ./paging { Listing }
 import ./selection { Selection }
 import ./sounding { Verdict }
 import ./soundings { SoundingView }
-import ./state { database }
+import ./state { BulkRuling, database }
 
 pub fn add_routes(edit router: http.Router<Text>) {
   router.with(http.Options { slow: :finish }, group => {
     group.read("POST /bulk-rulings/preview", preview)
   })
+
+  router.write("POST /bulk-rulings", rule)
+  router.read("GET /bulk-rulings", list)
+  router.read("GET /bulk-rulings/:id", show)
 }
 
 data Proposal is Json { verdict: Verdict, select: Selection }
@@ -38,4 +44,39 @@ fn preview(_: Hydrographer, request: Request, proposal: Proposal) -> PreviewView
       fingerprint: found.fingerprint,
     }
   })
+}
+
+data BulkRulingView {
+  id: Text,
+  verdict: Verdict,
+  select: Selection,
+  reason: Text,
+  hydrographer: Text,
+  time: Moment,
+  soundings: Int,
+}
+
+BulkRulingView is Json { writes_null = true }
+
+fn view(id: Str, ruling: BulkRuling) -> BulkRulingView {
+  BulkRuling { verdict, select, reason, hydrographer, time, soundings: count } = ruling
+  BulkRulingView { id, verdict, select, reason, hydrographer, time, soundings: count }
+}
+
+fn rule(by: Hydrographer, request: Request, order: bulk.Order) -> Response {
+  database.write(request, by.caller, (state, tx) => {
+    id = tx.new_id()
+    http.json_of(201, view(id, bulk.rule(edit state, id, order, by.name, tx.now, max_soundings)))
+  })
+}
+
+fn list(_: Office, request: Request, wanted: paging.Wanted) -> Listing<BulkRulingView> {
+  database.read(request, state => {
+    newest_first = state.bulk_rulings.all().reversed()
+    paging.listing(newest_first.page(wanted.from, wanted.limit, (id, ruling) => view(id, ruling)))
+  })
+}
+
+fn show(_: Office, id: Str) -> BulkRulingView {
+  view(id, error.found(database.state().bulk_rulings.get(id)))
 }

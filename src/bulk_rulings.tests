@@ -1,5 +1,5 @@
-import server/scenarios
-import ./scenes { Ping, ping_a, with_old_survey }
+import server/scenarios { wait }
+import ./scenes { Bay, Ping, new_client, ping_a, post_levels, with_old_survey }
 
 with scenarios
 
@@ -67,5 +67,83 @@ test "a preview's selection is refused as a list's is" {
     ] {
       expect (select, bay.preview("reject", select).status()) == (select, 400)
     }
+  })
+}
+
+fn Bay.depth_at_a(self) -> Text { @cell_at(22).json_at("cells.0.least_depth") }
+
+test "a bulk ruling is on record, in the list and with each of its soundings" {
+  with_old_survey((bay, survey) => {
+    first = bay.rule_in_bulk("accept", old_bay)
+    made = bay.order("reject", petrel, bay.fingerprint("reject", petrel), reason: "wrong datum")
+    id = made.text_at("id")
+    expect made.status() == 201 and made.int_at("soundings") == 3 and bay.depth_at_a() == "null"
+    expect made.text_at("verdict") == "reject" and made.json_at("select") == petrel
+    expect made.text_at("reason") == "wrong datum" and made.text_at("hydrographer") == "hana"
+
+    cato = new_client("chart_maker", "cato")
+    expect cato.get("/bulk-rulings/{id}").body == made.body
+    expect cato.get("/bulk-rulings/{survey.a}").status() == 404
+    newest = cato.get("/bulk-rulings?limit=1")
+    oldest = cato.get("/bulk-rulings?from={newest.text_at("next")}")
+    expect newest.json_at("items") == "[{made.body}]" and oldest.text_at("items.0.id") == first
+    expect oldest.json_at("next") == "null"
+
+    _ = bay.rule(survey.a, "accept")
+    history = cato.get("/soundings/{survey.a}/rulings")
+    expect history.int_at("items.size") == 3 and history.text_at("items.1.bulk_ruling") == id
+    for field in ["verdict", "reason", "hydrographer", "time"] {
+      expect history.text_at("items.1.{field}") == made.text_at(field)
+    }
+
+    expect history.json_at("items.2.bulk_ruling") == "null" and bay.depth_at_a() == "10.000"
+  })
+}
+
+test "a bulk ruling takes just what was previewed, and nothing that comes later" {
+  with_old_survey((bay, survey) => {
+    first = bay.fingerprint("reject", petrel)
+    _ = bay.rule(survey.b, "accept")
+    _ = bay.sound(Ping { ..ping_a, clock: "14:00", depth: "3" })
+    second = bay.preview("reject", petrel)
+    expect second.int_at("soundings") == 3
+    for (verdict, fingerprint) in [("reject", first), ("accept", second.text_at("fingerprint"))] {
+      refused = bay.order(verdict, petrel, fingerprint)
+      expect refused.status() == 409 and refused.text_at("error") == "selection_changed"
+    }
+
+    made = bay.order("reject", petrel, second.text_at("fingerprint"))
+    expect made.status() == 201 and bay.look_up(survey.b).text_at("verdict") == "accept"
+    expect post_levels(bay.station, [("14:00", "1")], ping_a.date) == 204
+    expect bay.sound(ping_a) == survey.a
+    wait(2s)
+    expect bay.depth_at_a() == "null" and bay.cell_at(22).int_at("cells.0.rejected") == 2
+
+    _ = bay.sound(Ping { ..ping_a, depth: "7" })
+    expect bay.depth_at_a() == "6.000"
+  })
+}
+
+test "a bulk ruling on a group closes just its own soundings' flags" {
+  with_old_survey((bay, survey) => {
+    _ = bay.sound_as_skua("13")
+    id = bay.rule_in_bulk("accept", `{"group":"flagged","boat":"skua"}`)
+    expect bay.hydrographer.get("/bulk-rulings/{id}").int_at("soundings") == 1
+    expect bay.listed("flagged") == [survey.a]
+  })
+}
+
+test "a bulk ruling needs a reason and some soundings" {
+  with_old_survey((bay, _) => {
+    expect bay.order("reject", petrel, bay.fingerprint("reject", petrel), reason: "").status()
+      == 400
+
+    unknown = `{"boat":"tern"}`
+    empty = bay.preview("reject", unknown)
+    expect empty.int_at("soundings") == 0 and empty.json_at("shallowest") == "null"
+    refused = bay.order("reject", unknown, empty.text_at("fingerprint"))
+    expect refused.status() == 400 and refused.text_at("error") == "nothing_selected"
+    expect bay.order("reject", unknown, bay.fingerprint("reject", petrel)).status() == 409
+    expect bay.hydrographer.get("/bulk-rulings").int_at("items.size") == 0
   })
 }

@@ -1,4 +1,5 @@
 // Tests of the whole server: races, failures, and who may call what.
+import json
 import tasks
 import server/access_test { Customer }
 import server/request_search
@@ -88,12 +89,21 @@ fn set_up_office(name: Str) -> Customer {
   zone = bay_zone.replace("50", south).replace("51", "{south}.9")
   expect hydrographer.put("/stations/{name}", zone).status() == 200
   expect post_levels(station, [("12:00", "1")]) == 204
-  expect bay.rule(bay.sound(Ping { latitude: "{south}.5" }), "resurvey").status() == 200
+  id = bay.sound(Ping { latitude: "{south}.5" })
+  (since, before) = ("2027-01-01T00:00:00Z", "2027-03-01T00:00:00Z")
+  query =
+    "boat={name}&sensor_depth=0&since={since}&before={before}&south=50&west=-5&north=53&east=-4"
+  expect bay.selected("{query}&from=") == [id]
+
+  log = json.object()
+    .put("boat", name)
+    .put("sensor_depth", 0)
+    .put("since", since)
+    .put("before", before)
+  select = log.put("south", 50).put("west", -5).put("north", 53).put("east", -4).finish()
+  _ = bay.rule_in_bulk("resurvey", select)
+  expect bay.rule(id, "resurvey").status() == 200
   expect bay.listed("resurvey").size > 0 and bay.cell_at(3).status() == 200
-  span = "since=2027-01-01T00:00:00Z&before=2027-03-01T00:00:00Z"
-  area = "south=50&west=-5&north=53&east=-4"
-  expect bay.selected("boat={name}&sensor_depth=0&{span}&{area}&from=").size == 1
-  expect bay.preview("reject", `{"group":"resurvey"}`).status() == 200
 
   writes = "POST PUT DELETE /*"
   Customer {
@@ -108,6 +118,8 @@ fn set_up_office(name: Str) -> Customer {
       (station, "{writes} except /water-levels"),
       (boat, "GET /soundings/*"),
       (station, "GET /soundings/*"),
+      (boat, "GET /bulk-rulings/*"),
+      (station, "GET /bulk-rulings/*"),
     ],
   }
 }

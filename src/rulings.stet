@@ -8,7 +8,7 @@ import ./access { Hydrographer, Office }
 import ./paging { Listing }
 import ./sounding { Verdict }
 import ./soundings
-import ./state { database, Reason, Ruling }
+import ./state { database, Reason, Ruling, State }
 import ./survey
 
 pub fn add_routes(edit router: http.Router<Text>) {
@@ -17,7 +17,22 @@ pub fn add_routes(edit router: http.Router<Text>) {
 }
 
 data NewRuling is Json { verdict: Verdict, reason: Reason = "" }
-data RulingView is Json { verdict: Verdict, reason: Text, hydrographer: Text, time: Moment }
+
+data RulingView {
+  verdict: Verdict,
+  reason: Text,
+  hydrographer: Text,
+  time: Moment,
+  bulk_ruling: Text?,
+}
+
+RulingView is Json { writes_null = true }
+
+fn view(state: State, ruling: Ruling) -> RulingView {
+  Ruling { verdict, reason, hydrographer, time, bulk_ruling } = ruling
+  bulk = bulk_ruling.map(id => state.bulk_rulings.get(id) else panic("no bulk ruling is removed"))
+  RulingView { verdict, reason: bulk?.reason else reason, hydrographer, time, bulk_ruling }
+}
 
 fn rule(by: Hydrographer, request: Request, id: Uuid, new: NewRuling) -> Response {
   database.write(request, by.caller, (state, tx) => {
@@ -35,11 +50,7 @@ fn rule(by: Hydrographer, request: Request, id: Uuid, new: NewRuling) -> Respons
 fn list(_: Office, request: Request, id: Uuid, wanted: paging.Wanted) -> Listing<RulingView> {
   database.read(request, state => {
     if not state.soundings.has(id) { fail error.not_found() }
-    page = state.rulings.all().under(id).page(wanted.from, wanted.limit, (_, ruling) => {
-      Ruling { verdict, reason, hydrographer, time } = ruling
-      RulingView { verdict, reason, hydrographer, time }
-    })
-
-    paging.listing(page)
+    oldest_first = state.rulings.all().under(id)
+    paging.listing(oldest_first.page(wanted.from, wanted.limit, (_, ruling) => view(state, ruling)))
   })
 }

@@ -117,6 +117,25 @@ pub fn Bay.fingerprint(self, verdict: Str, select: Str) -> Text {
   @preview(verdict, select).text_at("fingerprint")
 }
 
+pub fn Bay.order(
+  self,
+  verdict: Str,
+  select: Str,
+  fingerprint: Str,
+  reason: Str = "a bad log",
+) -> Reply {
+  rest = "\"fingerprint\":\"{fingerprint}\",\"reason\":{json.quote(reason)}"
+  @hydrographer.post("/bulk-rulings", "\{\"verdict\":\"{verdict}\",\"select\":{select},{rest}}")
+}
+
+// Previews and rules, waits for the flags, and returns the bulk ruling's id.
+pub fn Bay.rule_in_bulk(self, verdict: Str, select: Str) -> Text {
+  made = @order(verdict, select, @fingerprint(verdict, select))
+  expect made.status() == 201
+  wait(2s)
+  made.text_at("id")
+}
+
 // Returns the ids of the soundings in a group.
 pub fn Bay.listed(self, group: Str) -> List<Text> { @selected("group={group}") }
 

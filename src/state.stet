@@ -7,6 +7,7 @@ import ./cell { Cell, finest_zoom }
 import ./geo { Area }
 import ./quadtree { Quadtree }
 import ./role { KeyRole, Name, Role }
+import ./selection { Selection }
 import ./sounding { Sounding, Soundings, Verdict }
 import ./summary { Shallowest }
 import ./tide { Depth, WaterLevels }
@@ -24,7 +25,41 @@ pub KeyIndexes is store.Indexes<Text, Key> {
 pub data Station { zone: Area }
 
 pub type Reason = Text where it.size <= 4_000
-pub data Ruling { verdict: Verdict, reason: Reason, hydrographer: Text, time: Moment }
+
+// A ruling on one sounding. If it's part of a bulk ruling, its reason is left empty, so that a long
+// one isn't saved 200,000 times.
+pub data Ruling {
+  verdict: Verdict,
+  reason: Reason,
+  hydrographer: Text,
+  time: Moment,
+  bulk_ruling: Text? = none,
+}
+
+pub data RulingIndexes { single: store.Index<Uuid>, by_bulk_ruling: store.Index<Text> }
+
+pub RulingIndexes is store.Indexes<(Uuid, Int), Ruling> {
+  fn add_keys(edit self, key: (Uuid, Int), ruling: Ruling) {
+    if ruling.bulk_ruling is some(bulk_id) {
+      @by_bulk_ruling.add(bulk_id)
+    } else {
+      @single.add(key.0)
+    }
+  }
+}
+
+// By sounding, oldest first. A sounding's rulings are numbered from 0.
+pub type Rulings = store.Table<(Uuid, Int), Ruling, store.InMemory, RulingIndexes>
+
+// `select` is kept only for the record. Each sounding that was taken has a Ruling of its own.
+pub data BulkRuling {
+  verdict: Verdict,
+  select: Selection,
+  reason: Reason,
+  hydrographer: Text,
+  time: Moment,
+  soundings: Int,
+}
 
 // Work that's left to do: correcting a zone's soundings again, from `next` through the time `last`.
 // Those include any that have left the zone and kept its station's tide.
@@ -49,7 +84,8 @@ pub type State {
   pub stations: store.Table<Text, Station> = store.Table(),  // by name
   pub levels: WaterLevels = store.Table(),
   pub soundings: Soundings = store.Table(),
-  pub rulings: store.Table<(Uuid, Int), Ruling> = store.Table(),  // by sounding, oldest first
+  pub rulings: Rulings = store.Table(),
+  pub bulk_rulings: store.Table<Text, BulkRuling> = store.Table(),  // oldest first
   pub quadtree: Quadtree = Quadtree.new(),
   pub sweeps: store.Table<Text, Sweep, store.InMemory, SweepIndexes> = store.Table(),
   // The finest cells whose flags may be out of date, and since when.
@@ -62,7 +98,7 @@ pub State is store.Tables
 
 pub fn State.is_settled(self) -> Bool { @sweeps.size() == 0 and @to_review.size() == 0 }
 
-pub fn State.is_ruled_singly(self, id: Uuid) -> Bool { @rulings.count_under(id) > 0 }
+pub fn State.is_ruled_singly(self, id: Uuid) -> Bool { @rulings.count_by(it => it.single, id) > 0 }
 
 // Each finest cell shows the shallowest of its soundings, and each coarse one that of its children.
 pub spec fn State.is_grid_exact(self) -> Bool {
@@ -165,6 +201,7 @@ pub State is saved_state.Stored {
       levels,
       soundings: _,
       rulings: _,
+      bulk_rulings: _,
       quadtree: _,
       sweeps: _,
       to_review: _,
@@ -193,6 +230,7 @@ pub State is saved_state.Stored {
 
     guard_soundings(before, after, edit tx)
     guard_rulings(before, after, edit tx)
+    guard_bulk_rulings(before, after, edit tx)
     guard_cells(before, after, edit tx)
 
     // Every route and job has to prove this. The `if` leaves out tests that break rules on purpose.
@@ -232,9 +270,7 @@ fn guard_rulings(before: State, after: State, edit tx: Tx) {
   by_hydrographer = after.rulings.all_new_values(
     before.rulings,
     it => it.hydrographer,
-    name => {
-      tx.role == Role.hydrographer.code and tx.user_id == Role.hydrographer.caller_id(name)
-    },
+    name => is_by_hydrographer(tx, name),
   )
 
   tx.guard_rule("only a hydrographer rules, and in their own name", by_hydrographer)
@@ -255,7 +291,37 @@ fn guard_rulings(before: State, after: State, edit tx: Tx) {
   proved require kept_verdicts
 }
 
-// A sounding's rulings are numbered from 0.
+fn is_by_hydrographer(tx: Tx, name: Str) -> Bool {
+  tx.role == Role.hydrographer.code and tx.user_id == Role.hydrographer.caller_id(name)
+}
+
+fn guard_bulk_rulings(before: State, after: State, edit tx: Tx) {
+  is_fixed = after.bulk_rulings.all_old_rows(before.bulk_rulings, _ => false)
+  tx.guard_rule("a bulk ruling is never changed", is_fixed)
+
+  by_hydrographer = after.bulk_rulings.all_new_values(
+    before.bulk_rulings,
+    it => it.hydrographer,
+    name => is_by_hydrographer(tx, name),
+  )
+
+  tx.guard_rule("only a hydrographer rules in bulk, and in their own name", by_hydrographer)
+
+  at_once = after.rulings.all_changes(before.rulings, (_, _, now) => {
+    bulk_id = now?.bulk_ruling else return true
+    not before.bulk_rulings.has(bulk_id)
+      and after.bulk_rulings.get(bulk_id)?.verdict == now?.verdict
+  })
+
+  tx.guard_rule("a bulk ruling gives its verdict when it's made, and never later", at_once)
+
+  spares = after.rulings.all_changes(before.rulings, ((id, _), _, now) => {
+    now?.bulk_ruling is none or not before.is_ruled_singly(id)
+  })
+
+  tx.guard_rule("a bulk ruling never overrides a single one", spares)
+}
+
 fn State.last_verdict(self, id: Uuid) -> Verdict? {
   @rulings.get((id, @rulings.count_under(id) - 1))?.verdict
 }

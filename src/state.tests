@@ -1,5 +1,6 @@
 // These tests break each rule in `State.rules` on purpose. The routes never do, so nothing else
 // would notice if a rule were weakened or removed.
+import ./bulk
 import ./geo { Position }
 import ./sounding { Measurement, Sounding, Tide }
 import ./survey
@@ -14,13 +15,15 @@ const shoal = Measurement {
   sensor_depth: 0,
 }
 
-// Returns the rule that an edit breaks, or "", starting with one accepted sounding in the grid.
+// Returns the rule that an edit breaks, or "", starting with one accepted sounding in the grid,
+// and another that was rejected in bulk.
 fn broken_by(role: Role, make_edit: fn(edit State)) -> Text {
   var before = State {}
   before.stations.put("bay", Station { zone: Area { south: 50, west: -5, north: 51, east: -4 } })
   before.levels.put(("bay", noon), 0)
   _ = survey.add(edit before, [shoal], noon)
   rule(edit before, :accept)
+  reject_in_bulk(edit before, "old", spike)
 
   var after = copy before, tx = saved_state.fake_tx(role.caller_id("bay"), noon, role.code)
   make_edit(edit after)
@@ -99,4 +102,49 @@ test "a sounding and its cell change together" {
   higher = Tide { station: "bay", level: 1 }
   expect broken_by(:station, state => edit_shoal(edit state, it => it.tide = higher))
     .contains("its cell")
+}
+
+const petrels = Selection { boat: "petrel" }
+const spike = Measurement { ..shoal, depth: 1 }
+const other = Measurement { ..shoal, depth: 5 }
+
+// Adds a sounding, and rejects in bulk all but the shoal.
+fn reject_in_bulk(edit state: State, id: Str = "new", added: Measurement = other) {
+  _ = survey.add(edit state, [added], noon)
+  fingerprint = (bulk.preview(state, :reject, petrels, 9) catch e { panic("{e}") }).fingerprint
+  order = bulk.Order { verdict: :reject, select: petrels, fingerprint, reason: "a bad log" }
+  _ = bulk.rule(edit state, id, order, "bay", noon, 9) catch e { panic("{e}") }
+}
+
+test "only a hydrographer rules in bulk, and in their own name" {
+  expect broken_by(:hydrographer, state => reject_in_bulk(edit state)) == ""
+  expect broken_by(:boat, state => reject_in_bulk(edit state)).contains("only a hydrographer")
+  expect broken_by(:hydrographer, state => {
+    reject_in_bulk(edit state)
+    expect state.bulk_rulings.update("new", it => it.hydrographer = "hana")
+  }).contains("own name")
+}
+
+test "a bulk ruling never overrides a single one" {
+  expect broken_by(:hydrographer, state => {
+    reject_in_bulk(edit state)
+    survey.rule_each(edit state, [shoal.id()], Ruling { ..ruling(:reject), bulk_ruling: "new" })
+  }).contains("never overrides")
+}
+
+test "a bulk ruling is never changed or removed" {
+  expect broken_by(:hydrographer, state => state.bulk_rulings.remove("old"))
+    .contains("never changed")
+  expect broken_by(:hydrographer, state => {
+    expect state.bulk_rulings.update("old", it => it.reason = "another")
+  }).contains("never changed")
+}
+
+test "a bulk ruling gives only its own verdict, and takes no sounding afterwards" {
+  (bulk_id, verdict) =
+    each(("old", Verdict.reject), ("new", Verdict.accept), ("lost", Verdict.reject))
+  expect broken_by(:hydrographer, state => {
+    reject_in_bulk(edit state)
+    survey.rule_each(edit state, [other.id()], Ruling { ..ruling(verdict), bulk_ruling: bulk_id })
+  }).contains("never later")
 }

@@ -114,6 +114,18 @@ pub fn rule(edit state: State, id: Uuid, ruling: Ruling) -> Sounding? {
   ruled
 }
 
+// Gives the same ruling to each of these soundings.
+pub fn rule_each(edit state: State, ids: [Uuid], ruling: Ruling) {
+  var ruled = List<(Uuid, Sounding)>()
+  for id in ids {
+    found = state.soundings.get(id) else panic("a sounding that was selected is there")
+    state.rulings.insert((id, state.rulings.count_under(id)), ruling)
+    ruled.push((id, Sounding { ..found, flag: none, verdict: ruling.verdict }))
+  }
+
+  save(edit state, ruled, ruling.time)
+}
+
 // Every sounding is saved here, so the quadtree is brought up to date in the same change. Where a
 // depth in the grid has changed, the cells around it are queued to have their flags reviewed.
 fn save(edit state: State, changed: [(Uuid, Sounding)], now: Moment) {
