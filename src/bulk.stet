@@ -1,4 +1,4 @@
-// Rules on all the soundings of a selection at once, and shows beforehand what that would do.
+// Rules on all the soundings of a selection at once, with a preview and an undo.
 import codec
 import error
 import json { Json }
@@ -7,7 +7,7 @@ import uuid { Uuid }
 import ./cell { Cell }
 import ./selection { Selection }
 import ./sounding { Sounding, Verdict }
-import ./state { BulkRuling, Reason, Ruling, State }
+import ./state { BulkRuling, Reason, Ruling, State, Undo }
 import ./survey
 
 pub const max_soundings = 200_000
@@ -103,4 +103,17 @@ pub fn rule(
   })
 
   made
+}
+
+// Returns the bulk ruling as it now stands.
+pub fn undo(edit state: State, id: Str, undone: Undo) -> BulkRuling {
+  var ruling = error.found(state.bulk_rulings.get(id))
+  if ruling.undone is not none {
+    fail error.conflict("That ruling has already been undone.", code: "already_undone")
+  }
+
+  ruling.undone = undone
+  state.bulk_rulings.put(id, ruling)
+  survey.restore_verdicts(edit state, state.taken_by(id), undone.time)
+  ruling
 }

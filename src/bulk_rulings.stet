@@ -9,7 +9,7 @@ import ./paging { Listing }
 import ./selection { Selection }
 import ./sounding { Verdict }
 import ./soundings { SoundingView }
-import ./state { BulkRuling, database }
+import ./state { BulkRuling, Undo, database }
 
 pub fn add_routes(edit router: http.Router<Text>) {
   router.with(http.Options { slow: :finish }, group => {
@@ -17,6 +17,7 @@ pub fn add_routes(edit router: http.Router<Text>) {
   })
 
   router.write("POST /bulk-rulings", rule)
+  router.write("POST /bulk-rulings/:id/undo", undo)
   router.read("GET /bulk-rulings", list)
   router.read("GET /bulk-rulings/:id", show)
 }
@@ -54,19 +55,29 @@ data BulkRulingView {
   hydrographer: Text,
   time: Moment,
   soundings: Int,
+  undone: Undo?,
 }
 
 BulkRulingView is Json { writes_null = true }
 
 fn view(id: Str, ruling: BulkRuling) -> BulkRulingView {
-  BulkRuling { verdict, select, reason, hydrographer, time, soundings: count } = ruling
-  BulkRulingView { id, verdict, select, reason, hydrographer, time, soundings: count }
+  BulkRuling { verdict, select, reason, hydrographer, time, soundings: count, undone } = ruling
+  BulkRulingView { id, verdict, select, reason, hydrographer, time, soundings: count, undone }
 }
 
 fn rule(by: Hydrographer, request: Request, order: bulk.Order) -> Response {
   database.write(request, by.caller, (state, tx) => {
     id = tx.new_id()
     http.json_of(201, view(id, bulk.rule(edit state, id, order, by.name, tx.now, max_soundings)))
+  })
+}
+
+data NewUndo is Json { reason: bulk.GivenReason }
+
+fn undo(by: Hydrographer, request: Request, id: Str, new: NewUndo) -> Response {
+  database.write(request, by.caller, (state, tx) => {
+    undone = Undo { hydrographer: by.name, time: tx.now, reason: new.reason }
+    http.json_of(200, view(id, bulk.undo(edit state, id, undone)))
   })
 }
 

@@ -1,5 +1,5 @@
-import server/scenarios { wait }
-import ./scenes { Bay, Ping, new_client, ping_a, post_levels, with_old_survey }
+import server/scenarios { Reply, wait }
+import ./scenes { Bay, OldSurvey, Ping, new_client, ping_a, post_levels, with_old_survey }
 
 with scenarios
 
@@ -121,15 +121,19 @@ test "a bulk ruling takes just what was previewed, and nothing that comes later"
 
     _ = bay.sound(Ping { ..ping_a, depth: "7" })
     expect bay.depth_at_a() == "6.000"
+    expect bay.undo(made.text_at("id")).status() == 200 and bay.depth_at_a() == "2.000"
   })
 }
 
-test "a bulk ruling on a group closes just its own soundings' flags" {
+test "a bulk ruling on a group closes just its own soundings' flags, until it's undone" {
   with_old_survey((bay, survey) => {
     _ = bay.sound_as_skua("13")
     id = bay.rule_in_bulk("accept", `{"group":"flagged","boat":"skua"}`)
     expect bay.hydrographer.get("/bulk-rulings/{id}").int_at("soundings") == 1
     expect bay.listed("flagged") == [survey.a]
+
+    // No depth changes, and the flag still has to come back.
+    expect bay.undo(id).status() == 200 and bay.listed("flagged").size == 2
   })
 }
 
@@ -145,5 +149,132 @@ test "a bulk ruling needs a reason and some soundings" {
     expect refused.status() == 400 and refused.text_at("error") == "nothing_selected"
     expect bay.order("reject", unknown, bay.fingerprint("reject", petrel)).status() == 409
     expect bay.hydrographer.get("/bulk-rulings").int_at("items.size") == 0
+  })
+}
+
+fn Bay.finest_cell(self, latitude: Str) -> Reply {
+  area = "south={latitude}&west=-4.5&north={latitude}00001&east=-4.499999999"
+  @hydrographer.get("/grid?zoom=22&{area}")
+}
+
+// The depth of A's cell, and how many of its soundings are in the grid and rejected.
+fn Bay.counts_at_a(self) -> (Text, Int, Int) {
+  cell = @cell_at(22)
+  (@depth_at_a(), cell.int_at("cells.0.soundings"), cell.int_at("cells.0.rejected"))
+}
+
+fn Bay.verdicts(self, survey: OldSurvey) -> Text {
+  [survey.a, survey.b, survey.wreck]
+    .map(id => @look_up(id).json_at("verdict").replace("\"", ""))
+    .join(" ")
+}
+
+test "a log with the wrong sensor depth is rejected, and that can be undone once" {
+  with_old_survey((bay, _) => {
+    for sensor_depth in ["0.06", "0.6"] { _ = bay.sound_as_skua("10.4", sensor_depth) }
+
+    log = `{"boat":"skua","sensor_depth":0.06}`
+    preview = bay.preview("reject", log)
+    expect preview.int_at("soundings") == 1 and preview.int_at("spared") == 0
+    expect preview.json_at("shallowest.depth") == "9.460" and preview.int_at("emptied_cells") == 0
+    expect bay.counts_at_a() == ("9.460", 3, 0)
+
+    made = bay.order("reject", log, preview.text_at("fingerprint"))
+    id = made.text_at("id")
+    expect made.json_at("undone") == "null" and bay.counts_at_a() == ("10.000", 2, 1)
+
+    expect bay.undo(id, reason: "").status() == 400 and bay.undo("lost").status() == 404
+    undone = bay.undo(id)
+    expect undone.status() == 200 and bay.counts_at_a() == ("9.460", 3, 0)
+    again = bay.undo(id, reason: "once more")
+    expect again.status() == 409 and again.text_at("error") == "already_undone"
+    expect bay.hydrographer.get("/bulk-rulings/{id}").body == undone.body
+  })
+}
+
+test "an old survey is rejected around its wreck, and an undo brings back depths and flags" {
+  with_old_survey((bay, survey) => {
+    deeper = bay.sound_as_skua("13")
+    flags = "{bay.look_up(survey.a).text_at("flag")} {bay.look_up(deeper).text_at("flag")}"
+    expect flags == "shallow deep"
+
+    with_wreck = bay.fingerprint("reject", old_bay)
+    _ = bay.rule(survey.wreck, "accept")
+    expect bay.order("reject", old_bay, with_wreck).status() == 409
+    id = bay.rule_in_bulk("reject", old_bay)
+    expect bay.depth_at_a() == "12.000" and bay.listed("flagged").is_empty()
+    expect bay.finest_cell("50.501").json_at("cells.0.least_depth") == "null"
+    expect bay.finest_cell("50.501").json_at("cells.0.needs_survey") == `["unsurveyed"]`
+    expect bay.finest_cell("50.502").json_at("cells.0.least_depth") == "4.000"
+
+    expect bay.undo(id).status() == 200 and bay.depth_at_a() == "10.000"
+    expect bay.finest_cell("50.501").json_at("cells.0.least_depth") == "10.000"
+    expect bay.look_up(survey.a).text_at("flag") == "shallow"
+    expect bay.look_up(deeper).text_at("flag") == "deep"
+  })
+}
+
+test "bulk rulings that overlap are undone in either order" {
+  is_oldest_first = each(true, false)
+  with_old_survey((bay, survey) => {
+    first = bay.rule_in_bulk("reject", petrel)
+    second = bay.rule_in_bulk("resurvey", `{"south":50.5,"west":-4.5,"north":50.501,"east":-4.4}`)
+    expect bay.verdicts(survey) == "resurvey reject reject" and bay.depth_at_a() == "10.000"
+    expect bay.cell_at(22).json_at("cells.0.needs_survey") == `["ordered"]`
+
+    if is_oldest_first {
+      expect bay.undo(first).status() == 200 and bay.verdicts(survey) == "resurvey null null"
+      expect bay.cell_at(0).int_at("cells.0.soundings") == 3 and bay.undo(second).status() == 200
+    } else {
+      expect bay.undo(second).status() == 200 and bay.verdicts(survey) == "reject reject reject"
+      expect bay.undo(first).status() == 200
+    }
+
+    expect bay.verdicts(survey) == "null null null"
+  })
+}
+
+test "another hydrographer's undo leaves single rulings standing, and tides up to date" {
+  with_old_survey((bay, survey) => {
+    id = bay.rule_in_bulk("reject", petrel)
+    _ = bay.rule(survey.b, "accept")
+    _ = bay.rule(survey.wreck, "reject")
+    expect post_levels(bay.station, [("12:00", "2"), ("12:30", "2")], ping_a.date) == 204
+    wait(2s)
+
+    undone =
+      Bay { ..bay, hydrographer: new_client("hydrographer", "hugo") }.undo(id, "it was right")
+    expect undone.text_at("hydrographer") == "hana" and undone.text_at("reason") == "a bad log"
+    expect undone.text_at("undone.hydrographer") == "hugo"
+    expect undone.text_at("undone.reason") == "it was right"
+    expect undone.text_at("undone.time") > undone.text_at("time")
+    expect bay.verdicts(survey) == "null accept reject" and bay.depth_at_a() == "9.000"
+    expect bay.finest_cell("50.501").json_at("cells.0.least_depth") == "9.000"
+
+    history = bay.hydrographer.get("/soundings/{survey.b}/rulings")
+    expect history.int_at("items.size") == 2
+    expect history.text_at("items.0.bulk_ruling") == id
+      and history.json_at("items.0.is_undone") == "true"
+    expect history.json_at("items.1.bulk_ruling") == "null"
+      and history.json_at("items.1.is_undone") == "false"
+
+    _ = bay.rule_in_bulk("accept", petrel)
+    expect bay.hydrographer.get("/bulk-rulings").int_at("items.0.soundings") == 1
+    expect bay.verdicts(survey) == "accept accept reject"
+  })
+}
+
+test "only a hydrographer previews, rules and undoes, and a chart maker may read" {
+  with_old_survey((bay, _) => {
+    id = bay.rule_in_bulk("accept", petrel)
+    fingerprint = bay.fingerprint("reject", petrel)
+    for (client, on_read) in [(new_client("chart_maker", "cato"), 200), (bay.boat, 403)] {
+      other = Bay { ..bay, hydrographer: client }
+      expect other.preview("reject", petrel).status() == 403
+      expect other.order("reject", petrel, fingerprint).status() == 403
+      expect other.undo(id).status() == 403
+      expect client.get("/bulk-rulings").status() == on_read
+      expect client.get("/bulk-rulings/{id}").status() == on_read
+    }
   })
 }

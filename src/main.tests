@@ -101,6 +101,7 @@ fn set_up_office(name: Str) -> Customer {
     .put("since", since)
     .put("before", before)
   select = log.put("south", 50).put("west", -5).put("north", 53).put("east", -4).finish()
+  expect bay.undo(bay.rule_in_bulk("reject", select)).status() == 200
   _ = bay.rule_in_bulk("resurvey", select)
   expect bay.rule(id, "resurvey").status() == 200
   expect bay.listed("resurvey").size > 0 and bay.cell_at(3).status() == 200

@@ -24,6 +24,7 @@ data RulingView {
   hydrographer: Text,
   time: Moment,
   bulk_ruling: Text?,
+  is_undone: Bool,
 }
 
 RulingView is Json { writes_null = true }
@@ -31,7 +32,14 @@ RulingView is Json { writes_null = true }
 fn view(state: State, ruling: Ruling) -> RulingView {
   Ruling { verdict, reason, hydrographer, time, bulk_ruling } = ruling
   bulk = bulk_ruling.map(id => state.bulk_rulings.get(id) else panic("no bulk ruling is removed"))
-  RulingView { verdict, reason: bulk?.reason else reason, hydrographer, time, bulk_ruling }
+  RulingView {
+    verdict,
+    reason: bulk?.reason else reason,
+    hydrographer,
+    time,
+    bulk_ruling,
+    is_undone: state.is_undone(ruling),
+  }
 }
 
 fn rule(by: Hydrographer, request: Request, id: Uuid, new: NewRuling) -> Response {

@@ -136,6 +136,14 @@ pub fn Bay.rule_in_bulk(self, verdict: Str, select: Str) -> Text {
   made.text_at("id")
 }
 
+// Waits for the flags too.
+pub fn Bay.undo(self, id: Str, reason: Str = "the log was right") -> Reply {
+  reply =
+    @hydrographer.post("/bulk-rulings/{id}/undo", json.object().put("reason", reason).finish())
+  wait(2s)
+  reply
+}
+
 // Returns the ids of the soundings in a group.
 pub fn Bay.listed(self, group: Str) -> List<Text> { @selected("group={group}") }
 

@@ -59,7 +59,10 @@ pub data BulkRuling {
   hydrographer: Text,
   time: Moment,
   soundings: Int,
+  undone: Undo? = none,
 }
+
+pub data Undo { hydrographer: Text, time: Moment, reason: Reason }
 
 // Work that's left to do: correcting a zone's soundings again, from `next` through the time `last`.
 // Those include any that have left the zone and kept its station's tide.
@@ -99,6 +102,25 @@ pub State is store.Tables
 pub fn State.is_settled(self) -> Bool { @sweeps.size() == 0 and @to_review.size() == 0 }
 
 pub fn State.is_ruled_singly(self, id: Uuid) -> Bool { @rulings.count_by(it => it.single, id) > 0 }
+
+pub fn State.is_undone(self, ruling: Ruling) -> Bool {
+  @bulk_rulings.get(ruling.bulk_ruling else return false)?.undone is not none
+}
+
+// Returns the verdict of a sounding's last ruling that isn't undone.
+pub fn State.standing_verdict(self, id: Uuid) -> Verdict? {
+  for number in reverse 0..@rulings.count_under(id) {
+    if @rulings.get((id, number)) is some(ruling) and not @is_undone(ruling) {
+      return ruling.verdict
+    }
+  }
+
+  none
+}
+
+pub fn State.taken_by(self, bulk_id: Str) -> List<Uuid> {
+  @rulings.all_with_key(it => it.by_bulk_ruling, bulk_id).keys().map(((id, _)) => id)
+}
 
 // Each finest cell shows the shallowest of its soundings, and each coarse one that of its children.
 pub spec fn State.is_grid_exact(self) -> Bool {
@@ -276,19 +298,27 @@ fn guard_rulings(before: State, after: State, edit tx: Tx) {
   tx.guard_rule("only a hydrographer rules, and in their own name", by_hydrographer)
 
   verdicts_recorded = after.soundings.all_changes(before.soundings, (id, was, now) => {
-    was?.verdict == now?.verdict
-      or (after.rulings.count_under(id) > before.rulings.count_under(id)
-        and now?.verdict == after.last_verdict(id))
+    was?.verdict == now?.verdict or after.has_standing_verdict(id)
   })
 
   rulings_applied = after.rulings.all_changes(before.rulings, ((id, number), _, _) => {
     before.rulings.count_under(id) <= number < after.rulings.count_under(id)
-      and after.soundings.get(id)?.verdict == after.last_verdict(id)
+      and after.has_standing_verdict(id)
   })
 
-  kept_verdicts =
-    tx.keeps_rule("a verdict is the last one on record", verdicts_recorded and rulings_applied)
+  undos_applied = after.bulk_rulings.all_changes(before.bulk_rulings, (bulk_id, was, _) => {
+    was is none or after.taken_by(bulk_id).all(id => after.has_standing_verdict(id))
+  })
+
+  kept_verdicts = tx.keeps_rule(
+    "a verdict is the last one on record that isn't undone",
+    verdicts_recorded and rulings_applied and undos_applied,
+  )
   proved require kept_verdicts
+}
+
+fn State.has_standing_verdict(self, id: Uuid) -> Bool {
+  @soundings.get(id)?.verdict == @standing_verdict(id)
 }
 
 fn is_by_hydrographer(tx: Tx, name: Str) -> Bool {
@@ -296,16 +326,19 @@ fn is_by_hydrographer(tx: Tx, name: Str) -> Bool {
 }
 
 fn guard_bulk_rulings(before: State, after: State, edit tx: Tx) {
-  is_fixed = after.bulk_rulings.all_old_rows(before.bulk_rulings, _ => false)
-  tx.guard_rule("a bulk ruling is never changed", is_fixed)
+  only_undone = after.bulk_rulings.all_changes(before.bulk_rulings, (_, was, now) => {
+    ruling = now else return false
+    if was is none { ruling.undone is none } else { was == BulkRuling { ..ruling, undone: none } }
+  })
 
-  by_hydrographer = after.bulk_rulings.all_new_values(
-    before.bulk_rulings,
-    it => it.hydrographer,
-    name => is_by_hydrographer(tx, name),
-  )
+  tx.guard_rule("a bulk ruling is never changed, except to be undone once", only_undone)
 
-  tx.guard_rule("only a hydrographer rules in bulk, and in their own name", by_hydrographer)
+  by_hydrographer = after.bulk_rulings.all_changes(before.bulk_rulings, (_, _, now) => {
+    ruling = now else return true
+    is_by_hydrographer(tx, ruling.undone?.hydrographer else ruling.hydrographer)
+  })
+
+  tx.guard_rule("only a hydrographer rules in bulk or undoes, in their own name", by_hydrographer)
 
   at_once = after.rulings.all_changes(before.rulings, (_, _, now) => {
     bulk_id = now?.bulk_ruling else return true
@@ -320,10 +353,6 @@ fn guard_bulk_rulings(before: State, after: State, edit tx: Tx) {
   })
 
   tx.guard_rule("a bulk ruling never overrides a single one", spares)
-}
-
-fn State.last_verdict(self, id: Uuid) -> Verdict? {
-  @rulings.get((id, @rulings.count_under(id) - 1))?.verdict
 }
 
 fn guard_cells(before: State, after: State, edit tx: Tx) {

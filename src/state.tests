@@ -16,13 +16,15 @@ const shoal = Measurement {
 }
 
 // Returns the rule that an edit breaks, or "", starting with one accepted sounding in the grid,
-// and another that was rejected in bulk.
+// and another that was rejected in bulk, and again after an undo.
 fn broken_by(role: Role, make_edit: fn(edit State)) -> Text {
   var before = State {}
   before.stations.put("bay", Station { zone: Area { south: 50, west: -5, north: 51, east: -4 } })
   before.levels.put(("bay", noon), 0)
   _ = survey.add(edit before, [shoal], noon)
   rule(edit before, :accept)
+  reject_in_bulk(edit before, "undone", spike)
+  undo(edit before, "undone", "bay")
   reject_in_bulk(edit before, "old", spike)
 
   var after = copy before, tx = saved_state.fake_tx(role.caller_id("bay"), noon, role.code)
@@ -147,4 +149,28 @@ test "a bulk ruling gives only its own verdict, and takes no sounding afterwards
     reject_in_bulk(edit state)
     survey.rule_each(edit state, [other.id()], Ruling { ..ruling(verdict), bulk_ruling: bulk_id })
   }).contains("never later")
+}
+
+fn undo(edit state: State, id: Str, hydrographer: Str) {
+  _ = bulk.undo(edit state, id, Undo { hydrographer, time: noon, reason: "a good log" }) catch e {
+    panic("{e}")
+  }
+}
+
+test "only a hydrographer undoes, and in their own name" {
+  expect broken_by(:hydrographer, state => undo(edit state, "old", "bay")) == ""
+  expect broken_by(:hydrographer, state => undo(edit state, "old", "hana")).contains("own name")
+  expect broken_by(:boat, state => undo(edit state, "old", "bay")).contains("only a hydrographer")
+}
+
+test "an undo has to reach its soundings, and is never changed or taken back" {
+  another = Undo { hydrographer: "bay", time: noon, reason: "another" }
+  expect broken_by(:hydrographer, state => {
+    expect state.bulk_rulings.update("old", it => it.undone = another)
+  }).contains("on record")
+
+  undone: Undo? = each(some(another), none)
+  expect broken_by(:hydrographer, state => {
+    expect state.bulk_rulings.update("undone", it => it.undone = undone)
+  }).contains("undone once")
 }

@@ -126,8 +126,21 @@ pub fn rule_each(edit state: State, ids: [Uuid], ruling: Ruling) {
   save(edit state, ruled, ruling.time)
 }
 
+// Gives each of these soundings the verdict that an undo has left it with.
+pub fn restore_verdicts(edit state: State, ids: [Uuid], now: Moment) {
+  var restored = List<(Uuid, Sounding)>()
+  for id in ids {
+    found = state.soundings.get(id) else panic("a sounding that was ruled on is there")
+    verdict = state.standing_verdict(id)
+    if verdict != found.verdict { restored.push((id, Sounding { ..found, verdict })) }
+  }
+
+  save(edit state, restored, now)
+}
+
 // Every sounding is saved here, so the quadtree is brought up to date in the same change. Where a
-// depth in the grid has changed, the cells around it are queued to have their flags reviewed.
+// depth in the grid has changed, the cells around it are queued to have their flags reviewed. So is
+// the cell of a sounding that has lost its verdict, since it can be flagged again.
 fn save(edit state: State, changed: [(Uuid, Sounding)], now: Moment) {
   claim if (old state).is_grid_exact() { state.is_grid_exact() }
   claim is_saved(changed, (old state).soundings, state.soundings)
@@ -149,6 +162,7 @@ fn save(edit state: State, changed: [(Uuid, Sounding)], now: Moment) {
     if was is some(replaced) { cells.add(replaced.cell()) }
     cells.add(saved.cell())
     if was?.grid_depth() != saved.grid_depth() { disturbed.extend(saved.cell().with_neighbors()) }
+    if was?.verdict is not none and saved.verdict is none { disturbed.add(saved.cell()) }
     state.soundings.put(id, saved)
   }
 
