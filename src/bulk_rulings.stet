@@ -10,6 +10,7 @@ import ./selection { Selection }
 import ./sounding { Verdict }
 import ./soundings { SoundingView }
 import ./state { BulkRuling, Undo, database }
+import ./turns
 
 pub fn add_routes(edit router: http.Router<Text>) {
   router.with(http.Options { slow: :finish }, group => {
@@ -66,7 +67,7 @@ fn view(id: Str, ruling: BulkRuling) -> BulkRulingView {
 }
 
 fn rule(by: Hydrographer, request: Request, order: bulk.Order) -> Response {
-  database.write(request, by.caller, (state, tx) => {
+  turns.write_alone(request, by.caller, (state, tx) => {
     id = tx.new_id()
     http.json_of(201, view(id, bulk.rule(edit state, id, order, by.name, tx.now, max_soundings)))
   })
@@ -75,7 +76,7 @@ fn rule(by: Hydrographer, request: Request, order: bulk.Order) -> Response {
 data NewUndo is Json { reason: bulk.GivenReason }
 
 fn undo(by: Hydrographer, request: Request, id: Str, new: NewUndo) -> Response {
-  database.write(request, by.caller, (state, tx) => {
+  turns.write_alone(request, by.caller, (state, tx) => {
     undone = Undo { hydrographer: by.name, time: tx.now, reason: new.reason }
     http.json_of(200, view(id, bulk.undo(edit state, id, undone)))
   })

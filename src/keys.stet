@@ -9,6 +9,7 @@ import ./access { Admin }
 import ./paging { Listing }
 import ./role { KeyRole, Name, Role }
 import ./state { database, Key }
+import ./turns
 
 pub fn add_routes(edit router: http.Router<Text>) {
   router.write("POST /keys", issue)
@@ -21,7 +22,7 @@ data KeyView is Json { id: Text, role: Role, name: Text }
 
 fn issue(admin: Admin, request: Request, new: NewKey) -> Response {
   token = auth.new_token()
-  database.write(request, admin.caller, (state, tx) => {
+  turns.write(request, admin.caller, (state, tx) => {
     id = tx.new_id()
     state.keys.insert(id, Key { role: new.role, name: new.name, hash: codec.hex(token.hash) })
     http.json_of(201, KeyView { id, role: new.role, name: new.name }).with_token("token", token)
@@ -39,7 +40,7 @@ fn list(_: Admin, request: Request, wanted: paging.Wanted) -> Listing<KeyView> {
 }
 
 fn revoke(admin: Admin, request: Request, id: Str) -> Response {
-  database.write(request, admin.caller, (state, _) => {
+  turns.write(request, admin.caller, (state, _) => {
     if not state.keys.has(id) { fail error.not_found() }
     state.keys.remove(id)
     http.empty(204)

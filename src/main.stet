@@ -16,6 +16,7 @@ import ./soundings
 import ./state { database }
 import ./stations
 import ./survey
+import ./turns
 
 fn add_routes(edit router: http.Router<Text>) {
   keys.add_routes(edit router)
@@ -37,7 +38,7 @@ pub fn main() {
 
   // Check the settings first, since opening the data may upgrade it, and that can't be undone.
   http_config.validate(host)
-  with saved_state.Store = database.open() {
+  with saved_state.Store = database.open(), turns.Writers = turns.Line.new() {
     survey.repair_once()
     cores.each(config.core_count(port), _ => {
       http.serve(

@@ -10,6 +10,7 @@ import ./sounding { Verdict }
 import ./soundings
 import ./state { database, Reason, Ruling, State }
 import ./survey
+import ./turns
 
 pub fn add_routes(edit router: http.Router<Text>) {
   router.write("POST /soundings/:id/rulings", rule)
@@ -43,7 +44,7 @@ fn view(state: State, ruling: Ruling) -> RulingView {
 }
 
 fn rule(by: Hydrographer, request: Request, id: Uuid, new: NewRuling) -> Response {
-  database.write(request, by.caller, (state, tx) => {
+  turns.write(request, by.caller, (state, tx) => {
     ruling = Ruling {
       verdict: new.verdict,
       reason: new.reason,

@@ -14,6 +14,7 @@ import ./sounding { Flag, Measurement, Sounding, Verdict }
 import ./state { database }
 import ./survey
 import ./tide { Depth, Level, MeasuredDepth, SensorDepth }
+import ./turns
 
 pub fn add_routes(edit router: http.Router<Text>) {
   router.with(batch.options, group => group.write("POST /soundings", add))
@@ -40,7 +41,7 @@ fn add(boat: Boat, request: Request, new: NewSoundings) -> Response {
     sensor_depth: new.sensor_depth,
   })
 
-  database.write(request, boat.caller, (state, tx) => {
+  turns.write(request, boat.caller, (state, tx) => {
     for i, measured in measurements {
       batch.check_time("soundings[{i}].time", measured.time, tx.now)
     }

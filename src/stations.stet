@@ -10,6 +10,7 @@ import ./role { Name }
 import ./state { database }
 import ./survey
 import ./tide { Level }
+import ./turns
 
 pub fn add_routes(edit router: http.Router<Text>) {
   router.write("PUT /stations/:name", set_zone)
@@ -23,7 +24,7 @@ data StationView is Json { name: Text, zone: Area }
 
 // A zone that overlaps another gets 409 from `State.rules`.
 fn set_zone(by: Hydrographer, request: Request, name: Name, new: NewStation) -> Response {
-  database.write(request, by.caller, (state, tx) => {
+  turns.write(request, by.caller, (state, tx) => {
     survey.set_zone(edit state, edit tx, name, new.zone)
     http.json_of(200, StationView { name, zone: new.zone })
   })
@@ -43,7 +44,7 @@ data WaterLevel is Json { time: Moment, level: Level }
 data NewLevels is Json { levels: Batch<WaterLevel> }
 
 fn add_levels(station: access.Station, request: Request, new: NewLevels) -> Response {
-  database.write(request, station.caller, (state, tx) => {
+  turns.write(request, station.caller, (state, tx) => {
     for i, reading in new.levels { batch.check_time("levels[{i}].time", reading.time, tx.now) }
 
     readings = new.levels.map(reading => (reading.time, reading.level))

@@ -15,6 +15,7 @@ import ./tide { Level, WaterLevels }
 import ./tide_rules {
   Sweeps, has_true_tide, is_awaited, is_looked_after, is_up_to_date, misses_no_sounding,
 }
+import ./turns
 import ./zone_walk
 
 // How many soundings and cells one change in the background may handle, while other writers wait.
@@ -26,21 +27,21 @@ const earliest = Moment.epoch() - (1 << 59) * 1us
 const latest = Moment.epoch() + (1 << 59) * 1us
 
 pub fn add_background_work(edit router: http.Router<Text>) {
-  router.background(() => {
+  router.background(() => turns.between_long_changes(() => {
     jobs.when_due(
       database,
       state => state.sweeps.times(it => it.due),
       (state, tx, id) => { continue_sweep(edit state, id, tx.now, step_size) },
     )
-  })
+  }))
 
-  router.background(() => {
+  router.background(() => turns.between_long_changes(() => {
     jobs.when_due(
       database,
       state => state.to_review.times(it => it.due),
       (state, tx, cell) => { review_from(edit state, cell, tx.now, step_size) },
     )
-  })
+  }))
 }
 
 // Call this before serving, so that no grid of an earlier version's data is called settled.
