@@ -1,6 +1,7 @@
 // The routes by which hydrographers rule on many soundings at once.
 import error
 import json { Json }
+import system
 import server/http { Request, Response }
 import server/verbs { Verbs }
 import ./access { Hydrographer, Office }
@@ -12,13 +13,19 @@ import ./soundings { SoundingView }
 import ./state { BulkRuling, Undo, database }
 import ./turns
 
+// A ruling or an undo is one change, however long it takes. With a `time_limit`, that shares its
+// core with reads, and may use 40 times `cpu`. The memory that these need grows with the selection.
+const long_change = http.Options { time_limit: 10m, cpu: 15s, memory: system.no_limit }
+const long_read = http.Options { slow: :finish, memory: system.no_limit }
+
 pub fn add_routes(edit router: http.Router<Text>) {
-  router.with(http.Options { slow: :finish }, group => {
-    group.read("POST /bulk-rulings/preview", preview)
+  router.with(long_read, group => { group.read("POST /bulk-rulings/preview", preview) })
+
+  router.with(long_change, group => {
+    group.write("POST /bulk-rulings", rule)
+    group.write("POST /bulk-rulings/:id/undo", undo)
   })
 
-  router.write("POST /bulk-rulings", rule)
-  router.write("POST /bulk-rulings/:id/undo", undo)
   router.read("GET /bulk-rulings", list)
   router.read("GET /bulk-rulings/:id", show)
 }

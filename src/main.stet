@@ -36,9 +36,12 @@ pub fn main() {
   admins = config.tokens_from_env("ADMIN_TOKENS")
   http_config = http.Config { max_body: 65_536, logged_params: ["id", "name"] }
 
+  // The routes limit the size of a change, and a bulk ruling's can be over the store's default.
+  options = saved_state.Options { max_change_bytes: system.no_limit }
+
   // Check the settings first, since opening the data may upgrade it, and that can't be undone.
   http_config.validate(host)
-  with saved_state.Store = database.open(), turns.Writers = turns.Line.new() {
+  with saved_state.Store = database.open(options), turns.Writers = turns.Line.new() {
     survey.repair_once()
     cores.each(config.core_count(port), _ => {
       http.serve(
