@@ -4,11 +4,13 @@ import json { Json }
 import uuid { Uuid }
 import server/saved_state
 import server/scenarios { TestClient, power_loss, start, wait }
+import ./bulk
 import ./cell { Cell, Zoom }
 import ./geo { Area, Degrees, Position }
 import ./scenes { new_client, with_server }
-import ./sounding { Flag, Measurement, Sounding, Verdict }
-import ./state { Ruling, State }
+import ./selection { Selection }
+import ./sounding { Flag, Group, Measurement, Sounding, Verdict }
+import ./state { Ruling, State, Undo }
 import ./survey
 import ./tide { Level, Meters }
 import ./zone_walk
@@ -59,10 +61,20 @@ data Zones { border: Line = 0, top: Line = 1 }
 
 data Ping { x: Offset, y: Offset, tick: Tick, depth: Choice }
 
+// A selection. Its area is one that a station's zone could be, and without a group or an area it
+// names the boat.
+data Pick { group: Group?, since: Tick?, before: Tick?, area: (Station, Zones)? }
+  where (since else -1) < (before else 6)
+
+// The other groups depend on how far the background work has got, which the model doesn't know.
+type SteadyPick = Pick where it.group is none | some(:rejected) | some(:resurvey)
+
 type Action =
   | sound(List<Ping>)
   | levels(Station, List<(Tick, Choice)>)
   | rule(u8, Verdict)
+  | bulk(SteadyPick, Verdict)
+  | undo(u8)
   | zones(Zones)
   | work
 
@@ -75,8 +87,11 @@ data Row {
   sounded: Int,
   station: Station? = none,
   tide: Int? = none,
+  single_verdict: Verdict? = none,
   verdict: Verdict? = none,
 }
+
+data Bulk { id: Text, verdict: Verdict, taken: List<Uuid> }
 
 fn Row.depth(self) -> Int? {
   if @verdict == :reject { none } else { @sounded - try @tide }
@@ -87,6 +102,7 @@ data Model {
   rows: List<Row> = [],
   levels: Map<(Station, Int), Int> = Map(),  // by microseconds from the start
   zones: Zones? = none,
+  bulks: List<Bulk> = [],  // An undo forgets one, as if it had never been made.
 }
 
 fn Model.station_for(self, ping: Ping) -> Station? {
@@ -121,8 +137,38 @@ fn Model.is_out_of_zone(self, row: Row) -> Bool {
   row.verdict != :reject and row.station is not none and row.station != @station_for(row.ping)
 }
 
-// `ids` are those that an action's soundings were given.
-fn Model.follow(edit self, action: Action, ids: [Uuid]) {
+fn Model.is_in(self, row: Row, group: Group) -> Bool {
+  match group {
+    :pending => row.verdict != :reject and row.tide is none
+    :flagged => @flag(row) is not none
+    :resurvey => row.verdict == :resurvey
+    :rejected => row.verdict == :reject
+    :out_of_zone => @is_out_of_zone(row)
+  }
+}
+
+fn Model.matching(self, pick: Pick) -> List<Row> {
+  @rows.filter(row => {
+    if pick.group is some(group) and not @is_in(row, group) { return false }
+    if not (pick.since else 0) <= row.ping.tick < (pick.before else 6) { return false }
+    (side, zones) = pick.area else return true
+    row.ping.y < zones.top and (row.ping.x < zones.border) == (side == :left)
+  })
+}
+
+fn Model.taken(self, pick: Pick) -> List<Row> {
+  @matching(pick).filter(row => row.single_verdict is none)
+}
+
+fn Model.give_verdicts(edit self) {
+  for i in 0..@rows.size {
+    in_bulk = @bulks.last_where(it => it.taken.has(@rows[i].id))?.verdict
+    @rows[i].verdict = @rows[i].single_verdict else in_bulk
+  }
+}
+
+// `ids` are those that an action's soundings were given, and `bulk_id` is its bulk ruling's.
+fn Model.follow(edit self, action: Action, ids: [Uuid], bulk_id: Text?) {
   World { pace, sea, .. } = @world
   match action {
     :sound(pings) => for i, ping in pings {
@@ -132,16 +178,29 @@ fn Model.follow(edit self, action: Action, ids: [Uuid]) {
     :levels(station, sent) => for (tick, choice) in sent {
       @levels[(station, pace.times[tick].micros())] = sea.levels[choice]
     }
-    :rule(which, verdict) => if not @rows.is_empty() { @rows[which % @rows.size].verdict = verdict }
+    :rule(which, verdict) => if not @rows.is_empty() {
+      @rows[which % @rows.size].single_verdict = verdict
+    }
+    :bulk(pick, verdict) => {
+      taken = @taken(pick).map(row => row.id)
+      expect (bulk_id is none) == taken.is_empty()
+      if bulk_id is some(id) { @bulks.push(Bulk { id, verdict, taken }) }
+    }
+    :undo(which) => if not @bulks.is_empty() { _ = @bulks.remove(which % @bulks.size) }
     :zones(zones) => @zones = zones
     :work => {}
   }
 
+  @give_verdicts()
   @correct()
 }
 
 fn Model.chosen(self, which: u8) -> Uuid? {
   if @rows.is_empty() { none } else { @rows[which % @rows.size].id }
+}
+
+fn Model.chosen_bulk(self, which: u8) -> Text? {
+  if @bulks.is_empty() { none } else { @bulks[which % @bulks.size].id }
 }
 
 // A sounding is flagged when more than half of its neighbors are much deeper, or much shallower.
@@ -213,6 +272,33 @@ fn World.reading(self, tick: Tick, choice: Choice) -> (Moment, Level) {
   (@time(tick), Meters.units(@sea.levels[choice]))
 }
 
+fn World.selection(self, pick: Pick) -> Selection {
+  area = pick.area.map(((side, zones)) => @place.zones(zones)[if side == :left { 0 } else { 1 }].1)
+  Selection {
+    group: pick.group,
+    boat: if pick.group is none and area is none { "petrel" } else { none },
+    since: pick.since.map(tick => @time(tick)),
+    before: pick.before.map(tick => @time(tick)),
+    south: area?.south,
+    west: area?.west,
+    north: area?.north,
+    east: area?.east,
+  }
+}
+
+fn preview(state: State, verdict: Verdict, select: Selection) -> bulk.Preview {
+  bulk.preview(state, verdict, select, bulk.max_soundings) catch e { panic("{e}") }
+}
+
+// Returns the ruling's id, or none if it takes no sounding.
+fn rule_in_bulk(edit state: State, verdict: Verdict, select: Selection) -> Text? {
+  fingerprint = preview(state, verdict, select).fingerprint
+  order = bulk.Order { verdict, select, fingerprint, reason: "a bad log" }
+  id = "{state.bulk_rulings.size()}"
+  _ = bulk.rule(edit state, id, order, "hana", now, bulk.max_soundings) catch _ { return none }
+  id
+}
+
 fn set_zones(edit state: State, edit tx: saved_state.Tx, place: Place, zones: Zones) {
   for (station, zone) in place.zones(zones) {
     survey.set_zone(edit state, edit tx, station.name, zone)
@@ -234,7 +320,7 @@ fn settle(edit state: State) {
 
 fn act(edit state: State, edit model: Model, edit tx: saved_state.Tx, action: Action) {
   world = model.world
-  var ids = List<Uuid>()
+  var ids = List<Uuid>(), bulk_id: Text? = none
   match action {
     :sound(pings) => ids = survey.add(edit state, pings.map(ping => world.measurement(ping)), now)
     :levels(station, sent) => {
@@ -249,11 +335,16 @@ fn act(edit state: State, edit model: Model, edit tx: saved_state.Tx, action: Ac
         time: now,
       })
     }
+    :bulk(pick, verdict) => bulk_id = rule_in_bulk(edit state, verdict, world.selection(pick))
+    :undo(which) => if model.chosen_bulk(which) is some(id) {
+      undone = Undo { hydrographer: "hana", time: now, reason: "a good log" }
+      _ = bulk.undo(edit state, id, undone) catch e { panic("{e}") }
+    }
     :zones(zones) => set_zones(edit state, edit tx, world.place, zones)
     :work => work(edit state)
   }
 
-  model.follow(action, ids)
+  model.follow(action, ids, bulk_id)
 }
 
 fn station_of(sounding: Sounding) -> Station? { Station.from_name((try sounding.tide).station) }
@@ -266,6 +357,7 @@ fn compare(state: State, model: Model) {
       and found.tide?.level.units == row.tide
       and station_of(found) == row.station
       and found.flag == model.flag(row)
+      and found.verdict == row.verdict
   }
 
   for zoom in [22, 21, 20, 11, 1, 0] {
@@ -323,7 +415,7 @@ fn begin(outset: Outset, edit tx: saved_state.Tx) -> (State, Model) {
   (state, model)
 }
 
-test "the survey agrees with a plain model" (outset: Outset, actions: Actions) {
+fn settled_after(outset: Outset, actions: [Action]) -> (State, Model) {
   var tx = saved_state.fake_tx("", now)
   var (state, model) = begin(outset, edit tx)
   for action in actions {
@@ -333,7 +425,49 @@ test "the survey agrees with a plain model" (outset: Outset, actions: Actions) {
   }
 
   settle(edit state)
+  (state, model)
+}
+
+test "the survey agrees with a plain model" (outset: Outset, actions: Actions) {
+  (state, model) = settled_after(outset, actions)
   compare(state, model)
+}
+
+test "a preview says what its ruling does, and an undo puts everything back" (
+  outset: Outset,
+  actions: Actions,
+  pick: Pick,
+  verdict: Verdict,
+) {
+  var (state, model) = settled_after(outset, actions)
+  select = model.world.selection(pick)
+  (matching, taken) = (model.matching(pick), model.taken(pick))
+  listed = select.page(state.soundings, "", 1_000_000).items.map(((id, _)) => id)
+  expect listed.sorted() == matching.map(row => row.id).sorted()
+
+  shown = preview(state, verdict, select)
+  expect shown.soundings == taken.size and shown.spared == matching.size - taken.size
+  expect shown.shallowest?.1.grid_depth()?.units == taken.filter_map(row => row.depth()).min()
+  if shown.shallowest is some((id, _)) { expect taken.any(row => row.id == id) }
+
+  before = copy model
+  id = rule_in_bulk(edit state, verdict, select) else return
+  model.bulks.push(Bulk { id, verdict, taken: taken.map(row => row.id) })
+  model.give_verdicts()
+  settle(edit state)
+  compare(state, model)
+  expect shown.emptied_cells
+    == before.cells_with_depths().difference(model.cells_with_depths()).size
+
+  _ = bulk.undo(edit state, id, Undo { hydrographer: "hugo", time: now, reason: "a good log" })
+  settle(edit state)
+  compare(state, before)
+}
+
+fn Model.cells_with_depths(self) -> Set<(Int, Int)> {
+  Set.of(
+    @rows.filter(row => row.depth() is not none).map(row => (Int(row.ping.x), Int(row.ping.y)))
+  )
 }
 
 // A sounding that its station's levels cover has that tide, and one that was never covered has
@@ -461,7 +595,7 @@ data SentZone is Json { zone: Area }
 
 fn Callers.send(self, edit model: Model, action: Action) {
   world = model.world
-  var ids = List<Uuid>()
+  var ids = List<Uuid>(), bulk_id: Text? = none
   match action {
     :sound([]) | :levels(_, []) => {}  // The routes refuse an empty batch.
     :sound(pings) => ids = @post_soundings(world, pings)
@@ -478,6 +612,11 @@ fn Callers.send(self, edit model: Model, action: Action) {
       body = json.object().put("verdict", verdict.name).finish()
       expect @hydrographer.post("/soundings/{id}/rulings", body).status() == 200
     }
+    :bulk(pick, verdict) => bulk_id = @rule_in_bulk(verdict, world.selection(pick))
+    :undo(which) => if model.chosen_bulk(which) is some(id) {
+      expect @hydrographer.post("/bulk-rulings/{id}/undo", `{"reason":"a good log"}`).status()
+        == 200
+    }
     :zones(zones) => @put_zones(model, zones)
     :work => {
       power_loss()  // The work has to go on by itself.
@@ -485,7 +624,7 @@ fn Callers.send(self, edit model: Model, action: Action) {
     }
   }
 
-  model.follow(action, ids)
+  model.follow(action, ids, bulk_id)
 }
 
 fn Callers.post_soundings(self, world: World, pings: [Ping]) -> List<Uuid> {
@@ -496,6 +635,16 @@ fn Callers.post_soundings(self, world: World, pings: [Ping]) -> List<Uuid> {
 
   body = json.encode(SentSoundings { sensor_depth: Meters.units(world.sea.sensor), soundings })
   json.decode<Receipt>(@boat.post("/soundings", body).body).ids
+}
+
+fn Callers.rule_in_bulk(self, verdict: Verdict, select: Selection) -> Text? {
+  proposal = json.object().put("verdict", verdict).put("select", select).finish()
+  fingerprint = @hydrographer.post("/bulk-rulings/preview", proposal).text_at("fingerprint")
+  order = bulk.Order { verdict, select, fingerprint, reason: "a bad log" }
+  made = @hydrographer.post("/bulk-rulings", json.encode(order))
+  if made.status() == 201 { return made.text_at("id") }
+  expect made.text_at("error") == "nothing_selected"
+  none
 }
 
 fn Callers.put_zones(self, model: Model, zones: Zones) {
