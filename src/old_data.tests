@@ -1,6 +1,6 @@
 // Starts the server on data folders that earlier builds wrote.
 import server/scenarios { Reply, kill, set_disk_fault, start, wait }
-import ./scenes { admin, new_client, with_saved_data }
+import ./scenes { Bay, admin, new_client, with_saved_data }
 
 with scenarios
 
@@ -11,6 +11,10 @@ const stale_tide = embed "../test/old_data/stale_tide/"
 // From commit 9ec14ad. Bay's zone was drawn last, and passed over a 3 m shoal from 1990. The
 // settled grid gave 11 m, from a sounding of 2026.
 const pending_shoal = embed "../test/old_data/pending_shoal/"
+
+// From commit 460074c. Of petrel's three soundings, the wreck was accepted and B was rejected.
+const single_rulings = embed "../test/old_data/single_rulings/"
+const wreck = "3f252c7f-0d0b-88c3-8fab-a169d64e391c"
 
 // Asks for the shoal's cell until a reply passes. The server may not be listening at first.
 fn first_grid(passes: fn(Reply) -> Bool) -> Reply {
@@ -53,5 +57,29 @@ test "a saved shoal that a zone passed over is corrected, whatever fails at the 
     settled = first_grid(is_settled)
     expect settled.json_at("cells.0.least_depth") == "3.000"
     expect settled.int_at("cells.0.pending") == 0 and settled.int_at("cells.0.flagged") == 2
+  })
+}
+
+test "rulings that were saved before there were bulk ones count as single" {
+  with_saved_data(single_rulings, () => {
+    start([])
+    _ = first_grid(is_settled)
+    bay = Bay {
+      hydrographer: new_client("hydrographer", "hana"),
+      station: new_client("station", "bay"),
+      boat: new_client("boat", "petrel"),
+    }
+
+    history = bay.hydrographer.get("/soundings/{wreck}/rulings")
+    expect history.int_at("items.size") == 1 and history.text_at("items.0.reason") == "a wreck"
+    expect history.json_at("items.0.bulk_ruling") == "null"
+    expect history.json_at("items.0.is_undone") == "false"
+
+    preview = bay.preview("reject", `{"boat":"petrel"}`)
+    expect preview.int_at("soundings") == 1 and preview.int_at("spared") == 2
+
+    id = bay.rule_in_bulk("reject", `{"boat":"petrel"}`)
+    expect bay.listed("rejected").size == 2 and bay.look_up(wreck).text_at("verdict") == "accept"
+    expect bay.undo(id).status() == 200 and bay.listed("rejected").size == 1
   })
 }
