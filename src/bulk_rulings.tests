@@ -1,3 +1,4 @@
+import tasks
 import server/scenarios { Reply, wait }
 import ./scenes { Bay, OldSurvey, Ping, new_client, ping_a, post_levels, with_old_survey }
 
@@ -276,5 +277,62 @@ test "only a hydrographer previews, rules and undoes, and a chart maker may read
       expect client.get("/bulk-rulings").status() == on_read
       expect client.get("/bulk-rulings/{id}").status() == on_read
     }
+  })
+}
+
+test "a bulk ruling that comes along with a single one and an upload takes what was previewed" {
+  with_old_survey((bay, survey) => {
+    fingerprint = bay.fingerprint("reject", petrel)
+    replies = simulate(only: [], () => tasks.map_index(3, i => match i {
+      0 => bay.order("reject", petrel, fingerprint)
+      1 => bay.rule(survey.wreck, "accept")
+      else => bay.post([Ping { ..ping_a, depth: "7" }])
+    }))
+
+    expect replies[1].status() == 200 and replies[2].status() == 200
+    expect (replies[0].status(), bay.verdicts(survey)) is (201, "reject reject accept")
+      | (409, "null null accept")
+    expect bay.depth_at_a() == "6.000"
+  })
+}
+
+test "of two undos that come at once, along with another ruling, one is on record" {
+  with_old_survey((bay, survey) => {
+    id = bay.rule_in_bulk("reject", petrel)
+    hugos = Bay { ..bay, hydrographer: new_client("hydrographer", "hugo") }
+    shallows = `{"south":50.501,"west":-5,"north":51,"east":-4}`
+    fingerprint = bay.fingerprint("resurvey", shallows)
+    statuses = simulate(only: [], () => tasks.map_index(3, i => match i {
+      0 => bay.undo(id).status()
+      1 => hugos.undo(id).status()
+      else => bay.order("resurvey", shallows, fingerprint).status()
+    }))
+
+    undone_by = bay.hydrographer.get("/bulk-rulings/{id}").text_at("undone.hydrographer")
+    expect statuses == if undone_by == "hana" { [200, 409, 201] } else { [409, 200, 201] }
+    expect bay.verdicts(survey) == "null resurvey resurvey"
+  })
+}
+
+// This runs many times, each with a different crash, power loss or disk fault inside `simulate`.
+test "whatever fails, a ruling or an undo is whole or absent, and flags follow it" {
+  is_undo = each(false, true)
+  with_old_survey((bay, survey) => {
+    _ = bay.sound_as_skua("13")
+    fingerprint = bay.fingerprint("reject", petrel)
+    id = if is_undo { bay.rule_in_bulk("reject", petrel) } else { "" }
+    reply = simulate(() => {
+      sent = if is_undo { bay.undo(id) } else { bay.order("reject", petrel, fingerprint) }
+      wait(1s)  // The background work is done in this time.
+      sent
+    })
+
+    wait(2m)
+    made = bay.hydrographer.get("/bulk-rulings")
+    stands = made.int_at("items.size") > 0 and made.json_at("items.0.undone") == "null"
+    if reply.end is :status(200) | :status(201) { expect stands != is_undo }
+    expect bay.verdicts(survey) == if stands { "reject reject reject" } else { "null null null" }
+    expect bay.depth_at_a() == if stands { "12.000" } else { "10.000" }
+    expect bay.listed("flagged").size == if stands { 0 } else { 2 }
   })
 }
