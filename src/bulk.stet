@@ -9,6 +9,7 @@ import ./selection { Selection }
 import ./sounding { Sounding, Verdict }
 import ./state { BulkRuling, Reason, Ruling, State, Undo }
 import ./survey
+import ./verdicts
 
 pub const max_soundings = 200_000
 
@@ -17,7 +18,7 @@ data Reach { taken: List<Uuid>, spared: Int }
 
 fn reach(state: State, select: Selection, limit: Size) -> Reach {
   matching = select.ids_in(state.soundings)
-  taken = matching.filter(id => not state.is_ruled_singly(id))
+  taken = matching.filter(id => not verdicts.is_ruled_singly(state.rulings, id))
   if taken.size > limit {
     fail error.bad_request(
       "A bulk ruling may take 200,000 soundings. Select fewer.",
@@ -79,6 +80,11 @@ pub fn rule(
   time: Moment,
   limit: Size,
 ) -> BulkRuling {
+  claim if verdicts.follow_the_record(old state) { verdicts.follow_the_record(state) }
+  claim if verdicts.single_rulings_come_last((old state).rulings) {
+    verdicts.single_rulings_come_last(state.rulings)
+  }
+
   Order { verdict, select, reason, .. } = order
   taken = reach(state, select, limit).taken
   if fingerprint(verdict, taken) != order.fingerprint {
@@ -94,6 +100,12 @@ pub fn rule(
 
   made = BulkRuling { verdict, select, reason, hydrographer, time, soundings: taken.size }
   state.bulk_rulings.insert(id, made)
+  prove every other: Uuid {
+    if verdicts.follow_the_record(old state) { verdicts.has_standing_verdict(state, other) }
+  } by {
+    verdicts.others_change_nothing(old state, state, other)
+  }
+
   survey.rule_each(edit state, taken, Ruling {
     verdict,
     reason: "",
@@ -107,6 +119,8 @@ pub fn rule(
 
 // Returns the bulk ruling as it now stands.
 pub fn undo(edit state: State, id: Str, undone: Undo) -> BulkRuling {
+  claim if verdicts.follow_the_record(old state) { verdicts.follow_the_record(state) }
+
   var ruling = error.found(state.bulk_rulings.get(id))
   if ruling.undone is not none {
     fail error.conflict("That ruling has already been undone.", code: "already_undone")
@@ -114,6 +128,17 @@ pub fn undo(edit state: State, id: Str, undone: Undo) -> BulkRuling {
 
   ruling.undone = undone
   state.bulk_rulings.put(id, ruling)
-  survey.restore_verdicts(edit state, state.taken_by(id), undone.time)
+  prove every other: Uuid {
+    if verdicts.follow_the_record(old state)
+        and not verdicts.was_taken_by(state.rulings, id, other) {
+      verdicts.has_standing_verdict(state, other)
+    }
+  } by {
+    if not verdicts.was_taken_by(state.rulings, id, other) {
+      verdicts.others_change_nothing(old state, state, other)
+    }
+  }
+
+  survey.apply_rulings(edit state, verdicts.taken_by(state.rulings, id), undone.time)
   ruling
 }

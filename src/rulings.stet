@@ -11,6 +11,7 @@ import ./soundings
 import ./state { database, Reason, Ruling, State }
 import ./survey
 import ./turns
+import ./verdicts
 
 pub fn add_routes(edit router: http.Router<Text>) {
   router.write("POST /soundings/:id/rulings", rule)
@@ -39,7 +40,7 @@ fn view(state: State, ruling: Ruling) -> RulingView {
     hydrographer,
     time,
     bulk_ruling,
-    is_undone: state.is_undone(ruling),
+    is_undone: verdicts.is_undone(ruling, state.bulk_rulings),
   }
 }
 

@@ -12,6 +12,7 @@ import ./sounding { Sounding, Soundings, Verdict }
 import ./summary { Shallowest }
 import ./tide { Depth, WaterLevels }
 import ./tide_rules
+import ./verdicts
 
 // A credential. Only the hash of its token is kept.
 pub data Key { role: KeyRole, name: Name, hash: Text }
@@ -64,6 +65,8 @@ pub data BulkRuling {
 
 pub data Undo { hydrographer: Text, time: Moment, reason: Reason }
 
+pub type BulkRulings = store.Table<Text, BulkRuling>  // oldest first
+
 // Work that's left to do: correcting a zone's soundings again, from `next` through the time `last`.
 // Those include any that have left the zone and kept its station's tide.
 pub data Sweep { zone: Text, next: (Moment, Uuid), last: Moment, due: Moment }
@@ -88,7 +91,7 @@ pub type State {
   pub levels: WaterLevels = store.Table(),
   pub soundings: Soundings = store.Table(),
   pub rulings: Rulings = store.Table(),
-  pub bulk_rulings: store.Table<Text, BulkRuling> = store.Table(),  // oldest first
+  pub bulk_rulings: BulkRulings = store.Table(),
   pub quadtree: Quadtree = Quadtree.new(),
   pub sweeps: store.Table<Text, Sweep, store.InMemory, SweepIndexes> = store.Table(),
   // The finest cells whose flags may be out of date, and since when.
@@ -100,27 +103,6 @@ pub type State {
 pub State is store.Tables
 
 pub fn State.is_settled(self) -> Bool { @sweeps.size() == 0 and @to_review.size() == 0 }
-
-pub fn State.is_ruled_singly(self, id: Uuid) -> Bool { @rulings.count_by(it => it.single, id) > 0 }
-
-pub fn State.is_undone(self, ruling: Ruling) -> Bool {
-  @bulk_rulings.get(ruling.bulk_ruling else return false)?.undone is not none
-}
-
-// Returns the verdict of a sounding's last ruling that isn't undone.
-pub fn State.standing_verdict(self, id: Uuid) -> Verdict? {
-  for number in reverse 0..@rulings.count_under(id) {
-    if @rulings.get((id, number)) is some(ruling) and not @is_undone(ruling) {
-      return ruling.verdict
-    }
-  }
-
-  none
-}
-
-pub fn State.taken_by(self, bulk_id: Str) -> List<Uuid> {
-  @rulings.all_with_key(it => it.by_bulk_ruling, bulk_id).keys().map(((id, _)) => id)
-}
 
 // Each finest cell shows the shallowest of its soundings, and each coarse one that of its children.
 pub spec fn State.is_grid_exact(self) -> Bool {
@@ -262,6 +244,11 @@ pub State is saved_state.Stored {
       proved require if tide_rules.misses_no_sounding(before) {
         tide_rules.misses_no_sounding(after)
       }
+
+      proved require if verdicts.follow_the_record(before) { verdicts.follow_the_record(after) }
+      proved require if verdicts.single_rulings_come_last(before.rulings) {
+        verdicts.single_rulings_come_last(after.rulings)
+      }
     }
   }
 }
@@ -298,16 +285,16 @@ fn guard_rulings(before: State, after: State, edit tx: Tx) {
   tx.guard_rule("only a hydrographer rules, and in their own name", by_hydrographer)
 
   verdicts_recorded = after.soundings.all_changes(before.soundings, (id, was, now) => {
-    was?.verdict == now?.verdict or after.has_standing_verdict(id)
+    was?.verdict == now?.verdict or after.is_verdict_on_record(id)
   })
 
   rulings_applied = after.rulings.all_changes(before.rulings, ((id, number), _, _) => {
-    before.rulings.count_under(id) <= number < after.rulings.count_under(id)
-      and after.has_standing_verdict(id)
+    (number == 0 or after.rulings.has((id, number - 1))) and after.is_verdict_on_record(id)
   })
 
   undos_applied = after.bulk_rulings.all_changes(before.bulk_rulings, (bulk_id, was, _) => {
-    was is none or after.taken_by(bulk_id).all(id => after.has_standing_verdict(id))
+    was is none
+      or verdicts.taken_by(after.rulings, bulk_id).all(id => after.is_verdict_on_record(id))
   })
 
   kept_verdicts = tx.keeps_rule(
@@ -317,8 +304,8 @@ fn guard_rulings(before: State, after: State, edit tx: Tx) {
   proved require kept_verdicts
 }
 
-fn State.has_standing_verdict(self, id: Uuid) -> Bool {
-  @soundings.get(id)?.verdict == @standing_verdict(id)
+fn State.is_verdict_on_record(self, id: Uuid) -> Bool {
+  @soundings.get(id)?.verdict == verdicts.standing(@rulings, @bulk_rulings, id)
 }
 
 fn is_by_hydrographer(tx: Tx, name: Str) -> Bool {
@@ -349,7 +336,7 @@ fn guard_bulk_rulings(before: State, after: State, edit tx: Tx) {
   tx.guard_rule("a bulk ruling gives its verdict when it's made, and never later", at_once)
 
   spares = after.rulings.all_changes(before.rulings, ((id, _), _, now) => {
-    now?.bulk_ruling is none or not before.is_ruled_singly(id)
+    now?.bulk_ruling is none or not verdicts.is_ruled_singly(before.rulings, id)
   })
 
   tx.guard_rule("a bulk ruling never overrides a single one", spares)

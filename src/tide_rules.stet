@@ -158,7 +158,12 @@ pub proof fn far_levels_change_nothing(
   claim if is_up_to_date(sounding, stations, was) { is_up_to_date(sounding, stations, now) }
 }
 
-pub proof fn flags_change_nothing(id: Uuid, was: Sounding, now: Sounding, state: State) {
-  require now == Sounding { ..was, flag: now.flag }
+pub proof fn flags_and_verdicts_change_nothing(
+  id: Uuid,
+  was: Sounding,
+  now: Sounding,
+  state: State,
+) {
+  require now == Sounding { ..was, flag: now.flag, verdict: now.verdict }
   claim if is_looked_after(id, was, state) { is_looked_after(id, now, state) }
 }
