@@ -16,7 +16,18 @@ pub const max_soundings = 200_000
 // The soundings that match are taken, unless they've been ruled on singly.
 data Reach { taken: List<Uuid>, spared: Int }
 
+spec fn takes(state: State, select: Selection, id: Uuid) -> Bool {
+  state.soundings.row(id) is some(found)
+    and select.selects(found)
+    and not verdicts.has_single_ruling(state.rulings, id)
+}
+
 fn reach(state: State, select: Selection, limit: Size) -> Reach {
+  claim if succeeds {
+    result.taken.size <= limit
+      and every id: Uuid { result.taken.has(id) == takes(state, select, id) }
+  }
+
   matching = select.ids_in(state.soundings)
   taken = matching.filter(id => not verdicts.is_ruled_singly(state.rulings, id))
   if taken.size > limit {
@@ -47,8 +58,29 @@ pub data Preview {
 }
 
 pub fn preview(state: State, verdict: Verdict, select: Selection, limit: Size) -> Preview {
+  claim if succeeds and result.shallowest is some((id, shown)) {
+    takes(state, select, id) and state.soundings.row(id) == shown and shown.grid_depth() is not none
+  }
+
+  // No shoal that it would take is shallower than the one that it shows.
+  claim if succeeds {
+    every id: Uuid {
+      if takes(state, select, id)
+          and state.soundings.row(id) is some(shoal)
+          and shoal.grid_depth() is some(depth) {
+        result.shallowest is some((_, shown))
+          and shown.grid_depth() is some(least)
+          and least <= depth
+      }
+    }
+  }
+
   Reach { taken, spared } = reach(state, select, limit)
-  in_grid = state.soundings.get_all(taken).filter(((_, found)) => found.grid_depth() is not none)
+  in_grid = taken.filter_map(id => {
+    found = state.soundings.get(id) else panic("a sounding that was selected is there")
+    if found.grid_depth() is none { none } else { (id, found) }
+  })
+
   Preview {
     soundings: taken.size,
     spared,
@@ -80,6 +112,19 @@ pub fn rule(
   time: Moment,
   limit: Size,
 ) -> BulkRuling {
+  claim if succeeds {
+    every other: Uuid {
+      if takes(old state, order.select, other) {
+        state.soundings.row(other)?.verdict == order.verdict
+          and verdicts.was_taken_by(state.rulings, id, other)
+      } else {
+        state.soundings.row(other) == (old state).soundings.row(other) and every number: Int {
+          state.rulings.row((other, number)) == (old state).rulings.row((other, number))
+        }
+      }
+    }
+  }
+
   claim if verdicts.follow_the_record(old state) { verdicts.follow_the_record(state) }
   claim if verdicts.single_rulings_come_last((old state).rulings) {
     verdicts.single_rulings_come_last(state.rulings)
@@ -119,6 +164,13 @@ pub fn rule(
 
 // Returns the bulk ruling as it now stands.
 pub fn undo(edit state: State, id: Str, undone: Undo) -> BulkRuling {
+  spec was = (old state).bulk_rulings.row(id)
+  claim succeeds == (was is some(made) and made.undone is none)
+  claim if succeeds and was is some(made) {
+    state.bulk_rulings.row(id) == BulkRuling { ..made, undone }
+  }
+
+  claim state.bulk_rulings.differs_only_at((old state).bulk_rulings, id)
   claim if verdicts.follow_the_record(old state) { verdicts.follow_the_record(state) }
 
   var ruling = error.found(state.bulk_rulings.get(id))

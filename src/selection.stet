@@ -5,7 +5,7 @@ import server/http
 import server/store
 import ./geo { Area, Latitude, Longitude }
 import ./role { Name }
-import ./sounding { Group, Sounding, Soundings }
+import ./sounding { Group, Measurement, Sounding, Soundings }
 import ./tide { SensorDepth }
 
 // A sounding has to match all that's given.
@@ -54,7 +54,33 @@ fn Selection.area(self) -> Area? {
   Area { south: try @south, west: try @west, north: try @north, east: try @east }
 }
 
-pub fn Selection.matches(self, sounding: Sounding) -> Bool {
+// The rule as a hydrographer would check it, from what a sounding shows.
+pub spec fn Selection.selects(self, sounding: Sounding) -> Bool {
+  Measurement { boat, time, position, sensor_depth, .. } = sounding.measured
+  (if @group is some(group) { is_member(sounding, group) })
+    and (@boat is none or @boat == boat)
+    and (@sensor_depth is none or @sensor_depth == sensor_depth)
+    and (if @since is some(since) { since <= time })
+    and (if @before is some(before) { time < before })
+    and if (@south, @west, @north, @east) is (some(south), some(west), some(north), some(east)) {
+      Area { south, west, north, east }.holds(position)
+    }
+}
+
+spec fn is_member(sounding: Sounding, group: Group) -> Bool {
+  Sounding { zone, tide, flag, verdict, .. } = sounding
+  match group {
+    :pending => tide is none and verdict != :reject
+    :flagged => flag is not none
+    :resurvey => verdict == :resurvey
+    :rejected => verdict == :reject
+    :out_of_zone => tide is some(used) and used.station != zone and verdict != :reject
+  }
+}
+
+fn Selection.matches(self, sounding: Sounding) -> Bool {
+  claim result == @selects(sounding)
+
   measured = sounding.measured
   if @group is some(group) and not sounding.is_in(group) { return false }
   if @boat is some(boat) and measured.boat != boat { return false }
@@ -68,18 +94,29 @@ pub fn Selection.matches(self, sounding: Sounding) -> Bool {
 // Only a group has an index. Any other would slow every upload, and going through a million
 // soundings takes about 0.2 s.
 pub fn Selection.ids_in(self, soundings: Soundings) -> List<Uuid> {
-  var ids = List<Uuid>()
+  claim every id: Uuid {
+    result.has(id) == (soundings.row(id) is some(found) and @selects(found))
+  }
+
   if @group is some(group) {
-    for row in soundings.all_by(it => it.by_group).under(group.name) {
-      if @matches(row.value()) { ids.push(row.key()) }
-    }
-  } else {
-    for row in soundings.all() {
-      if @matches(row.value()) { ids.push(row.key()) }
-    }
+    return ids_in_group(soundings, group)
+      .filter(id => soundings.get(id) is some(found) and @matches(found))
+  }
+
+  var ids = List<Uuid>()
+  for row in soundings.all() {
+    if @matches(row.value()) { ids.push(row.key()) }
   }
 
   ids
+}
+
+fn ids_in_group(soundings: Soundings, group: Group) -> List<Uuid> {
+  claim every id: Uuid {
+    if soundings.row(id) is some(found) and is_member(found, group) { result.has(id) }
+  }
+
+  soundings.all_by(it => it.by_group).under(group.name).keys()
 }
 
 // Returns a page of the soundings that `ids_in` finds.

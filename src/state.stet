@@ -318,7 +318,9 @@ fn guard_bulk_rulings(before: State, after: State, edit tx: Tx) {
     if was is none { ruling.undone is none } else { was == BulkRuling { ..ruling, undone: none } }
   })
 
-  tx.guard_rule("a bulk ruling is never changed, except to be undone once", only_undone)
+  kept_only_undone =
+    tx.keeps_rule("a bulk ruling is never changed, except to be undone once", only_undone)
+  proved require kept_only_undone
 
   by_hydrographer = after.bulk_rulings.all_changes(before.bulk_rulings, (_, _, now) => {
     ruling = now else return true
@@ -333,7 +335,9 @@ fn guard_bulk_rulings(before: State, after: State, edit tx: Tx) {
       and after.bulk_rulings.get(bulk_id)?.verdict == now?.verdict
   })
 
-  tx.guard_rule("a bulk ruling gives its verdict when it's made, and never later", at_once)
+  kept_at_once =
+    tx.keeps_rule("a bulk ruling gives its verdict when it's made, and never later", at_once)
+  proved require kept_at_once
 
   spares = after.rulings.all_changes(before.rulings, ((id, _), _, now) => {
     now?.bulk_ruling is none or not verdicts.is_ruled_singly(before.rulings, id)
