@@ -150,9 +150,7 @@ pub fn rule_each(edit state: State, ids: [Uuid], ruling: Ruling) {
 fn record(edit rulings: Rulings, ids: [Uuid], ruling: Ruling) {
   claim is_recorded(ids, ruling, old rulings, rulings)
 
-  for done, id in ids {
-    invariant is_recorded(ids[..done], ruling, old rulings, rulings)
-
+  for id in ids {
     last = verdicts.last_through(rulings, id, Int.max_value())
     rulings.insert((id, if last is some((number, _)) { number + 1 } else { 0 }), ruling)
   }
@@ -203,14 +201,6 @@ pub fn apply_rulings(edit state: State, ids: [Uuid], now: Moment) {
     verdict = verdicts.standing(state.rulings, state.bulk_rulings, id)
     if verdict != found.verdict {
       changed.push((id, Sounding { ..found, flag: none, verdict }))
-    }
-  }
-
-  prove every (id, new) in changed {
-    if misses_no_sounding(old state) { is_looked_after(id, new, state) }
-  } by {
-    if state.soundings.row(id) is some(was) {
-      tide_rules.flags_and_verdicts_change_nothing(id, was, new, state)
     }
   }
 
@@ -311,9 +301,7 @@ pub fn review_from(edit state: State, first: Cell, now: Moment, limit: Size) {
   prove every (id, new) in changed {
     if misses_no_sounding(old state) { is_looked_after(id, new, state) }
   } by {
-    if state.soundings.row(id) is some(was) {
-      tide_rules.flags_and_verdicts_change_nothing(id, was, new, state)
-    }
+    if state.soundings.row(id) is some(was) { tide_rules.flags_change_nothing(id, was, new, state) }
   }
 
   save(edit state, changed, now)

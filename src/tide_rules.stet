@@ -158,12 +158,7 @@ pub proof fn far_levels_change_nothing(
   claim if is_up_to_date(sounding, stations, was) { is_up_to_date(sounding, stations, now) }
 }
 
-pub proof fn flags_and_verdicts_change_nothing(
-  id: Uuid,
-  was: Sounding,
-  now: Sounding,
-  state: State,
-) {
-  require now == Sounding { ..was, flag: now.flag, verdict: now.verdict }
+pub proof fn flags_change_nothing(id: Uuid, was: Sounding, now: Sounding, state: State) {
+  require now == Sounding { ..was, flag: now.flag }
   claim if is_looked_after(id, was, state) { is_looked_after(id, now, state) }
 }

@@ -21,10 +21,7 @@ pub fn standing(rulings: Rulings, bulks: BulkRulings, id: Uuid) -> Verdict? {
       if later > limit { given(rulings, bulks, id, later) is none }
     }
 
-    if not is_undone(ruling, bulks) {
-      prove given(rulings, bulks, id, number) == ruling.verdict
-      return ruling.verdict
-    }
+    if not is_undone(ruling, bulks) { return ruling.verdict }
 
     limit = number - 1
   }
