@@ -40,6 +40,7 @@ None.
 - A part of a selection that's null or empty, as in `boat=`, is refused, since ignoring it would select more. So is a `boat` that no key could be named.
 - A fingerprint doesn't expire, and isn't tied to a hydrographer or to how the soundings were selected. A revised tide doesn't change it. If it still fits when a ruling is sent again, that makes a second bulk ruling, unless both requests have the same `idempotency-key`.
 - The limit of 200,000 doesn't count spared soundings. A ruling that's over it gets `too_many_soundings`, whatever its fingerprint.
+- Other writes and the background work wait for a bulk ruling or an undo. A write that has waited 30 s gets 503, and saves nothing.
 - A reason may have up to 4,000 bytes, for any ruling or undo.
 - The only reasons for another survey are `unsurveyed`, `gaps` and `ordered`, so an open flag or an old survey isn't one. Land counts as unsurveyed.
 - A pending sounding adds nothing to `coverage`, but its place doesn't count as a gap, since it needs a tide and not a boat.

@@ -11,7 +11,7 @@ An HTTP service that reduces ships' depth soundings to a zoomable grid. It corre
 
 Leave memory to spare, since a pending sounding takes more once it's corrected. Near the limit (`STET_MEMORY`, or the machine's), uploads and rulings are refused, large grids may be too, and the background work stops with `is_settled` false. It goes on after a restart with more memory.
 
-The first time that it starts on an earlier version's data, it works out every sounding's tide again in the background. It answers requests meanwhile, with `is_settled` false until it's done, which took about 12 s for 200,000 soundings. An earlier version won't start on the data after that, so take a backup first.
+The first time that it starts on data from before there was an `out_of_zone` group, it works out every sounding's tide again in the background. It answers requests meanwhile, with `is_settled` false until it's done, which took about 12 s for 200,000 soundings. An earlier version won't start on the data after that, or after a bulk ruling, so take a backup first.
 
 In another shell:
 
@@ -34,6 +34,28 @@ In another shell:
     api $hana /soundings/$spike/rulings --json '{"verdict": "reject", "reason": "a school of fish"}'
     api $hana "$grid"    # Now it's 10.998.
 
+### Replacing a bad log
+
+Suppose that the sensor was really 1 m down, and not 0.5 m. The boat posts the log again with the right depth, which makes new soundings. Do that first, so that no cell is left empty meanwhile. Then preview a rejection of the old ones, look at what it would take, and rule with its fingerprint:
+
+    api $boat /soundings --json '{"sensor_depth": 1, "soundings": [
+      {"time": "2026-06-01T12:15:00Z", "latitude": 50.5, "longitude": -4.5, "depth": 12.1},
+      {"time": "2026-06-01T12:15:02Z", "latitude": 50.50002, "longitude": -4.5, "depth": 12}]}'
+
+    log='"verdict": "reject", "select": {"boat": "petrel", "sensor_depth": 0.5,
+      "since": "2026-06-01T00:00:00Z", "before": "2026-06-02T00:00:00Z"}'
+    preview=$(api $hana /bulk-rulings/preview --json "{$log}")
+    echo "$preview"      # It takes 2 soundings, spares 1, and empties no cell.
+    seen=$(echo "$preview" | sed 's/.*"fingerprint":"\([^"]*\)".*/\1/')
+    ruling=$(api $hana /bulk-rulings --json "{$log, \"fingerprint\": \"$seen\", \"reason\": \"wrong sensor depth\"}" |
+      sed 's/.*"id":"\([^"]*\)".*/\1/')
+    api $hana "$grid"    # Now it's 11.498.
+
+    api $hana /bulk-rulings/$ruling/undo --json '{"reason": "0.5 m was right after all"}'
+    api $hana "$grid"    # It's 10.998 again.
+
+Look at the spared soundings yourself. One that was accepted singly stays in the grid, with the wrong sensor depth. And a ruling doesn't carry over to a sounding's corrected copy, which is why the school of fish was left out of the new log.
+
 ## The API
 
 Send a key as a bearer token. Its role is `boat`, `station`, `hydrographer` or `chart_maker`, and "the office" below means the last two. Lengths are in meters, with up to 3 decimal places, and positions are in degrees, with up to 9. Times are RFC 3339.
@@ -48,7 +70,11 @@ Send a key as a bearer token. Its role is `boat`, `station`, `hydrographer` or `
 | `GET /soundings/:id` | the office | Shows a sounding's tide, corrected `depth`, `status`, `flag` and `verdict` |
 | `GET /soundings?` | the office | Lists those that match the selection in its query |
 | `POST /soundings/:id/rulings` | hydrographer | Gives the `verdict` `accept`, `resurvey` or `reject`, with an optional `reason` |
-| `GET /soundings/:id/rulings` | the office | Lists a sounding's rulings. The last one stands |
+| `GET /soundings/:id/rulings` | the office | Lists a sounding's rulings, each with its `bulk_ruling` (an id, or null) and `is_undone`. The last that isn't undone stands |
+| `POST /bulk-rulings/preview` | hydrographer | Shows what a `verdict` on the selection `select` would do, and changes nothing |
+| `POST /bulk-rulings` | hydrographer | Gives the `verdict` to `select`, with the preview's `fingerprint` and a `reason` |
+| `POST /bulk-rulings/:id/undo` | hydrographer | Undoes anyone's bulk ruling, with a `reason`. A second time gets 409 `already_undone` |
+| `GET /bulk-rulings`, `GET /bulk-rulings/:id` | the office | Lists them, newest first, or shows one. Its `undone` is null, or has a `hydrographer`, `time` and `reason` |
 | `GET /grid?zoom=&south=&west=&north=&east=` | any key | Returns up to 65,536 cells |
 | `GET /healthz` | anyone | Says that the server is up |
 
@@ -61,6 +87,16 @@ A list has `items` and `next`. Pass `next` as `from` for the following page, and
 **Flags.** A sounding's neighbors are the others in the grid in its finest cell and the eight around it. It's flagged `shallow` or `deep` when more than half of them differ from it that way by over 0.5 m plus 2% of their depth. A flag doesn't change the grid's depths.
 
 **Selections.** A selection has any of `group`, `boat`, `sensor_depth`, `since`, `before`, and an area (`south`, `west`, `north` and `east`), and needs a group, a boat or an area. A sounding has to match all that's given. The groups are `flagged`, `pending`, `rejected`, `out_of_zone` and `resurvey`, and without one every status matches. A time may equal `since`, but not `before`, and an area holds positions as a zone does. Any other name gets 400. A selection without a group goes through all the soundings, at about 0.2 s a million.
+
+**Bulk rulings.** One takes the soundings that match, up to 200,000 (400 `too_many_soundings`), and spares any that have been ruled on singly. A preview has:
+- `soundings` and `spared`: how many it would take, and spare.
+- `shallowest`: the shallowest that it would take of those now in the grid, or null. Check that it's no wreck.
+- `emptied_cells`: how many finest cells have a depth and would have none.
+- `fingerprint`, which stands for that verdict on exactly those soundings. A ruling that would do anything else gets 409 `selection_changed`, and one that would take none gets 400 `nothing_selected`.
+
+After an undo, each sounding has the verdict of its last ruling that isn't undone. With none, it can be flagged again. A single ruling can't be undone, but another may follow it.
+
+A ruling or an undo is saved whole or not at all. Reads are answered meanwhile, but other writes wait, and get 503 after 30 s. For 200,000 soundings it took about 10 s and 350 MB if they were close together, 35 s and 800 MB if each was alone in its cell in one bay, and 70 s and 1.5 GB if they were scattered over the globe. So give the client a long timeout. A ruling that gets 503 or 507 can be sent again, once `GET /bulk-rulings` shows that it wasn't saved.
 
 **Grids.** Zoom 0 is one cell for the globe, and each zoom halves a cell both ways, down to about 5 m by 6 m at zoom 22 and 50° north. A grid has every cell that touches the area, in rows from the south-west. If `west` is greater than `east`, it crosses the 180th meridian. Late tides and flags are worked out in the background, so before you chart a grid, see that its `is_settled` is true. Each cell has:
 - `x`, `y`, `south` and `west`: where it is.
@@ -86,26 +122,32 @@ A list has `items` and `next`. Pass `next` as `from` for the following page, and
 - The group `out_of_zone` then has exactly the soundings that aren't rejected and whose tide is from a station whose zone doesn't hold them. This also relies on zones not overlapping, and on no station's name being empty. Sending the group in pages is only tested.
 - The functions that save a zone and a batch of levels save what they're given, and change no other zone or level.
 
-*Soundings and rulings* (rules 2, 6 and 8):
+*Soundings and rulings* (rules 2, 6, 8, 14 and 15):
 - No change alters or removes what a boat measured, or a ruling, and a sounding leaves the grid only by being rejected.
-- A verdict changes only with a new ruling, and is then that of the last one.
+- Every sounding's verdict is that of its last ruling that isn't undone, or none if there's no such ruling. So an undo leaves verdicts, and the grid's depths, as its other rulings alone would.
+- A sounding that has been ruled on singly has the verdict of its last single ruling, whatever is ruled or undone in bulk.
+- A bulk ruling that goes ahead gives its verdict to every sounding that then matches and hasn't been ruled on singly, and changes no other sounding or its rulings. It never takes one later. That it goes ahead just when those are the ones that were previewed is only tested, and rests on SHA-256.
+- A preview's `shallowest` is the shallowest that the ruling would take of those in the grid, and is null only if it would take none of them. Its counts are only tested.
+- No change alters or removes a bulk ruling, except to undo it once. The function that undoes one fails only if there's no such ruling, or it's already undone.
 - The function that files a batch leaves a sounding under each measurement's id. It saves a new one as it was measured, and changes none that's already there.
 
 **Where the proofs stop:**
 - They begin once a request has been read, and end at the grid that a handler returns. Handlers' passing on what was sent is only tested.
-- They show that a new server is right, and that each change keeps it so. Of an earlier version's data, they show that starting the repair makes the points about a settled grid hold, provided that each sounding is filed under a known station or none. They take it that its saved cells agree with its soundings.
+- They show that a new server is right, and that each change keeps it so. Of an earlier version's data, they show that starting the repair makes the points about a settled grid hold, provided that each sounding is filed under a known station or none. They take it that its saved cells agree with its soundings, and its verdicts with its rulings.
 - They don't show that the background work finishes, so that `is_settled` becomes true.
 - They take a sounding's id as given. That it differs whenever a measurement does is only tested, and rests on SHA-256.
 
 **Checked at run time,** on every change, which is refused if it breaks one of these:
-- Only a hydrographer adds a ruling, and only in their own name.
+- Only a hydrographer adds a ruling or an undo, and only in their own name.
 - Zones don't overlap, only a station sets its own levels, and only an admin changes keys.
-- The first two points under *Soundings and rulings*, as well as being proved.
+- These are proved too: measurements and rulings aren't altered, a sounding leaves the grid only by being rejected, verdicts follow the record, and a bulk ruling overrides no single one, takes no sounding later and is undone only once.
 
 **Only tested:**
 - Flags, counts, coverage, reasons for a survey, and a cell's `south`, `west` and size.
 - That the work finishes, that it doesn't pile up (rule 9), and that setting a zone again corrects soundings that were passed over.
 - Those two lines and the grid's depths are compared with a plain model: at the equator, the date line and the poles, from drying banks to the deepest ocean, and with times from a microsecond to forty years apart. Its grids are also compared with those that the whole server sends.
-- That the repair starts before the first reply, outlasts crashes and isn't repeated (rule 13). This runs on data that two earlier builds wrote, in test/old_data/.
+- Listing a selection in pages, a preview's counts, and that flags and counts come back after an undo. Those are compared with the model too, which simply forgets a bulk ruling that's undone.
+- That a bulk ruling or an undo is whole or absent after a crash, and that reads are answered meanwhile (rule 16). test/largest_ruling.stet tries that with 200,000 soundings, and slow/scattered_ruling.stet with one in each cell.
+- That the repair starts before the first reply, outlasts crashes and isn't repeated (rule 13). This runs on data that two earlier builds wrote, in test/old_data/, and a third's shows that old rulings count as single.
 - Who may call each route, and the replies other than grids.
 - That acknowledged soundings and unfinished work survive crashes, power losses and disk faults.
