@@ -1,7 +1,7 @@
 # Notes
 
 ## Open questions
-None.
+- **Which way should a chart figure be rounded?** The office asked for a whole number, and each of its examples fits rounding down, toward zero or to the nearest. It's rounded down (rule 17), since the other two can show more water than there is, against rule 5. So 10.999 m is 10 in meters, and a bank that dries by 1 mm is -1 in every unit.
 
 ## Rules that must always hold
 1. **Zooming out never hides a shoal.** A coarse cell's depth is exactly the shallowest of the cells inside it.
@@ -20,6 +20,9 @@ None.
 14. **A bulk ruling takes exactly the soundings that were previewed,** and never overrides a ruling on a single sounding. It never reaches a sounding that arrives, or comes to match, afterwards.
 15. **An undo leaves no trace in the grid.** After it, every verdict, and the settled grid, is as if that bulk ruling had never been made. Later rulings still stand on the soundings that they took.
 16. **A bulk ruling or an undo is saved whole or not at all,** and reads are answered meanwhile.
+17. **A chart figure never shows more water than there is.** It's the greatest whole number of its unit that's no deeper than the cell's least depth, even where that's negative.
+18. **A cell has a chart figure just when it has a least depth.**
+19. **Asking for a unit changes nothing else** in the grid, and nothing that's saved.
 
 ## Other rules
 - A batch is saved whole or not at all. A number with too many decimal places is refused, not rounded, and so is a time that's over five minutes in the future. No time is refused for being old. A time is cut to the microsecond.
@@ -44,6 +47,7 @@ None.
 - A reason may have up to 4,000 bytes, for any ruling or undo.
 - The only reasons for another survey are `unsurveyed`, `gaps` and `ordered`, so an open flag or an old survey isn't one. Land counts as unsurveyed.
 - A pending sounding adds nothing to `coverage`, but its place doesn't count as a gap, since it needs a tide and not a boat.
+- A `chart_unit` that's given twice is refused even if both are the same.
 - `is_settled` is about the whole service, and not just the area asked for.
 - Keys with the same role and name are one caller, so a boat can be given a new key. Revoking a key leaves what it posted.
 - No caller has a quota, since the office issues every key.
