@@ -6,6 +6,7 @@ import uuid { Uuid }
 import server/http { Request, SignedIn }
 import server/verbs { Verbs }
 import ./cell { Cell, Zoom }
+import ./chart
 import ./coverage { Share, SurveyReason }
 import ./geo { Area }
 import ./state { State, cell_has_least_depth, database }
@@ -18,7 +19,14 @@ pub fn add_routes(edit router: http.Router<Text>) {
 
 const max_cells = 256 * 256
 
-data Wanted is http.Query { zoom: Zoom, area: format.Flat<Area>, min_coverage: Share = 1 }
+data Wanted {
+  zoom: Zoom,
+  area: format.Flat<Area>,
+  min_coverage: Share = 1,
+  chart_unit: chart.Unit? = none,
+}
+
+Wanted is http.Query { null_is_none = false }  // So a blank `chart_unit` is refused.
 
 data CellView {
   x: Int,
@@ -26,6 +34,7 @@ data CellView {
   south: F64,
   west: F64,
   least_depth: Depth?,
+  chart_depth: Int??,  // It's left out unless a unit was asked for, and null in an empty cell.
   shallowest_sounding: Uuid?,
   coverage: F64,
   needs_survey: List<SurveyReason>,
@@ -45,6 +54,7 @@ data Grid {
   cell_width: F64,
   cell_height: F64,
   is_settled: Bool,
+  chart_unit: chart.Unit?,
   cells: List<CellView>,
 }
 
@@ -53,11 +63,17 @@ Grid is Json
 fn show(_: SignedIn<Text>, request: Request, wanted: Wanted) -> Grid {
   database.read(
     request,
-    state => grid_of(state, wanted.area.value, wanted.zoom, wanted.min_coverage),
+    state => grid_of(state, wanted.area.value, wanted.zoom, wanted.min_coverage, wanted.chart_unit),
   )
 }
 
-fn grid_of(state: State, area: Area, zoom: Zoom, min_coverage: Share) -> Grid {
+fn grid_of(
+  state: State,
+  area: Area,
+  zoom: Zoom,
+  min_coverage: Share,
+  chart_unit: chart.Unit?,
+) -> Grid {
   spec asked = cell.window_on(area, zoom)
   claim fails == (asked.columns * asked.rows > 65_536)
   claim if succeeds {
@@ -118,7 +134,9 @@ fn grid_of(state: State, area: Area, zoom: Zoom, min_coverage: Share) -> Grid {
     cell_width: cell.width(zoom),
     cell_height: cell.height(zoom),
     is_settled: state.is_settled(),
-    cells: window.cells().map(shown => view(shown, state.quadtree.summary(shown), min_coverage)),
+    chart_unit,
+    cells: window.cells()
+      .map(shown => view(shown, state.quadtree.summary(shown), min_coverage, chart_unit)),
   }
 }
 
@@ -137,7 +155,7 @@ pub proof fn grid_reads_back(grid: Grid) {
   claim identical(json.try_decode<Grid>(json.encode(grid)), some(grid))
 }
 
-fn view(cell: Cell, summary: Summary, min_coverage: Share) -> CellView {
+fn view(cell: Cell, summary: Summary, min_coverage: Share, chart_unit: chart.Unit?) -> CellView {
   claim result.is_at(cell) and result.least_depth == summary.shallowest?.depth
   claim result.shallowest_sounding == summary.shallowest?.sounding
 
@@ -147,6 +165,9 @@ fn view(cell: Cell, summary: Summary, min_coverage: Share) -> CellView {
     south: cell.south(),
     west: cell.west(),
     least_depth: summary.shallowest?.depth,
+    chart_depth: chart_unit.map(
+      unit => summary.shallowest.map(least => chart.figure(least.depth, unit))
+    ),
     shallowest_sounding: summary.shallowest?.sounding,
     coverage: coverage.share_covered(summary, cell.zoom),
     needs_survey: coverage.survey_reasons(summary, cell.zoom, min_coverage),
