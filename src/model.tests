@@ -665,6 +665,7 @@ data ShownCell {
   south: F64,
   west: F64,
   least_depth: Meters?,
+  chart_depth: Int?,
   shallowest_sounding: Uuid?,
   coverage: F64,
   needs_survey: List<Text>,
@@ -681,12 +682,21 @@ data ShownGrid is Json {
   cells: List<ShownCell>,
 }
 
+type UnitLength = Decimal(4)
+
+table ChartUnit | in_meters: UnitLength {
+  decimeters    | 0.1
+  meters        | 1
+  feet          | 0.3048
+}
+
 fn compare_grid(reader: TestClient, model: Model, zoom: Zoom) {
   place = model.world.place
   north = if place == :north_pole { Degrees(90) } else { place.latitude(2) - 0.000000001 }
   east = place.longitude(1) + 0.000000001
   area = "south={place.latitude(-2)}&west={place.longitude(-2)}&north={north}&east={east}"
-  grid = json.decode<ShownGrid>(reader.get("/grid?zoom={zoom}&{area}&min_coverage=0.5").body)
+  path = "/grid?zoom={zoom}&{area}&min_coverage=0.5"
+  grid = json.decode<ShownGrid>(reader.get(path).body)
 
   expect grid.is_settled
   expect grid.cell_width * F64(1 << zoom) == 360.0 and grid.cell_height * F64(1 << zoom) == 180.0
@@ -695,6 +705,21 @@ fn compare_grid(reader: TestClient, model: Model, zoom: Zoom) {
     expect (shown.west + 180.0) / grid.cell_width == F64(shown.x)
     expect (shown.south + 90.0) / grid.cell_height == F64(shown.y)
     compare_shown(shown, model, Cell { zoom, x: shown.x, y: shown.y })
+  }
+
+  for unit in ChartUnit.all {
+    charted = json.decode<ShownGrid>(reader.get("{path}&chart_unit={unit.name}").body)
+    cells = charted.cells.map(shown => ShownCell { ..shown, chart_depth: none })
+    expect ShownGrid { ..charted, cells } == grid
+    for shown in charted.cells { compare_figure(shown, unit) }
+  }
+}
+
+// The bottom is no shallower than the figure, and less than one unit deeper.
+fn compare_figure(shown: ShownCell, unit: ChartUnit) {
+  expect (shown.chart_depth is none) == (shown.least_depth is none)
+  if (shown.chart_depth, shown.least_depth) is (some(figure), some(depth)) {
+    expect 0 <= depth.units * 10 - figure * unit.in_meters.units < unit.in_meters.units
   }
 }
 

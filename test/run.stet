@@ -13,7 +13,7 @@ data Soundings is Json { sensor_depth: Int, soundings: List<Sounding> }
 data Receipt is Json { added: Int }
 data WaterLevel is Json { time: Moment, level: Int }
 data Levels is Json { levels: List<WaterLevel> }
-data Cell is Json { least_depth: Meters?, soundings: Int, flagged: Int }
+data Cell is Json { least_depth: Meters?, chart_depth: Int?, soundings: Int, flagged: Int }
 data Grid is Json { is_settled: Bool, cells: List<Cell> }
 data Tide { level: Meters }
 data Listed { id: Text, tide: Tide }
@@ -21,6 +21,9 @@ data Page is Json { items: List<Listed>, next: Text? }
 
 const survey_start = Moment.from_seconds(1_700_000_000)
 const largest_batch = 1_000
+
+// Of an empty cell, a shoal and the rest of the survey, at the first tide.
+const figures_in_feet: List<(Meters?, Int?)> = [(none, none), (4, 13), (19, 62)]
 
 // Posts the largest batch, of depths of 20 m with one shoal. `step` is in units of about a meter.
 fn post_line(boat: web.Client, line: Int, latitude: Int, step: Int) {
@@ -50,6 +53,16 @@ fn globe(reader: web.Client, zoom: Int) -> Grid {
   request = web.Request { max_body: 32 << 20 }
   json.decode<Grid>(
     reader.request("/grid?zoom={zoom}&south=-90&west=-180&north=90&east=180", request).body
+  )
+}
+
+fn largest_grid_in_feet(reader: web.Client) -> Grid {
+  request = web.Request { max_body: 32 << 20 }
+  json.decode<Grid>(
+    reader.request(
+      "/grid?zoom=8&south=-90&west=-180&north=90&east=180&chart_unit=feet",
+      request,
+    ).body
   )
 }
 
@@ -94,6 +107,15 @@ fn main() {
   if cells.size != 65_536 { panic("the largest grid is incomplete") }
   if cells.sum(cell => cell.soundings) != 41_000 { panic("soundings are lost or pending") }
   if cells.filter_map(cell => cell.least_depth).min() != 4 { panic("the least depth is wrong") }
+
+  in_feet = largest_grid_in_feet(boat).cells
+  if in_feet.map(cell => Cell { ..cell, chart_depth: none }) != cells {
+    panic("a unit changes the grid")
+  }
+
+  if Set.of(in_feet.map(cell => (cell.least_depth, cell.chart_depth))) != Set.of(figures_in_feet) {
+    panic("a chart figure is wrong")
+  }
 
   // The last line's shoal has no neighbors to disagree with.
   if cells.sum(cell => cell.flagged) != 40 { panic("the flags are wrong") }
