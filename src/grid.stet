@@ -113,6 +113,11 @@ fn grid_of(
     }
   }
 
+  claim if succeeds {
+    result.chart_unit == chart_unit
+      and every sent in result.cells { sent.is_charted_in(chart_unit) }
+  }
+
   window = cell.window_on(area, zoom)
   if window.columns * window.rows > max_cells {
     fail error.bad_request(
@@ -150,6 +155,35 @@ spec fn CellView.is_true_to(self, state: State, cell: Cell) -> Bool {
   }
 }
 
+// With a unit, a cell has a figure just when it has a depth. Without one, the field is left out.
+spec fn CellView.is_charted_in(self, chart_unit: chart.Unit?) -> Bool {
+  match (chart_unit, @least_depth, @chart_depth) {
+    (some(unit), some(depth), some(some(printed))) => chart.is_figure_for(printed, depth, unit)
+    (some(_), none, some(none)) => true
+    (none, _, none) => true
+    else => false
+  }
+}
+
+// Asking for a unit adds its two fields to a grid, and changes nothing else.
+pub proof fn unit_changes_nothing_else(
+  state: State,
+  area: Area,
+  zoom: Zoom,
+  min_coverage: Share,
+  unit: chart.Unit,
+) {
+  // A larger grid is refused, whatever the unit.
+  require cell.window_on(area, zoom).columns * cell.window_on(area, zoom).rows <= 65_536
+
+  spec plain = grid_of(state, area, zoom, min_coverage, none)
+  spec charted = grid_of(state, area, zoom, min_coverage, unit)
+  claim identical(Grid { ..charted, chart_unit: none, cells: plain.cells }, plain)
+  claim charted.cells.size == plain.cells.size and every i, sent in charted.cells {
+    identical(CellView { ..sent, chart_depth: none }, plain.cells[i])
+  }
+}
+
 // A chart maker who reads the JSON gets the grid that was made.
 pub proof fn grid_reads_back(grid: Grid) {
   claim identical(json.try_decode<Grid>(json.encode(grid)), some(grid))
@@ -158,6 +192,7 @@ pub proof fn grid_reads_back(grid: Grid) {
 fn view(cell: Cell, summary: Summary, min_coverage: Share, chart_unit: chart.Unit?) -> CellView {
   claim result.is_at(cell) and result.least_depth == summary.shallowest?.depth
   claim result.shallowest_sounding == summary.shallowest?.sounding
+  claim result.is_charted_in(chart_unit)
 
   CellView {
     x: cell.x,
