@@ -33,6 +33,7 @@ In another shell:
     spike=$(api $hana '/soundings?group=flagged' | sed 's/.*"id":"\([^"]*\)".*/\1/')
     api $hana /soundings/$spike/rulings --json '{"verdict": "reject", "reason": "a school of fish"}'
     api $hana "$grid"    # Now it's 10.998.
+    api $hana "$grid&chart_unit=decimeters"    # The figure to print is 109.
 
 ### Replacing a bad log
 
@@ -75,7 +76,7 @@ Send a key as a bearer token. Its role is `boat`, `station`, `hydrographer` or `
 | `POST /bulk-rulings` | hydrographer | Gives the `verdict` to `select`, with the preview's `fingerprint` and a `reason` |
 | `POST /bulk-rulings/:id/undo` | hydrographer | Undoes anyone's bulk ruling, with a `reason`. A second time gets 409 `already_undone` |
 | `GET /bulk-rulings`, `GET /bulk-rulings/:id` | the office | Lists them, newest first, or shows one. Its `undone` is null, or has a `hydrographer`, `time` and `reason` |
-| `GET /grid?zoom=&south=&west=&north=&east=` | any key | Returns up to 65,536 cells |
+| `GET /grid?zoom=&south=&west=&north=&east=` | any key | Returns up to 65,536 cells. It may also have a `min_coverage` and a `chart_unit` |
 | `GET /healthz` | anyone | Says that the server is up |
 
 A list has `items` and `next`. Pass `next` as `from` for the following page, and `limit` for up to 1,000 items. An error has an `error` code and a `message`.
@@ -105,14 +106,24 @@ A ruling or an undo is saved whole or not at all. Reads are answered meanwhile, 
 - `needs_survey`: a list of reasons. `unsurveyed` means no soundings but rejected ones, `gaps` that less than the query's `min_coverage` (1 by default) is sounded, and `ordered` that a verdict of `resurvey` stands.
 - Counts of its `soundings` in the grid, and of those that are `flagged`, `pending` and `rejected`.
 
+**Chart figures.** Add `chart_unit=decimeters`, `meters` or `feet` (of 0.3048 m) to get the figures to print. The grid then has that `chart_unit`, and each cell has a `chart_depth`: its least depth as a whole number of the unit, or null if it has none. Any other value, an empty one or a second one gets 400. A figure is always rounded down, so that it never shows more water than there is:
+
+| `least_depth` | `decimeters` | `meters` | `feet` |
+|-|-|-|-|
+| 10.999 | 109 | 10 | 36 |
+| 3.048 | 30 | 3 | 10 |
+| -0.25 (it dries) | -3 | -1 | -1 |
+
 ## How sure it is
 
 **Proved,** taking the store library's word for what its tables do. The numbers are those of the rules in NOTES.md.
 
-*What a chart maker is sent* (rules 1, 2, 4 and 5):
+*What a chart maker is sent* (rules 1, 2, 4, 5 and 17 to 19):
 - A grid has just the cells that touch the area, each once, in rows from the south-west. For a valid area and zoom, the function that makes it fails only if that's over 65,536 cells.
 - Each cell's `least_depth` is exactly that of the shallowest sounding that was taken in it, has a tide and isn't rejected, and `shallowest_sounding` is that one. If there's no such sounding, both are null. That holds at every zoom and after every change, settled or not, and flags make no difference.
 - That depth is the measured depth, plus the sensor's, less the tide.
+- With a `chart_unit`, a cell has a `chart_depth` just when it has a least depth. It's the greatest whole number of that unit that's no deeper, so a bank that dries always has a negative figure, and a shallower cell never has a greater one.
+- A grid with a unit differs from the one without only by `chart_unit` and `chart_depth`. The compiler checks that the route saves nothing. Which values of `chart_unit` are refused is only tested, as is leaving both fields out of the JSON without one.
 - The grid's JSON reads back as the same grid.
 
 *Tides* (rules 3, 5, 7 and 10 to 12), for every route and job:
