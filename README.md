@@ -91,7 +91,7 @@ A list has `items` and `next`. Pass `next` as `from` for the following page, and
 
 **Bulk rulings.** One takes the soundings that match, up to 200,000 (400 `too_many_soundings`), and spares any that have been ruled on singly. A preview has:
 - `soundings` and `spared`: how many it would take, and spare.
-- `shallowest`: the shallowest that it would take of those now in the grid, or null. Check that it's no wreck.
+- `shallowest`: the shallowest that it would take of those now in the grid, or null. Check that it's no wreck. It leaves out any pending or rejected soundings that the ruling would take, so list those too.
 - `emptied_cells`: how many finest cells have a depth and would have none.
 - `fingerprint`, which stands for that verdict on exactly those soundings. A ruling that would do anything else gets 409 `selection_changed`, and one that would take none gets 400 `nothing_selected`.
 
@@ -119,7 +119,7 @@ A ruling or an undo is saved whole or not at all. Reads are answered meanwhile, 
 **Proved,** taking the store library's word for what its tables do. The numbers are those of the rules in NOTES.md.
 
 *What a chart maker is sent* (rules 1, 2, 4, 5 and 17 to 19):
-- A grid has just the cells that touch the area, each once, in rows from the south-west. For a valid area and zoom, the function that makes it fails only if that's over 65,536 cells.
+- A grid has just the cells that touch the area, each once, in rows from the south-west. A valid area and zoom are turned down only if that's over 65,536 cells.
 - Each cell's `least_depth` is exactly that of the shallowest sounding that was taken in it, has a tide and isn't rejected, and `shallowest_sounding` is that one. If there's no such sounding, both are null. That holds at every zoom and after every change, settled or not, and flags make no difference.
 - That depth is the measured depth, plus the sensor's, less the tide.
 - With a `chart_unit`, a cell has a `chart_depth` just when it has a least depth. It's the greatest whole number of that unit that's no deeper, so a bank that dries always has a negative figure, and a shallower cell never has a greater one.
@@ -127,38 +127,41 @@ A ruling or an undo is saved whole or not at all. Reads are answered meanwhile, 
 - The grid's JSON reads back as the same grid.
 
 *Tides* (rules 3, 5, 7 and 10 to 12), for every route and job:
-- A sounding only ever gets its first tide, or a different station's, from a station whose zone holds it, and never goes back to pending. A tide that's given or revised is on the line between its station's nearest levels before and after it, which are at most an hour apart. It's rounded up by less than a millimeter, so rounding never adds depth. Until there's such a tide, the sounding is pending.
-- When a grid says `is_settled`, every sounding that's in a station's zone, at a time that its levels cover, has the tide that those levels now give. Its age makes no difference, and nor does the order in which it, the levels and the zone came. This relies on zones not overlapping, which is checked at run time.
-- When a grid says `is_settled`, every corrected sounding has the tide that its station's levels now give, whether or not that station's zone still holds it. That those levels still cover its time is checked at each correction, and follows from no level's being removed.
-- The group `out_of_zone` then has exactly the soundings that aren't rejected and whose tide is from a station whose zone doesn't hold them. This also relies on zones not overlapping, and on no station's name being empty. Sending the group in pages is only tested.
-- The functions that save a zone and a batch of levels save what they're given, and change no other zone or level.
+- A sounding is pending until a station whose zone holds it has a tide for it. Only such a station can take it over from another, and it never goes back to pending.
+- When a tide is given or revised, it's on the straight line between its station's nearest levels before and after the sounding, which are at most an hour apart. It's rounded up by less than a millimeter, so rounding never adds depth. The real tide may be above that line, as it is around high water.
+- When a grid says `is_settled`:
+  - Every sounding in a station's zone, at a time that its levels cover, has the tide that those levels now give. Its age makes no difference, and nor does the order in which it, the levels and the zone came.
+  - Every corrected sounding has the tide that its station's levels now give, even if that station's zone no longer holds it.
+  - The group `out_of_zone` has exactly the soundings that aren't rejected and whose tide is from a station whose zone doesn't hold them.
+- A zone or a batch of levels is saved as it's given, and no other zone or level changes. If a batch has two levels for one time, one of them is saved. That it's the last is only tested.
 
 *Soundings and rulings* (rules 2, 6, 8, 14 and 15):
+- After an upload, each sounding in it is saved as it was measured, and one that was already there is unchanged.
 - No change alters or removes what a boat measured, or a ruling, and a sounding leaves the grid only by being rejected.
-- Every sounding's verdict is that of its last ruling that isn't undone, or none if there's no such ruling. So an undo leaves verdicts, and the grid's depths, as its other rulings alone would.
+- Every sounding's verdict is that of its last ruling that isn't undone, or none if there's no such ruling. So after an undo, the verdicts and the grid's depths are those that the other rulings give.
 - A sounding that has been ruled on singly has the verdict of its last single ruling, whatever is ruled or undone in bulk.
 - A bulk ruling that goes ahead gives its verdict to every sounding that then matches and hasn't been ruled on singly, and changes no other sounding or its rulings. It never takes one later. That it goes ahead just when those are the ones that were previewed is only tested, and rests on SHA-256.
-- A preview's `shallowest` is the shallowest that the ruling would take of those in the grid, and is null only if it would take none of them. Its counts are only tested.
-- No change alters or removes a bulk ruling, except to undo it once. The function that undoes one fails only if there's no such ruling, or it's already undone.
-- The function that files a batch leaves a sounding under each measurement's id. It saves a new one as it was measured, and changes none that's already there.
+- Of the soundings that a preview would take, `shallowest` is the shallowest that's in the grid at that moment, or null if none is. **The ruling may still take a shallower one:** one that was pending or rejected, or whose tide has changed since.
+- No change alters or removes a bulk ruling, except to undo it once. An undo is turned down only if there's no such ruling, or it's already undone.
 
 **Where the proofs stop:**
-- They begin once a request has been read, and end at the grid that a handler returns. Handlers' passing on what was sent is only tested.
-- They show that a new server is right, and that each change keeps it so. Of an earlier version's data, they show that starting the repair makes the points about a settled grid hold, provided that each sounding is filed under a known station or none. They take it that its saved cells agree with its soundings, and its verdicts with its rulings.
-- They don't show that the background work finishes, so that `is_settled` becomes true.
+- They begin once a request has been read, and end at the grid that a handler returns. That handlers pass on what was sent is only tested, and so is every reply but a grid, including a preview and the list of a group.
+- They don't show that a request is answered, or that the background work finishes so that `is_settled` becomes true. Either can run out of time or memory.
+- The points about tides rely on zones not overlapping, on no level's being removed, and on no station's name being empty. Those are checked at run time.
+- They show that a new server is right, and that each change keeps it so. For an earlier version's data, they show that the repair makes the points about a settled grid hold. They assume that in that data the cells agree with the soundings, the verdicts agree with the rulings, and no sounding is filed under an unknown station.
 - They take a sounding's id as given. That it differs whenever a measurement does is only tested, and rests on SHA-256.
 
 **Checked at run time,** on every change, which is refused if it breaks one of these:
 - Only a hydrographer adds a ruling or an undo, and only in their own name.
-- Zones don't overlap, only a station sets its own levels, and only an admin changes keys.
+- Zones don't overlap, only a station sets its own levels, no level is removed, and only an admin changes keys.
 - These are proved too: measurements and rulings aren't altered, a sounding leaves the grid only by being rejected, verdicts follow the record, and a bulk ruling overrides no single one, takes no sounding later and is undone only once.
 
 **Only tested:**
 - Flags, counts, coverage, reasons for a survey, and a cell's `south`, `west` and size.
 - That the work finishes, that it doesn't pile up (rule 9), and that setting a zone again corrects soundings that were passed over.
-- Those two lines and the grid's depths are compared with a plain model: at the equator, the date line and the poles, from drying banks to the deepest ocean, and with times from a microsecond to forty years apart. Its grids are also compared with those that the whole server sends.
+- Both of those, and the grid's depths, are compared with a plain model: at the equator, the date line and the poles, from drying banks to the deepest ocean, and with times from a microsecond to forty years apart. Its grids are also compared with those that the whole server sends.
 - Listing a selection in pages, a preview's counts, and that flags and counts come back after an undo. Those are compared with the model too, which simply forgets a bulk ruling that's undone.
 - That a bulk ruling or an undo is whole or absent after a crash, and that reads are answered meanwhile (rule 16). test/largest_ruling.stet tries that with 200,000 soundings, and slow/scattered_ruling.stet with one in each cell.
 - That the repair starts before the first reply, outlasts crashes and isn't repeated (rule 13). This runs on data that two earlier builds wrote, in test/old_data/, and a third's shows that old rulings count as single.
-- Who may call each route, and the replies other than grids.
+- Who may call each route.
 - That acknowledged soundings and unfinished work survive crashes, power losses and disk faults.
