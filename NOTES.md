@@ -1,7 +1,7 @@
 # Notes
 
 ## Open questions
-- **Which way should a chart figure be rounded?** The office asked for a whole number, and each of its examples fits rounding down, toward zero or to the nearest. It's rounded down (rule 17), since the other two can show more water than there is, against rule 5. So 10.999 m is 10 in meters, and a bank that dries by 1 mm is -1 in every unit.
+None.
 
 ## Rules that must always hold
 1. **Zooming out never hides a shoal.** A coarse cell's depth is exactly the shallowest of the cells inside it.
