@@ -374,3 +374,64 @@ test "flags follow a kept tide, and stay when its zone is given back" with scena
     }
   })
 }
+
+test "a level corrects the soundings on both sides of it, up to the next levels" with scenarios {
+  with_bay(bay => {
+    post_steady_level(bay.station, "1")
+    expect post_levels(bay.station, [("14:30", "1")], june_shoal.date) == 204
+    ids = ["12:45", "14:15"].map(clock => bay.sound(Ping { ..june_shoal, clock, depth: "11" }))
+    expect bay.listed("pending").size == 2
+
+    for (clock, level, depths) in [("13:30", "3", "9.500 9.500"), ("13:00", "1", "10.000 9.500")] {
+      expect post_levels(bay.station, [(clock, level)], june_shoal.date) == 204
+      wait(2s)
+      expect ids.map(id => bay.look_up(id).json_at("depth")).join(" ") == depths
+    }
+  })
+}
+
+const noon = Moment.from_seconds(1_780_315_200)  // on 2026-06-01
+
+fn taken_at(time: Moment, depth: tide.MeasuredDepth) -> Measurement {
+  position = Position { latitude: 50.5, longitude: -4.5 }
+  Measurement { boat: "petrel", time, position, depth, sensor_depth: 0 }
+}
+
+// The hour before noon has a corrected sounding and the level 1 for each minute.
+fn busy_hour(edit tx: Tx) -> State {
+  var state = State {}
+  set_zone(edit state, edit tx, "bay", box(-5))
+  set_levels(edit state, edit tx, "bay", List.filled_by(61, i => (noon - 1m * i, Level(1))))
+  _ = add(edit state, List.filled_by(60, i => taken_at(noon - 1h + 1m * i, 21)), noon)
+  state
+}
+
+// A server that has time for just five soundings of each sweep before the next level comes.
+fn work_briefly(edit state: State) {
+  for id in state.sweeps.all().keys() { continue_sweep(edit state, id, noon, 5) }
+}
+
+test "after a busy hour, each of a live gauge's levels corrects its shoal at once" {
+  var tx = saved_state.fake_tx("", noon)
+  var state = busy_hour(edit tx)
+  for second in 1..=60 {
+    time = noon + 1s * second
+    ids = add(edit state, [taken_at(time - 500ms, 3)], noon)
+    set_levels(edit state, edit tx, "bay", [(time, 1)])
+    work_briefly(edit state)
+    expect state.soundings.get(ids[0])?.depth() == 2 and state.sweeps.size() == 0
+  }
+}
+
+test "a gauge that goes on revising the whole hour doesn't hold up a shoal at its end" {
+  var tx = saved_state.fake_tx("", noon)
+  var state = busy_hour(edit tx)
+  ids = add(edit state, [taken_at(noon + 500ms, 3)], noon)
+  for second in 1..=13 {
+    revised = List.filled_by(61, i => (noon - 1m * i, Level(1 + second % 2)))
+    set_levels(edit state, edit tx, "bay", revised + [(noon + 1s * second, Level(1))])
+    work_briefly(edit state)
+  }
+
+  expect state.soundings.get(ids[0])?.depth() is not none
+}
