@@ -552,12 +552,13 @@ fn waiting(state: State) -> List<(Text, Uuid)> {
   })
 }
 
-// Whether `sender` has a new or revised level that's near enough to change the sounding's tide.
-fn is_near_new_level(sounding: Sounding, sender: Str, before: State, after: State) -> Bool {
-  after.levels.all().to_list().any((((station, time), level)) => {
-    station == sender
-      and before.levels.get((station, time)) != level
-      and time - 1h <= sounding.measured.time <= time + 1h
+// Whether the tide that `sender` has for the sounding is drawn from a level that's new or revised.
+fn rests_on_new_level(sounding: Sounding, sender: Str, before: State, after: State) -> Bool {
+  times = after.levels.all().under(sender).keys().map(key => key.1)
+  earlier = times.filter(time => time <= sounding.measured.time).max() else return false
+  later = times.filter(time => time >= sounding.measured.time).min() else return false
+  later - earlier <= 1h and [earlier, later].any(time => {
+    before.levels.get((sender, time)) != after.levels.get((sender, time))
   })
 }
 
@@ -577,10 +578,39 @@ test "no sounding waits twice for one station, or for levels that can't change i
       found = state.soundings.get(id) else panic("no sounding is lost")
       expect station == found.zone or station == found.tide?.station
       if action is :levels(_, _) and not was_waiting.has((station, id)) {
-        expect is_near_new_level(found, station, before, state)
+        expect rests_on_new_level(found, station, before, state)
       }
     }
   }
+}
+
+// What a station posts over and over, with other levels each time.
+type Reports = List<(Station, List<Tick>)> where 1 <= it.size <= 3
+
+test "whatever the stations go on posting, every sounding that waits gets its turn" (
+  outset: Outset,
+  actions: Actions,
+  reports: Reports,
+) {
+  var tx = saved_state.fake_tx("", now)
+  var (state, model) = begin(outset, edit tx)
+  for action in actions { act(edit state, edit model, edit tx, action) }
+
+  // At worst, each of these sweeps in turn has to go through all the soundings.
+  var unreached = Set.of(waiting(state))
+  for round in 0..state.sweeps.size() * state.soundings.size() {
+    if unreached.is_empty() { break }
+    for (station, ticks) in reports {
+      readings = ticks.map(tick => outset.world.reading(tick, round % 4))
+      survey.set_levels(edit state, edit tx, station.name, readings)
+    }
+
+    for id in state.sweeps.all().keys() { survey.continue_sweep(edit state, id, now, 1) }
+
+    unreached = unreached.intersection(Set.of(waiting(state)))
+  }
+
+  expect unreached.is_empty()
 }
 
 // The rest sends the same actions to the whole server, and reads what a chart maker is sent.
