@@ -12,7 +12,7 @@ None.
 6. **No sounding that was acknowledged is lost or altered,** and one that's sent twice counts once.
 7. **A sounding's age makes no difference.** Once the grid is settled, every sounding that lies in a station's zone, at a time that its levels cover, has that station's tide, in whatever order the sounding, the levels and the zone came.
 8. **A verdict is a hydrographer's, and is on record.** A sounding's verdict is that of its last ruling that isn't undone. Every ruling and every undo names the hydrographer who gave it, and none is changed or removed. Only a bulk ruling can be undone, and only once.
-9. **Background work doesn't pile up.** A sounding waits to be corrected just once, however many requests have called for it. One that's outside its station's zone may wait once for that station, and once for where it lies. A level makes work only if it's new or revised, and only for the soundings within an hour of it.
+9. **Background work doesn't pile up.** A sounding waits to be corrected just once, however many requests have called for it. One that's outside its station's zone may wait once for that station, and once for where it lies. A level makes work only if it's new or revised, and only for the soundings whose tide is drawn from it.
 10. **No tide goes stale.** Once the grid is settled, every corrected sounding, rejected or not, has the tide that its station's levels now give, whether or not that station's zone still holds it.
 11. **A sounding only ever takes a new station from a zone that holds it,** and a corrected one never goes back to pending.
 12. **A tide from outside its zone shows.** Once the grid is settled, every depth in it that rests on a tide from outside that station's zone is listed as `out_of_zone`.

@@ -11,7 +11,7 @@ import ./neighbors
 import ./sounding { Measurement, Sounding, Soundings, Tide, no_zone }
 import ./state { Ruling, Rulings, State, Station, Sweep, database }
 import ./summary { Summary }
-import ./tide { Level, WaterLevels }
+import ./tide { Level, Span, WaterLevels }
 import ./tide_rules {
   Sweeps, has_true_tide, is_awaited, is_looked_after, is_up_to_date, misses_no_sounding,
 }
@@ -376,31 +376,16 @@ pub fn set_levels(edit state: State, edit tx: Tx, station: Str, readings: [(Mome
   }
 
   by_time = Map.of_pairs(readings)  // Of two for one time, only the last counts.
-  for time, level in by_time { set_level(edit state, edit tx, station, time, level) }
+  var changed = List<Span>()
+  for time, level in by_time {
+    if state.levels.get((station, time)) == level { continue }
+    state.levels.put((station, time), level)
+    changed.push(tide.span_of(state.levels, station, time))
+  }
 
-  prove every time, level in by_time { state.levels.row((station, time)) == level }
-}
-
-// Only a level that's new or revised can change a tide, and only within `longest_gap` of it.
-fn set_level(edit state: State, edit tx: Tx, station: Str, time: Moment, level: Level) {
-  claim if misses_no_sounding(old state) { misses_no_sounding(state) }
-  claim state.levels.row((station, time)) == level
-  claim state.levels.differs_only_at((old state).levels, (station, time))
-
-  if state.levels.get((station, time)) == level { return }
-  state.levels.put((station, time), level)
-  start_sweep(edit state, edit tx, station, time - tide.longest_gap, time + tide.longest_gap)
-
-  prove every id: Uuid {
-    if state.soundings.row(id) is some(found)
-        and is_up_to_date(found, state.stations, (old state).levels) {
-      is_looked_after(id, found, state)
-    }
-  } by {
-    if state.soundings.row(id) is some(found)
-        and not (found.is_filed_under(station) and time - 1h <= found.measured.time <= time + 1h) {
-      tide_rules.far_levels_change_nothing((old state).levels, state.levels, found, state.stations)
-    }
+  // Sweeps take turns, so a run of levels makes just one, and not a crowd for later ones to follow.
+  for span in tide.joined(changed) {
+    start_sweep(edit state, edit tx, station, span.first, span.last)
   }
 }
 

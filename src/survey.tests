@@ -423,6 +423,24 @@ test "after a busy hour, each of a live gauge's levels corrects its shoal at onc
   }
 }
 
+test "a live gauge's shoal doesn't wait for the revision of an hour's levels, in any order" {
+  var tx = saved_state.fake_tx("", noon)
+  var state = busy_hour(edit tx)
+  stride = each(1, 60, 17)
+  set_levels(
+    edit state,
+    edit tx,
+    "bay",
+    List.filled_by(61, i => (noon - 1m * (i * stride % 61), Level(2))),
+  )
+  expect state.sweeps.size() == 1
+
+  ids = add(edit state, [taken_at(noon + 1s, 3)], noon)
+  set_levels(edit state, edit tx, "bay", [(noon + 1s, 1)])
+  work_briefly(edit state)
+  expect state.soundings.get(ids[0])?.depth() == 2
+}
+
 test "a gauge that goes on revising the whole hour doesn't hold up a shoal at its end" {
   var tx = saved_state.fake_tx("", noon)
   var state = busy_hour(edit tx)

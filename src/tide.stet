@@ -72,6 +72,42 @@ pub fn level_at(levels: WaterLevels, station: Str, time: Moment) -> Level? {
   interpolate(earlier, later, time)
 }
 
+// The times from `first` through `last`.
+pub data Span { first: Moment, last: Moment }
+
+pub spec fn Span.holds(self, time: Moment) -> Bool { @first <= time <= @last }
+
+// Returns the times whose tide is drawn from the station's reading at `time`. They stop short of
+// the next reading on each side, and at `time` itself if there's none that's close enough.
+pub fn span_of(levels: WaterLevels, station: Str, time: Moment) -> Span {
+  var span = Span { first: time, last: time }
+  if reading_before(levels, station, time - 1us) is some(earlier)
+      and 0s < time - earlier.time <= longest_gap {
+    span.first = earlier.time + 1us
+  }
+
+  if reading_after(levels, station, time + 1us) is some(later)
+      and 0s < later.time - time <= longest_gap {
+    span.last = later.time - 1us
+  }
+
+  span
+}
+
+// Returns the same times in order, in as few spans as can hold them.
+pub fn joined(spans: [Span]) -> List<Span> {
+  var whole = List<Span>()
+  for span in spans.sorted_by(it => it.first) {
+    if whole.last() is some(open) and span.first <= open.last + 1us {
+      whole[whole.size - 1].last = max(open.last, span.last)
+    } else {
+      whole.push(span)
+    }
+  }
+
+  whole
+}
+
 // These two return a reading at the time itself, if there is one.
 fn reading_before(levels: WaterLevels, station: Str, time: Moment) -> Reading? {
   claim if result is some(found) {
