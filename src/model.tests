@@ -548,6 +548,7 @@ test "the repair corrects whatever earlier sweeps missed, though requests come m
 fn waiting(state: State) -> List<(Text, Uuid)> {
   state.sweeps.all().values().flat_map(sweep => {
     zone_walk.next_soundings(state.soundings, sweep.zone, sweep.next, sweep.last, 1_000_000)
+      .filter(((id, found)) => not sweep.stops_short_of((found.measured.time, id)))
       .map(((id, _)) => (sweep.zone, id))
   })
 }

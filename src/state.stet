@@ -68,14 +68,21 @@ pub data Undo { hydrographer: Text, time: Moment, reason: Reason }
 pub type BulkRulings = store.Table<Text, BulkRuling>  // oldest first
 
 // Work that's left to do: correcting a zone's soundings again, from `next` through the time `last`.
-// Those include any that have left the zone and kept its station's tide.
-pub data Sweep { zone: Text, next: (Moment, Uuid), last: Moment, due: Moment }
-pub data SweepIndexes { due: store.Due, by_end: store.Index<(Text, Moment)> }
+// Those include any that have left the zone and kept its station's tide. If another sweep began
+// among the soundings of that last time, this one ends before the id `stop`.
+pub data Sweep { zone: Text, next: (Moment, Uuid), last: Moment, due: Moment, stop: Uuid? = none }
+
+// Whether it ends before it comes to the sounding with this time and id.
+pub fn Sweep.stops_short_of(self, place: (Moment, Uuid)) -> Bool {
+  @stop is some(id) and (@last, id) <= place
+}
+
+pub data SweepIndexes { due: store.Due, by_end: store.Index<(Text, Moment, Moment)> }
 
 pub SweepIndexes is store.Indexes<Text, Sweep> {
   fn add_keys(edit self, _id: Text, sweep: Sweep) {
     @due.add(sweep.due)
-    @by_end.add((sweep.zone, sweep.last))
+    @by_end.add((sweep.zone, sweep.last, sweep.next.0))
   }
 }
 

@@ -403,7 +403,8 @@ pub fn start_repair(edit state: State, edit tx: Tx) {
 }
 
 // The new sweep takes over any that it overlaps, so a sounding waits for only one, however many
-// requests have called for it.
+// requests have called for it. But the oldest of those goes on from where it had got to, and what
+// lies behind it makes a second sweep. If every request could set it back, it might never end.
 fn start_sweep(edit state: State, edit tx: Tx, zone: Str, first: Moment, last: Moment) {
   claim every id: Uuid {
     if state.soundings.row(id) is some(found)
@@ -413,22 +414,32 @@ fn start_sweep(edit state: State, edit tx: Tx, zone: Str, first: Moment, last: M
     }
   }
 
-  var sweep = Sweep { zone, next: (first, uuid.nil), last, due: tx.now }
-  if zone_walk.next_soundings(state.soundings, zone, sweep.next, last, 1).is_empty() { return }
-  while overlapping(state.sweeps, sweep) is some((key, other)) {
-    invariant sweep.zone == zone and sweep.next <= (first, uuid.nil) and last <= sweep.last
-    invariant every id: Uuid {
-      if state.soundings.row(id) is some(found) and is_awaited(id, found, (old state).sweeps) {
-        is_awaited(id, found, state.sweeps) or tide_rules.will_reach(sweep, id, found)
-      }
-    }
+  asked = Sweep { zone, next: (first, uuid.nil), last, due: tx.now }
+  if zone_walk.next_soundings(state.soundings, zone, asked.next, last, 1).is_empty() { return }
 
+  var whole = asked, met = List<(Text, Sweep)>()
+  while overlapping(state.sweeps, asked) is some((key, other)) {
     state.sweeps.remove(key)
-    sweep.next = min(sweep.next, other.next)
-    sweep.last = max(sweep.last, other.last)
+    whole = widened(whole, other)
+    met.push((key, other))
   }
 
-  state.sweeps.insert(tx.new_id(), sweep)
+  // Keys give the order in which sweeps began, so both parts keep the oldest that they can.
+  met.sort_by(it => it.0)
+  (key, oldest) = met.first() else return state.sweeps.insert(tx.new_id(), whole)
+  state.sweeps.insert(key, Sweep { ..whole, next: oldest.next, due: oldest.due })
+  if whole.next < oldest.next {
+    behind = Sweep { ..whole, last: oldest.next.0, stop: oldest.next.1 }
+    state.sweeps.insert(met.get(1)?.0 else tx.new_id(), behind)
+  }
+}
+
+// Returns the sweep with the earlier start of the two, and the later end.
+fn widened(sweep: Sweep, other: Sweep) -> Sweep {
+  next = min(sweep.next, other.next)
+  if other.last < sweep.last { return Sweep { ..sweep, next } }
+  stop = if other.last > sweep.last { other.stop } else { none }
+  Sweep { ..sweep, next, last: other.last, stop }
 }
 
 // A zone's sweeps lie apart, so if any overlaps this one, the first to end after its start does.
@@ -449,15 +460,21 @@ pub fn continue_sweep(edit state: State, sweep_id: Str, now: Moment, limit: Size
 
   sweep = state.sweeps.get(sweep_id) else panic("a sweep that's due is there")
   ahead = zone_walk.next_soundings(state.soundings, sweep.zone, sweep.next, sweep.last, limit + 1)
-  if ahead.get(limit) is some((id, left_over)) {
+  left_over = ahead.get(limit).map(((id, found)) => (found.measured.time, id))
+  if left_over is some(next) and not sweep.stops_short_of(next) {
     // The others are read again by their range, since the prover can't follow the order of an index
     // that has a row under two keys.
-    next = (left_over.measured.time, id)
     found = zone_walk.soundings_before(state.soundings, sweep.zone, sweep.next, next)
     correct(edit state, found, now)
     state.sweeps.put(sweep_id, Sweep { ..sweep, next, due: next_turn(sweep.due, now) })
   } else {
-    correct(edit state, ahead, now)
+    rest = if sweep.stop is some(id) {
+      zone_walk.soundings_before(state.soundings, sweep.zone, sweep.next, (sweep.last, id))
+    } else {
+      ahead
+    }
+
+    correct(edit state, rest, now)
     state.sweeps.remove(sweep_id)
   }
 }

@@ -136,6 +136,7 @@ pub spec fn is_awaited(id: Uuid, sounding: Sounding, sweeps: Sweeps) -> Bool {
 
 pub spec fn will_reach(sweep: Sweep, id: Uuid, sounding: Sounding) -> Bool {
   zone_walk.is_in_range(id, sounding, sweep.zone, sweep.next, sweep.last)
+    and not sweep.stops_short_of((sounding.measured.time, id))
 }
 
 // Levels that are over an hour from a time make no difference to its tide.
