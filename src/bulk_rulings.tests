@@ -1,6 +1,8 @@
 import tasks
 import server/scenarios { Reply, wait }
-import ./scenes { Bay, OldSurvey, Ping, new_client, ping_a, post_levels, with_old_survey }
+import ./scenes {
+  Bay, OldSurvey, Ping, new_client, ping_a, post_levels, with_june_bay, with_old_survey,
+}
 
 with scenarios
 
@@ -334,5 +336,35 @@ test "whatever fails, a ruling or an undo is whole or absent, and flags follow i
     expect bay.verdicts(survey) == if stands { "reject reject reject" } else { "null null null" }
     expect bay.depth_at_a() == if stands { "12.000" } else { "10.000" }
     expect bay.listed("flagged").size == if stands { 0 } else { 2 }
+  })
+}
+
+fn Bay.expect_changed(self, verdict: Str, select: Str, preview: Reply) {
+  refused = @order(verdict, select, preview.text_at("fingerprint"))
+  expect refused.status() == 409 and refused.text_at("error") == "selection_changed"
+}
+
+test "a preview shows a pending shoal, and stops fitting when its tide comes or is revised" {
+  with_june_bay(bay => {
+    bay.sound_as_tern("21")
+    shoal = bay.sound(Ping { ..ping_a, clock: "14:00", depth: "3" })
+    _ = bay.sound(Ping { ..ping_a, clock: "14:00", depth: "2", sensor_depth: "4" })
+    (first, as_pending) = (bay.preview("reject", petrel), bay.look_up(shoal).body)
+
+    bay.post_june_level("14:00", "1")
+    bay.expect_changed("reject", petrel, first)
+    expect bay.depth_at_a() == "2.000"
+    expect first.int_at("soundings") == 2 and first.int_at("pending") == 2
+    expect first.json_at("shallowest") == "null"
+      and first.json_at("shallowest_pending") == as_pending
+
+    second = bay.preview("reject", petrel)
+    expect second.int_at("pending") == 0 and second.json_at("shallowest_pending") == "null"
+    expect second.json_at("shallowest.depth") == "2.000"
+
+    bay.post_june_level("14:00", "1.5")
+    bay.expect_changed("reject", petrel, second)
+    _ = bay.rule_in_bulk("reject", petrel)
+    expect bay.depth_at_a() == "20.000"
   })
 }

@@ -182,3 +182,23 @@ pub fn Bay.sound_as_skua(self, depth: Str, sensor_depth: Str = "0") -> Text {
   wait(2s)
   id
 }
+
+// The bay has the level 1 from 12:00 to 12:30 on June 1, and no soundings.
+pub fn with_june_bay(scene: fn(Bay)) {
+  with_bay(bay => {
+    expect post_levels(bay.station, [("12:00", "1"), ("12:30", "1")], ping_a.date) == 204
+    scene(bay)
+  })
+}
+
+// Has another boat, tern, post a sounding at A's place and time, and waits for the flags.
+pub fn Bay.sound_as_tern(self, depth: Str) {
+  _ = Bay { ..self, boat: new_client("boat", "tern") }.sound(Ping { ..ping_a, depth })
+  wait(2s)
+}
+
+// Posts one level for June 1, and waits for the corrections.
+pub fn Bay.post_june_level(self, clock: Str, level: Str) {
+  expect post_levels(@station, [(clock, level)], ping_a.date) == 204
+  wait(2s)
+}
