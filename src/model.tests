@@ -3,7 +3,7 @@
 import json { Json }
 import uuid { Uuid }
 import server/saved_state
-import server/scenarios { TestClient, power_loss, start, wait }
+import server/scenarios { Reply, TestClient, power_loss, start, wait }
 import ./bulk
 import ./cell { Cell, Zoom }
 import ./geo { Area, Degrees, Position }
@@ -65,6 +65,8 @@ data Ping { x: Offset, y: Offset, tick: Tick, depth: Choice }
 // names the boat.
 data Pick { group: Group?, since: Tick?, before: Tick?, area: (Station, Zones)? }
   where (since else -1) < (before else 6)
+
+const everything = Pick { group: none, since: none, before: none, area: none }
 
 // The other groups depend on how far the background work has got, which the model doesn't know.
 type SteadyPick = Pick where it.group is none | some(:rejected) | some(:resurvey)
@@ -464,6 +466,51 @@ test "a preview says what its ruling does, and an undo puts everything back" (
   compare(state, before)
 }
 
+// What a hydrographer rules on: each sounding that's taken, with its depth.
+fn Model.seen(self, pick: Pick) -> List<(Uuid, Int?)> {
+  @taken(pick).map(row => (row.id, row.tide.map(tide => row.sounded - tide)))
+}
+
+test "whatever comes after a preview, its ruling goes ahead just if it's on what was seen" (
+  outset: Outset,
+  actions: Actions,
+  pick: Pick,
+  verdict: Verdict,
+) {
+  var tx = saved_state.fake_tx("", now)
+  var (state, model) = begin(outset, edit tx)
+  for action in actions {
+    previews = [pick, everything].map(it => {
+      select = outset.world.selection(it)
+      fingerprint = preview(state, verdict, select).fingerprint
+      (it, model.seen(it), bulk.Order { verdict, select, fingerprint, reason: "a bad log" })
+    })
+
+    act(edit state, edit model, edit tx, action)
+    settle(edit state)
+    for (picked, seen, order) in previews {
+      right = if model.seen(picked) != seen {
+        "selection_changed"
+      } else if seen.is_empty() {
+        "nothing_selected"
+      } else {
+        ""
+      }
+
+      expect refusal_of(copy state, order) == right
+    }
+  }
+}
+
+// Returns the code that the order would be refused with, or "".
+fn refusal_of(take state: State, order: bulk.Order) -> Text {
+  _ = bulk.rule(edit state, "new", order, "hana", now, bulk.max_soundings) catch e {
+    return "{e.code}"
+  }
+
+  ""
+}
+
 fn Model.cells_with_depths(self) -> Set<(Int, Int)> {
   Set.of(
     @rows.filter(row => row.depth() is not none).map(row => (Int(row.ping.x), Int(row.ping.y)))
@@ -668,9 +715,13 @@ fn Callers.post_soundings(self, world: World, pings: [Ping]) -> List<Uuid> {
   json.decode<Receipt>(@boat.post("/soundings", body).body).ids
 }
 
-fn Callers.rule_in_bulk(self, verdict: Verdict, select: Selection) -> Text? {
+fn Callers.preview(self, verdict: Verdict, select: Selection) -> Reply {
   proposal = json.object().put("verdict", verdict).put("select", select).finish()
-  fingerprint = @hydrographer.post("/bulk-rulings/preview", proposal).text_at("fingerprint")
+  @hydrographer.post("/bulk-rulings/preview", proposal)
+}
+
+fn Callers.rule_in_bulk(self, verdict: Verdict, select: Selection) -> Text? {
+  fingerprint = @preview(verdict, select).text_at("fingerprint")
   order = bulk.Order { verdict, select, fingerprint, reason: "a bad log" }
   made = @hydrographer.post("/bulk-rulings", json.encode(order))
   if made.status() == 201 { return made.text_at("id") }
@@ -784,10 +835,8 @@ fn compare_list(reader: TestClient, model: Model) {
     == model.rows.filter(row => model.is_out_of_zone(row)).map(row => row.id).sorted()
 }
 
-test "a chart maker is sent the model's grid, whenever the power fails" (
-  outset: Outset,
-  actions: Actions,
-) with scenarios {
+// The scene begins once the server has been sent the actions, and has settled.
+fn with_server_after(outset: Outset, actions: [Action], scene: fn(Callers, Model)) {
   with_server(() => {
     callers = Callers {
       hydrographer: new_client("hydrographer", "hana"),
@@ -800,8 +849,55 @@ test "a chart maker is sent the model's grid, whenever the power fails" (
     for action in outset.actions() + actions { callers.send(edit model, action) }
 
     wait(5s)
+    scene(callers, model)
+  })
+}
+
+test "a chart maker is sent the model's grid, whenever the power fails" (
+  outset: Outset,
+  actions: Actions,
+) with scenarios {
+  with_server_after(outset, actions, (_, model) => {
     chart_maker = new_client("chart_maker", "cato")
     for zoom in [22, 21, 20, 11, 1, 0] { compare_grid(chart_maker, model, zoom) }
     compare_list(chart_maker, model)
+  })
+}
+
+// A preview shows the shallowest of these rows that's in the grid, and of those that are pending.
+fn compare_shoals(shown: Reply, model: Model, rows: [Row]) {
+  in_grid = rows.filter(row => row.depth() is not none)
+  expect row_at(shown, "shallowest", in_grid)?.depth()
+    == in_grid.filter_map(row => row.depth()).min()
+
+  pending = rows.filter(row => model.is_in(row, :pending))
+  expect row_at(shown, "shallowest_pending", pending)?.sounded
+    == pending.map(row => row.sounded).min()
+}
+
+fn row_at(shown: Reply, field: Str, rows: [Row]) -> Row? {
+  if shown.json_at(field) == "null" { return none }
+  id = shown.text_at("{field}.id")
+  found = rows.first_where(row => "{row.id}" == id) else panic("it shows the wrong sounding")
+  found
+}
+
+fn Callers.compare_preview(self, model: Model, pick: Pick, verdict: Verdict) {
+  shown = @preview(verdict, model.world.selection(pick))
+  taken = model.taken(pick)
+  expect shown.int_at("soundings") == taken.size
+  expect shown.int_at("pending") == taken.count(row => model.is_in(row, :pending))
+  compare_shoals(shown, model, taken)
+}
+
+test "a hydrographer is shown beforehand what the model would do" (
+  outset: Outset,
+  actions: Actions,
+  pick: Pick,
+) with scenarios {
+  with_server_after(outset, actions, (callers, model) => {
+    for picked in [pick, everything] {
+      for verdict in Verdict.all { callers.compare_preview(model, picked, verdict) }
+    }
   })
 }
