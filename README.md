@@ -91,9 +91,10 @@ A list has `items` and `next`. Pass `next` as `from` for the following page, and
 
 **Bulk rulings.** One takes the soundings that match, up to 200,000 (400 `too_many_soundings`), and spares any that have been ruled on singly. A preview has:
 - `soundings` and `spared`: how many it would take, and spare.
-- `shallowest`: the shallowest that it would take of those now in the grid, or null. Check that it's no wreck. It leaves out any pending or rejected soundings that the ruling would take, so list those too.
+- `shallowest`: the shallowest that it would take of those now in the grid, or null. Check that it's no wreck.
+- `pending` and `shallowest_pending`: how many of those that it would take are pending, and the one whose measured depth plus sensor depth is least, or null. Check that one too.
 - `emptied_cells`: how many finest cells have a depth and would have none.
-- `fingerprint`, which stands for that verdict on exactly those soundings. A ruling that would do anything else gets 409 `selection_changed`, and one that would take none gets 400 `nothing_selected`.
+- `fingerprint`, which stands for that verdict on exactly those soundings, each with the depth that it has or lacks. A ruling that would do anything else gets 409 `selection_changed`, and one that would take none gets 400 `nothing_selected`.
 
 After an undo, each sounding has the verdict of its last ruling that isn't undone. With none, it can be flagged again. A single ruling can't be undone, but another may follow it.
 

@@ -40,25 +40,49 @@ fn reach(state: State, select: Selection, limit: Size) -> Reach {
   Reach { taken, spared: matching.size - taken.size }
 }
 
-// The ids are sorted, so that it makes no difference how they were found.
-fn fingerprint(verdict: Verdict, ids: [Uuid]) -> Text {
+fn stored(state: State, id: Uuid) -> Sounding {
+  state.soundings.get(id) else panic("a sounding that's taken is there")
+}
+
+// It stands for the verdict, and for each sounding with its depth. The ids are sorted, so that it
+// makes no difference how they were found.
+fn fingerprint(state: State, verdict: Verdict, ids: [Uuid]) -> Text {
   var hash = sha256.Sha256.new()
   hash.add("{verdict.name} ")
-  for id in ids.sorted() { hash.add(id.bytes()) }
+  for id in ids.sorted() {
+    hash.add(id.bytes())
+    hash.add(json.encode(stored(state, id).depth()))
+    hash.add(" ")
+  }
 
   codec.hex(hash.digest())
+}
+
+type Shown = (Uuid, Sounding)
+
+// Of some soundings, the shallowest that's in the grid, and the shallowest that's pending.
+pub data Shoals { in_grid: Shown?, pending: Shown? }
+
+fn shoals_among(soundings: [Shown]) -> Shoals {
+  in_grid = soundings.filter(((_, found)) => found.grid_depth() is not none)
+  pending = soundings.filter(((_, found)) => found.is_in(:pending))
+  Shoals {
+    in_grid: in_grid.min_by(((_, found)) => found.grid_depth() else panic("it's in the grid")),
+    pending: pending.min_by(((_, found)) => found.measured.water_depth()),
+  }
 }
 
 pub data Preview {
   soundings: Int,
   spared: Int,
-  shallowest: (Uuid, Sounding)?,
+  pending: Int,
+  shallowest: Shoals,
   emptied_cells: Int,
   fingerprint: Text,
 }
 
 pub fn preview(state: State, verdict: Verdict, select: Selection, limit: Size) -> Preview {
-  claim if succeeds and result.shallowest is some((id, shown)) {
+  claim if succeeds and result.shallowest.in_grid is some((id, shown)) {
     takes(state, select, id) and state.soundings.row(id) == shown and shown.grid_depth() is not none
   }
 
@@ -68,7 +92,7 @@ pub fn preview(state: State, verdict: Verdict, select: Selection, limit: Size) -
       if takes(state, select, id)
           and state.soundings.row(id) is some(shoal)
           and shoal.grid_depth() is some(depth) {
-        result.shallowest is some((_, shown))
+        result.shallowest.in_grid is some((_, shown))
           and shown.grid_depth() is some(least)
           and least <= depth
       }
@@ -76,24 +100,23 @@ pub fn preview(state: State, verdict: Verdict, select: Selection, limit: Size) -
   }
 
   Reach { taken, spared } = reach(state, select, limit)
-  in_grid = taken.filter_map(id => {
-    found = state.soundings.get(id) else panic("a sounding that was selected is there")
-    if found.grid_depth() is none { none } else { (id, found) }
-  })
-
+  soundings = taken.map(id => (id, stored(state, id)))
   Preview {
     soundings: taken.size,
     spared,
-    shallowest: in_grid.min_by(((_, found)) => found.grid_depth() else panic("it's in the grid")),
-    emptied_cells: if verdict == :reject { cells_emptied(state, in_grid) } else { 0 },
-    fingerprint: fingerprint(verdict, taken),
+    pending: soundings.count(((_, found)) => found.is_in(:pending)),
+    shallowest: shoals_among(soundings),
+    emptied_cells: if verdict == :reject { cells_emptied(state, soundings) } else { 0 },
+    fingerprint: fingerprint(state, verdict, taken),
   }
 }
 
-// Counts the finest cells that have no sounding in the grid but these.
-fn cells_emptied(state: State, leaving: [(Uuid, Sounding)]) -> Int {
+// Counts the finest cells that have a depth, and no sounding in the grid but some of these.
+fn cells_emptied(state: State, leaving: [Shown]) -> Int {
   var counts = Map<Cell, Int>()
-  for (_, found) in leaving { counts.increment(found.cell()) }
+  for (_, found) in leaving {
+    if found.grid_depth() is not none { counts.increment(found.cell()) }
+  }
 
   counts.count((cell, count) => count == state.quadtree.summary(cell).soundings)
 }
@@ -132,9 +155,9 @@ pub fn rule(
 
   Order { verdict, select, reason, .. } = order
   taken = reach(state, select, limit).taken
-  if fingerprint(verdict, taken) != order.fingerprint {
+  if fingerprint(state, verdict, taken) != order.fingerprint {
     fail error.conflict(
-      "That isn't the verdict or the soundings that were previewed. Preview it again.",
+      "The verdict or the soundings aren't as they were previewed. Preview it again.",
       code: "selection_changed",
     )
   }

@@ -2,13 +2,14 @@
 import error
 import json { Json }
 import system
+import uuid { Uuid }
 import server/http { Request, Response }
 import server/verbs { Verbs }
 import ./access { Hydrographer, Office }
 import ./bulk { max_soundings }
 import ./paging { Listing }
 import ./selection { Selection }
-import ./sounding { Verdict }
+import ./sounding { Sounding, Verdict }
 import ./soundings { SoundingView }
 import ./state { BulkRuling, Undo, database }
 import ./turns
@@ -35,12 +36,18 @@ data Proposal is Json { verdict: Verdict, select: Selection }
 data PreviewView {
   soundings: Int,
   spared: Int,
+  pending: Int,
   shallowest: SoundingView?,
+  shallowest_pending: SoundingView?,
   emptied_cells: Int,
   fingerprint: Text,
 }
 
 PreviewView is Json { writes_null = true }
+
+fn shoal_view(shoal: (Uuid, Sounding)?) -> SoundingView? {
+  shoal.map(((id, found)) => soundings.view(id, found))
+}
 
 fn preview(_: Hydrographer, request: Request, proposal: Proposal) -> PreviewView {
   database.read(request, state => {
@@ -48,7 +55,9 @@ fn preview(_: Hydrographer, request: Request, proposal: Proposal) -> PreviewView
     PreviewView {
       soundings: found.soundings,
       spared: found.spared,
-      shallowest: found.shallowest.map(((id, least)) => soundings.view(id, least)),
+      pending: found.pending,
+      shallowest: shoal_view(found.shallowest.in_grid),
+      shallowest_pending: shoal_view(found.shallowest.pending),
       emptied_cells: found.emptied_cells,
       fingerprint: found.fingerprint,
     }

@@ -449,8 +449,9 @@ test "a preview says what its ruling does, and an undo puts everything back" (
 
   shown = preview(state, verdict, select)
   expect shown.soundings == taken.size and shown.spared == matching.size - taken.size
-  expect shown.shallowest?.1.grid_depth()?.units == taken.filter_map(row => row.depth()).min()
-  if shown.shallowest is some((id, _)) { expect taken.any(row => row.id == id) }
+  expect shown.shallowest.in_grid?.1.grid_depth()?.units
+    == taken.filter_map(row => row.depth()).min()
+  if shown.shallowest.in_grid is some((id, _)) { expect taken.any(row => row.id == id) }
 
   before = copy model
   id = rule_in_bulk(edit state, verdict, select) else return

@@ -7,7 +7,7 @@ import ./cell { Cell, finest_zoom }
 import ./geo { Position }
 import ./role { Name }
 import ./summary { Shallowest, Summary }
-import ./tide { Depth, Level, MeasuredDepth, SensorDepth }
+import ./tide { Depth, Level, MeasuredDepth, Meters, SensorDepth }
 
 pub data Measurement {
   boat: Name,
@@ -24,6 +24,9 @@ pub fn Measurement.id(self) -> Uuid {
   hash = sha256.sha256("{@boat} {@time.micros()} {place} {@depth} {@sensor_depth}")
   uuid.of_version(8, hash[..16])
 }
+
+// From the waterline down to the bottom, which is known without a tide.
+pub fn Measurement.water_depth(self) -> Meters { @depth + @sensor_depth }
 
 // The water level that a sounding was corrected with.
 pub data Tide { station: Text, level: Level }
