@@ -368,3 +368,52 @@ test "a preview shows a pending shoal, and stops fitting when its tide comes or 
     expect bay.depth_at_a() == "20.000"
   })
 }
+
+const whole_bay = `{"south":50,"west":-5,"north":51,"east":-4}`
+
+// How many soundings a preview would take, bring back, and lift an order to resurvey from.
+fn verdict_counts(preview: Reply) -> (Int, Int, Int) {
+  (preview.int_at("soundings"), preview.int_at("restored"), preview.int_at("lifted_orders"))
+}
+
+fn Bay.is_ordered_at_a(self) -> Bool {
+  @cell_at(22).json_at("cells.0.needs_survey") == `["ordered"]`
+}
+
+test "a preview counts the rejected soundings that it would bring back, and then stops fitting" {
+  with_june_bay(bay => {
+    _ = bay.sound(Ping { ..ping_a, depth: "21", sensor_depth: "5" })
+    _ = bay.rule_in_bulk("reject", petrel)
+    expect verdict_counts(bay.preview("reject", whole_bay)) == (1, 0, 0)
+    preview = bay.preview("resurvey", whole_bay)
+    expect verdict_counts(preview) == (1, 1, 0)
+
+    keyed = Bay { ..bay, hydrographer: bay.hydrographer.with_header("idempotency-key", "once") }
+    made = keyed.order("resurvey", whole_bay, preview.text_at("fingerprint"))
+    expect made.status() == 201 and bay.depth_at_a() == "25.000" and bay.is_ordered_at_a()
+
+    bay.expect_changed("resurvey", whole_bay, preview)
+    repeat = keyed.order("resurvey", whole_bay, preview.text_at("fingerprint"))
+    expect repeat.status() == 201 and repeat.body == made.body
+    expect bay.hydrographer.get("/bulk-rulings").int_at("items.size") == 2
+  })
+}
+
+test "a bulk ruling lifts no order to resurvey that its preview didn't count" {
+  with_june_bay(bay => {
+    _ = bay.sound(Ping { ..ping_a, depth: "21" })
+    first = bay.preview("accept", petrel)
+    _ = bay.rule_in_bulk("resurvey", petrel)
+    bay.expect_changed("accept", petrel, first)
+    expect bay.is_ordered_at_a()
+
+    second = bay.preview("accept", petrel)
+    expect verdict_counts(second) == (1, 0, 1)
+    expect verdict_counts(bay.preview("reject", petrel)) == (1, 0, 1)
+    expect verdict_counts(bay.preview("resurvey", petrel)) == (1, 0, 0)
+
+    bay.sound_as_tern("3")
+    bay.post_june_level("12:10", "1")
+    expect bay.order("accept", petrel, second.text_at("fingerprint")).status() == 201
+  })
+}
