@@ -467,9 +467,9 @@ test "a preview says what its ruling does, and an undo puts everything back" (
   compare(state, before)
 }
 
-// What a hydrographer rules on: each sounding that's taken, with its depth.
-fn Model.seen(self, pick: Pick) -> List<(Uuid, Int?)> {
-  @taken(pick).map(row => (row.id, row.tide.map(tide => row.sounded - tide)))
+// What a hydrographer rules on: each sounding that's taken, with its depth and its verdict.
+fn Model.seen(self, pick: Pick) -> List<(Uuid, Int?, Verdict?)> {
+  @taken(pick).map(row => (row.id, row.tide.map(tide => row.sounded - tide), row.verdict))
 }
 
 test "whatever comes after a preview, its ruling goes ahead just if it's on what was seen" (
@@ -883,12 +883,25 @@ fn row_at(shown: Reply, field: Str, rows: [Row]) -> Row? {
   found
 }
 
+// The rows that have the verdict in this model, and not in the other.
+fn Model.only_with(self, verdict: Verdict, other: Model) -> List<Row> {
+  @rows.filter(row => {
+    row.verdict == verdict and other.rows.any(it => it.id == row.id and it.verdict != verdict)
+  })
+}
+
 fn Callers.compare_preview(self, model: Model, pick: Pick, verdict: Verdict) {
   shown = @preview(verdict, model.world.selection(pick))
   taken = model.taken(pick)
   expect shown.int_at("soundings") == taken.size
   expect shown.int_at("pending") == taken.count(row => model.is_in(row, :pending))
   compare_shoals(shown, model, taken)
+
+  var ruled = copy model
+  ruled.bulks.push(Bulk { id: "new", verdict, taken: taken.map(row => row.id) })
+  ruled.give_verdicts()
+  expect shown.int_at("restored") == model.only_with(:reject, ruled).size
+  expect shown.int_at("lifted_orders") == model.only_with(:resurvey, ruled).size
 }
 
 test "a hydrographer is shown beforehand what the model would do" (
