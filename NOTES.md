@@ -17,13 +17,14 @@ None.
 11. **A sounding only ever takes a new station from a zone that holds it,** and a corrected one never goes back to pending.
 12. **A tide from outside its zone shows.** Once the grid is settled, every depth in it that rests on a tide from outside that station's zone is listed as `out_of_zone`.
 13. **Old data is put right without being asked.** Rules 7, 10 and 12 hold of data that any earlier version saved, from the server's first reply. A crash doesn't lose the repair, and later starts don't repeat it.
-14. **A bulk ruling takes exactly the soundings that were previewed, with the depths that they then had,** and never overrides a ruling on a single sounding. It never reaches a sounding that arrives, or comes to match, afterwards.
+14. **A bulk ruling takes exactly the soundings that were previewed, with the depths and verdicts that they then had,** and never overrides a ruling on a single sounding. It never reaches a sounding that arrives, or comes to match, afterwards.
 15. **An undo leaves no trace in the grid.** After it, every verdict, and the settled grid, is as if that bulk ruling had never been made. Later rulings still stand on the soundings that they took.
 16. **A bulk ruling or an undo is saved whole or not at all,** and reads are answered meanwhile.
 17. **A chart figure never shows more water than there is.** It's the greatest whole number of its unit that's no deeper than the cell's least depth, even where that's negative.
 18. **A cell has a chart figure just when it has a least depth.**
 19. **Asking for a unit changes nothing else** in the grid, and nothing that's saved.
 20. **A gauge that goes on reporting doesn't hold up the soundings that its levels cover.** Even if it revises faster than the work can follow, every sounding that waits gets its turn.
+21. **If nothing changes in between, a bulk ruling does just what its preview said.**
 
 ## Other rules
 - A batch is saved whole or not at all. A number with too many decimal places is refused, not rounded, and so is a time that's over five minutes in the future. No time is refused for being old. A time is cut to the microsecond.
@@ -42,7 +43,7 @@ None.
 - A flag comes and goes as the neighbors change, until there's a verdict. Two lone soundings that disagree are both flagged.
 - A verdict of `resurvey` stands until a hydrographer gives another, or undoes the bulk ruling that gave it. New soundings don't lift it.
 - A part of a selection that's null or empty, as in `boat=`, is refused, since ignoring it would select more. So is a `boat` that no key could be named.
-- A fingerprint doesn't expire, and isn't tied to a hydrographer or to how the soundings were selected. It goes by each sounding's `depth`, which a rejected one has too, so a revision that leaves those the same doesn't change it. If it still fits when a ruling is sent again, that makes a second bulk ruling, unless both requests have the same `idempotency-key`.
+- A fingerprint doesn't expire, and isn't tied to a hydrographer or to how the soundings were selected. It goes by each sounding's `depth`, which a rejected one has too, so a revision that leaves those the same doesn't change it. It still fits after a ruling that changed no verdict, and sending that again makes a second bulk ruling, unless both requests have the same `idempotency-key`.
 - A preview goes by `status`, so a rejected sounding that has no tide isn't `pending`, and is never its `shallowest_pending`.
 - The limit of 200,000 doesn't count spared soundings. A ruling that's over it gets `too_many_soundings`, whatever its fingerprint.
 - Other writes and the background work wait for a bulk ruling or an undo. A write that has waited 30 s gets 503, and saves nothing.

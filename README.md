@@ -93,8 +93,9 @@ A list has `items` and `next`. Pass `next` as `from` for the following page, and
 - `soundings` and `spared`: how many it would take, and spare.
 - `shallowest`: the shallowest that it would take of those now in the grid, or null. Check that it's no wreck.
 - `pending` and `shallowest_pending`: how many of those that it would take are pending, and the one whose measured depth plus sensor depth is least, or null. Check that one too.
+- `restored` and `lifted_orders`: how many would stop being rejected, and how many would lose the verdict `resurvey`.
 - `emptied_cells`: how many finest cells have a depth and would have none.
-- `fingerprint`, which stands for that verdict on exactly those soundings, each with the depth that it has or lacks. A ruling that would do anything else gets 409 `selection_changed`, and one that would take none gets 400 `nothing_selected`.
+- `fingerprint`, which stands for that verdict on exactly those soundings, each with the depth and the verdict that it has or lacks. Flags don't matter. A ruling that would do anything else gets 409 `selection_changed`, and one that would take none gets 400 `nothing_selected`.
 
 After an undo, each sounding has the verdict of its last ruling that isn't undone. With none, it can be flagged again. A single ruling can't be undone, but another may follow it.
 

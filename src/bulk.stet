@@ -44,15 +44,15 @@ fn stored(state: State, id: Uuid) -> Sounding {
   state.soundings.get(id) else panic("a sounding that's taken is there")
 }
 
-// It stands for the verdict, and for each sounding with its depth. The ids are sorted, so that it
-// makes no difference how they were found.
+// It stands for the verdict, and for each sounding with its depth and its own verdict. The ids are
+// sorted, so that it makes no difference how they were found.
 fn fingerprint(state: State, verdict: Verdict, ids: [Uuid]) -> Text {
   var hash = sha256.Sha256.new()
   hash.add("{verdict.name} ")
   for id in ids.sorted() {
+    found = stored(state, id)
     hash.add(id.bytes())
-    hash.add(json.encode(stored(state, id).depth()))
-    hash.add(" ")
+    hash.add("{json.encode(found.depth())} {json.encode(found.verdict)} ")
   }
 
   codec.hex(hash.digest())
@@ -76,6 +76,8 @@ pub data Preview {
   soundings: Int,
   spared: Int,
   pending: Int,
+  restored: Int,
+  lifted_orders: Int,
   shallowest: Shoals,
   emptied_cells: Int,
   fingerprint: Text,
@@ -105,10 +107,17 @@ pub fn preview(state: State, verdict: Verdict, select: Selection, limit: Size) -
     soundings: taken.size,
     spared,
     pending: soundings.count(((_, found)) => found.is_in(:pending)),
+    restored: replaced(soundings, :reject, verdict),
+    lifted_orders: replaced(soundings, :resurvey, verdict),
     shallowest: shoals_among(soundings),
     emptied_cells: if verdict == :reject { cells_emptied(state, soundings) } else { 0 },
     fingerprint: fingerprint(state, verdict, taken),
   }
+}
+
+// Counts those that would lose the verdict `lost`, if they were all given `given`.
+fn replaced(soundings: [Shown], lost: Verdict, given: Verdict) -> Int {
+  if given == lost { 0 } else { soundings.count(((_, found)) => found.verdict == lost) }
 }
 
 // Counts the finest cells that have a depth, and no sounding in the grid but some of these.

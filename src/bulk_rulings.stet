@@ -37,6 +37,8 @@ data PreviewView {
   soundings: Int,
   spared: Int,
   pending: Int,
+  restored: Int,
+  lifted_orders: Int,
   shallowest: SoundingView?,
   shallowest_pending: SoundingView?,
   emptied_cells: Int,
@@ -56,6 +58,8 @@ fn preview(_: Hydrographer, request: Request, proposal: Proposal) -> PreviewView
       soundings: found.soundings,
       spared: found.spared,
       pending: found.pending,
+      restored: found.restored,
+      lifted_orders: found.lifted_orders,
       shallowest: shoal_view(found.shallowest.in_grid),
       shallowest_pending: shoal_view(found.shallowest.pending),
       emptied_cells: found.emptied_cells,

@@ -1,3 +1,4 @@
+import json
 import tasks
 import server/scenarios { Reply, wait }
 import ./scenes {
@@ -310,9 +311,19 @@ test "of two undos that come at once, along with another ruling, one is on recor
       else => bay.order("resurvey", shallows, fingerprint).status()
     }))
 
-    undone_by = bay.hydrographer.get("/bulk-rulings/{id}").text_at("undone.hydrographer")
-    expect statuses == if undone_by == "hana" { [200, 409, 201] } else { [409, 200, 201] }
-    expect bay.verdicts(survey) == "null resurvey resurvey"
+    undone = bay.hydrographer.get("/bulk-rulings/{id}")
+    is_hanas = undone.text_at("undone.hydrographer") == "hana"
+    expect statuses[..2] == if is_hanas { [200, 409] } else { [409, 200] }
+
+    // The undo changes the verdicts that the other ruling's preview saw, so that has to come first.
+    newest = bay.hydrographer.get("/bulk-rulings")
+    if newest.text_at("items.0.id") == id {
+      expect statuses[2] == 409 and bay.verdicts(survey) == "null null null"
+    } else {
+      expect statuses[2] == 201 and bay.verdicts(survey) == "null resurvey resurvey"
+      expect json.decode<Moment>(newest.json_at("items.0.time"))
+        <= json.decode<Moment>(undone.json_at("undone.time"))
+    }
   })
 }
 
