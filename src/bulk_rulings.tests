@@ -428,3 +428,47 @@ test "a bulk ruling lifts no order to resurvey that its preview didn't count" {
     expect bay.order("accept", petrel, second.text_at("fingerprint")).status() == 201
   })
 }
+
+fn Bay.preview_undo(self, id: Str) -> Reply { @hydrographer.get("/bulk-rulings/{id}/undo/preview") }
+
+test "an undo's preview shows the shoal that it would take out of the grid, and changes nothing" {
+  with_june_bay(bay => {
+    bay.sound_as_tern("21")
+    shoal = bay.sound(Ping { ..ping_a, depth: "3" })
+    rejection = bay.rule_in_bulk("reject", petrel)
+    acceptance = bay.rule_in_bulk("accept", petrel)
+
+    preview = bay.preview_undo(acceptance)
+    expect preview.status() == 200
+    expect preview.int_at("rejected") == 1 and preview.int_at("restored") == 0
+    expect preview.json_at("shallowest") == bay.look_up(shoal).body
+    expect preview.json_at("shallowest.depth") == "2.000" and bay.depth_at_a() == "2.000"
+    expect preview.json_at("shallowest_pending") == "null"
+
+    harmless = `{"rejected":0,"restored":0,"shallowest":null,"shallowest_pending":null}`
+    expect bay.preview_undo(rejection).body == harmless
+
+    expect bay.undo(acceptance).status() == 200 and bay.depth_at_a() == "20.000"
+    refused = bay.preview_undo(acceptance)
+    expect refused.status() == 409 and refused.text_at("error") == "already_undone"
+    expect bay.preview_undo(rejection).body == harmless.replace(`"restored":0`, `"restored":1`)
+    expect bay.preview_undo("lost").status() == 404
+
+    catos = Bay { ..bay, hydrographer: new_client("chart_maker", "cato") }
+    expect catos.preview_undo(rejection).status() == 403
+  })
+}
+
+test "an undo's preview shows a pending shoal that it would reject, but none that was ruled singly" {
+  with_june_bay(bay => {
+    ids = ["2", "3", "4"].map(depth => bay.sound(Ping { ..ping_a, clock: "14:00", depth }))
+    _ = bay.rule_in_bulk("reject", petrel)
+    order = bay.rule_in_bulk("resurvey", petrel)
+    _ = bay.rule(ids[0], "accept")
+
+    preview = bay.preview_undo(order)
+    expect preview.status() == 200 and preview.int_at("rejected") == 2
+    expect preview.json_at("shallowest") == "null"
+    expect preview.json_at("shallowest_pending") == bay.look_up(ids[1]).body
+  })
+}
