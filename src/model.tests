@@ -915,3 +915,35 @@ test "a hydrographer is shown beforehand what the model would do" (
     }
   })
 }
+
+fn Callers.compare_undo_preview(self, model: Model, id: Str) {
+  var undone = copy model
+  undone.bulks.retain(it => it.id != id)
+  undone.give_verdicts()
+  rejected = undone.only_with(:reject, model).map(row => row.id)
+
+  shown = @hydrographer.get("/bulk-rulings/{id}/undo/preview")
+  expect shown.status() == 200 and shown.int_at("rejected") == rejected.size
+  expect shown.int_at("restored") == model.only_with(:reject, undone).size
+  compare_shoals(shown, model, model.rows.filter(row => rejected.has(row.id)))
+}
+
+test "a hydrographer is shown beforehand what each undo would do to the model" (
+  outset: Outset,
+  actions: Actions,
+  ping: Ping,
+  verdicts: [Verdict; 2],
+  pick: SteadyPick,
+  last: Action,
+) with scenarios {
+  // An undo can only reject soundings where rulings overlap.
+  overlapping: List<Action> = [
+    :sound([ping]),
+    :bulk(everything, verdicts[0]),
+    :bulk(pick, verdicts[1]),
+    last,
+  ]
+  with_server_after(outset, actions + overlapping, (callers, model) => {
+    for made in model.bulks { callers.compare_undo_preview(model, made.id) }
+  })
+}
