@@ -24,7 +24,7 @@ None.
 18. **A cell has a chart figure just when it has a least depth.**
 19. **Asking for a unit changes nothing else** in the grid, and nothing that's saved.
 20. **A gauge that goes on reporting doesn't hold up the soundings that its levels cover.** Even if it revises faster than the work can follow, every sounding that waits gets its turn.
-21. **If nothing changes in between, a bulk ruling does just what its preview said.**
+21. **If nothing changes in between, a bulk ruling or an undo does just what its preview said.**
 
 ## Other rules
 - A batch is saved whole or not at all. A number with too many decimal places is refused, not rounded, and so is a time that's over five minutes in the future. No time is refused for being old. A time is cut to the microsecond.

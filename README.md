@@ -52,6 +52,7 @@ Suppose that the sensor was really 1 m down, and not 0.5 m. The boat posts the l
       sed 's/.*"id":"\([^"]*\)".*/\1/')
     api $hana "$grid"    # Now it's 11.498.
 
+    api $hana /bulk-rulings/$ruling/undo/preview    # It would restore 2 soundings, and reject none.
     api $hana /bulk-rulings/$ruling/undo --json '{"reason": "0.5 m was right after all"}'
     api $hana "$grid"    # It's 10.998 again.
 
@@ -74,6 +75,7 @@ Send a key as a bearer token. Its role is `boat`, `station`, `hydrographer` or `
 | `GET /soundings/:id/rulings` | the office | Lists a sounding's rulings, each with its `bulk_ruling` (an id, or null) and `is_undone`. The last that isn't undone stands |
 | `POST /bulk-rulings/preview` | hydrographer | Shows what a `verdict` on the selection `select` would do, and changes nothing |
 | `POST /bulk-rulings` | hydrographer | Gives the `verdict` to `select`, with the preview's `fingerprint` and a `reason` |
+| `GET /bulk-rulings/:id/undo/preview` | hydrographer | Shows what undoing it would do, and changes nothing. One that's undone gets 409 `already_undone` |
 | `POST /bulk-rulings/:id/undo` | hydrographer | Undoes anyone's bulk ruling, with a `reason`. A second time gets 409 `already_undone` |
 | `GET /bulk-rulings`, `GET /bulk-rulings/:id` | the office | Lists them, newest first, or shows one. Its `undone` is null, or has a `hydrographer`, `time` and `reason` |
 | `GET /grid?zoom=&south=&west=&north=&east=` | any key | Returns up to 65,536 cells. It may also have a `min_coverage` and a `chart_unit` |
@@ -98,6 +100,8 @@ A list has `items` and `next`. Pass `next` as `from` for the following page, and
 - `fingerprint`, which stands for that verdict on exactly those soundings, each with the depth and the verdict that it has or lacks. Flags don't matter. A ruling that would do anything else gets 409 `selection_changed`, and one that would take none gets 400 `nothing_selected`.
 
 After an undo, each sounding has the verdict of its last ruling that isn't undone. With none, it can be flagged again. A single ruling can't be undone, but another may follow it.
+
+An undo can take a shoal out of the grid, by bringing back an earlier rejection, so preview it first. That gives how many soundings would become `rejected`, and how many would stop being so (`restored`). Its `shallowest` and `shallowest_pending` are among those that would become rejected. An undo needs no fingerprint, so it goes ahead whatever has changed since.
 
 A ruling or an undo is saved whole or not at all. Reads are answered meanwhile, but other writes wait, and get 503 after 30 s. For 200,000 soundings it took about 10 s and 350 MB if they were close together, 35 s and 800 MB if each was alone in its cell in one bay, and 70 s and 1.5 GB if they were scattered over the globe. So give the client a long timeout. A ruling that gets 503 or 507 can be sent again, once `GET /bulk-rulings` shows that it wasn't saved.
 

@@ -1,4 +1,4 @@
-// Rules on all the soundings of a selection at once, with a preview and an undo.
+// Rules on all the soundings of a selection at once, or undoes that, with a preview of each.
 import codec
 import error
 import json { Json }
@@ -7,7 +7,7 @@ import uuid { Uuid }
 import ./cell { Cell }
 import ./selection { Selection }
 import ./sounding { Sounding, Verdict }
-import ./state { BulkRuling, Reason, Ruling, State, Undo }
+import ./state { BulkRuling, BulkRulings, Reason, Ruling, State, Undo }
 import ./survey
 import ./verdicts
 
@@ -195,6 +195,39 @@ pub fn rule(
 }
 
 // Returns the bulk ruling as it now stands.
+fn mark_undone(edit bulks: BulkRulings, id: Str, undone: Undo) -> BulkRuling {
+  var ruling = error.found(bulks.get(id))
+  if ruling.undone is not none {
+    fail error.conflict("That ruling has already been undone.", code: "already_undone")
+  }
+
+  ruling.undone = undone
+  bulks.put(id, ruling)
+  ruling
+}
+
+// `shallowest` is among those that would become rejected.
+pub data UndoPreview { rejected: Int, restored: Int, shallowest: Shoals }
+
+pub fn preview_undo(state: State, id: Str) -> UndoPreview {
+  // The record as it would be. It makes no difference to a verdict who undoes, when or why.
+  var bulks = copy state.bulk_rulings
+
+  // allow(lost-edit): a preview changes nothing
+  _ = mark_undone(edit bulks, id, Undo { hydrographer: "", time: Moment.epoch(), reason: "" })
+
+  var rejected = List<Shown>(), restored = 0
+  for taken in verdicts.taken_by(state.rulings, id) {
+    found = stored(state, taken)
+    verdict = verdicts.standing(state.rulings, bulks, taken)
+    if verdict == :reject and not found.is_rejected() { rejected.push((taken, found)) }
+    if verdict != :reject and found.is_rejected() { restored += 1 }
+  }
+
+  UndoPreview { rejected: rejected.size, restored, shallowest: shoals_among(rejected) }
+}
+
+// Returns the bulk ruling as it now stands.
 pub fn undo(edit state: State, id: Str, undone: Undo) -> BulkRuling {
   spec was = (old state).bulk_rulings.row(id)
   claim succeeds == (was is some(made) and made.undone is none)
@@ -205,13 +238,7 @@ pub fn undo(edit state: State, id: Str, undone: Undo) -> BulkRuling {
   claim state.bulk_rulings.differs_only_at((old state).bulk_rulings, id)
   claim if verdicts.follow_the_record(old state) { verdicts.follow_the_record(state) }
 
-  var ruling = error.found(state.bulk_rulings.get(id))
-  if ruling.undone is not none {
-    fail error.conflict("That ruling has already been undone.", code: "already_undone")
-  }
-
-  ruling.undone = undone
-  state.bulk_rulings.put(id, ruling)
+  ruling = mark_undone(edit state.bulk_rulings, id, undone)
   prove every other: Uuid {
     if verdicts.follow_the_record(old state)
         and not verdicts.was_taken_by(state.rulings, id, other) {

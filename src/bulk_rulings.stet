@@ -20,7 +20,10 @@ const long_change = http.Options { time_limit: 10m, cpu: 15s, memory: system.no_
 const long_read = http.Options { slow: :finish, memory: system.no_limit }
 
 pub fn add_routes(edit router: http.Router<Text>) {
-  router.with(long_read, group => { group.read("POST /bulk-rulings/preview", preview) })
+  router.with(long_read, group => {
+    group.read("POST /bulk-rulings/preview", preview)
+    group.read("GET /bulk-rulings/:id/undo/preview", preview_undo)
+  })
 
   router.with(long_change, group => {
     group.write("POST /bulk-rulings", rule)
@@ -90,6 +93,27 @@ fn rule(by: Hydrographer, request: Request, order: bulk.Order) -> Response {
   turns.write_alone(request, by.caller, (state, tx) => {
     id = tx.new_id()
     http.json_of(201, view(id, bulk.rule(edit state, id, order, by.name, tx.now, max_soundings)))
+  })
+}
+
+data UndoPreviewView {
+  rejected: Int,
+  restored: Int,
+  shallowest: SoundingView?,
+  shallowest_pending: SoundingView?,
+}
+
+UndoPreviewView is Json { writes_null = true }
+
+fn preview_undo(_: Hydrographer, request: Request, id: Str) -> UndoPreviewView {
+  database.read(request, state => {
+    found = bulk.preview_undo(state, id)
+    UndoPreviewView {
+      rejected: found.rejected,
+      restored: found.restored,
+      shallowest: shoal_view(found.shallowest.in_grid),
+      shallowest_pending: shoal_view(found.shallowest.pending),
+    }
   })
 }
 

@@ -429,8 +429,6 @@ test "a bulk ruling lifts no order to resurvey that its preview didn't count" {
   })
 }
 
-fn Bay.preview_undo(self, id: Str) -> Reply { @hydrographer.get("/bulk-rulings/{id}/undo/preview") }
-
 test "an undo's preview shows the shoal that it would take out of the grid, and changes nothing" {
   with_june_bay(bay => {
     bay.sound_as_tern("21")

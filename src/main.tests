@@ -102,7 +102,7 @@ fn set_up_office(name: Str) -> Customer {
     .put("before", before)
   select = log.put("south", 50).put("west", -5).put("north", 53).put("east", -4).finish()
   expect bay.undo(bay.rule_in_bulk("reject", select)).status() == 200
-  _ = bay.rule_in_bulk("resurvey", select)
+  expect bay.preview_undo(bay.rule_in_bulk("resurvey", select)).status() == 200
   expect bay.rule(id, "resurvey").status() == 200
   expect bay.listed("resurvey").size > 0 and bay.cell_at(3).status() == 200
 
@@ -113,6 +113,7 @@ fn set_up_office(name: Str) -> Customer {
     staff_only: ["/keys/*"],
     refused: [
       (chart_maker, writes),
+      (chart_maker, "GET /bulk-rulings/:id/undo/preview"),
       (hydrographer, "POST /soundings"),
       (hydrographer, "POST /water-levels"),
       (boat, "{writes} except /soundings"),

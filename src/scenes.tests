@@ -136,6 +136,10 @@ pub fn Bay.rule_in_bulk(self, verdict: Str, select: Str) -> Text {
   made.text_at("id")
 }
 
+pub fn Bay.preview_undo(self, id: Str) -> Reply {
+  @hydrographer.get("/bulk-rulings/{id}/undo/preview")
+}
+
 // Waits for the flags too.
 pub fn Bay.undo(self, id: Str, reason: Str = "the log was right") -> Reply {
   reply =

@@ -16,6 +16,7 @@ data Levels is Json { levels: List<WaterLevel> }
 data Cell is Json { rejected: Int }
 data Grid is Json { cells: List<Cell> }
 data Preview is Json { soundings: Int, fingerprint: Text }
+data UndoPreview is Json { rejected: Int, restored: Int }
 data Undo { reason: Text }
 data Ruling is Json { id: Text, undone: Undo? }
 data Rulings is Json { items: List<Ruling> }
@@ -104,6 +105,11 @@ pub fn reject_and_undo(step: Int) {
   }
 
   id = standing(hana) else panic("the ruling was lost")
+  undo_preview = hana.get_json<UndoPreview>("/bulk-rulings/{id}/undo/preview")
+  if undo_preview != (UndoPreview { rejected: 0, restored: largest }) {
+    panic("the undo's preview is wrong")
+  }
+
   reason = `{"reason":"the log was right"}`
   _ = tasks.within(1s, () => post(hana, "/bulk-rulings/{id}/undo", reason))
   server = crash(server)
