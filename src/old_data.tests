@@ -16,6 +16,16 @@ const pending_shoal = embed "../test/old_data/pending_shoal/"
 const single_rulings = embed "../test/old_data/single_rulings/"
 const wreck = "3f252c7f-0d0b-88c3-8fab-a169d64e391c"
 
+// From commit 31c3fc9. Petrel posted depths 11, 12 and 13 with sensor depth 5. Singly, the first
+// was accepted and the second rejected.
+const spared = embed "../test/old_data/spared/"
+
+const spared_log: List<Text> = [
+  "d6d99d24-00b8-8a5c-bf81-d4494d306432",
+  "e6ecc90a-dedd-89eb-ac91-e28826a18b51",
+  "e78655a5-d06b-89dc-8fbe-0a4149b82fed",
+]
+
 // Asks for the shoal's cell until a reply passes. The server may not be listening at first.
 fn first_grid(passes: fn(Reply) -> Bool) -> Reply {
   for _ in 0..10_000 {
@@ -60,16 +70,20 @@ test "a saved shoal that a zone passed over is corrected, whatever fails at the 
   })
 }
 
+// Starts the server, and waits for it to settle.
+fn start_bay() -> Bay {
+  start([])
+  _ = first_grid(is_settled)
+  Bay {
+    hydrographer: new_client("hydrographer", "hana"),
+    station: new_client("station", "bay"),
+    boat: new_client("boat", "petrel"),
+  }
+}
+
 test "rulings that were saved before there were bulk ones count as single" {
   with_saved_data(single_rulings, () => {
-    start([])
-    _ = first_grid(is_settled)
-    bay = Bay {
-      hydrographer: new_client("hydrographer", "hana"),
-      station: new_client("station", "bay"),
-      boat: new_client("boat", "petrel"),
-    }
-
+    bay = start_bay()
     history = bay.hydrographer.get("/soundings/{wreck}/rulings")
     expect history.int_at("items.size") == 1 and history.text_at("items.0.reason") == "a wreck"
     expect history.json_at("items.0.bulk_ruling") == "null"
@@ -81,5 +95,23 @@ test "rulings that were saved before there were bulk ones count as single" {
     id = bay.rule_in_bulk("reject", `{"boat":"petrel"}`)
     expect bay.listed("rejected").size == 2 and bay.look_up(wreck).text_at("verdict") == "accept"
     expect bay.undo(id).status() == 200 and bay.listed("rejected").size == 1
+  })
+}
+
+test "the soundings that a bad log's rejection spares are listed, though their rulings are old" {
+  with_saved_data(spared, () => {
+    bay = start_bay()
+    query = "group=ruled_singly&boat=petrel&sensor_depth=5"
+    expect bay.selected(query).sorted() == spared_log[..2]
+
+    _ = bay.rule_in_bulk("reject", `{"boat":"petrel"}`)
+    expect bay.listed("rejected").sorted() == spared_log[1..]
+    expect bay.selected(query).sorted() == spared_log[..2]
+
+    preview = bay.preview("reject", `{"group":"ruled_singly"}`)
+    expect preview.int_at("soundings") == 0 and preview.int_at("spared") == 2
+
+    _ = bay.rule(spared_log[2], "accept")
+    expect bay.selected(query).sorted() == spared_log
   })
 }

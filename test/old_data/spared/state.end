@@ -1,0 +1,2 @@
+
+74972272 10599 15 2 3137
