@@ -830,10 +830,11 @@ fn compare_shown(shown: ShownCell, model: Model, cell: Cell) {
 data Listed { id: Uuid }
 data ShownList is Json { items: List<Listed> }
 
-fn compare_list(reader: TestClient, model: Model) {
-  list = json.decode<ShownList>(reader.get("/soundings?group=out_of_zone&limit=1000").body)
-  expect list.items.map(item => item.id).sorted()
-    == model.rows.filter(row => model.is_out_of_zone(row)).map(row => row.id).sorted()
+fn compare_list(reader: TestClient, group: Str, rows: [Row]) {
+  reply = reader.get("/soundings?group={group}&limit=1000")
+  expect reply.status() == 200
+  listed = json.decode<ShownList>(reply.body).items.map(item => item.id)
+  expect listed.sorted() == rows.map(row => row.id).sorted()
 }
 
 // The scene begins once the server has been sent the actions, and has settled.
@@ -861,7 +862,11 @@ test "a chart maker is sent the model's grid, whenever the power fails" (
   with_server_after(outset, actions, (_, model) => {
     chart_maker = new_client("chart_maker", "cato")
     for zoom in [22, 21, 20, 11, 1, 0] { compare_grid(chart_maker, model, zoom) }
-    compare_list(chart_maker, model)
+    compare_list(chart_maker, "out_of_zone", model.rows.filter(row => model.is_out_of_zone(row)))
+
+    // Every sounding that a bulk ruling would spare can be found.
+    taken = model.taken(everything)
+    compare_list(chart_maker, "ruled_singly", model.rows.filter(row => not taken.has(row)))
   })
 }
 
