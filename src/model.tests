@@ -722,9 +722,20 @@ fn Callers.preview(self, verdict: Verdict, select: Selection) -> Reply {
 }
 
 fn Callers.rule_in_bulk(self, verdict: Verdict, select: Selection) -> Text? {
+  globe = @hydrographer.get("/grid?zoom=0&south=-90&west=-180&north=90&east=180")
+  was_settled = globe.json_at("is_settled") == "true"
   fingerprint = @preview(verdict, select).text_at("fingerprint")
-  order = bulk.Order { verdict, select, fingerprint, reason: "a bad log" }
-  made = @hydrographer.post("/bulk-rulings", json.encode(order))
+  var order = bulk.Order { verdict, select, fingerprint, reason: "a bad log" }
+  var made = @hydrographer.post("/bulk-rulings", json.encode(order))
+  if made.status() == 409 {
+    // That's right only if a tide came in between. Once the work is done, no other can.
+    expect made.text_at("error") == "selection_changed" and not was_settled
+    wait(5s)
+    order.fingerprint = @preview(verdict, select).text_at("fingerprint")
+    expect order.fingerprint != fingerprint
+    made = @hydrographer.post("/bulk-rulings", json.encode(order))
+  }
+
   if made.status() == 201 { return made.text_at("id") }
   expect made.text_at("error") == "nothing_selected"
   none
