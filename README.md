@@ -51,12 +51,13 @@ Suppose that the sensor was really 1 m down, and not 0.5 m. The boat posts the l
     ruling=$(api $hana /bulk-rulings --json "{$log, \"fingerprint\": \"$seen\", \"reason\": \"wrong sensor depth\"}" |
       sed 's/.*"id":"\([^"]*\)".*/\1/')
     api $hana "$grid"    # Now it's 11.498.
+    api $hana '/soundings?group=ruled_singly&boat=petrel&sensor_depth=0.5'    # The one that it spared.
 
     api $hana /bulk-rulings/$ruling/undo/preview    # It would restore 2 soundings, and reject none.
     api $hana /bulk-rulings/$ruling/undo --json '{"reason": "0.5 m was right after all"}'
     api $hana "$grid"    # It's 10.998 again.
 
-Look at the spared soundings yourself. One that was accepted singly stays in the grid, with the wrong sensor depth. And a ruling doesn't carry over to a sounding's corrected copy, which is why the school of fish was left out of the new log.
+Look at the spared soundings yourself, by listing the same selection with `group=ruled_singly`. One that was accepted singly stays in the grid, with the wrong sensor depth. And a ruling doesn't carry over to a sounding's corrected copy, which is why the school of fish was left out of the new log.
 
 ## The API
 
@@ -89,7 +90,7 @@ A list has `items` and `next`. Pass `next` as `from` for the following page, and
 
 **Flags.** A sounding's neighbors are the others in the grid in its finest cell and the eight around it. It's flagged `shallow` or `deep` when more than half of them differ from it that way by over 0.5 m plus 2% of their depth. A flag doesn't change the grid's depths.
 
-**Selections.** A selection has any of `group`, `boat`, `sensor_depth`, `since`, `before`, and an area (`south`, `west`, `north` and `east`), and needs a group, a boat or an area. A sounding has to match all that's given. The groups are `flagged`, `pending`, `rejected`, `out_of_zone` and `resurvey`, and without one every status matches. A time may equal `since`, but not `before`, and an area holds positions as a zone does. Any other name gets 400. A selection without a group goes through all the soundings, at about 0.2 s a million.
+**Selections.** A selection has any of `group`, `boat`, `sensor_depth`, `since`, `before`, and an area (`south`, `west`, `north` and `east`), and needs a group, a boat or an area. A sounding has to match all that's given. The groups are `flagged`, `pending`, `rejected`, `out_of_zone`, `resurvey` and `ruled_singly`, which has every sounding with a single ruling, whatever its status. Without a group, every status matches. A time may equal `since`, but not `before`, and an area holds positions as a zone does. Any other name gets 400. A selection without a group goes through all the soundings, at about 0.2 s a million.
 
 **Bulk rulings.** One takes the soundings that match, up to 200,000 (400 `too_many_soundings`), and spares any that have been ruled on singly. A preview has:
 - `soundings` and `spared`: how many it would take, and spare.

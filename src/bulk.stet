@@ -18,7 +18,7 @@ data Reach { taken: List<Uuid>, spared: Int }
 
 spec fn takes(state: State, select: Selection, id: Uuid) -> Bool {
   state.soundings.row(id) is some(found)
-    and select.selects(found)
+    and select.selects(id, found, state.rulings)
     and not verdicts.has_single_ruling(state.rulings, id)
 }
 
@@ -28,7 +28,7 @@ fn reach(state: State, select: Selection, limit: Size) -> Reach {
       and every id: Uuid { result.taken.has(id) == takes(state, select, id) }
   }
 
-  matching = select.ids_in(state.soundings)
+  matching = select.ids_in(state)
   taken = matching.filter(id => not verdicts.is_ruled_singly(state.rulings, id))
   if taken.size > limit {
     fail error.bad_request(
@@ -65,7 +65,7 @@ pub data Shoals { in_grid: Shown?, pending: Shown? }
 
 fn shoals_among(soundings: [Shown]) -> Shoals {
   in_grid = soundings.filter(((_, found)) => found.grid_depth() is not none)
-  pending = soundings.filter(((_, found)) => found.is_in(:pending))
+  pending = soundings.filter(((_, found)) => found.is_pending())
   Shoals {
     in_grid: in_grid.min_by(((_, found)) => found.grid_depth() else panic("it's in the grid")),
     pending: pending.min_by(((_, found)) => found.measured.water_depth()),
@@ -106,7 +106,7 @@ pub fn preview(state: State, verdict: Verdict, select: Selection, limit: Size) -
   Preview {
     soundings: taken.size,
     spared,
-    pending: soundings.count(((_, found)) => found.is_in(:pending)),
+    pending: soundings.count(((_, found)) => found.is_pending()),
     restored: replaced(soundings, :reject, verdict),
     lifted_orders: replaced(soundings, :resurvey, verdict),
     shallowest: shoals_among(soundings),

@@ -69,7 +69,8 @@ data Pick { group: Group?, since: Tick?, before: Tick?, area: (Station, Zones)? 
 const everything = Pick { group: none, since: none, before: none, area: none }
 
 // The other groups depend on how far the background work has got, which the model doesn't know.
-type SteadyPick = Pick where it.group is none | some(:rejected) | some(:resurvey)
+type SteadyPick = Pick
+  where it.group is none | some(:rejected) | some(:resurvey) | some(:ruled_singly)
 
 type Action =
   | sound(List<Ping>)
@@ -146,6 +147,7 @@ fn Model.is_in(self, row: Row, group: Group) -> Bool {
     :resurvey => row.verdict == :resurvey
     :rejected => row.verdict == :reject
     :out_of_zone => @is_out_of_zone(row)
+    :ruled_singly => row.single_verdict is not none
   }
 }
 
@@ -444,7 +446,7 @@ test "a preview says what its ruling does, and an undo puts everything back" (
   var (state, model) = settled_after(outset, actions)
   select = model.world.selection(pick)
   (matching, taken) = (model.matching(pick), model.taken(pick))
-  listed = select.page(state.soundings, "", 1_000_000).items.map(((id, _)) => id)
+  listed = select.page(state, "", 1_000_000).items.map(((id, _)) => id)
   expect listed.sorted() == matching.map(row => row.id).sorted()
 
   shown = preview(state, verdict, select)

@@ -71,3 +71,31 @@ test "pages have each match once, whatever its status, though rulings come betwe
     expect listed.sorted() == [survey.a, survey.b, survey.wreck, pending].sorted()
   })
 }
+
+test "those that were ruled singly are listed once each, however often and whatever their status" {
+  with_old_survey((bay, survey) => {
+    pending = bay.sound(Ping { ..ping_a, clock: "14:00" })
+    _ = bay.rule_in_bulk("resurvey", `{"boat":"petrel"}`)
+    for (id, verdict) in [
+      (survey.a, "reject"),
+      (survey.a, "accept"),
+      (survey.b, "reject"),
+      (pending, "accept"),
+    ] {
+      expect bay.rule(id, verdict).status() == 200
+    }
+
+    var listed = List<Text>(), cursor = ""
+    loop {
+      page = bay.hydrographer.get("/soundings?group=ruled_singly&limit=1&from={cursor}")
+      listed.push(page.text_at("items.0.id"))
+      _ = bay.rule(page.text_at("items.0.id"), "resurvey")
+      if page.json_at("next") == "null" { break }
+      cursor = page.text_at("next")
+    }
+
+    expect listed.sorted() == [survey.a, survey.b, pending].sorted()
+    expect bay.preview("reject", `{"group":"ruled_singly"}`).int_at("spared") == 3
+    expect bay.selected("group=ruled_singly&{a_alone}&before=2026-06-01T13:00:00Z") == [survey.a]
+  })
+}

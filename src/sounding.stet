@@ -75,6 +75,8 @@ pub fn Sounding.depth(self) -> Depth? {
 
 pub fn Sounding.is_rejected(self) -> Bool { @verdict == :reject }
 
+pub fn Sounding.is_pending(self) -> Bool { @tide is none and not @is_rejected() }
+
 // Returns the depth that the grid takes from this sounding, if any.
 pub fn Sounding.grid_depth(self) -> Depth? {
   claim (result is none) == (@tide is none or @verdict is some(:reject))
@@ -98,24 +100,15 @@ pub spec fn Sounding.counts_as(self, depth: Depth) -> Bool {
 }
 
 // The soundings that need attention. One may be in more than one group.
-pub type Group = pending | flagged | resurvey | rejected | out_of_zone
+pub type Group = pending | flagged | resurvey | rejected | out_of_zone | ruled_singly
 pub Group is Json
-
-pub fn Sounding.is_in(self, group: Group) -> Bool {
-  match group {
-    :pending => not @is_rejected() and @tide is none
-    :flagged => @flag is not none
-    :resurvey => @verdict == :resurvey
-    :rejected => @is_rejected()
-    :out_of_zone => not @is_rejected() and @kept_station() is not none
-  }
-}
 
 pub data SoundingIndexes {
   // Those in the grid, by their cell and their depth in millimeters.
   in_grid: store.Index<(Cell, Int)>,
   // Those of them that have no verdict, by their cell, their flag's name and their depth.
   unruled: store.Index<(Cell, Text, Int)>,
+  // All but `ruled_singly`, which is found by an index of the rulings.
   by_group: store.Index<(Text, Cell)>,
   // Each is under its zone, and under any station whose tide it has kept. The id lets a walk go on
   // from among soundings that have the same time.

@@ -100,7 +100,7 @@ fn show(_: Office, id: Uuid) -> SoundingView {
   view(id, error.found(database.state().soundings.get(id)))
 }
 
-// Those of a group that are in one cell come together.
+// Those of a group that are in one cell come together, except for `ruled_singly`.
 fn list(
   _: Office,
   request: Request,
@@ -109,7 +109,7 @@ fn list(
 ) -> Listing<SoundingView> {
   refuse_unknown_names(request)
   database.read(request, state => {
-    page = select.page(state.soundings, wanted.from, wanted.limit)
+    page = select.page(state, wanted.from, wanted.limit)
     Listing { items: page.items.map(((id, found)) => view(id, found)), next: page.next }
   })
 }

@@ -78,6 +78,15 @@ pub fn is_ruled_singly(rulings: Rulings, id: Uuid) -> Bool {
   not rulings.all_with_key(it => it.single, id).keys().is_empty()
 }
 
+// Returns each sounding that has a single ruling, once.
+pub fn ruled_singly(rulings: Rulings) -> List<Uuid> {
+  claim every id: Uuid {
+    if has_single_ruling(rulings, id) { result.has(id) }
+  }
+
+  Set.of(rulings.all_by(it => it.single).keys().map(((id, _)) => id)).keys()
+}
+
 pub fn taken_by(rulings: Rulings, bulk_id: Str) -> List<Uuid> {
   claim every id: Uuid { result.has(id) == was_taken_by(rulings, bulk_id, id) }
 
