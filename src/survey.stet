@@ -378,14 +378,66 @@ pub fn set_levels(edit state: State, edit tx: Tx, station: Str, readings: [(Mome
   by_time = Map.of_pairs(readings)  // Of two for one time, only the last counts.
   var changed = List<Span>()
   for time, level in by_time {
-    if state.levels.get((station, time)) == level { continue }
-    state.levels.put((station, time), level)
-    changed.push(tide.span_of(state.levels, station, time))
+    invariant if misses_no_sounding(old state) { misses_only(changed, station, state) }
+
+    set_level(edit state, edit changed, station, time, level)
   }
 
+  prove every time, level in by_time { state.levels.row((station, time)) == level }
+
   // Sweeps take turns, so a run of levels makes just one, and not a crowd for later ones to follow.
-  for span in tide.joined(changed) {
+  spans = tide.joined(changed)
+  for done, span in spans {
+    invariant if misses_no_sounding(old state) { misses_only(spans[done..], station, state) }
+
     start_sweep(edit state, edit tx, station, span.first, span.last)
+  }
+}
+
+// Only a level that's new or revised can change a tide. Its times are added to `changed`.
+fn set_level(
+  edit state: State,
+  edit changed: List<Span>,
+  station: Str,
+  time: Moment,
+  level: Level,
+) {
+  claim if misses_only(old changed, station, old state) { misses_only(changed, station, state) }
+  claim state.levels.row((station, time)) == level
+  claim state.levels.differs_only_at((old state).levels, (station, time))
+
+  if state.levels.get((station, time)) == level { return }
+  state.levels.put((station, time), level)
+  span = tide.span_of(state.levels, station, time)
+  changed.push(span)
+
+  prove every id: Uuid {
+    if state.soundings.row(id) is some(found)
+        and is_up_to_date(found, state.stations, (old state).levels)
+        and not (found.is_filed_under(station) and span.holds(found.measured.time)) {
+      is_up_to_date(found, state.stations, state.levels)
+    }
+  } by {
+    if state.soundings.row(id) is some(found)
+        and not (found.is_filed_under(station) and span.holds(found.measured.time)) {
+      tide_rules.other_levels_change_nothing(
+        (old state).levels,
+        state.levels,
+        station,
+        time,
+        found,
+        state.stations,
+      )
+    }
+  }
+}
+
+// Each sounding is looked after, except for the station's that are in these spans.
+spec fn misses_only(spans: [Span], station: Str, state: State) -> Bool {
+  every id: Uuid {
+    if state.soundings.row(id) is some(found) and not is_looked_after(id, found, state) {
+      found.is_filed_under(station) and spans.any(it => it.holds(found.measured.time))
+    }
   }
 }
 
@@ -403,8 +455,7 @@ pub fn start_repair(edit state: State, edit tx: Tx) {
 }
 
 // The new sweep takes over any that it overlaps, so a sounding waits for only one, however many
-// requests have called for it. But the oldest of those goes on from where it had got to, and what
-// lies behind it makes a second sweep. If every request could set it back, it might never end.
+// requests have called for it.
 fn start_sweep(edit state: State, edit tx: Tx, zone: Str, first: Moment, last: Moment) {
   claim every id: Uuid {
     if state.soundings.row(id) is some(found)
@@ -419,18 +470,39 @@ fn start_sweep(edit state: State, edit tx: Tx, zone: Str, first: Moment, last: M
 
   var whole = asked, met = List<(Text, Sweep)>()
   while overlapping(state.sweeps, asked) is some((key, other)) {
+    invariant whole.zone == zone and whole.next <= (first, uuid.nil) and last <= whole.last
+    invariant whole.stop is none or last < whole.last
+    invariant every id: Uuid {
+      if state.soundings.row(id) is some(found) and is_awaited(id, found, (old state).sweeps) {
+        is_awaited(id, found, state.sweeps) or tide_rules.will_reach(whole, id, found)
+      }
+    }
+
     state.sweeps.remove(key)
     whole = widened(whole, other)
     met.push((key, other))
   }
 
-  // Keys give the order in which sweeps began, so both parts keep the oldest that they can.
-  met.sort_by(it => it.0)
-  (key, oldest) = met.first() else return state.sweeps.insert(tx.new_id(), whole)
-  state.sweeps.insert(key, Sweep { ..whole, next: oldest.next, due: oldest.due })
+  queue(edit state.sweeps, edit tx, whole, met.sorted_by(it => it.0))
+}
+
+// Saves a sweep in place of those that it took over, which are given oldest first. It goes on from
+// where the oldest had got to, since if every request could set that back, it might never end. What
+// lies behind makes a second sweep. Keys give the sweeps' ages, so both keep the oldest they can.
+fn queue(edit sweeps: Sweeps, edit tx: Tx, whole: Sweep, replaced: [(Text, Sweep)]) {
+  claim every id: Uuid {
+    every found: Sounding {
+      if is_awaited(id, found, old sweeps) or tide_rules.will_reach(whole, id, found) {
+        is_awaited(id, found, sweeps)
+      }
+    }
+  }
+
+  (key, oldest) = replaced.first() else return sweeps.insert(tx.new_id(), whole)
+  sweeps.insert(key, Sweep { ..whole, next: oldest.next, due: oldest.due })
   if whole.next < oldest.next {
     behind = Sweep { ..whole, last: oldest.next.0, stop: oldest.next.1 }
-    state.sweeps.insert(met.get(1)?.0 else tx.new_id(), behind)
+    sweeps.insert(replaced.get(1)?.0 else tx.new_id(), behind)
   }
 }
 

@@ -80,6 +80,10 @@ pub spec fn Span.holds(self, time: Moment) -> Bool { @first <= time <= @last }
 // Returns the times whose tide is drawn from the station's reading at `time`. They stop short of
 // the next reading on each side, and at `time` itself if there's none that's close enough.
 pub fn span_of(levels: WaterLevels, station: Str, time: Moment) -> Span {
+  claim every other: Moment {
+    result.holds(other) == is_drawn_from(other, time, levels, station)
+  }
+
   var span = Span { first: time, last: time }
   if reading_before(levels, station, time - 1us) is some(earlier)
       and 0s < time - earlier.time <= longest_gap {
@@ -94,10 +98,37 @@ pub fn span_of(levels: WaterLevels, station: Str, time: Moment) -> Span {
   span
 }
 
+// Whether the tide at `time` lies on a line of at most an hour, from the reading at `source` to the
+// station's next one.
+pub spec fn is_drawn_from(time: Moment, source: Moment, levels: WaterLevels, station: Str) -> Bool {
+  if time == source { return true }
+  (any end: Moment {
+    levels.row((station, end)) is not none
+      and ((source < time < end and end - source <= 1h)
+        or (end < time < source and source - end <= 1h))
+  })
+    and every other: Moment {
+      if source < other <= time or time <= other < source { levels.row((station, other)) is none }
+    }
+}
+
 // Returns the same times in order, in as few spans as can hold them.
 pub fn joined(spans: [Span]) -> List<Span> {
+  claim every time: Moment {
+    if spans.any(it => it.holds(time)) { result.any(it => it.holds(time)) }
+  }
+
   var whole = List<Span>()
-  for span in spans.sorted_by(it => it.first) {
+  in_order = spans.sorted_by(it => it.first)
+  for done, span in in_order {
+    invariant every open in whole {
+      every i in done..in_order.size { open.first <= in_order[i].first }
+    }
+
+    invariant every i in 0..done {
+      whole.any(it => it.first <= in_order[i].first and in_order[i].last <= it.last)
+    }
+
     if whole.last() is some(open) and span.first <= open.last + 1us {
       whole[whole.size - 1].last = max(open.last, span.last)
     } else {

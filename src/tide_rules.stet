@@ -139,21 +139,18 @@ pub spec fn will_reach(sweep: Sweep, id: Uuid, sounding: Sounding) -> Bool {
     and not sweep.stops_short_of((sounding.measured.time, id))
 }
 
-// Levels that are over an hour from a time make no difference to its tide.
-pub proof fn far_levels_change_nothing(
+// A level makes no difference to a tide that isn't drawn from it.
+pub proof fn other_levels_change_nothing(
   was: WaterLevels,
   now: WaterLevels,
+  station: Text,
+  time: Moment,
   sounding: Sounding,
   stations: Stations,
 ) {
-  require every station: Text {
-    every time: Moment {
-      if sounding.is_filed_under(station)
-          and sounding.measured.time - time <= 1h
-          and time - sounding.measured.time <= 1h {
-        now.row((station, time)) == was.row((station, time))
-      }
-    }
+  require now.differs_only_at(was, (station, time)), now.row((station, time)) is not none
+  require if sounding.is_filed_under(station) {
+    not tide.is_drawn_from(sounding.measured.time, time, now, station)
   }
 
   claim if is_up_to_date(sounding, stations, was) { is_up_to_date(sounding, stations, now) }
