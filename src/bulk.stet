@@ -63,7 +63,38 @@ type Shown = (Uuid, Sounding)
 // Of some soundings, the shallowest that's in the grid, and the shallowest that's pending.
 pub data Shoals { in_grid: Shown?, pending: Shown? }
 
+// Whether it shows one of the same status that's no deeper, unless this one is rejected.
+spec fn Shoals.warn_of(self, shoal: Sounding) -> Bool {
+  (if shoal.grid_depth() is some(depth) {
+    @in_grid is some((_, shown)) and shown.grid_depth() is some(least) and least <= depth
+  })
+    and if shoal.tide is none and shoal.verdict != :reject {
+      @pending is some((_, shown))
+        and shown.measured.depth + shown.measured.sensor_depth
+          <= shoal.measured.depth + shoal.measured.sensor_depth
+    }
+}
+
+// Whether the two that it shows are stored soundings, and each has the status that it's shown for.
+spec fn Shoals.are_real(self, state: State) -> Bool {
+  (if @in_grid is some((id, shown)) {
+    state.soundings.row(id) == shown and shown.grid_depth() is not none
+  })
+    and if @pending is some((id, shown)) {
+      state.soundings.row(id) == shown and shown.tide is none and shown.verdict != :reject
+    }
+}
+
+spec fn Shoals.show(self, id: Uuid) -> Bool { @in_grid?.0 == id or @pending?.0 == id }
+
 fn shoals_among(soundings: [Shown]) -> Shoals {
+  claim every (_, shoal) in soundings { result.warn_of(shoal) }
+  claim if result.in_grid is some(shown) {
+    soundings.has(shown) and shown.1.grid_depth() is not none
+  }
+
+  claim if result.pending is some(shown) { soundings.has(shown) and shown.1.is_pending() }
+
   in_grid = soundings.filter(((_, found)) => found.grid_depth() is not none)
   pending = soundings.filter(((_, found)) => found.is_pending())
   Shoals {
@@ -84,19 +115,17 @@ pub data Preview {
 }
 
 pub fn preview(state: State, verdict: Verdict, select: Selection, limit: Size) -> Preview {
-  claim if succeeds and result.shallowest.in_grid is some((id, shown)) {
-    takes(state, select, id) and state.soundings.row(id) == shown and shown.grid_depth() is not none
+  claim if succeeds {
+    result.shallowest.are_real(state) and every id: Uuid {
+      if result.shallowest.show(id) { takes(state, select, id) }
+    }
   }
 
   // No shoal that it would take is shallower than the one that it shows.
   claim if succeeds {
     every id: Uuid {
-      if takes(state, select, id)
-          and state.soundings.row(id) is some(shoal)
-          and shoal.grid_depth() is some(depth) {
-        result.shallowest.in_grid is some((_, shown))
-          and shown.grid_depth() is some(least)
-          and least <= depth
+      if takes(state, select, id) and state.soundings.row(id) is some(shoal) {
+        result.shallowest.warn_of(shoal)
       }
     }
   }
@@ -209,7 +238,54 @@ fn mark_undone(edit bulks: BulkRulings, id: Str, undone: Undo) -> BulkRuling {
 // `shallowest` is among those that would become rejected.
 pub data UndoPreview { rejected: Int, restored: Int, shallowest: Shoals }
 
+// Whether the sounding isn't rejected, and would be if that bulk ruling had never been made.
+spec fn undo_rejects(state: State, bulk_id: Str, id: Uuid) -> Bool {
+  state.soundings.row(id) is some(found)
+    and found.verdict != :reject
+    and verdicts.was_taken_by(state.rulings, bulk_id, id)
+    and any number: Int {
+      given_without(state, bulk_id, id, number) == :reject and every later: Int {
+        if later > number { given_without(state, bulk_id, id, later) is none }
+      }
+    }
+}
+
+spec fn given_without(state: State, bulk_id: Str, id: Uuid, number: Int) -> Verdict? {
+  if state.rulings.row((id, number))?.bulk_ruling is some(its) and its == bulk_id { return none }
+  verdicts.given(state.rulings, state.bulk_rulings, id, number)
+}
+
+// `bulks` are the state's bulk rulings, once this one is undone.
+proof fn rejects_by_the_record(state: State, bulks: BulkRulings, bulk_id: Str, id: Uuid) {
+  require bulks.differs_only_at(state.bulk_rulings, bulk_id), bulks.row(bulk_id)?.undone is not none
+  claim undo_rejects(state, bulk_id, id)
+    == (state.soundings.row(id) is some(found)
+      and found.verdict != :reject
+      and verdicts.was_taken_by(state.rulings, bulk_id, id)
+      and verdicts.is_standing(:reject, state.rulings, bulks, id))
+
+  prove every number: Int {
+    given_without(state, bulk_id, id, number) == verdicts.given(state.rulings, bulks, id, number)
+  }
+}
+
 pub fn preview_undo(state: State, id: Str) -> UndoPreview {
+  claim succeeds == (state.bulk_rulings.row(id) is some(made) and made.undone is none)
+  claim if succeeds {
+    result.shallowest.are_real(state) and every other: Uuid {
+      if result.shallowest.show(other) { undo_rejects(state, id, other) }
+    }
+  }
+
+  // No shoal that the undo would reject is shallower than the one that it shows.
+  claim if succeeds {
+    every other: Uuid {
+      if undo_rejects(state, id, other) and state.soundings.row(other) is some(shoal) {
+        result.shallowest.warn_of(shoal)
+      }
+    }
+  }
+
   // The record as it would be. It makes no difference to a verdict who undoes, when or why.
   var bulks = copy state.bulk_rulings
 
@@ -217,9 +293,19 @@ pub fn preview_undo(state: State, id: Str) -> UndoPreview {
   _ = mark_undone(edit bulks, id, Undo { hydrographer: "", time: Moment.epoch(), reason: "" })
 
   var rejected = List<Shown>(), restored = 0
-  for taken in verdicts.taken_by(state.rulings, id) {
+  ids = verdicts.taken_by(state.rulings, id)
+  for done, taken in ids {
+    invariant every (other, shoal) in rejected {
+      state.soundings.row(other) == shoal and undo_rejects(state, id, other)
+    }
+
+    invariant every i in 0..done {
+      if undo_rejects(state, id, ids[i]) { rejected.any(it => it.0 == ids[i]) }
+    }
+
     found = stored(state, taken)
     verdict = verdicts.standing(state.rulings, bulks, taken)
+    proof rejects_by_the_record(state, bulks, id, taken)
     if verdict == :reject and not found.is_rejected() { rejected.push((taken, found)) }
     if verdict != :reject and found.is_rejected() { restored += 1 }
   }
@@ -233,6 +319,15 @@ pub fn undo(edit state: State, id: Str, undone: Undo) -> BulkRuling {
   claim succeeds == (was is some(made) and made.undone is none)
   claim if succeeds and was is some(made) {
     state.bulk_rulings.row(id) == BulkRuling { ..made, undone }
+  }
+
+  // It rejects just the soundings that its preview looks among.
+  claim if succeeds {
+    every other: Uuid {
+      undo_rejects(old state, id, other)
+        == ((old state).soundings.row(other)?.verdict != :reject
+          and state.soundings.row(other)?.verdict == :reject)
+    }
   }
 
   claim state.bulk_rulings.differs_only_at((old state).bulk_rulings, id)
@@ -251,5 +346,15 @@ pub fn undo(edit state: State, id: Str, undone: Undo) -> BulkRuling {
   }
 
   survey.apply_rulings(edit state, verdicts.taken_by(state.rulings, id), undone.time)
+  prove every other: Uuid {
+    undo_rejects(old state, id, other)
+      == ((old state).soundings.row(other)?.verdict != :reject
+        and state.soundings.row(other)?.verdict == :reject)
+  } by {
+    rejects_by_the_record(old state, state.bulk_rulings, id, other)
+    prove verdicts.is_standing(:reject, state.rulings, state.bulk_rulings, other)
+      == (verdicts.standing(state.rulings, state.bulk_rulings, other) == :reject)
+  }
+
   ruling
 }
