@@ -451,9 +451,8 @@ test "a preview says what its ruling does, and an undo puts everything back" (
 
   shown = preview(state, verdict, select)
   expect shown.soundings == taken.size and shown.spared == matching.size - taken.size
-  expect shown.shallowest.in_grid?.1.grid_depth()?.units
-    == taken.filter_map(row => row.depth()).min()
-  if shown.shallowest.in_grid is some((id, _)) { expect taken.any(row => row.id == id) }
+  expect shown.pending == taken.count(row => model.is_in(row, :pending))
+  compare_shoals(shown.shallowest, model, taken)
 
   before = copy model
   id = rule_in_bulk(edit state, verdict, select) else return
@@ -463,10 +462,53 @@ test "a preview says what its ruling does, and an undo puts everything back" (
   compare(state, model)
   expect shown.emptied_cells
     == before.cells_with_depths().difference(model.cells_with_depths()).size
+  expect shown.restored == before.only_with(:reject, model).size
+  expect shown.lifted_orders == before.only_with(:resurvey, model).size
 
   _ = bulk.undo(edit state, id, Undo { hydrographer: "hugo", time: now, reason: "a good log" })
   settle(edit state)
   compare(state, before)
+}
+
+// A preview shows the shallowest of these rows that's in the grid, and of those that are pending.
+fn compare_shoals(shown: bulk.Shoals, model: Model, rows: [Row]) {
+  expect shown.in_grid?.1.grid_depth()?.units == rows.filter_map(row => row.depth()).min()
+  if shown.in_grid is some((id, _)) { expect rows.any(row => row.id == id) }
+
+  pending = rows.filter(row => model.is_in(row, :pending))
+  expect (shown.pending is none) == pending.is_empty()
+  expect pending.first_where(row => row.id == shown.pending?.0)?.sounded
+    == pending.map(row => row.sounded).min()
+}
+
+// The ids of the rows that have the verdict in this model, and not in the other.
+fn Model.only_with(self, verdict: Verdict, other: Model) -> List<Uuid> {
+  @rows
+    .filter(row => row.verdict == verdict)
+    .map(row => row.id)
+    .filter(id => other.rows.any(it => it.id == id and it.verdict != verdict))
+}
+
+test "each undo's preview says what that undo does" (
+  outset: Outset,
+  actions: Actions,
+  verdicts: [Verdict; 2],
+  pick: SteadyPick,
+  last: Action,
+) {
+  // An undo can only reject soundings where rulings overlap.
+  overlapping: List<Action> = [:bulk(everything, verdicts[0]), :bulk(pick, verdicts[1]), last]
+  (state, model) = settled_after(outset, actions + overlapping)
+  for which, made in model.bulks {
+    var undone = copy model
+    undone.follow(:undo(u8(which)), [], none)
+    rejected = undone.only_with(:reject, model)
+
+    shown = bulk.preview_undo(state, made.id)
+    expect shown.rejected == rejected.size
+    expect shown.restored == model.only_with(:reject, undone).size
+    compare_shoals(shown.shallowest, model, model.rows.filter(row => rejected.has(row.id)))
+  }
 }
 
 // What a hydrographer rules on: each sounding that's taken, with its depth and its verdict.
@@ -850,8 +892,10 @@ fn compare_list(reader: TestClient, group: Str, rows: [Row]) {
   expect listed.sorted() == rows.map(row => row.id).sorted()
 }
 
-// The scene begins once the server has been sent the actions, and has settled.
-fn with_server_after(outset: Outset, actions: [Action], scene: fn(Callers, Model)) {
+test "a chart maker is sent the model's grid, whenever the power fails" (
+  outset: Outset,
+  actions: Actions,
+) with scenarios {
   with_server(() => {
     callers = Callers {
       hydrographer: new_client("hydrographer", "hana"),
@@ -864,15 +908,6 @@ fn with_server_after(outset: Outset, actions: [Action], scene: fn(Callers, Model
     for action in outset.actions() + actions { callers.send(edit model, action) }
 
     wait(5s)
-    scene(callers, model)
-  })
-}
-
-test "a chart maker is sent the model's grid, whenever the power fails" (
-  outset: Outset,
-  actions: Actions,
-) with scenarios {
-  with_server_after(outset, actions, (_, model) => {
     chart_maker = new_client("chart_maker", "cato")
     for zoom in [22, 21, 20, 11, 1, 0] { compare_grid(chart_maker, model, zoom) }
     compare_list(chart_maker, "out_of_zone", model.rows.filter(row => model.is_out_of_zone(row)))
@@ -880,88 +915,5 @@ test "a chart maker is sent the model's grid, whenever the power fails" (
     // Every sounding that a bulk ruling would spare can be found.
     taken = model.taken(everything)
     compare_list(chart_maker, "ruled_singly", model.rows.filter(row => not taken.has(row)))
-  })
-}
-
-// A preview shows the shallowest of these rows that's in the grid, and of those that are pending.
-fn compare_shoals(shown: Reply, model: Model, rows: [Row]) {
-  in_grid = rows.filter(row => row.depth() is not none)
-  expect row_at(shown, "shallowest", in_grid)?.depth()
-    == in_grid.filter_map(row => row.depth()).min()
-
-  pending = rows.filter(row => model.is_in(row, :pending))
-  expect row_at(shown, "shallowest_pending", pending)?.sounded
-    == pending.map(row => row.sounded).min()
-}
-
-fn row_at(shown: Reply, field: Str, rows: [Row]) -> Row? {
-  if shown.json_at(field) == "null" { return none }
-  id = shown.text_at("{field}.id")
-  found = rows.first_where(row => "{row.id}" == id) else panic("it shows the wrong sounding")
-  found
-}
-
-// The rows that have the verdict in this model, and not in the other.
-fn Model.only_with(self, verdict: Verdict, other: Model) -> List<Row> {
-  @rows.filter(row => {
-    row.verdict == verdict and other.rows.any(it => it.id == row.id and it.verdict != verdict)
-  })
-}
-
-fn Callers.compare_preview(self, model: Model, pick: Pick, verdict: Verdict) {
-  shown = @preview(verdict, model.world.selection(pick))
-  taken = model.taken(pick)
-  expect shown.int_at("soundings") == taken.size
-  expect shown.int_at("pending") == taken.count(row => model.is_in(row, :pending))
-  compare_shoals(shown, model, taken)
-
-  var ruled = copy model
-  ruled.bulks.push(Bulk { id: "new", verdict, taken: taken.map(row => row.id) })
-  ruled.give_verdicts()
-  expect shown.int_at("restored") == model.only_with(:reject, ruled).size
-  expect shown.int_at("lifted_orders") == model.only_with(:resurvey, ruled).size
-}
-
-test "a hydrographer is shown beforehand what the model would do" (
-  outset: Outset,
-  actions: Actions,
-  pick: Pick,
-) with scenarios {
-  with_server_after(outset, actions, (callers, model) => {
-    for picked in [pick, everything] {
-      for verdict in Verdict.all { callers.compare_preview(model, picked, verdict) }
-    }
-  })
-}
-
-fn Callers.compare_undo_preview(self, model: Model, id: Str) {
-  var undone = copy model
-  undone.bulks.retain(it => it.id != id)
-  undone.give_verdicts()
-  rejected = undone.only_with(:reject, model).map(row => row.id)
-
-  shown = @hydrographer.get("/bulk-rulings/{id}/undo/preview")
-  expect shown.status() == 200 and shown.int_at("rejected") == rejected.size
-  expect shown.int_at("restored") == model.only_with(:reject, undone).size
-  compare_shoals(shown, model, model.rows.filter(row => rejected.has(row.id)))
-}
-
-test "a hydrographer is shown beforehand what each undo would do to the model" (
-  outset: Outset,
-  actions: Actions,
-  ping: Ping,
-  verdicts: [Verdict; 2],
-  pick: SteadyPick,
-  last: Action,
-) with scenarios {
-  // An undo can only reject soundings where rulings overlap.
-  overlapping: List<Action> = [
-    :sound([ping]),
-    :bulk(everything, verdicts[0]),
-    :bulk(pick, verdicts[1]),
-    last,
-  ]
-  with_server_after(outset, actions + overlapping, (callers, model) => {
-    for made in model.bulks { callers.compare_undo_preview(model, made.id) }
   })
 }
