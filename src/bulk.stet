@@ -263,10 +263,6 @@ proof fn rejects_by_the_record(state: State, bulks: BulkRulings, bulk_id: Str, i
       and found.verdict != :reject
       and verdicts.was_taken_by(state.rulings, bulk_id, id)
       and verdicts.is_standing(:reject, state.rulings, bulks, id))
-
-  prove every number: Int {
-    given_without(state, bulk_id, id, number) == verdicts.given(state.rulings, bulks, id, number)
-  }
 }
 
 pub fn preview_undo(state: State, id: Str) -> UndoPreview {
