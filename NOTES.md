@@ -34,6 +34,7 @@ None.
 - Each station has one box-shaped zone, and its levels apply unchanged throughout it. There are no time or range offsets, and no blending of stations.
 - A station may post levels before it has a zone. Its zone can be redrawn, but not removed.
 - Setting a zone, even unchanged, works out the tide again for the soundings that were in it, and for those that were in no zone.
+- A sounding that already waits for longer work, as after its zone is set, isn't moved ahead when a level covers it.
 - A sounding that's left outside its station's zone keeps that station, through any number of redraws, until a station whose zone holds it has a tide for it.
 - A sounding takes a station when the background work reaches it. A zone that has moved off it again by then gives it nothing, so it stays pending or keeps the station that it had.
 - A zone or a cell has its south and west edges, and not the other two. Longitude 180 is the same as -180.

@@ -11,7 +11,7 @@ An HTTP service that reduces ships' depth soundings to a zoomable grid. It corre
 
 Leave memory to spare, since a pending sounding takes more once it's corrected. Near the limit (`STET_MEMORY`, or the machine's), uploads and rulings are refused, large grids may be too, and the background work stops with `is_settled` false. It goes on after a restart with more memory.
 
-The first time that it starts on data from before there was an `out_of_zone` group, it works out every sounding's tide again in the background. It answers requests meanwhile, with `is_settled` false until it's done, which took about 12 s for 200,000 soundings. An earlier version won't start on the data after that, or after a bulk ruling, so take a backup first.
+The first time that it starts on data from before there was an `out_of_zone` group, it works out every sounding's tide again in the background. It answers requests meanwhile, with `is_settled` false until it's done, which took about 12 s for 200,000 soundings. An earlier version won't start on the data after that, or after a bulk ruling, and may not while background work is unfinished. So take a backup first.
 
 In another shell:
 
@@ -84,7 +84,7 @@ Send a key as a bearer token. Its role is `boat`, `station`, `hydrographer` or `
 
 A list has `items` and `next`. Pass `next` as `from` for the following page, and `limit` for up to 1,000 items. An error has an `error` code and a `message`.
 
-**Correction.** A sounding's depth is the measured depth, plus the sensor's depth below the waterline, less the tide. It's negative where the bottom dries. The tide lies on a straight line between the station's levels before and after the sounding, which may be at most an hour apart. Without them, or outside every zone, the sounding is pending. It's corrected when its levels and its zone have both arrived, in either order and however old it is.
+**Correction.** A sounding's depth is the measured depth, plus the sensor's depth below the waterline, less the tide. It's negative where the bottom dries. The tide lies on a straight line between the station's levels before and after the sounding, which may be at most an hour apart. Without them, or outside every zone, the sounding is pending. It's corrected when its levels and its zone have both arrived, in either order and however old it is. A level makes work only for the soundings between it and the station's next level on each side, so a gauge may report every second.
 
 **Redrawn zones.** A corrected sounding that's left outside its station's zone stays in the grid, and its tide goes on following that station's levels. That lasts until a station whose zone holds it has a tide for it, and takes over. Until then it's listed as `out_of_zone`, unless it's rejected. The list is complete once the grid is settled, so read it after you put a zone right.
 
@@ -142,13 +142,14 @@ A ruling or an undo is saved whole or not at all. Reads are answered meanwhile, 
   - The group `out_of_zone` has exactly the soundings that aren't rejected and whose tide is from a station whose zone doesn't hold them.
 - A zone or a batch of levels is saved as it's given, and no other zone or level changes. If a batch has two levels for one time, one of them is saved. That it's the last is only tested.
 
-*Soundings and rulings* (rules 2, 6, 8, 14 and 15):
+*Soundings and rulings* (rules 2, 6, 8, 14, 15 and 21):
 - After an upload, each sounding in it is saved as it was measured, and one that was already there is unchanged.
 - No change alters or removes what a boat measured, or a ruling, and a sounding leaves the grid only by being rejected.
 - Every sounding's verdict is that of its last ruling that isn't undone, or none if there's no such ruling. So after an undo, the verdicts and the grid's depths are those that the other rulings give.
 - A sounding that has been ruled on singly has the verdict of its last single ruling, whatever is ruled or undone in bulk.
-- A bulk ruling that goes ahead gives its verdict to every sounding that then matches and hasn't been ruled on singly, and changes no other sounding or its rulings. It never takes one later. That it goes ahead just when those are the ones that were previewed is only tested, and rests on SHA-256.
-- Of the soundings that a preview would take, `shallowest` is the shallowest that's in the grid at that moment, or null if none is. **The ruling may still take a shallower one:** one that was pending or rejected, or whose tide has changed since.
+- A bulk ruling that goes ahead gives its verdict to every sounding that then matches and hasn't been ruled on singly, and changes no other sounding or its rulings. It never takes one later. That it goes ahead just when those are the ones that were previewed, with the same depths and verdicts, is only tested, and rests on SHA-256.
+- Of the soundings that a preview would take, `shallowest` is the shallowest that's in the grid at that moment, or null if none is. `shallowest_pending` is the pending one whose measured depth plus sensor depth is least, or null if none is pending. Neither is ever a rejected sounding.
+- An undo's preview shows the same two, among exactly the soundings that the undo would reject at that moment. It's turned down just when the undo would be.
 - No change alters or removes a bulk ruling, except to undo it once. An undo is turned down only if there's no such ruling, or it's already undone.
 
 **Where the proofs stop:**
@@ -167,8 +168,9 @@ A ruling or an undo is saved whole or not at all. Reads are answered meanwhile, 
 - Flags, counts, coverage, reasons for a survey, and a cell's `south`, `west` and size.
 - That the work finishes, that it doesn't pile up (rule 9), and that setting a zone again corrects soundings that were passed over.
 - Both of those, and the grid's depths, are compared with a plain model: at the equator, the date line and the poles, from drying banks to the deepest ocean, and with times from a microsecond to forty years apart. Its grids are also compared with those that the whole server sends.
-- Listing a selection in pages, a preview's counts, and that flags and counts come back after an undo. Those are compared with the model too, which simply forgets a bulk ruling that's undone.
+- That a gauge which goes on reporting or revising holds up no sounding (rule 20). slow/live_gauge.stet tries a level each second, after an hour with 360,000 soundings.
+- Listing a selection in pages, the counts in both kinds of preview, and that flags and counts come back after an undo. Those are compared with the model too, which simply forgets a bulk ruling that's undone.
 - That a bulk ruling or an undo is whole or absent after a crash, and that reads are answered meanwhile (rule 16). test/largest_ruling.stet tries that with 200,000 soundings, and slow/scattered_ruling.stet with one in each cell.
-- That the repair starts before the first reply, outlasts crashes and isn't repeated (rule 13). This runs on data that two earlier builds wrote, in test/old_data/, and a third's shows that old rulings count as single.
+- That the repair starts before the first reply, outlasts crashes and isn't repeated (rule 13). This runs on data that two earlier builds wrote, in test/old_data/. That of two more shows that old rulings count as single, and are listed as `ruled_singly`.
 - Who may call each route.
 - That acknowledged soundings and unfinished work survive crashes, power losses and disk faults.
