@@ -104,7 +104,7 @@ After an undo, each sounding has the verdict of its last ruling that isn't undon
 
 An undo can take a shoal out of the grid, by bringing back an earlier rejection, so preview it first. That gives how many soundings would become `rejected`, and how many would stop being so (`restored`). Its `shallowest` and `shallowest_pending` are among those that would become rejected. An undo needs no fingerprint, so it goes ahead whatever has changed since.
 
-A ruling or an undo is saved whole or not at all. Reads are answered meanwhile, but other writes wait, and get 503 after 30 s. For 200,000 soundings it took about 10 s and 350 MB if they were close together, 35 s and 800 MB if each was alone in its cell in one bay, and 70 s and 1.5 GB if they were scattered over the globe. So give the client a long timeout. A ruling that gets 503 or 507 can be sent again, once `GET /bulk-rulings` shows that it wasn't saved.
+A ruling or an undo is saved whole or not at all. Reads are answered meanwhile, but other writes and the background work wait. A write that has waited 30 s gets 503, and saves nothing. For 200,000 soundings it took about 10 s and 350 MB if they were close together, 35 s and 800 MB if each was alone in its cell in one bay, and 70 s and 1.5 GB if they were scattered over the globe. So give the client a long timeout. A ruling that gets 503 or 507 can be sent again, once `GET /bulk-rulings` shows that it wasn't saved. Sending one that was saved can make a second, unless both requests have the same `idempotency-key`.
 
 **Grids.** Zoom 0 is one cell for the globe, and each zoom halves a cell both ways, down to about 5 m by 6 m at zoom 22 and 50° north. A grid has every cell that touches the area, in rows from the south-west. If `west` is greater than `east`, it crosses the 180th meridian. Late tides and flags are worked out in the background, so before you chart a grid, see that its `is_settled` is true. Each cell has:
 - `x`, `y`, `south` and `west`: where it is.
@@ -125,7 +125,7 @@ A ruling or an undo is saved whole or not at all. Reads are answered meanwhile, 
 
 **Proved,** taking the store library's word for what its tables do. The numbers are those of the rules in NOTES.md.
 
-*What a chart maker is sent* (rules 1, 2, 4, 5 and 17 to 19):
+*What a chart maker is sent* (rules 1, 2, 4, 5 and 13):
 - A grid has just the cells that touch the area, each once, in rows from the south-west. A valid area and zoom are turned down only if that's over 65,536 cells.
 - Each cell's `least_depth` is exactly that of the shallowest sounding that was taken in it, has a tide and isn't rejected, and `shallowest_sounding` is that one. If there's no such sounding, both are null. That holds at every zoom and after every change, settled or not, and flags make no difference.
 - That depth is the measured depth, plus the sensor's, less the tide.
@@ -133,7 +133,7 @@ A ruling or an undo is saved whole or not at all. Reads are answered meanwhile, 
 - A grid with a unit differs from the one without only by `chart_unit` and `chart_depth`. The compiler checks that the route saves nothing. Which values of `chart_unit` are refused is only tested, as is leaving both fields out of the JSON without one.
 - The grid's JSON reads back as the same grid.
 
-*Tides* (rules 3, 5, 7 and 10 to 12), for every route and job:
+*Tides* (rules 3, 5 and 7), for every route and job:
 - A sounding is pending until a station whose zone holds it has a tide for it. Only such a station can take it over from another, and it never goes back to pending.
 - When a tide is given or revised, it's on the straight line between its station's nearest levels before and after the sounding, which are at most an hour apart. It's rounded up by less than a millimeter, so rounding never adds depth. The real tide may be above that line, as it is around high water.
 - When a grid says `is_settled`:
@@ -142,7 +142,7 @@ A ruling or an undo is saved whole or not at all. Reads are answered meanwhile, 
   - The group `out_of_zone` has exactly the soundings that aren't rejected and whose tide is from a station whose zone doesn't hold them.
 - A zone or a batch of levels is saved as it's given, and no other zone or level changes. If a batch has two levels for one time, one of them is saved. That it's the last is only tested.
 
-*Soundings and rulings* (rules 2, 6, 8, 14, 15 and 21):
+*Soundings and rulings* (rules 2, 6 and 9 to 11):
 - After an upload, each sounding in it is saved as it was measured, and one that was already there is unchanged.
 - No change alters or removes what a boat measured, or a ruling, and a sounding leaves the grid only by being rejected.
 - Every sounding's verdict is that of its last ruling that isn't undone, or none if there's no such ruling. So after an undo, the verdicts and the grid's depths are those that the other rulings give.
@@ -166,11 +166,11 @@ A ruling or an undo is saved whole or not at all. Reads are answered meanwhile, 
 
 **Only tested:**
 - Flags, counts, coverage, reasons for a survey, and a cell's `south`, `west` and size.
-- That the work finishes, that it doesn't pile up (rule 9), and that setting a zone again corrects soundings that were passed over.
+- That the work finishes, that it doesn't pile up (rule 8), and that setting a zone again corrects soundings that were passed over.
 - Both of those, and the grid's depths, are compared with a plain model: at the equator, the date line and the poles, from drying banks to the deepest ocean, and with times from a microsecond to forty years apart. Its grids are also compared with those that the whole server sends.
-- That a gauge which goes on reporting or revising holds up no sounding (rule 20). slow/live_gauge.stet tries a level each second, after an hour with 360,000 soundings.
+- That a gauge which goes on reporting or revising holds up no sounding (rule 8). slow/live_gauge.stet tries a level each second, after an hour with 360,000 soundings.
 - Listing a selection in pages, the counts in both kinds of preview, and that flags and counts come back after an undo. Those are compared with the model too, which simply forgets a bulk ruling that's undone.
-- That a bulk ruling or an undo is whole or absent after a crash, and that reads are answered meanwhile (rule 16). test/largest_ruling.stet tries that with 200,000 soundings, and slow/scattered_ruling.stet with one in each cell.
-- That the repair starts before the first reply, outlasts crashes and isn't repeated (rule 13). This runs on data that two earlier builds wrote, in test/old_data/. That of two more shows that old rulings count as single, and are listed as `ruled_singly`.
+- That a bulk ruling or an undo is whole or absent after a crash, and that reads are answered meanwhile (rule 12). test/largest_ruling.stet tries that with 200,000 soundings, and slow/scattered_ruling.stet with one in each cell.
+- That the repair starts before the first reply, outlasts crashes and isn't repeated (rule 7). This runs on data that two earlier builds wrote, in test/old_data/. That of two more shows that old rulings count as single, and are listed as `ruled_singly`.
 - Who may call each route.
 - That acknowledged soundings and unfinished work survive crashes, power losses and disk faults.
