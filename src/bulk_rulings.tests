@@ -2,7 +2,8 @@ import json
 import tasks
 import server/scenarios { Reply, wait }
 import ./scenes {
-  Bay, OldSurvey, Ping, new_client, ping_a, post_levels, with_june_bay, with_old_survey,
+  Bay, OldSurvey, Ping, june_ping, new_client, next_day_ping, settle, steady, with_june_bay,
+  with_old_survey,
 }
 
 with scenarios
@@ -12,7 +13,7 @@ const old_bay = `{"south":50,"west":-5,"north":51,"east":-4,"before":"2026-06-02
 
 test "a preview shows the wreck and the cells that would be emptied, and changes nothing" {
   with_old_survey((bay, survey) => {
-    _ = bay.sound_as_skua("13")
+    _ = bay.as_boat("skua").sound_and_settle(next_day_ping)
     grid = bay.cell_at(0).body
     first = bay.preview("reject", old_bay)
     expect first.int_at("soundings") == 3 and first.int_at("spared") == 0
@@ -29,7 +30,7 @@ test "a preview shows the wreck and the cells that would be emptied, and changes
 
 test "a preview counts a pending sounding, which is never its shallowest" {
   with_old_survey((bay, _) => {
-    _ = bay.sound(Ping { ..ping_a, clock: "14:00", depth: "3" })
+    _ = bay.sound(Ping { ..june_ping, clock: "14:00", depth: "3" })
     all = bay.preview("reject", petrel)
     expect all.int_at("soundings") == 4 and all.json_at("shallowest.depth") == "4.000"
     expect all.int_at("emptied_cells") == 3
@@ -43,7 +44,7 @@ test "a preview counts a pending sounding, which is never its shallowest" {
 test "a fingerprint stands for a verdict and the soundings, however they were selected" {
   with_old_survey((bay, survey) => {
     for latitude in ["50.1", "50.2", "50.3", "50.4"] {
-      _ = bay.sound(Ping { ..ping_a, clock: "14:00", latitude })
+      _ = bay.sound(Ping { ..june_ping, clock: "14:00", latitude })
     }
 
     by_group = bay.fingerprint("reject", `{"group":"pending"}`)
@@ -52,8 +53,8 @@ test "a fingerprint stands for a verdict and the soundings, however they were se
 
     // One leaves and one comes, so there are as many as before.
     earlier = bay.fingerprint("reject", petrel)
-    _ = bay.rule(survey.b, "accept")
-    _ = bay.sound(Ping { ..ping_a, depth: "3" })
+    _ = bay.rule(survey.middle, "accept")
+    _ = bay.sound(Ping { ..june_ping, depth: "3" })
     expect bay.fingerprint("reject", petrel) != earlier
   })
 }
@@ -74,41 +75,39 @@ test "a preview's selection is refused as a list's is" {
   })
 }
 
-fn Bay.depth_at_a(self) -> Text { @cell_at(22).json_at("cells.0.least_depth") }
-
 test "a bulk ruling is on record, in the list and with each of its soundings" {
   with_old_survey((bay, survey) => {
     first = bay.rule_in_bulk("accept", old_bay)
     made = bay.order("reject", petrel, bay.fingerprint("reject", petrel), reason: "wrong datum")
     id = made.text_at("id")
-    expect made.status() == 201 and made.int_at("soundings") == 3 and bay.depth_at_a() == "null"
+    expect made.status() == 201 and made.int_at("soundings") == 3 and bay.least_depth() == "null"
     expect made.text_at("verdict") == "reject" and made.json_at("select") == petrel
     expect made.text_at("reason") == "wrong datum" and made.text_at("hydrographer") == "hana"
 
     cato = new_client("chart_maker", "cato")
     expect cato.get("/bulk-rulings/{id}").body == made.body
-    expect cato.get("/bulk-rulings/{survey.a}").status() == 404
+    expect cato.get("/bulk-rulings/{survey.south}").status() == 404
     newest = cato.get("/bulk-rulings?limit=1")
     oldest = cato.get("/bulk-rulings?from={newest.text_at("next")}")
     expect newest.json_at("items") == "[{made.body}]" and oldest.text_at("items.0.id") == first
     expect oldest.json_at("next") == "null"
 
-    _ = bay.rule(survey.a, "accept")
-    history = cato.get("/soundings/{survey.a}/rulings")
+    _ = bay.rule(survey.south, "accept")
+    history = cato.get("/soundings/{survey.south}/rulings")
     expect history.int_at("items.size") == 3 and history.text_at("items.1.bulk_ruling") == id
     for field in ["verdict", "reason", "hydrographer", "time"] {
       expect history.text_at("items.1.{field}") == made.text_at(field)
     }
 
-    expect history.json_at("items.2.bulk_ruling") == "null" and bay.depth_at_a() == "10.000"
+    expect history.json_at("items.2.bulk_ruling") == "null" and bay.least_depth() == "10.000"
   })
 }
 
 test "a bulk ruling takes just what was previewed, and nothing that comes later" {
   with_old_survey((bay, survey) => {
     first = bay.fingerprint("reject", petrel)
-    _ = bay.rule(survey.b, "accept")
-    _ = bay.sound(Ping { ..ping_a, clock: "14:00", depth: "3" })
+    _ = bay.rule(survey.middle, "accept")
+    _ = bay.sound(Ping { ..june_ping, clock: "14:00", depth: "3" })
     second = bay.preview("reject", petrel)
     expect second.int_at("soundings") == 3
     for (verdict, fingerprint) in [("reject", first), ("accept", second.text_at("fingerprint"))] {
@@ -117,24 +116,24 @@ test "a bulk ruling takes just what was previewed, and nothing that comes later"
     }
 
     made = bay.order("reject", petrel, second.text_at("fingerprint"))
-    expect made.status() == 201 and bay.look_up(survey.b).text_at("verdict") == "accept"
-    expect post_levels(bay.station, [("14:00", "1")], ping_a.date) == 204
-    expect bay.sound(ping_a) == survey.a
-    wait(2s)
-    expect bay.depth_at_a() == "null" and bay.cell_at(22).int_at("cells.0.rejected") == 2
+    expect made.status() == 201 and bay.look_up(survey.middle).text_at("verdict") == "accept"
+    bay.set_levels([("14:00", "1")])
+    expect bay.sound(june_ping) == survey.south
+    settle()
+    expect bay.least_depth() == "null" and bay.cell_at(22).int_at("cells.0.rejected") == 2
 
-    _ = bay.sound(Ping { ..ping_a, depth: "7" })
-    expect bay.depth_at_a() == "6.000"
-    expect bay.undo(made.text_at("id")).status() == 200 and bay.depth_at_a() == "2.000"
+    _ = bay.sound(Ping { ..june_ping, depth: "7" })
+    expect bay.least_depth() == "6.000"
+    expect bay.undo(made.text_at("id")).status() == 200 and bay.least_depth() == "2.000"
   })
 }
 
 test "a bulk ruling on a group closes just its own soundings' flags, until it's undone" {
   with_old_survey((bay, survey) => {
-    _ = bay.sound_as_skua("13")
+    _ = bay.as_boat("skua").sound_and_settle(next_day_ping)
     id = bay.rule_in_bulk("accept", `{"group":"flagged","boat":"skua"}`)
     expect bay.hydrographer.get("/bulk-rulings/{id}").int_at("soundings") == 1
-    expect bay.listed("flagged") == [survey.a]
+    expect bay.listed("flagged") == [survey.south]
 
     // No depth changes, and the flag still has to come back.
     expect bay.undo(id).status() == 200 and bay.listed("flagged").size == 2
@@ -156,40 +155,38 @@ test "a bulk ruling needs a reason and some soundings" {
   })
 }
 
-fn Bay.finest_cell(self, latitude: Str) -> Reply {
-  area = "south={latitude}&west=-4.5&north={latitude}00001&east=-4.499999999"
-  @hydrographer.get("/grid?zoom=22&{area}")
-}
-
-// The depth of A's cell, and how many of its soundings are in the grid and rejected.
-fn Bay.counts_at_a(self) -> (Text, Int, Int) {
+// The depth of a `june_ping`'s cell, and how many of its soundings are in the grid and rejected.
+fn Bay.depth_and_counts(self) -> (Text, Int, Int) {
   cell = @cell_at(22)
-  (@depth_at_a(), cell.int_at("cells.0.soundings"), cell.int_at("cells.0.rejected"))
+  (@least_depth(), cell.int_at("cells.0.soundings"), cell.int_at("cells.0.rejected"))
 }
 
 fn Bay.verdicts(self, survey: OldSurvey) -> Text {
-  [survey.a, survey.b, survey.wreck]
+  [survey.south, survey.middle, survey.wreck]
     .map(id => @look_up(id).json_at("verdict").replace("\"", ""))
     .join(" ")
 }
 
 test "a log with the wrong sensor depth is rejected, and that can be undone once" {
   with_old_survey((bay, _) => {
-    for sensor_depth in ["0.06", "0.6"] { _ = bay.sound_as_skua("10.4", sensor_depth) }
+    skua = bay.as_boat("skua")
+    for sensor_depth in ["0.06", "0.6"] {
+      _ = skua.sound_and_settle(Ping { ..next_day_ping, depth: "10.4", sensor_depth })
+    }
 
     log = `{"boat":"skua","sensor_depth":0.06}`
     preview = bay.preview("reject", log)
     expect preview.int_at("soundings") == 1 and preview.int_at("spared") == 0
     expect preview.json_at("shallowest.depth") == "9.460" and preview.int_at("emptied_cells") == 0
-    expect bay.counts_at_a() == ("9.460", 3, 0)
+    expect bay.depth_and_counts() == ("9.460", 3, 0)
 
     made = bay.order("reject", log, preview.text_at("fingerprint"))
     id = made.text_at("id")
-    expect made.json_at("undone") == "null" and bay.counts_at_a() == ("10.000", 2, 1)
+    expect made.json_at("undone") == "null" and bay.depth_and_counts() == ("10.000", 2, 1)
 
     expect bay.undo(id, reason: "").status() == 400 and bay.undo("lost").status() == 404
     undone = bay.undo(id)
-    expect undone.status() == 200 and bay.counts_at_a() == ("9.460", 3, 0)
+    expect undone.status() == 200 and bay.depth_and_counts() == ("9.460", 3, 0)
     again = bay.undo(id, reason: "once more")
     expect again.status() == 409 and again.text_at("error") == "already_undone"
     expect bay.hydrographer.get("/bulk-rulings/{id}").body == undone.body
@@ -198,22 +195,22 @@ test "a log with the wrong sensor depth is rejected, and that can be undone once
 
 test "an old survey is rejected around its wreck, and an undo brings back depths and flags" {
   with_old_survey((bay, survey) => {
-    deeper = bay.sound_as_skua("13")
-    flags = "{bay.look_up(survey.a).text_at("flag")} {bay.look_up(deeper).text_at("flag")}"
+    deeper = bay.as_boat("skua").sound_and_settle(next_day_ping)
+    flags = "{bay.look_up(survey.south).text_at("flag")} {bay.look_up(deeper).text_at("flag")}"
     expect flags == "shallow deep"
 
     with_wreck = bay.fingerprint("reject", old_bay)
     _ = bay.rule(survey.wreck, "accept")
     expect bay.order("reject", old_bay, with_wreck).status() == 409
     id = bay.rule_in_bulk("reject", old_bay)
-    expect bay.depth_at_a() == "12.000" and bay.listed("flagged").is_empty()
-    expect bay.finest_cell("50.501").json_at("cells.0.least_depth") == "null"
-    expect bay.finest_cell("50.501").json_at("cells.0.needs_survey") == `["unsurveyed"]`
-    expect bay.finest_cell("50.502").json_at("cells.0.least_depth") == "4.000"
+    expect bay.least_depth() == "12.000" and bay.listed("flagged").is_empty()
+    expect bay.least_depth("50.501") == "null"
+    expect bay.cell_at(22, "50.501").json_at("cells.0.needs_survey") == `["unsurveyed"]`
+    expect bay.least_depth("50.502") == "4.000"
 
-    expect bay.undo(id).status() == 200 and bay.depth_at_a() == "10.000"
-    expect bay.finest_cell("50.501").json_at("cells.0.least_depth") == "10.000"
-    expect bay.look_up(survey.a).text_at("flag") == "shallow"
+    expect bay.undo(id).status() == 200 and bay.least_depth() == "10.000"
+    expect bay.least_depth("50.501") == "10.000"
+    expect bay.look_up(survey.south).text_at("flag") == "shallow"
     expect bay.look_up(deeper).text_at("flag") == "deep"
   })
 }
@@ -223,7 +220,7 @@ test "bulk rulings that overlap are undone in either order" {
   with_old_survey((bay, survey) => {
     first = bay.rule_in_bulk("reject", petrel)
     second = bay.rule_in_bulk("resurvey", `{"south":50.5,"west":-4.5,"north":50.501,"east":-4.4}`)
-    expect bay.verdicts(survey) == "resurvey reject reject" and bay.depth_at_a() == "10.000"
+    expect bay.verdicts(survey) == "resurvey reject reject" and bay.least_depth() == "10.000"
     expect bay.cell_at(22).json_at("cells.0.needs_survey") == `["ordered"]`
 
     if is_oldest_first {
@@ -241,21 +238,20 @@ test "bulk rulings that overlap are undone in either order" {
 test "another hydrographer's undo leaves single rulings standing, and tides up to date" {
   with_old_survey((bay, survey) => {
     id = bay.rule_in_bulk("reject", petrel)
-    _ = bay.rule(survey.b, "accept")
+    _ = bay.rule(survey.middle, "accept")
     _ = bay.rule(survey.wreck, "reject")
-    expect post_levels(bay.station, [("12:00", "2"), ("12:30", "2")], ping_a.date) == 204
-    wait(2s)
+    bay.set_levels(steady("2"))
+    settle()
 
-    undone =
-      Bay { ..bay, hydrographer: new_client("hydrographer", "hugo") }.undo(id, "it was right")
+    undone = bay.as_hydrographer("hugo").undo(id, "it was right")
     expect undone.text_at("hydrographer") == "hana" and undone.text_at("reason") == "a bad log"
     expect undone.text_at("undone.hydrographer") == "hugo"
     expect undone.text_at("undone.reason") == "it was right"
     expect undone.text_at("undone.time") > undone.text_at("time")
-    expect bay.verdicts(survey) == "null accept reject" and bay.depth_at_a() == "9.000"
-    expect bay.finest_cell("50.501").json_at("cells.0.least_depth") == "9.000"
+    expect bay.verdicts(survey) == "null accept reject" and bay.least_depth() == "9.000"
+    expect bay.least_depth("50.501") == "9.000"
 
-    history = bay.hydrographer.get("/soundings/{survey.b}/rulings")
+    history = bay.hydrographer.get("/soundings/{survey.middle}/rulings")
     expect history.int_at("items.size") == 2
     expect history.text_at("items.0.bulk_ruling") == id
       and history.json_at("items.0.is_undone") == "true"
@@ -289,20 +285,20 @@ test "a bulk ruling that comes along with a single one and an upload takes what 
     replies = simulate(only: [], () => tasks.map_index(3, i => match i {
       0 => bay.order("reject", petrel, fingerprint)
       1 => bay.rule(survey.wreck, "accept")
-      else => bay.post([Ping { ..ping_a, depth: "7" }])
+      else => bay.post([Ping { ..june_ping, depth: "7" }])
     }))
 
     expect replies[1].status() == 200 and replies[2].status() == 200
     expect (replies[0].status(), bay.verdicts(survey)) is (201, "reject reject accept")
       | (409, "null null accept")
-    expect bay.depth_at_a() == "6.000"
+    expect bay.least_depth() == "6.000"
   })
 }
 
 test "of two undos that come at once, along with another ruling, one is on record" {
   with_old_survey((bay, survey) => {
     id = bay.rule_in_bulk("reject", petrel)
-    hugos = Bay { ..bay, hydrographer: new_client("hydrographer", "hugo") }
+    hugos = bay.as_hydrographer("hugo")
     shallows = `{"south":50.501,"west":-5,"north":51,"east":-4}`
     fingerprint = bay.fingerprint("resurvey", shallows)
     statuses = simulate(only: [], () => tasks.map_index(3, i => match i {
@@ -331,7 +327,7 @@ test "of two undos that come at once, along with another ruling, one is on recor
 test "whatever fails, a ruling or an undo is whole or absent, and flags follow it" {
   is_undo = each(false, true)
   with_old_survey((bay, survey) => {
-    _ = bay.sound_as_skua("13")
+    _ = bay.as_boat("skua").sound_and_settle(next_day_ping)
     fingerprint = bay.fingerprint("reject", petrel)
     id = if is_undo { bay.rule_in_bulk("reject", petrel) } else { "" }
     reply = simulate(() => {
@@ -345,7 +341,7 @@ test "whatever fails, a ruling or an undo is whole or absent, and flags follow i
     stands = made.int_at("items.size") > 0 and made.json_at("items.0.undone") == "null"
     if reply.end is :status(200) | :status(201) { expect stands != is_undo }
     expect bay.verdicts(survey) == if stands { "reject reject reject" } else { "null null null" }
-    expect bay.depth_at_a() == if stands { "12.000" } else { "10.000" }
+    expect bay.least_depth() == if stands { "12.000" } else { "10.000" }
     expect bay.listed("flagged").size == if stands { 0 } else { 2 }
   })
 }
@@ -357,14 +353,15 @@ fn Bay.expect_changed(self, verdict: Str, select: Str, preview: Reply) {
 
 test "a preview shows a pending shoal, and stops fitting when its tide comes or is revised" {
   with_june_bay(bay => {
-    bay.sound_as_tern("21")
-    shoal = bay.sound(Ping { ..ping_a, clock: "14:00", depth: "3" })
-    _ = bay.sound(Ping { ..ping_a, clock: "14:00", depth: "2", sensor_depth: "4" })
+    _ = bay.as_boat("tern").sound_and_settle(Ping { ..june_ping, depth: "21" })
+    shoal = bay.sound(Ping { ..june_ping, clock: "14:00", depth: "3" })
+    _ = bay.sound(Ping { ..june_ping, clock: "14:00", depth: "2", sensor_depth: "4" })
     (first, as_pending) = (bay.preview("reject", petrel), bay.look_up(shoal).body)
 
-    bay.post_june_level("14:00", "1")
+    bay.set_levels([("14:00", "1")])
+    settle()
     bay.expect_changed("reject", petrel, first)
-    expect bay.depth_at_a() == "2.000"
+    expect bay.least_depth() == "2.000"
     expect first.int_at("soundings") == 2 and first.int_at("pending") == 2
     expect first.json_at("shallowest") == "null"
       and first.json_at("shallowest_pending") == as_pending
@@ -373,10 +370,11 @@ test "a preview shows a pending shoal, and stops fitting when its tide comes or 
     expect second.int_at("pending") == 0 and second.json_at("shallowest_pending") == "null"
     expect second.json_at("shallowest.depth") == "2.000"
 
-    bay.post_june_level("14:00", "1.5")
+    bay.set_levels([("14:00", "1.5")])
+    settle()
     bay.expect_changed("reject", petrel, second)
     _ = bay.rule_in_bulk("reject", petrel)
-    expect bay.depth_at_a() == "20.000"
+    expect bay.least_depth() == "20.000"
   })
 }
 
@@ -387,13 +385,13 @@ fn verdict_counts(preview: Reply) -> (Int, Int, Int) {
   (preview.int_at("soundings"), preview.int_at("restored"), preview.int_at("lifted_orders"))
 }
 
-fn Bay.is_ordered_at_a(self) -> Bool {
+fn Bay.is_resurvey_ordered(self) -> Bool {
   @cell_at(22).json_at("cells.0.needs_survey") == `["ordered"]`
 }
 
 test "a preview counts the rejected soundings that it would bring back, and then stops fitting" {
   with_june_bay(bay => {
-    _ = bay.sound(Ping { ..ping_a, depth: "21", sensor_depth: "5" })
+    _ = bay.sound(Ping { ..june_ping, depth: "21", sensor_depth: "5" })
     _ = bay.rule_in_bulk("reject", petrel)
     expect verdict_counts(bay.preview("reject", whole_bay)) == (1, 0, 0)
     preview = bay.preview("resurvey", whole_bay)
@@ -401,7 +399,7 @@ test "a preview counts the rejected soundings that it would bring back, and then
 
     keyed = Bay { ..bay, hydrographer: bay.hydrographer.with_header("idempotency-key", "once") }
     made = keyed.order("resurvey", whole_bay, preview.text_at("fingerprint"))
-    expect made.status() == 201 and bay.depth_at_a() == "25.000" and bay.is_ordered_at_a()
+    expect made.status() == 201 and bay.least_depth() == "25.000" and bay.is_resurvey_ordered()
 
     bay.expect_changed("resurvey", whole_bay, preview)
     repeat = keyed.order("resurvey", whole_bay, preview.text_at("fingerprint"))
@@ -412,27 +410,28 @@ test "a preview counts the rejected soundings that it would bring back, and then
 
 test "a bulk ruling lifts no order to resurvey that its preview didn't count" {
   with_june_bay(bay => {
-    _ = bay.sound(Ping { ..ping_a, depth: "21" })
+    _ = bay.sound(Ping { ..june_ping, depth: "21" })
     first = bay.preview("accept", petrel)
     _ = bay.rule_in_bulk("resurvey", petrel)
     bay.expect_changed("accept", petrel, first)
-    expect bay.is_ordered_at_a()
+    expect bay.is_resurvey_ordered()
 
     second = bay.preview("accept", petrel)
     expect verdict_counts(second) == (1, 0, 1)
     expect verdict_counts(bay.preview("reject", petrel)) == (1, 0, 1)
     expect verdict_counts(bay.preview("resurvey", petrel)) == (1, 0, 0)
 
-    bay.sound_as_tern("3")
-    bay.post_june_level("12:10", "1")
+    _ = bay.as_boat("tern").sound_and_settle(Ping { ..june_ping, depth: "3" })
+    bay.set_levels([("12:10", "1")])
+    settle()
     expect bay.order("accept", petrel, second.text_at("fingerprint")).status() == 201
   })
 }
 
 test "an undo's preview shows the shoal that it would take out of the grid, and changes nothing" {
   with_june_bay(bay => {
-    bay.sound_as_tern("21")
-    shoal = bay.sound(Ping { ..ping_a, depth: "3" })
+    _ = bay.as_boat("tern").sound_and_settle(Ping { ..june_ping, depth: "21" })
+    shoal = bay.sound(Ping { ..june_ping, depth: "3" })
     rejection = bay.rule_in_bulk("reject", petrel)
     acceptance = bay.rule_in_bulk("accept", petrel)
 
@@ -440,13 +439,13 @@ test "an undo's preview shows the shoal that it would take out of the grid, and 
     expect preview.status() == 200
     expect preview.int_at("rejected") == 1 and preview.int_at("restored") == 0
     expect preview.json_at("shallowest") == bay.look_up(shoal).body
-    expect preview.json_at("shallowest.depth") == "2.000" and bay.depth_at_a() == "2.000"
+    expect preview.json_at("shallowest.depth") == "2.000" and bay.least_depth() == "2.000"
     expect preview.json_at("shallowest_pending") == "null"
 
     harmless = `{"rejected":0,"restored":0,"shallowest":null,"shallowest_pending":null}`
     expect bay.preview_undo(rejection).body == harmless
 
-    expect bay.undo(acceptance).status() == 200 and bay.depth_at_a() == "20.000"
+    expect bay.undo(acceptance).status() == 200 and bay.least_depth() == "20.000"
     refused = bay.preview_undo(acceptance)
     expect refused.status() == 409 and refused.text_at("error") == "already_undone"
     expect bay.preview_undo(rejection).body == harmless.replace(`"restored":0`, `"restored":1`)
@@ -459,7 +458,7 @@ test "an undo's preview shows the shoal that it would take out of the grid, and 
 
 test "an undo's preview shows a pending shoal that it would reject, but none that was ruled singly" {
   with_june_bay(bay => {
-    ids = ["2", "3", "4"].map(depth => bay.sound(Ping { ..ping_a, clock: "14:00", depth }))
+    ids = ["2", "3", "4"].map(depth => bay.sound(Ping { ..june_ping, clock: "14:00", depth }))
     _ = bay.rule_in_bulk("reject", petrel)
     order = bay.rule_in_bulk("resurvey", petrel)
     _ = bay.rule(ids[0], "accept")

@@ -1,5 +1,5 @@
-import server/scenarios { wait }
-import ./scenes { Ping, post_levels, with_bay }
+import server/scenarios
+import ./scenes { Ping, post_levels, settle, with_bay }
 
 test "a cell has gaps until the wanted share of it is sounded" {
   three = Summary { sounded_cells: 3 }
@@ -17,7 +17,7 @@ test "a grid shows coverage, and where a boat should go" with scenarios {
     expect bay.cell_at(22).json_at("cells.0.coverage") == "0"
 
     expect post_levels(bay.station, [("12:00", "0")]) == 204
-    wait(2s)
+    settle()
     expect bay.cell_at(22).json_at("cells.0.coverage") == "1"
     expect bay.cell_at(21).json_at("cells.0.coverage") == "0.25"
 

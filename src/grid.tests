@@ -1,5 +1,8 @@
-import server/scenarios { anonymous, wait }
-import ./scenes { Bay, Ping, admin, new_client, ping_a, post_levels, with_bay }
+import server/scenarios { anonymous }
+import ./scenes {
+  Bay, Ping, admin, cell_path, june_ping, new_client, post_levels, settle, steady, with_bay,
+  with_sounding,
+}
 
 with scenarios
 
@@ -29,7 +32,7 @@ test "a pending sounding gives its cell no depth until the tide arrives" {
       and waiting.int_at("cells.0.pending") == 1
 
     expect post_levels(bay.station, [("12:00", "12")]) == 204
-    wait(2s)
+    settle()
     drying = bay.cell_at(5)
     expect drying.json_at("cells.0.least_depth") == "-2.000"
       and drying.int_at("cells.0.pending") == 0
@@ -47,34 +50,12 @@ test "a grid that's too large or makes no sense is refused" {
   })
 }
 
-// The bay has the level 1 from 12:00 to 12:30, and a sounding at 10.120 m, at latitude 50.5.
-fn with_sounding_a(scene: fn(Bay)) {
-  with_bay(bay => {
-    bay.set_levels([("12:00", "1"), ("12:30", "1")])
-    _ = bay.sound_at("50.5", "11.12")
-    scene(bay)
-  })
-}
-
-fn Bay.set_levels(self, levels: [(Str, Str)]) {
-  expect post_levels(@station, levels, ping_a.date) == 204
-  wait(2s)
-}
-
-fn Bay.sound_at(self, latitude: Str, depth: Str, clock: Str = "12:15") -> Text {
-  id = @sound(Ping { ..ping_a, latitude, depth, clock })
-  wait(2s)
-  id
-}
-
-// The path of a grid of one cell.
-fn path_at(latitude: Str, zoom: Int = 22) -> Text {
-  "/grid?zoom={zoom}&south={latitude}&west=-4.5&north={latitude}00001&east=-4.499999999"
-}
+// This is corrected to 10.120 m.
+const seabed = Ping { ..june_ping, depth: "11.12" }
 
 // A cell's least depth, and then its figures in decimeters, meters and feet, as they're sent.
 fn Bay.charted(self, latitude: Str, zoom: Int = 22) -> Text {
-  path = path_at(latitude, zoom)
+  path = cell_path(zoom, latitude)
   least_depth = @hydrographer.get(path).json_at("cells.0.least_depth")
   figures = ["decimeters", "meters", "feet"].map(unit => {
     grid = @hydrographer.get("{path}&chart_unit={unit}")
@@ -89,47 +70,48 @@ fn Bay.charted(self, latitude: Str, zoom: Int = 22) -> Text {
 const no_figures = "null: null null null"
 
 test "a cell has its chart figure in the unit that was asked for, at every zoom" {
-  with_sounding_a(bay => {
+  with_sounding(seabed, (bay, _) => {
     for zoom in 0..=22 { expect bay.charted("50.5", zoom) == "10.120: 101 10 33" }
   })
 }
 
 test "a depth of exactly ten feet is charted as ten, and a millimeter less as nine" {
-  with_sounding_a(bay => {
-    _ = bay.sound_at("50.501", "4.048")
+  with_sounding(seabed, (bay, _) => {
+    _ = bay.sound_and_settle(Ping { ..june_ping, latitude: "50.501", depth: "4.048" })
     expect bay.charted("50.501") == "3.048: 30 3 10"
-    _ = bay.sound_at("50.501", "4.047")
+    _ = bay.sound_and_settle(Ping { ..june_ping, latitude: "50.501", depth: "4.047" })
     expect bay.charted("50.501") == "3.047: 30 3 9"
   })
 }
 
 test "a coarse cell has a shoal's chart figure until it's rejected" {
-  with_sounding_a(bay => {
-    shoal = bay.sound_at("50.502", "5.03")
+  with_sounding(seabed, (bay, _) => {
+    shoal = bay.sound_and_settle(Ping { ..june_ping, latitude: "50.502", depth: "5.03" })
     for zoom in [10, 0] { expect bay.charted("50.5", zoom) == "4.030: 40 4 13" }
 
     expect bay.rule(shoal, "reject").status() == 200
-    wait(2s)
+    settle()
     for zoom in [10, 0] { expect bay.charted("50.5", zoom) == "10.120: 101 10 33" }
     expect bay.charted("50.502") == no_figures
   })
 }
 
 test "an empty cell has no chart figure, and nor has a pending one until its tide arrives" {
-  with_sounding_a(bay => {
-    _ = bay.sound_at("50.501", "3", clock: "14:00")
+  with_sounding(seabed, (bay, _) => {
+    _ = bay.sound_and_settle(Ping { ..june_ping, clock: "14:00", latitude: "50.501", depth: "3" })
     expect bay.charted("50.501") == no_figures and bay.charted("50.6") == no_figures
 
     bay.set_levels([("14:00", "1")])
+    settle()
     expect bay.charted("50.501") == "2.000: 20 2 6"
   })
 }
 
 test "a chart figure is zero at chart datum, and negative however little the bottom dries" {
-  with_sounding_a(bay => {
-    _ = bay.sound_at("50.501", "1")
-    _ = bay.sound_at("50.502", "0")
-    _ = bay.sound_at("50.503", "0.999")
+  with_sounding(seabed, (bay, _) => {
+    _ = bay.sound_and_settle(Ping { ..june_ping, latitude: "50.501", depth: "1" })
+    _ = bay.sound_and_settle(Ping { ..june_ping, latitude: "50.502", depth: "0" })
+    _ = bay.sound_and_settle(Ping { ..june_ping, latitude: "50.503", depth: "0.999" })
     expect bay.charted("50.501") == "0.000: 0 0 0"
     expect bay.charted("50.502") == "-1.000: -10 -1 -4"
     expect bay.charted("50.503") == "-0.001: -1 -1 -1"
@@ -137,22 +119,23 @@ test "a chart figure is zero at chart datum, and negative however little the bot
 }
 
 test "a chart figure follows a revised tide" {
-  with_sounding_a(bay => {
-    bay.set_levels([("12:00", "2"), ("12:30", "2")])
+  with_sounding(seabed, (bay, _) => {
+    bay.set_levels(steady("2"))
+    settle()
     expect bay.charted("50.5") == "9.120: 91 9 29"
   })
 }
 
 test "any key gets chart figures, even from a grid that isn't settled" {
-  with_sounding_a(bay => {
-    path = "{path_at("50.5")}&chart_unit=feet"
+  with_sounding(seabed, (bay, _) => {
+    path = "{cell_path(22)}&chart_unit=feet"
     for reader in [bay.boat, bay.station, new_client("chart_maker", "cato"), admin()] {
       expect reader.get(path).int_at("cells.0.chart_depth") == 33
     }
 
     expect anonymous().get(path).status() == 401
 
-    _ = bay.sound(Ping { ..ping_a, depth: "5.03" })
+    _ = bay.sound(Ping { ..june_ping, depth: "5.03" })
     unsettled = bay.boat.get(path)
     expect unsettled.json_at("is_settled") == "false"
     expect unsettled.int_at("cells.0.chart_depth") == 13
@@ -160,8 +143,8 @@ test "any key gets chart figures, even from a grid that isn't settled" {
 }
 
 test "a chart unit that's unknown, empty or given twice is refused" {
-  with_sounding_a(bay => {
-    path = path_at("50.5")
+  with_sounding(seabed, (bay, _) => {
+    path = cell_path(22)
     for unit in ["fathoms", "", "Feet", "feet%20", "feet,meters", "0", "null"] {
       expect bay.boat.get("{path}&chart_unit={unit}").status() == 400
     }
@@ -175,7 +158,7 @@ test "a chart unit that's unknown, empty or given twice is refused" {
 }
 
 test "a chart unit adds its two fields to a grid, and changes nothing else" {
-  with_sounding_a(bay => {
+  with_sounding(seabed, (bay, _) => {
     path = "/grid?zoom=1&south=-90&west=-180&north=90&east=180&min_coverage=0.5"
     plain = bay.boat.get(path).body
     expect not plain.contains("chart_")

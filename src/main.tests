@@ -4,7 +4,9 @@ import tasks
 import server/access_test { Customer }
 import server/request_search
 import server/scenarios { Reply, wait }
-import ./scenes { Bay, Ping, admin, bay_zone, new_client, post_levels, with_bay, with_server }
+import ./scenes {
+  Bay, Ping, admin, bay_zone, new_client, post_levels, settle, with_bay, with_server,
+}
 
 with scenarios
 
@@ -20,7 +22,7 @@ test "boats, a station and a hydrographer who act at once leave one grid, in any
     }))
 
     expect statuses == [204, 204, 200, 200, 200]
-    wait(2s)
+    settle()
     grid = bay.cell_at(3)
     expect grid.json_at("is_settled") == "true" and grid.json_at("cells.0.least_depth") == "3.500"
     expect grid.int_at("cells.0.soundings") == 3 and grid.int_at("cells.0.flagged") == 1
@@ -38,7 +40,7 @@ test "a revision, a redraw and a ruling that come at once leave no stale tide, i
     }))
 
     expect statuses == [204, 200, 200]
-    wait(2s)
+    settle()
     grid = bay.cell_at(3)
     expect grid.json_at("is_settled") == "true" and grid.json_at("cells.0.least_depth") == "1.000"
     expect bay.listed("out_of_zone") == [shoal]

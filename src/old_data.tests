@@ -1,6 +1,6 @@
 // Starts the server on data folders that earlier builds wrote.
 import server/scenarios { Reply, kill, set_disk_fault, start, wait }
-import ./scenes { Bay, admin, new_client, with_saved_data }
+import ./scenes { Bay, admin, cell_path, new_bay, new_client, with_saved_data }
 
 with scenarios
 
@@ -12,7 +12,7 @@ const stale_tide = embed "../test/old_data/stale_tide/"
 // settled grid gave 11 m, from a sounding of 2026.
 const pending_shoal = embed "../test/old_data/pending_shoal/"
 
-// From commit 460074c. Of petrel's three soundings, the wreck was accepted and B was rejected.
+// From commit 460074c. Of petrel's three soundings, the wreck was accepted and one was rejected.
 const single_rulings = embed "../test/old_data/single_rulings/"
 const wreck = "3f252c7f-0d0b-88c3-8fab-a169d64e391c"
 
@@ -29,7 +29,7 @@ const spared_log: List<Text> = [
 // Asks for the shoal's cell until a reply passes. The server may not be listening at first.
 fn first_grid(passes: fn(Reply) -> Bool) -> Reply {
   for _ in 0..10_000 {
-    reply = admin().get("/grid?zoom=10&south=50.5&west=-4.5&north=50.51&east=-4.49")
+    reply = admin().get(cell_path(10))
     if reply.end is :status(200) and passes(reply) { return reply }
     wait(20ms)
   }
@@ -74,11 +74,7 @@ test "a saved shoal that a zone passed over is corrected, whatever fails at the 
 fn start_bay() -> Bay {
   start([])
   _ = first_grid(is_settled)
-  Bay {
-    hydrographer: new_client("hydrographer", "hana"),
-    station: new_client("station", "bay"),
-    boat: new_client("boat", "petrel"),
-  }
+  new_bay()
 }
 
 test "rulings that were saved before there were bulk ones count as single" {

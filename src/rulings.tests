@@ -1,6 +1,6 @@
 import uuid
-import server/scenarios { wait }
-import ./scenes { Ping, new_client, post_levels, with_bay }
+import server/scenarios
+import ./scenes { Ping, new_client, post_levels, settle, with_bay }
 
 with scenarios
 
@@ -32,7 +32,7 @@ test "a rejected sounding isn't brought back by its tide, or by being sent again
     expect bay.rule(id, "reject").text_at("status") == "rejected"
     expect post_levels(bay.station, [("12:00", "0")]) == 204
     expect bay.sound(Ping {}) == id
-    wait(2s)
+    settle()
 
     found = bay.cell_at(0)
     expect found.json_at("cells.0.least_depth") == "null"
@@ -55,7 +55,7 @@ test "a flagged shoal stays in the grid, and a ruling closes its flag" {
 
     // These are in the cells to its north and south.
     _ = bay.post([Ping { latitude: "50.50004" }, Ping { latitude: "50.49996" }])
-    wait(2s)
+    settle()
     expect bay.listed("flagged").has(shoal) and bay.look_up(shoal).text_at("flag") == "shallow"
     flagged = bay.cell_at(22)
     expect flagged.json_at("cells.0.least_depth") == "4.000"
@@ -63,7 +63,7 @@ test "a flagged shoal stays in the grid, and a ruling closes its flag" {
 
     _ = bay.rule(shoal, "accept")
     _ = bay.sound(Ping {})
-    wait(2s)
+    settle()
     expect bay.listed("flagged") == [] and bay.cell_at(0).int_at("cells.0.flagged") == 0
   })
 }
@@ -73,11 +73,11 @@ test "a flag is lifted when later soundings bear the reading out" {
     expect post_levels(bay.station, [("12:00", "0")]) == 204
     deep = bay.sound(Ping { depth: "10" })
     _ = bay.sound(Ping { depth: "4" })
-    wait(2s)
+    settle()
     expect bay.listed("flagged").size == 2
 
     _ = bay.sound(Ping { depth: "4.1" })
-    wait(2s)
+    settle()
     expect bay.listed("flagged") == [deep]
   })
 }

@@ -1,21 +1,21 @@
 import server/scenarios
-import ./scenes { Ping, ping_a, with_bay, with_old_survey }
+import ./scenes { Ping, june_ping, next_day_ping, with_bay, with_old_survey }
 
 with scenarios
 
-const a_alone = "south=50.5&west=-4.5&north=50.501&east=-4.4"
+const south_alone = "south=50.5&west=-4.5&north=50.501&east=-4.4"
 
 test "soundings are listed by boat, group, sensor depth, time and area" {
   with_old_survey((bay, survey) => {
-    deeper = bay.sound_as_skua("13")
-    petrels = [survey.a, survey.b, survey.wreck].sorted()
+    deeper = bay.as_boat("skua").sound_and_settle(next_day_ping)
+    petrels = [survey.south, survey.middle, survey.wreck].sorted()
     expect bay.selected("boat=petrel").sorted() == petrels
-    expect bay.selected("boat=petrel&group=flagged") == [survey.a]
+    expect bay.selected("boat=petrel&group=flagged") == [survey.south]
     expect bay.selected("boat=petrel&since=2026-06-01T12:15:00Z").sorted() == petrels
     expect bay.selected("boat=petrel&since=2026-06-01T12:15:00.000001Z").is_empty()
     expect bay.selected("boat=petrel&before=2026-06-01T12:15:00Z").is_empty()
     expect bay.selected("boat=petrel&before=2026-06-01T12:15:00.000001Z").sorted() == petrels
-    expect bay.selected(a_alone).sorted() == [survey.a, deeper].sorted()
+    expect bay.selected(south_alone).sorted() == [survey.south, deeper].sorted()
     expect bay.selected("boat=skua&sensor_depth=0.0") == [deeper]
     expect bay.selected("boat=skua&sensor_depth=0.001").is_empty()
     expect bay.selected("boat=pet").is_empty()
@@ -56,8 +56,8 @@ test "an area may cross the 180th meridian" {
 test "pages have each match once, whatever its status, though rulings come between them" {
   query = each("boat=petrel", "south=50&west=-5&north=51&east=-4")
   with_old_survey((bay, survey) => {
-    pending = bay.sound(Ping { ..ping_a, clock: "14:00" })
-    _ = bay.rule(survey.b, "reject")
+    pending = bay.sound(Ping { ..june_ping, clock: "14:00" })
+    _ = bay.rule(survey.middle, "reject")
 
     var listed = List<Text>(), cursor = ""
     loop {
@@ -68,18 +68,18 @@ test "pages have each match once, whatever its status, though rulings come betwe
       cursor = page.text_at("next")
     }
 
-    expect listed.sorted() == [survey.a, survey.b, survey.wreck, pending].sorted()
+    expect listed.sorted() == [survey.south, survey.middle, survey.wreck, pending].sorted()
   })
 }
 
 test "those that were ruled singly are listed once each, however often and whatever their status" {
   with_old_survey((bay, survey) => {
-    pending = bay.sound(Ping { ..ping_a, clock: "14:00" })
+    pending = bay.sound(Ping { ..june_ping, clock: "14:00" })
     _ = bay.rule_in_bulk("resurvey", `{"boat":"petrel"}`)
     for (id, verdict) in [
-      (survey.a, "reject"),
-      (survey.a, "accept"),
-      (survey.b, "reject"),
+      (survey.south, "reject"),
+      (survey.south, "accept"),
+      (survey.middle, "reject"),
       (pending, "accept"),
     ] {
       expect bay.rule(id, verdict).status() == 200
@@ -94,8 +94,9 @@ test "those that were ruled singly are listed once each, however often and whate
       cursor = page.text_at("next")
     }
 
-    expect listed.sorted() == [survey.a, survey.b, pending].sorted()
+    expect listed.sorted() == [survey.south, survey.middle, pending].sorted()
     expect bay.preview("reject", `{"group":"ruled_singly"}`).int_at("spared") == 3
-    expect bay.selected("group=ruled_singly&{a_alone}&before=2026-06-01T13:00:00Z") == [survey.a]
+    expect bay.selected("group=ruled_singly&{south_alone}&before=2026-06-01T13:00:00Z")
+      == [survey.south]
   })
 }

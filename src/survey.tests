@@ -1,7 +1,10 @@
 import server/saved_state
-import server/scenarios { Reply, TestClient, day, kill, start, wait }
+import server/scenarios { Reply, day, kill, start, wait }
 import ./geo { Degrees, Position }
-import ./scenes { Bay, Ping, bay_zone, new_client, post_levels, with_bay, with_unzoned_bay }
+import ./scenes {
+  Bay, Ping, bay_zone, june_1, june_ping, new_client, post_levels, settle, steady, with_bay,
+  with_june_bay, with_sounding, with_unzoned_bay,
+}
 
 test "a pending sounding is corrected days later, and again when its tide is refined"
     with scenarios {
@@ -15,7 +18,7 @@ test "a pending sounding is corrected days later, and again when its tide is ref
       ("12:30", "1.25", "8.750"),
     ] {
       expect post_levels(bay.station, [(clock, level)]) == 204
-      wait(2s)
+      settle()
       expect bay.look_up(id).json_at("depth") == depth
     }
   })
@@ -26,7 +29,7 @@ test "a zone that's drawn later takes in the soundings that were waiting" with s
     id = bay.sound(Ping { longitude: "-3.5" })
     expect post_levels(bay.station, [("12:00", "1")]) == 204
     expect bay.hydrographer.put("/stations/bay", bay_zone.replace("-4", "-3")).status() == 200
-    wait(2s)
+    settle()
     expect bay.look_up(id).json_at("depth") == "9.000"
   })
 }
@@ -38,11 +41,11 @@ test "a sounding whose zone is redrawn keeps its tide until its new station has 
     id = bay.sound(Ping {})
     expect bay.hydrographer.put("/stations/bay", bay_zone.replace("-4", "-4.9")).status() == 200
     expect bay.hydrographer.put("/stations/point", bay_zone.replace("-5", "-4.9")).status() == 200
-    wait(2s)
+    settle()
     expect bay.look_up(id).json_at("depth") == "9.000"
 
     expect post_levels(new_client("station", "point"), [("12:00", "3")]) == 204
-    wait(2s)
+    settle()
     expect bay.look_up(id).json_at("tide") == `{"station":"point","level":3.000}`
   })
 }
@@ -53,7 +56,7 @@ test "a sweep of several steps outlasts a crash, and misses nothing" with scenar
     expect post_levels(bay.station, [("12:00", "0")]) == 204
     kill()
     start([])
-    wait(2s)
+    settle()
     for i in 0..step_size + 10 {
       expect bay.look_up(sent.text_at("ids.{i}")).json_at("depth") == "{i}.000"
     }
@@ -71,7 +74,7 @@ test "a late level reaches a sounding that's just under an hour before or after 
     expect bay.look_up(id).text_at("status") == "pending"
 
     expect post_levels(bay.station, [(late, "1")]) == 204
-    wait(2s)
+    settle()
     expect bay.look_up(id).json_at("depth") == "9.000"
   })
 }
@@ -80,17 +83,15 @@ test "a late level reaches a sounding that's just under an hour before or after 
 expect Moment.checked_from_micros(earliest.micros() - 1) is none
 expect Moment.checked_from_micros(latest.micros() + 1) is none
 
-// With the bay's levels for its date, this is corrected to 3 m.
+// With `rising_levels` on its date, this is corrected to 3 m.
 const shoal = Ping { date: "1990-06-01", clock: "12:15", depth: "4", sensor_depth: "0.5" }
 
-fn post_bay_levels(bay: Bay, date: Str) {
-  expect post_levels(bay.station, [("12:00", "1"), ("12:30", "2")], date) == 204
-}
+const rising_levels: List<(Str, Str)> = [("12:00", "1"), ("12:30", "2")]
 
 // Waits for the background work, and returns a grid of just the shoal's cell.
 fn settled_grid(bay: Bay) -> Reply {
-  wait(2s)
-  grid = bay.hydrographer.get("/grid?zoom=10&south=50.5&west=-4.5&north=50.51&east=-4.49")
+  settle()
+  grid = bay.cell_at(10)
   expect grid.json_at("is_settled") == "true" and grid.int_at("cells.size") == 1
   grid
 }
@@ -98,8 +99,8 @@ fn settled_grid(bay: Bay) -> Reply {
 test "a zone that's drawn last corrects an old survey along with a recent one" with scenarios {
   with_unzoned_bay(bay => {
     id = bay.sound(shoal)
-    _ = bay.sound(Ping { ..shoal, date: "2026-06-01", depth: "12" })
-    for date in [shoal.date, "2026-06-01"] { post_bay_levels(bay, date) }
+    _ = bay.sound(Ping { ..shoal, date: june_1, depth: "12" })
+    for date in [shoal.date, june_1] { bay.set_levels(rising_levels, date) }
     bay.set_zone("bay", bay_zone)
 
     grid = settled_grid(bay)
@@ -121,7 +122,7 @@ test "an old sounding in a zone that was drawn later is pending until its levels
     expect settled_grid(bay).json_at("cells.0.least_depth") == "null"
     expect bay.look_up(id).text_at("status") == "pending"
 
-    post_bay_levels(bay, shoal.date)
+    bay.set_levels(rising_levels, shoal.date)
     expect settled_grid(bay).json_at("cells.0.least_depth") == "3.000"
     expect bay.look_up(id).json_at("depth") == "3.000"
   })
@@ -129,15 +130,14 @@ test "an old sounding in a zone that was drawn later is pending until its levels
 
 test "an old sounding whose zone is redrawn takes its new station's tide" with scenarios {
   with_bay(bay => {
-    post_bay_levels(bay, shoal.date)
+    bay.set_levels(rising_levels, shoal.date)
     id = bay.sound(shoal)
     bay.set_zone("bay", bay_zone.replace("-4", "-4.9"))
     bay.set_zone("point", bay_zone.replace("-5", "-4.9"))
     expect settled_grid(bay).json_at("cells.0.least_depth") == "3.000"
     expect bay.look_up(id).json_at("depth") == "3.000"
 
-    point = new_client("station", "point")
-    expect post_levels(point, [("12:00", "3"), ("12:30", "3")], shoal.date) == 204
+    bay.as_station("point").set_levels(steady("3"), shoal.date)
     expect settled_grid(bay).json_at("cells.0.least_depth") == "1.500"
     expect bay.look_up(id).json_at("depth") == "1.500"
     expect bay.look_up(id).json_at("tide") == `{"station":"point","level":3.000}`
@@ -148,7 +148,7 @@ test "a zone takes in a sounding from before 1970, back to the first year" with 
   date = each("1850-06-01", "0001-01-01", "0000-01-01")
   with_unzoned_bay(bay => {
     id = bay.sound(Ping { ..shoal, date })
-    post_bay_levels(bay, date)
+    bay.set_levels(rising_levels, date)
     bay.set_zone("bay", bay_zone)
     expect settled_grid(bay).json_at("cells.0.least_depth") == "3.000"
     expect bay.look_up(id).json_at("depth") == "3.000"
@@ -159,7 +159,7 @@ test "an old sounding that was rejected gets its tide, and stays out of the grid
   with_unzoned_bay(bay => {
     id = bay.sound(shoal)
     expect bay.rule(id, "reject").status() == 200
-    post_bay_levels(bay, shoal.date)
+    bay.set_levels(rising_levels, shoal.date)
     bay.set_zone("bay", bay_zone)
 
     grid = settled_grid(bay)
@@ -172,7 +172,7 @@ test "an old sounding that was rejected gets its tide, and stays out of the grid
 test "a zone's sweep of an old survey outlasts a crash, and misses nothing" with scenarios {
   with_unzoned_bay(bay => {
     _ = bay.post(List.filled_by(step_size + 10, i => Ping { ..shoal, depth: "{4 + i}" }))
-    post_bay_levels(bay, shoal.date)
+    bay.set_levels(rising_levels, shoal.date)
     bay.set_zone("bay", bay_zone)
     kill()
     start([])
@@ -248,20 +248,8 @@ test "of two levels for one time in a batch, only the last counts" {
   expect soundings_swept(edit state) == 0
 }
 
-// With the bay's level of 1, this is corrected to 3 m.
-const june_shoal = Ping { date: "2026-06-01", clock: "12:15", depth: "4" }
-
-fn post_steady_level(station: TestClient, level: Str) {
-  expect post_levels(station, [("12:00", level), ("12:30", level)], june_shoal.date) == 204
-}
-
-// The scene is given the shoal's id.
-fn with_corrected_shoal(scene: fn(Bay, Str)) {
-  with_bay(bay => {
-    post_steady_level(bay.station, "1")
-    scene(bay, bay.sound(june_shoal))
-  })
-}
+// In the June bay, this is corrected to 3 m.
+const june_shoal = Ping { ..june_ping, depth: "4" }
 
 // Leaves the shoal outside the bay's zone.
 fn shrink(bay: Bay) { bay.set_zone("bay", bay_zone.replace("-4", "-4.9")) }
@@ -274,50 +262,50 @@ fn expect_settled_shoal(bay: Bay, id: Str, depth: Str, station: Str, level: Str)
 }
 
 test "a kept tide follows its station's revisions, up and down" with scenarios {
-  with_corrected_shoal((bay, id) => {
+  with_sounding(june_shoal, (bay, id) => {
     shrink(bay)
     expect_settled_shoal(bay, id, "3.000", "bay", "1.000")
     expect bay.listed("out_of_zone") == [id]
 
-    post_steady_level(bay.station, "3")
+    bay.set_levels(steady("3"))
     expect_settled_shoal(bay, id, "1.000", "bay", "3.000")
-    post_steady_level(bay.station, "0.5")
+    bay.set_levels(steady("0.5"))
     expect_settled_shoal(bay, id, "3.500", "bay", "0.500")
   })
 }
 
 test "a kept tide follows a new level of its station's" with scenarios {
-  with_corrected_shoal((bay, id) => {
+  with_sounding(june_shoal, (bay, id) => {
     shrink(bay)
-    wait(2s)
-    expect post_levels(bay.station, [("12:10", "2")], june_shoal.date) == 204
+    settle()
+    bay.set_levels([("12:10", "2")])
     expect_settled_shoal(bay, id, "2.250", "bay", "1.750")
   })
 }
 
 test "a kept tide follows its station in another's zone, until that one takes over" with scenarios {
-  with_corrected_shoal((bay, id) => {
+  with_sounding(june_shoal, (bay, id) => {
     shrink(bay)
     bay.set_zone("point", bay_zone.replace("-5", "-4.9"))
-    wait(2s)
-    post_steady_level(bay.station, "3")
+    settle()
+    bay.set_levels(steady("3"))
     expect_settled_shoal(bay, id, "1.000", "bay", "3.000")
     expect bay.listed("out_of_zone") == [id]
 
-    post_steady_level(new_client("station", "point"), "2")
+    bay.as_station("point").set_levels(steady("2"))
     expect_settled_shoal(bay, id, "2.000", "point", "2.000")
     expect bay.listed("out_of_zone").is_empty()
 
-    post_steady_level(bay.station, "0")
+    bay.set_levels(steady("0"))
     expect_settled_shoal(bay, id, "2.000", "point", "2.000")
   })
 }
 
 test "a revision just before a redraw reaches every sounding" with scenarios {
-  with_corrected_shoal((bay, _) => {
+  with_sounding(june_shoal, (bay, _) => {
     line = List.filled_by(step_size + 10, i => Degrees.units(50_500_010_000 + 10_000 * i))
     sent = bay.post(line.map(latitude => Ping { ..june_shoal, latitude: "{latitude}" }))
-    post_steady_level(bay.station, "3")
+    bay.set_levels(steady("3"))
     shrink(bay)
 
     _ = settled_grid(bay)
@@ -331,12 +319,12 @@ test "a revision just before a redraw reaches every sounding" with scenarios {
 
 test "a tide from a zone that was drawn by mistake is listed, and followed while it's rejected"
     with scenarios {
-  with_corrected_shoal((bay, _) => {
+  with_sounding(june_shoal, (bay, _) => {
     far = bay.sound(Ping { ..june_shoal, latitude: "55", depth: "6" })
     expect bay.look_up(far).text_at("status") == "pending" and bay.listed("out_of_zone").is_empty()
     for north in ["56", "51"] {
       bay.set_zone("bay", bay_zone.replace("51", north))
-      wait(2s)
+      settle()
     }
 
     kept = bay.look_up(far)
@@ -344,8 +332,8 @@ test "a tide from a zone that was drawn by mistake is listed, and followed while
     expect bay.listed("out_of_zone") == [far]
 
     expect bay.rule(far, "reject").status() == 200 and bay.listed("out_of_zone").is_empty()
-    post_steady_level(bay.station, "3")
-    wait(2s)
+    bay.set_levels(steady("3"))
+    settle()
     accepted = bay.rule(far, "accept")
     expect accepted.text_at("status") == "in_grid" and accepted.json_at("depth") == "3.000"
     expect bay.listed("out_of_zone") == [far]
@@ -355,15 +343,15 @@ test "a tide from a zone that was drawn by mistake is listed, and followed while
 }
 
 test "flags follow a kept tide, and stay when its zone is given back" with scenarios {
-  with_corrected_shoal((bay, id) => {
-    expect post_levels(bay.station, [("18:00", "1")], june_shoal.date) == 204
+  with_sounding(june_shoal, (bay, id) => {
+    bay.set_levels([("18:00", "1")])
     other = bay.sound(Ping { ..june_shoal, clock: "18:00" })
     shrink(bay)
     expect_settled_shoal(bay, id, "3.000", "bay", "1.000")
     expect bay.look_up(other).json_at("depth") == "3.000" and bay.listed("flagged").is_empty()
     expect Set.of(bay.listed("out_of_zone")) == Set.of([other, id])
 
-    post_steady_level(bay.station, "3")
+    bay.set_levels(steady("3"))
     for is_given_back in [false, true] {
       if is_given_back { bay.set_zone("bay", bay_zone) }
       expect_settled_shoal(bay, id, "1.000", "bay", "3.000")
@@ -376,15 +364,14 @@ test "flags follow a kept tide, and stay when its zone is given back" with scena
 }
 
 test "a level corrects the soundings on both sides of it, up to the next levels" with scenarios {
-  with_bay(bay => {
-    post_steady_level(bay.station, "1")
-    expect post_levels(bay.station, [("14:30", "1")], june_shoal.date) == 204
+  with_june_bay(bay => {
+    bay.set_levels([("14:30", "1")])
     ids = ["12:45", "14:15"].map(clock => bay.sound(Ping { ..june_shoal, clock, depth: "11" }))
     expect bay.listed("pending").size == 2
 
     for (clock, level, depths) in [("13:30", "3", "9.500 9.500"), ("13:00", "1", "10.000 9.500")] {
-      expect post_levels(bay.station, [(clock, level)], june_shoal.date) == 204
-      wait(2s)
+      bay.set_levels([(clock, level)])
+      settle()
       expect ids.map(id => bay.look_up(id).json_at("depth")).join(" ") == depths
     }
   })
