@@ -1,21 +1,10 @@
-import ./geo { Position }
-import ./sounding { Measurement }
-import ./tide { Meters }
+import ./samples { measurement, noon }
+import ./tide { MeasuredDepth }
 
-const noon = Moment.from_seconds(1_800_000_000)
 const petrels = Selection { boat: "petrel" }
 
-fn sound(edit state: State, depth: Int) -> Uuid {
-  position = Position { latitude: 50.5, longitude: -4.5 }
-  measured = Measurement {
-    boat: "petrel",
-    time: noon,
-    position,
-    depth: Meters(depth),
-    sensor_depth: 0,
-  }
-
-  survey.add(edit state, [measured], noon)[0]
+fn sound(edit state: State, depth: MeasuredDepth) -> Uuid {
+  survey.add(edit state, [measurement(depth)], noon)[0]
 }
 
 // Returns the code that `call` fails with, or "".
@@ -26,7 +15,7 @@ fn refusal(call: fn() fails error.Error) -> Text {
 
 test "the limit is on the soundings that are taken, and comes before the fingerprint" {
   var state = State {}
-  ids = [1, 2].map(depth => sound(edit state, depth))
+  ids = [sound(edit state, 1), sound(edit state, 2)]
   fingerprint = preview(state, :reject, petrels, limit: 2).fingerprint
   order = Order { verdict: :reject, select: petrels, fingerprint, reason: "a bad log" }
 

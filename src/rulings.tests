@@ -4,7 +4,7 @@ import ./scenes { Ping, new_client, post_levels, settle, with_bay }
 
 with scenarios
 
-test "only a hydrographer's rejection takes a shoal out of the grid, and it can be undone" {
+test "only a hydrographer's rejection takes a shoal out of the grid, and a later ruling brings it back" {
   with_bay(bay => {
     expect post_levels(bay.station, [("12:00", "0")]) == 204
     _ = bay.sound(Ping { depth: "20" })

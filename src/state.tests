@@ -1,25 +1,17 @@
 // These tests break each rule in `State.rules` on purpose. The routes never do, so nothing else
 // would notice if a rule were weakened or removed.
 import ./bulk
-import ./geo { Position }
+import ./samples { bay_area, measurement, noon }
 import ./sounding { Measurement, Sounding, Tide }
 import ./survey
 
-const noon = Moment.from_seconds(1_800_000_000)
-
-const shoal = Measurement {
-  boat: "petrel",
-  time: noon,
-  position: Position { latitude: 50.5, longitude: -4.5 },
-  depth: 4,
-  sensor_depth: 0,
-}
+const shoal = measurement(4)
 
 // Returns the rule that an edit breaks, or "", starting with one accepted sounding in the grid,
 // and another that was rejected in bulk, and again after an undo.
 fn broken_by(role: Role, make_edit: fn(edit State)) -> Text {
   var before = State {}
-  before.stations.put("bay", Station { zone: Area { south: 50, west: -5, north: 51, east: -4 } })
+  before.stations.put("bay", Station { zone: bay_area })
   before.levels.put(("bay", noon), 0)
   _ = survey.add(edit before, [shoal], noon)
   rule(edit before, :accept)
@@ -107,8 +99,8 @@ test "a sounding and its cell change together" {
 }
 
 const petrels = Selection { boat: "petrel" }
-const spike = Measurement { ..shoal, depth: 1 }
-const other = Measurement { ..shoal, depth: 5 }
+const spike = measurement(1)
+const other = measurement(5)
 
 // Adds a sounding, and rejects in bulk all but the shoal.
 fn reject_in_bulk(edit state: State, id: Str = "new", added: Measurement = other) {

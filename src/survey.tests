@@ -1,6 +1,7 @@
 import server/saved_state
 import server/scenarios { Reply, day, kill, start, wait }
-import ./geo { Degrees, Position }
+import ./geo { Degrees }
+import ./samples { bay_area, measurement, noon }
 import ./scenes {
   Bay, Ping, bay_zone, june_1, june_ping, new_client, post_levels, settle, steady, with_bay,
   with_june_bay, with_sounding, with_unzoned_bay,
@@ -200,12 +201,7 @@ fn soundings_swept(edit state: State) -> Int {
 // A sounding a day in the bay, which has no zone yet.
 fn daily_survey() -> State {
   var state = State {}
-  position = Position { latitude: 50.5, longitude: -4.5 }
-  measurements = hundred_days.map(time => {
-    Measurement { boat: "petrel", time, position, depth: 10, sensor_depth: 0 }
-  })
-
-  _ = add(edit state, measurements, Moment.epoch())
+  _ = add(edit state, hundred_days.map(time => measurement(10, time)), Moment.epoch())
   state
 }
 
@@ -218,7 +214,7 @@ test "many zones that are drawn together go through the soundings in no zone onc
 
 test "levels that are far apart in one batch leave the soundings between them alone" {
   var state = daily_survey(), tx = saved_state.fake_tx("", Moment.epoch())
-  set_zone(edit state, edit tx, "bay", box(-5))
+  set_zone(edit state, edit tx, "bay", bay_area)
   _ = soundings_swept(edit state)
 
   set_levels(edit state, edit tx, "bay", [(hundred_days[0], 1), (hundred_days[99], 1)])
@@ -227,7 +223,7 @@ test "levels that are far apart in one batch leave the soundings between them al
 
 test "levels that are sent again, unchanged, make no more work" {
   var state = daily_survey(), tx = saved_state.fake_tx("", Moment.epoch())
-  set_zone(edit state, edit tx, "bay", box(-5))
+  set_zone(edit state, edit tx, "bay", bay_area)
   readings: List<(Moment, Level)> = hundred_days.map(time => (time, 1))
   set_levels(edit state, edit tx, "bay", readings)
   _ = soundings_swept(edit state)
@@ -238,7 +234,7 @@ test "levels that are sent again, unchanged, make no more work" {
 
 test "of two levels for one time in a batch, only the last counts" {
   var state = daily_survey(), tx = saved_state.fake_tx("", Moment.epoch())
-  set_zone(edit state, edit tx, "bay", box(-5))
+  set_zone(edit state, edit tx, "bay", bay_area)
   readings: List<(Moment, Level)> = [(hundred_days[0], 2), (hundred_days[0], 1)]
   set_levels(edit state, edit tx, "bay", readings)
   expect state.levels.get(("bay", hundred_days[0])) == 1
@@ -377,19 +373,12 @@ test "a level corrects the soundings on both sides of it, up to the next levels"
   })
 }
 
-const noon = Moment.from_seconds(1_780_315_200)  // on 2026-06-01
-
-fn taken_at(time: Moment, depth: tide.MeasuredDepth) -> Measurement {
-  position = Position { latitude: 50.5, longitude: -4.5 }
-  Measurement { boat: "petrel", time, position, depth, sensor_depth: 0 }
-}
-
 // The hour before noon has a corrected sounding and the level 1 for each minute.
 fn busy_hour(edit tx: Tx) -> State {
   var state = State {}
-  set_zone(edit state, edit tx, "bay", box(-5))
+  set_zone(edit state, edit tx, "bay", bay_area)
   set_levels(edit state, edit tx, "bay", List.filled_by(61, i => (noon - 1m * i, Level(1))))
-  _ = add(edit state, List.filled_by(60, i => taken_at(noon - 1h + 1m * i, 21)), noon)
+  _ = add(edit state, List.filled_by(60, i => measurement(21, noon - 1h + 1m * i)), noon)
   state
 }
 
@@ -403,7 +392,7 @@ test "after a busy hour, each of a live gauge's levels corrects its shoal at onc
   var state = busy_hour(edit tx)
   for second in 1..=60 {
     time = noon + 1s * second
-    ids = add(edit state, [taken_at(time - 500ms, 3)], noon)
+    ids = add(edit state, [measurement(3, time - 500ms)], noon)
     set_levels(edit state, edit tx, "bay", [(time, 1)])
     work_briefly(edit state)
     expect state.soundings.get(ids[0])?.depth() == 2 and state.sweeps.size() == 0
@@ -422,7 +411,7 @@ test "a live gauge's shoal doesn't wait for the revision of an hour's levels, in
   )
   expect state.sweeps.size() == 1
 
-  ids = add(edit state, [taken_at(noon + 1s, 3)], noon)
+  ids = add(edit state, [measurement(3, noon + 1s)], noon)
   set_levels(edit state, edit tx, "bay", [(noon + 1s, 1)])
   work_briefly(edit state)
   expect state.soundings.get(ids[0])?.depth() == 2
@@ -431,7 +420,7 @@ test "a live gauge's shoal doesn't wait for the revision of an hour's levels, in
 test "a gauge that goes on revising the whole hour doesn't hold up a shoal at its end" {
   var tx = saved_state.fake_tx("", noon)
   var state = busy_hour(edit tx)
-  ids = add(edit state, [taken_at(noon + 500ms, 3)], noon)
+  ids = add(edit state, [measurement(3, noon + 500ms)], noon)
   for second in 1..=13 {
     revised = List.filled_by(61, i => (noon - 1m * i, Level(1 + second % 2)))
     set_levels(edit state, edit tx, "bay", revised + [(noon + 1s * second, Level(1))])

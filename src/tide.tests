@@ -1,4 +1,4 @@
-const noon = Moment.from_seconds(1_800_000_000)
+import ./samples { noon }
 
 fn levels_of(readings: [(Duration, Level)]) -> WaterLevels {
   var levels: WaterLevels = store.Table()
