@@ -3,7 +3,7 @@ import tasks
 import server/scenarios { Reply, wait }
 import ./scenes {
   Bay, OldSurvey, Ping, june_ping, new_client, next_day_ping, settle, steady, with_june_bay,
-  with_old_survey,
+  with_old_survey, with_sounding,
 }
 
 with scenarios
@@ -425,6 +425,35 @@ test "a bulk ruling lifts no order to resurvey that its preview didn't count" {
     bay.set_levels([("12:10", "1")])
     settle()
     expect bay.order("accept", petrel, second.text_at("fingerprint")).status() == 201
+  })
+}
+
+test "anyone's fingerprint fits again after a ruling that changed no verdict, until a depth changes" {
+  with_sounding(june_ping, (bay, _) => {
+    _ = bay.rule_in_bulk("reject", petrel)
+    preview = bay.preview("reject", petrel)
+    hugos = bay.as_hydrographer("hugo")
+    for _ in 0..2 {
+      expect hugos.order("reject", petrel, preview.text_at("fingerprint")).status() == 201
+    }
+
+    expect bay.hydrographer.get("/bulk-rulings").int_at("items.size") == 3
+    bay.set_levels(steady("2"))
+    settle()
+    hugos.expect_changed("reject", petrel, preview)
+  })
+}
+
+test "a rejected sounding with no tide isn't pending in a preview, and is once it's restored" {
+  with_sounding(Ping { ..june_ping, clock: "14:00", depth: "3" }, (bay, id) => {
+    _ = bay.rule_in_bulk("reject", petrel)
+    preview = bay.preview("accept", petrel)
+    expect verdict_counts(preview) == (1, 1, 0) and preview.int_at("pending") == 0
+    for shoal in ["shallowest", "shallowest_pending"] { expect preview.json_at(shoal) == "null" }
+
+    expect bay.order("accept", petrel, preview.text_at("fingerprint")).status() == 201
+    expect bay.depth_and_counts() == ("null", 0, 0)
+    expect bay.cell_at(22).int_at("cells.0.pending") == 1 and bay.listed("pending") == [id]
   })
 }
 

@@ -1,5 +1,5 @@
 import server/scenarios { anonymous, kill, start }
-import ./scenes { admin, holder_of, new_client, with_server }
+import ./scenes { admin, holder_of, june_ping, new_client, with_server, with_sounding }
 
 with scenarios
 
@@ -37,5 +37,18 @@ test "a revoked key stops working" {
     expect admin().delete(path).status() == 204
     expect admin().delete(path).status() == 404
     expect boat.get("/keys").status() == 401
+  })
+}
+
+test "a boat that's given a new key is the same boat, and its soundings stay" {
+  with_sounding(june_ping, (bay, id) => {
+    keys = admin().get("/keys")
+    expect keys.text_at("items.2.name") == "petrel"
+    rekeyed = bay.as_boat("petrel")
+    expect admin().delete("/keys/{keys.text_at("items.2.id")}").status() == 204
+    expect bay.post([june_ping]).status() == 401 and bay.least_depth() == "10.000"
+
+    again = rekeyed.post([june_ping])
+    expect again.text_at("ids.0") == id and again.int_at("added") == 0
   })
 }

@@ -26,6 +26,22 @@ const spared_log: List<Text> = [
   "e78655a5-d06b-89dc-8fbe-0a4149b82fed",
 ]
 
+// From commit 685e77e. Tern posted depth 21, and petrel depth 3. Petrel's was rejected in bulk, and
+// that was undone. These are that build's list of bulk rulings, and its next preview's fingerprint.
+const undone = embed "../test/old_data/undone/"
+
+const undone_list = `{"items":[{"id":"06647a13df935877ea7b590fe503b3d9","verdict":"reject",`
+  + `"select":{"boat":"petrel"},"reason":"a bad log","hydrographer":"hana",`
+  + `"time":"2027-01-07T12:35:42.471Z","soundings":1,"undone":{"hydrographer":"hana",`
+  + `"time":"2027-01-07T12:35:42.496Z","reason":"the log was right"}}],"next":null}`
+
+const undone_fingerprint = "3860fe031e598875f1526f2d5c4a2f1c5bfe78b8d91366350053b99857b37c8c"
+
+// From commit 685e77e, with each sweep made to stall after one sounding. Bay had the level 1 every
+// ten minutes from 12:00 to 12:30, and revised 12:20 and then 12:10 to 3. That left two sweeps,
+// which meet among three soundings of 12:15. The later one ends with a sounding just before 12:30.
+const mid_sweep = embed "../test/old_data/mid_sweep/"
+
 // Asks for the shoal's cell until a reply passes. The server may not be listening at first.
 fn first_grid(passes: fn(Reply) -> Bool) -> Reply {
   for _ in 0..10_000 {
@@ -109,5 +125,27 @@ test "the soundings that a bad log's rejection spares are listed, though their r
 
     _ = bay.rule(spared_log[2], "accept")
     expect bay.selected(query).sorted() == spared_log
+  })
+}
+
+test "a saved undo stands, and a fingerprint from before the upgrade still fits" {
+  with_saved_data(undone, () => {
+    start([])
+    expect is_settled(first_grid(_ => true))
+    bay = new_bay()
+    listed = bay.hydrographer.get("/bulk-rulings")
+    expect bay.least_depth() == "2.000" and listed.body == undone_list
+    expect bay.undo(listed.text_at("items.0.id")).status() == 409
+
+    expect bay.order("reject", `{"boat":"petrel"}`, undone_fingerprint).status() == 201
+    expect bay.least_depth() == "20.000"
+  })
+}
+
+test "sweeps that were saved unfinished go on to their ends" {
+  with_saved_data(mid_sweep, () => {
+    bay = start_bay()
+    tides = bay.selected("boat=petrel").map(id => bay.look_up(id).json_at("tide.level"))
+    expect tides.sorted() == ["1.001", "2.000", "3.000", "3.000", "3.000"]
   })
 }

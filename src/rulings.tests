@@ -1,6 +1,7 @@
+import json
 import uuid
 import server/scenarios
-import ./scenes { Ping, new_client, post_levels, settle, with_bay }
+import ./scenes { Ping, june_ping, new_client, post_levels, settle, with_bay, with_sounding }
 
 with scenarios
 
@@ -79,5 +80,18 @@ test "a flag is lifted when later soundings bear the reading out" {
     _ = bay.sound(Ping { depth: "4.1" })
     settle()
     expect bay.listed("flagged") == [deep]
+  })
+}
+
+test "a reason may have 4,000 bytes, and is kept whole" {
+  with_sounding(june_ping, (bay, id) => {
+    (path, longest) = ("/soundings/{id}/rulings", "é".repeat(2_000))
+    for (reason, status, depth) in [(longest + "é", 400, "10.000"), (longest, 200, "null")] {
+      body = json.object().put("verdict", "reject").put("reason", reason).finish()
+      expect bay.hydrographer.post(path, body).status() == status and bay.least_depth() == depth
+    }
+
+    history = bay.hydrographer.get(path)
+    expect history.int_at("items.size") == 1 and history.text_at("items.0.reason") == longest
   })
 }

@@ -1,5 +1,7 @@
-import server/scenarios { power_loss, start }
-import ./scenes { Ping, new_client, post_levels, with_bay }
+import server/scenarios { Reply, power_loss, start }
+import ./scenes {
+  Bay, Ping, june_ping, new_client, post_levels, with_bay, with_june_bay, with_sounding,
+}
 
 with scenarios
 
@@ -28,6 +30,41 @@ test "a sounding that's sent again counts once, but another depth at its time an
     start([])
     expect bay.post([Ping { depth: "10.0" }]).int_at("added") == 0
     expect bay.post([Ping {}, Ping { depth: "3" }]).int_at("added") == 1
+  })
+}
+
+// Posts a `june_ping` with its time written another way.
+fn Bay.post_at(self, time: Str) -> Reply {
+  sent = june_ping.json().replace("2026-06-01T12:15:00Z", time)
+  @boat.post("/soundings", "\{\"sensor_depth\":0,\"soundings\":[{sent}]}")
+}
+
+test "a time is the same at any offset, and is cut to the microsecond" {
+  with_sounding(june_ping, (bay, id) => {
+    for time in ["2026-06-01T14:15:00+02:00", "2026-06-01T12:15:00.0000009Z"] {
+      again = bay.post_at(time)
+      expect again.int_at("added") == 0 and again.text_at("ids.0") == id
+    }
+
+    expect bay.post_at("2026-06-01T12:15:00.000001Z").int_at("added") == 1
+    expect bay.cell_at(22).int_at("cells.0.soundings") == 2
+  })
+}
+
+test "a batch has 1 to 1,000 soundings, and no number in it is rounded" {
+  with_june_bay(bay => {
+    for refused in [
+      bay.post([Ping { ..june_ping, depth: "11.0001" }]),
+      bay.post([Ping { ..june_ping, latitude: "50.5000000001" }]),
+      bay.boat.post("/soundings", `{"sensor_depth":0,"soundings":[]}`),
+      bay.post(List.filled(1_001, june_ping)),
+    ] {
+      expect refused.status() == 400
+    }
+
+    expect bay.selected("boat=petrel").is_empty()
+    largest = bay.post(List.filled(1_000, june_ping))
+    expect largest.int_at("ids.size") == 1_000 and largest.int_at("added") == 1
   })
 }
 

@@ -1,0 +1,2 @@
+
+43021227 11265 16 2 3227

@@ -1,0 +1,2 @@
+
+3242088572 15696 18 2 3227
