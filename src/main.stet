@@ -16,6 +16,7 @@ import ./soundings
 import ./state { database }
 import ./stations
 import ./survey
+import ./survey/background
 import ./turns
 
 fn add_routes(edit router: http.Router<Text>) {
@@ -25,7 +26,7 @@ fn add_routes(edit router: http.Router<Text>) {
   rulings.add_routes(edit router)
   bulk_rulings.add_routes(edit router)
   grid.add_routes(edit router)
-  survey.add_background_work(edit router)
+  background.add_jobs(edit router)
   router.health("/healthz", () => true)
 }
 

@@ -12,6 +12,7 @@ import ./selection { Selection }
 import ./sounding { Flag, Group, Measurement, Sounding, Verdict }
 import ./state { Ruling, State, Undo }
 import ./survey
+import ./survey/flags
 import ./tide { Level, Meters }
 import ./zone_walk
 
@@ -314,7 +315,7 @@ fn work(edit state: State) {
   if state.sweeps.all().keys().last() is some(id) { survey.continue_sweep(edit state, id, now, 2) }
 
   if state.to_review.all().keys().last() is some(cell) {
-    survey.review_from(edit state, cell, now, 2)
+    flags.review_from(edit state, cell, now, 2)
   }
 }
 

@@ -1,49 +1,22 @@
-// The changes that soundings go through. One upload can change the tide or the flags of any number
-// of others, so that work is saved with the upload, and done in the background a part at a time.
+// The changes that soundings go through.
 import uuid { Uuid }
-import server/http
-import server/jobs
 import server/rules
 import server/saved_state { Tx }
-import ./cell { Cell, finest_zoom }
 import ./geo { Area }
-import ./neighbors
 import ./sounding { Measurement, Sounding, Soundings, Tide, no_zone }
 import ./state { Ruling, Rulings, State, Station, Sweep, database }
-import ./summary { Summary }
+import ./survey/background
+import ./survey/filing
 import ./tide { Level, Span, WaterLevels }
 import ./tide_rules {
   Sweeps, has_true_tide, is_awaited, is_looked_after, is_up_to_date, misses_no_sounding,
 }
-import ./turns
 import ./verdicts
 import ./zone_walk
-
-// How many soundings and cells one change in the background may handle, while other writers wait.
-const step_size = 500
-const cells_per_review = 200
 
 // The two ends of a Moment's range, so no sounding's time is outside them.
 const earliest = Moment.epoch() - (1 << 59) * 1us
 const latest = Moment.epoch() + (1 << 59) * 1us
-
-pub fn add_background_work(edit router: http.Router<Text>) {
-  router.background(() => turns.between_long_changes(() => {
-    jobs.when_due(
-      database,
-      state => state.sweeps.times(it => it.due),
-      (state, tx, id) => { continue_sweep(edit state, id, tx.now, step_size) },
-    )
-  }))
-
-  router.background(() => turns.between_long_changes(() => {
-    jobs.when_due(
-      database,
-      state => state.to_review.times(it => it.due),
-      (state, tx, cell) => { review_from(edit state, cell, tx.now, step_size) },
-    )
-  }))
-}
 
 // Call this before serving, so that no grid of an earlier version's data is called settled.
 pub fn repair_once() {
@@ -90,7 +63,7 @@ pub fn add(edit state: State, measurements: [Measurement], now: Moment) -> List<
     added.push((ids[i], with_tide(Sounding { measured, zone: no_zone }, stations, state)))
   }
 
-  save(edit state, added, now)
+  filing.save(edit state, added, now)
   ids
 }
 
@@ -204,7 +177,7 @@ pub fn apply_rulings(edit state: State, ids: [Uuid], now: Moment) {
     }
   }
 
-  save(edit state, changed, now)
+  filing.save(edit state, changed, now)
 }
 
 // Each of these soundings has its standing verdict, and the others are as they were.
@@ -224,91 +197,6 @@ spec fn is_applied(id: Uuid, before: Sounding?, now: Sounding, state: State) -> 
     and now == Sounding { ..was, flag: now.flag, verdict: now.verdict }
     and verdicts.is_standing(now.verdict, state.rulings, state.bulk_rulings, id)
 }
-
-// Every sounding is saved here, so the quadtree is brought up to date in the same change. Where a
-// depth in the grid has changed, the cells around it are queued to have their flags reviewed. So is
-// the cell of a sounding that has lost its verdict, since it can be flagged again.
-fn save(edit state: State, changed: [(Uuid, Sounding)], now: Moment) {
-  claim if (old state).is_grid_exact() { state.is_grid_exact() }
-  claim is_saved(changed, (old state).soundings, state.soundings)
-  claim if misses_no_sounding(old state)
-      and (every (id, saved) in changed { is_looked_after(id, saved, old state) }) {
-    misses_no_sounding(state)
-  }
-
-  var cells = Set<Cell>(), disturbed = Set<Cell>()
-  for done, (id, saved) in changed {
-    invariant is_saved(changed[..done], (old state).soundings, state.soundings)
-    invariant every other: Uuid {
-      state.soundings.row(other) == (old state).soundings.row(other)
-        or ((state.soundings.row(other) is some(is_now) and cells.has(is_now.cell()))
-          and if (old state).soundings.row(other) is some(first) { cells.has(first.cell()) })
-    }
-
-    was = state.soundings.get(id)
-    if was is some(replaced) { cells.add(replaced.cell()) }
-    cells.add(saved.cell())
-    if was?.grid_depth() != saved.grid_depth() { disturbed.extend(saved.cell().with_neighbors()) }
-    if was?.verdict is not none and saved.verdict is none { disturbed.add(saved.cell()) }
-    state.soundings.put(id, saved)
-  }
-
-  state.quadtree.set_finest(summaries_of(state.soundings, cells))
-  for cell in disturbed {
-    if state.quadtree.summary(cell).soundings > 0 and not state.to_review.has(cell) {
-      state.to_review.put(cell, now)
-    }
-  }
-}
-
-// Each id in `changed` has a row from there, and the other rows are as they were.
-spec fn is_saved(changed: [(Uuid, Sounding)], was: Soundings, now: Soundings) -> Bool {
-  (every (id, _) in changed { now.row(id) is some(saved) and changed.has((id, saved)) })
-    and every id: Uuid {
-      now.row(id) == was.row(id) or (now.row(id) is some(saved) and changed.has((id, saved)))
-    }
-}
-
-fn summaries_of(soundings: Soundings, cells: Set<Cell>) -> Map<Cell, Summary> {
-  claim every cell: Cell { result.has(cell) == cells.has(cell) }
-  claim every cell, summary in result {
-    sounding.is_shallowest_in(summary.shallowest, soundings, cell)
-  }
-
-  var summaries = Map<Cell, Summary>()
-  for cell in cells { summaries[cell] = sounding.summarize(soundings, cell) }
-
-  summaries
-}
-
-// Brings the flags of a queued cell up to date, and those of the next few, changing up to `limit`.
-pub fn review_from(edit state: State, first: Cell, now: Moment, limit: Size) {
-  claim if misses_no_sounding(old state) { misses_no_sounding(state) }
-
-  var changed = List<(Uuid, Sounding)>()
-  for (cell, since) in state.to_review.all().from(first).limit(cells_per_review).to_list() {
-    invariant every (id, new) in changed { neighbors.is_reflagged(new, state.soundings.row(id)) }
-
-    changed.append(neighbors.reflagged(state.soundings, cell, limit - changed.size))
-    if changed.size == limit {
-      state.to_review.put(cell, next_turn(since, now))  // It may have more.
-      break
-    }
-
-    state.to_review.remove(cell)
-  }
-
-  prove every (id, new) in changed {
-    if misses_no_sounding(old state) { is_looked_after(id, new, state) }
-  } by {
-    if state.soundings.row(id) is some(was) { tide_rules.flags_change_nothing(id, was, new, state) }
-  }
-
-  save(edit state, changed, now)
-}
-
-// Unfinished work goes behind the rest that's waiting. `jobs.when_due` needs its time to change.
-fn next_turn(due: Moment, now: Moment) -> Moment { max(due + 1ms, now) }
 
 // Finds the sounding's zone, and corrects it if that station's levels cover its time. If they
 // don't, it goes by the station that it already has, if any, so that redrawing a zone never takes a
@@ -538,7 +426,7 @@ pub fn continue_sweep(edit state: State, sweep_id: Str, now: Moment, limit: Size
     // that has a row under two keys.
     found = zone_walk.soundings_before(state.soundings, sweep.zone, sweep.next, next)
     correct(edit state, found, now)
-    state.sweeps.put(sweep_id, Sweep { ..sweep, next, due: next_turn(sweep.due, now) })
+    state.sweeps.put(sweep_id, Sweep { ..sweep, next, due: background.next_turn(sweep.due, now) })
   } else {
     rest = if sweep.stop is some(id) {
       zone_walk.soundings_before(state.soundings, sweep.zone, sweep.next, (sweep.last, id))
@@ -583,5 +471,5 @@ fn correct(edit state: State, stored: [(Uuid, Sounding)], now: Moment) {
     is_up_to_date(was, state.stations, state.levels) or changed.any(it => it.0 == id)
   }
 
-  save(edit state, changed, now)
+  filing.save(edit state, changed, now)
 }

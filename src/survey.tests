@@ -1,4 +1,3 @@
-import server/saved_state
 import server/scenarios { Reply, day, kill, start, wait }
 import ./geo { Degrees }
 import ./samples { bay_area, measurement, noon }
@@ -6,6 +5,7 @@ import ./scenes {
   Bay, Ping, bay_zone, june_1, june_ping, new_client, post_levels, settle, steady, with_bay,
   with_june_bay, with_sounding, with_unzoned_bay,
 }
+import ./survey/background { step_size }
 
 test "a pending sounding is corrected days later, and again when its tide is refined"
     with scenarios {
