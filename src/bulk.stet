@@ -8,7 +8,7 @@ import ./cell { Cell }
 import ./selection { Selection }
 import ./sounding { Sounding, Verdict }
 import ./state { BulkRuling, BulkRulings, Reason, Ruling, State, Undo }
-import ./survey
+import ./survey/record
 import ./verdicts
 
 pub const max_soundings = 200_000
@@ -212,7 +212,7 @@ pub fn rule(
     verdicts.others_change_nothing(old state, state, other)
   }
 
-  survey.rule_each(edit state, taken, Ruling {
+  record.rule_each(edit state, taken, Ruling {
     verdict,
     reason: "",
     hydrographer,
@@ -341,7 +341,7 @@ pub fn undo(edit state: State, id: Str, undone: Undo) -> BulkRuling {
     }
   }
 
-  survey.apply_rulings(edit state, verdicts.taken_by(state.rulings, id), undone.time)
+  record.apply_rulings(edit state, verdicts.taken_by(state.rulings, id), undone.time)
   prove every other: Uuid {
     undo_rejects(old state, id, other)
       == ((old state).soundings.row(other)?.verdict != :reject

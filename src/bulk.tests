@@ -1,10 +1,12 @@
 import ./samples { measurement, noon }
+import ./survey/record
+import ./survey/uploads
 import ./tide { MeasuredDepth }
 
 const petrels = Selection { boat: "petrel" }
 
 fn sound(edit state: State, depth: MeasuredDepth) -> Uuid {
-  survey.add(edit state, [measurement(depth)], noon)[0]
+  uploads.add(edit state, [measurement(depth)], noon)[0]
 }
 
 // Returns the code that `call` fails with, or "".
@@ -24,7 +26,7 @@ test "the limit is on the soundings that are taken, and comes before the fingerp
   expect refusal(() => { _ = rule(edit state, "1", order, "hana", noon, limit: 2) })
     == "too_many_soundings"
 
-  _ = survey.rule(edit state, ids[0], Ruling {
+  _ = record.rule(edit state, ids[0], Ruling {
     verdict: :accept,
     reason: "",
     hydrographer: "hana",

@@ -13,6 +13,8 @@ import ./sounding { Flag, Group, Measurement, Sounding, Verdict }
 import ./state { Ruling, State, Undo }
 import ./survey
 import ./survey/flags
+import ./survey/record
+import ./survey/uploads
 import ./tide { Level, Meters }
 import ./zone_walk
 
@@ -327,13 +329,13 @@ fn act(edit state: State, edit model: Model, edit tx: saved_state.Tx, action: Ac
   world = model.world
   var ids = List<Uuid>(), bulk_id: Text? = none
   match action {
-    :sound(pings) => ids = survey.add(edit state, pings.map(ping => world.measurement(ping)), now)
+    :sound(pings) => ids = uploads.add(edit state, pings.map(ping => world.measurement(ping)), now)
     :levels(station, sent) => {
       readings = sent.map(((tick, choice)) => world.reading(tick, choice))
       survey.set_levels(edit state, edit tx, station.name, readings)
     }
     :rule(which, verdict) => if model.chosen(which) is some(id) {
-      _ = survey.rule(edit state, id, Ruling {
+      _ = record.rule(edit state, id, Ruling {
         verdict,
         reason: "",
         hydrographer: "hana",

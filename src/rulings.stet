@@ -8,8 +8,8 @@ import ./access { Hydrographer, Office }
 import ./paging { Listing }
 import ./sounding { Verdict }
 import ./soundings
-import ./state { database, Reason, Ruling, State }
-import ./survey
+import ./state { Reason, Ruling, State, database }
+import ./survey/record
 import ./turns
 import ./verdicts
 
@@ -53,7 +53,7 @@ fn rule(by: Hydrographer, request: Request, id: Uuid, new: NewRuling) -> Respons
       time: tx.now,
     }
 
-    http.json_of(200, soundings.view(id, error.found(survey.rule(edit state, id, ruling))))
+    http.json_of(200, soundings.view(id, error.found(record.rule(edit state, id, ruling))))
   })
 }
 

@@ -12,7 +12,7 @@ import ./paging { Listing }
 import ./selection { Selection }
 import ./sounding { Flag, Measurement, Sounding, Verdict }
 import ./state { database }
-import ./survey
+import ./survey/uploads
 import ./tide { Depth, Level, MeasuredDepth, SensorDepth }
 import ./turns
 
@@ -47,7 +47,7 @@ fn add(boat: Boat, request: Request, new: NewSoundings) -> Response {
     }
 
     known = state.soundings.size()
-    ids = survey.add(edit state, measurements, tx.now)
+    ids = uploads.add(edit state, measurements, tx.now)
     http.json_of(200, Receipt { added: state.soundings.size() - known, ids })
   })
 }

@@ -2,8 +2,9 @@
 // would notice if a rule were weakened or removed.
 import ./bulk
 import ./samples { bay_area, measurement, noon }
-import ./sounding { Measurement, Sounding, Tide }
-import ./survey
+import ./sounding { Measurement, Tide }
+import ./survey/record
+import ./survey/uploads
 
 const shoal = measurement(4)
 
@@ -13,7 +14,7 @@ fn broken_by(role: Role, make_edit: fn(edit State)) -> Text {
   var before = State {}
   before.stations.put("bay", Station { zone: bay_area })
   before.levels.put(("bay", noon), 0)
-  _ = survey.add(edit before, [shoal], noon)
+  _ = uploads.add(edit before, [shoal], noon)
   rule(edit before, :accept)
   reject_in_bulk(edit before, "undone", spike)
   undo(edit before, "undone", "bay")
@@ -31,7 +32,7 @@ fn ruling(verdict: Verdict) -> Ruling {
 }
 
 fn rule(edit state: State, verdict: Verdict) {
-  _ = survey.rule(edit state, shoal.id(), ruling(verdict))
+  _ = record.rule(edit state, shoal.id(), ruling(verdict))
 }
 
 fn edit_shoal(edit state: State, change: fn(edit Sounding)) {
@@ -88,7 +89,7 @@ test "only a hydrographer rules, and in their own name, even if the verdict stay
   expect broken_by(:boat, state => rule(edit state, :accept)).contains("only a hydrographer")
 
   forged = Ruling { ..ruling(:accept), hydrographer: "hana" }
-  expect broken_by(:hydrographer, state => { _ = survey.rule(edit state, shoal.id(), forged) })
+  expect broken_by(:hydrographer, state => { _ = record.rule(edit state, shoal.id(), forged) })
     .contains("own name")
 }
 
@@ -104,7 +105,7 @@ const other = measurement(5)
 
 // Adds a sounding, and rejects in bulk all but the shoal.
 fn reject_in_bulk(edit state: State, id: Str = "new", added: Measurement = other) {
-  _ = survey.add(edit state, [added], noon)
+  _ = uploads.add(edit state, [added], noon)
   fingerprint = (bulk.preview(state, :reject, petrels, 9) catch e { panic("{e}") }).fingerprint
   order = bulk.Order { verdict: :reject, select: petrels, fingerprint, reason: "a bad log" }
   _ = bulk.rule(edit state, id, order, "bay", noon, 9) catch e { panic("{e}") }
@@ -122,7 +123,7 @@ test "only a hydrographer rules in bulk, and in their own name" {
 test "a bulk ruling never overrides a single one" {
   expect broken_by(:hydrographer, state => {
     reject_in_bulk(edit state)
-    survey.rule_each(edit state, [shoal.id()], Ruling { ..ruling(:reject), bulk_ruling: "new" })
+    record.rule_each(edit state, [shoal.id()], Ruling { ..ruling(:reject), bulk_ruling: "new" })
   }).contains("never overrides")
 }
 
@@ -139,7 +140,7 @@ test "a bulk ruling gives only its own verdict, and takes no sounding afterwards
     each(("old", Verdict.reject), ("new", Verdict.accept), ("lost", Verdict.reject))
   expect broken_by(:hydrographer, state => {
     reject_in_bulk(edit state)
-    survey.rule_each(edit state, [other.id()], Ruling { ..ruling(verdict), bulk_ruling: bulk_id })
+    record.rule_each(edit state, [other.id()], Ruling { ..ruling(verdict), bulk_ruling: bulk_id })
   }).contains("never later")
 }
 

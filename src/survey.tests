@@ -6,6 +6,7 @@ import ./scenes {
   with_june_bay, with_sounding, with_unzoned_bay,
 }
 import ./survey/background { step_size }
+import ./survey/uploads
 
 test "a pending sounding is corrected days later, and again when its tide is refined"
     with scenarios {
@@ -201,7 +202,7 @@ fn soundings_swept(edit state: State) -> Int {
 // A sounding a day in the bay, which has no zone yet.
 fn daily_survey() -> State {
   var state = State {}
-  _ = add(edit state, hundred_days.map(time => measurement(10, time)), Moment.epoch())
+  _ = uploads.add(edit state, hundred_days.map(time => measurement(10, time)), Moment.epoch())
   state
 }
 
@@ -378,7 +379,7 @@ fn busy_hour(edit tx: Tx) -> State {
   var state = State {}
   set_zone(edit state, edit tx, "bay", bay_area)
   set_levels(edit state, edit tx, "bay", List.filled_by(61, i => (noon - 1m * i, Level(1))))
-  _ = add(edit state, List.filled_by(60, i => measurement(21, noon - 1h + 1m * i)), noon)
+  _ = uploads.add(edit state, List.filled_by(60, i => measurement(21, noon - 1h + 1m * i)), noon)
   state
 }
 
@@ -392,7 +393,7 @@ test "after a busy hour, each of a live gauge's levels corrects its shoal at onc
   var state = busy_hour(edit tx)
   for second in 1..=60 {
     time = noon + 1s * second
-    ids = add(edit state, [measurement(3, time - 500ms)], noon)
+    ids = uploads.add(edit state, [measurement(3, time - 500ms)], noon)
     set_levels(edit state, edit tx, "bay", [(time, 1)])
     work_briefly(edit state)
     expect state.soundings.get(ids[0])?.depth() == 2 and state.sweeps.size() == 0
@@ -411,7 +412,7 @@ test "a live gauge's shoal doesn't wait for the revision of an hour's levels, in
   )
   expect state.sweeps.size() == 1
 
-  ids = add(edit state, [measurement(3, noon + 1s)], noon)
+  ids = uploads.add(edit state, [measurement(3, noon + 1s)], noon)
   set_levels(edit state, edit tx, "bay", [(noon + 1s, 1)])
   work_briefly(edit state)
   expect state.soundings.get(ids[0])?.depth() == 2
@@ -420,7 +421,7 @@ test "a live gauge's shoal doesn't wait for the revision of an hour's levels, in
 test "a gauge that goes on revising the whole hour doesn't hold up a shoal at its end" {
   var tx = saved_state.fake_tx("", noon)
   var state = busy_hour(edit tx)
-  ids = add(edit state, [measurement(3, noon + 500ms)], noon)
+  ids = uploads.add(edit state, [measurement(3, noon + 500ms)], noon)
   for second in 1..=13 {
     revised = List.filled_by(61, i => (noon - 1m * i, Level(1 + second % 2)))
     set_levels(edit state, edit tx, "bay", revised + [(noon + 1s * second, Level(1))])

@@ -3,8 +3,8 @@
 import server/http
 import server/jobs
 import ../state { database }
-import ../turns
 import ../survey
+import ../turns
 import ./flags
 
 // How many soundings one change in the background may handle, while other writers wait.
