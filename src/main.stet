@@ -15,8 +15,8 @@ import ./rulings
 import ./soundings
 import ./state { database }
 import ./stations
-import ./survey
 import ./survey/background
+import ./survey/tides
 import ./turns
 
 fn add_routes(edit router: http.Router<Text>) {
@@ -43,7 +43,7 @@ pub fn main() {
   // Check the settings first, since opening the data may upgrade it, and that can't be undone.
   http_config.validate(host)
   with saved_state.Store = database.open(options), turns.Writers = turns.Line.new() {
-    survey.repair_once()
+    tides.repair_once()
     cores.each(config.core_count(port), _ => {
       http.serve(
         host,

@@ -11,12 +11,12 @@ import ./scenes { new_client, with_server }
 import ./selection { Selection }
 import ./sounding { Flag, Group, Measurement, Sounding, Verdict }
 import ./state { Ruling, State, Undo }
-import ./survey
 import ./survey/flags
 import ./survey/record
+import ./survey/sweep { continue_sweep, next_soundings }
+import ./survey/tides
 import ./survey/uploads
 import ./tide { Level, Meters }
-import ./zone_walk
 
 // A world is small, so that actions meet. It has 4 by 4 finest cells, six times, four depths and
 // four levels. Which ones those are is generated.
@@ -308,13 +308,13 @@ fn rule_in_bulk(edit state: State, verdict: Verdict, select: Selection) -> Text?
 
 fn set_zones(edit state: State, edit tx: saved_state.Tx, place: Place, zones: Zones) {
   for (station, zone) in place.zones(zones) {
-    survey.set_zone(edit state, edit tx, station.name, zone)
+    tides.set_zone(edit state, edit tx, station.name, zone)
   }
 }
 
 // Takes one step of each kind of background work, with a small limit so that work is left over.
 fn work(edit state: State) {
-  if state.sweeps.all().keys().last() is some(id) { survey.continue_sweep(edit state, id, now, 2) }
+  if state.sweeps.all().keys().last() is some(id) { continue_sweep(edit state, id, now, 2) }
 
   if state.to_review.all().keys().last() is some(cell) {
     flags.review_from(edit state, cell, now, 2)
@@ -332,7 +332,7 @@ fn act(edit state: State, edit model: Model, edit tx: saved_state.Tx, action: Ac
     :sound(pings) => ids = uploads.add(edit state, pings.map(ping => world.measurement(ping)), now)
     :levels(station, sent) => {
       readings = sent.map(((tick, choice)) => world.reading(tick, choice))
-      survey.set_levels(edit state, edit tx, station.name, readings)
+      tides.set_levels(edit state, edit tx, station.name, readings)
     }
     :rule(which, verdict) => if model.chosen(which) is some(id) {
       _ = record.rule(edit state, id, Ruling {
@@ -632,7 +632,7 @@ test "the repair corrects whatever earlier sweeps missed, though requests come m
     act(edit state, edit model, edit tx, action)
   }
 
-  survey.start_repair(edit state, edit tx)
+  tides.start_repair(edit state, edit tx)
   for action in later { act(edit state, edit model, edit tx, action) }
 
   settle(edit state)
@@ -642,7 +642,7 @@ test "the repair corrects whatever earlier sweeps missed, though requests come m
 // The soundings that the sweeps have still to go through, once for each sweep, with its station.
 fn waiting(state: State) -> List<(Text, Uuid)> {
   state.sweeps.all().values().flat_map(sweep => {
-    zone_walk.next_soundings(state.soundings, sweep.zone, sweep.next, sweep.last, 1_000_000)
+    next_soundings(state.soundings, sweep.zone, sweep.next, sweep.last, 1_000_000)
       .filter(((id, found)) => not sweep.stops_short_of((found.measured.time, id)))
       .map(((id, _)) => (sweep.zone, id))
   })
@@ -698,10 +698,10 @@ test "whatever the stations go on posting, every sounding that waits gets its tu
     if unreached.is_empty() { break }
     for (station, ticks) in reports {
       readings = ticks.map(tick => outset.world.reading(tick, round % 4))
-      survey.set_levels(edit state, edit tx, station.name, readings)
+      tides.set_levels(edit state, edit tx, station.name, readings)
     }
 
-    for id in state.sweeps.all().keys() { survey.continue_sweep(edit state, id, now, 1) }
+    for id in state.sweeps.all().keys() { continue_sweep(edit state, id, now, 1) }
 
     unreached = unreached.intersection(Set.of(waiting(state)))
   }

@@ -8,8 +8,9 @@ import ./geo { Area }
 import ./quadtree { Quadtree }
 import ./role { KeyRole, Name, Role }
 import ./selection { Selection }
-import ./sounding { Sounding, Soundings, Verdict }
+import ./sounding { Soundings, Verdict }
 import ./summary { Shallowest }
+import ./survey/sweep { Sweeps }
 import ./tide { Depth, WaterLevels }
 import ./tide_rules
 import ./verdicts
@@ -67,25 +68,6 @@ pub data Undo { hydrographer: Text, time: Moment, reason: Reason }
 
 pub type BulkRulings = store.Table<Text, BulkRuling>  // oldest first
 
-// Work that's left to do: correcting a zone's soundings again, from `next` through the time `last`.
-// Those include any that have left the zone and kept its station's tide. If another sweep began
-// among the soundings of that last time, this one ends before the id `stop`.
-pub data Sweep { zone: Text, next: (Moment, Uuid), last: Moment, due: Moment, stop: Uuid? = none }
-
-// Whether it ends before it comes to the sounding with this time and id.
-pub fn Sweep.stops_short_of(self, place: (Moment, Uuid)) -> Bool {
-  @stop is some(id) and (@last, id) <= place
-}
-
-pub data SweepIndexes { due: store.Due, by_end: store.Index<(Text, Moment, Moment)> }
-
-pub SweepIndexes is store.Indexes<Text, Sweep> {
-  fn add_keys(edit self, _id: Text, sweep: Sweep) {
-    @due.add(sweep.due)
-    @by_end.add((sweep.zone, sweep.last, sweep.next.0))
-  }
-}
-
 pub data ReviewIndexes { due: store.Due }
 
 pub ReviewIndexes is store.Indexes<Cell, Moment> {
@@ -100,7 +82,7 @@ pub type State {
   pub rulings: Rulings = store.Table(),
   pub bulk_rulings: BulkRulings = store.Table(),
   pub quadtree: Quadtree = Quadtree.new(),
-  pub sweeps: store.Table<Text, Sweep, store.InMemory, SweepIndexes> = store.Table(),
+  pub sweeps: Sweeps = store.Table(),
   // The finest cells whose flags may be out of date, and since when.
   pub to_review: store.Table<Cell, Moment, store.InMemory, ReviewIndexes> = store.Table(),
   // It's saved along with the repair's sweeps, so those are queued only once.

@@ -2,7 +2,7 @@
 // would notice if a rule were weakened or removed.
 import ./bulk
 import ./samples { bay_area, measurement, noon }
-import ./sounding { Measurement, Tide }
+import ./sounding { Measurement, Sounding, Tide }
 import ./survey/record
 import ./survey/uploads
 

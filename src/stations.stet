@@ -8,7 +8,7 @@ import ./geo { Area }
 import ./paging { Listing }
 import ./role { Name }
 import ./state { database }
-import ./survey
+import ./survey/tides
 import ./tide { Level }
 import ./turns
 
@@ -25,7 +25,7 @@ data StationView is Json { name: Text, zone: Area }
 // A zone that overlaps another gets 409 from `State.rules`.
 fn set_zone(by: Hydrographer, request: Request, name: Name, new: NewStation) -> Response {
   turns.write(request, by.caller, (state, tx) => {
-    survey.set_zone(edit state, edit tx, name, new.zone)
+    tides.set_zone(edit state, edit tx, name, new.zone)
     http.json_of(200, StationView { name, zone: new.zone })
   })
 }
@@ -48,7 +48,7 @@ fn add_levels(station: access.Station, request: Request, new: NewLevels) -> Resp
     for i, reading in new.levels { batch.check_time("levels[{i}].time", reading.time, tx.now) }
 
     readings = new.levels.map(reading => (reading.time, reading.level))
-    survey.set_levels(edit state, edit tx, station.name, readings)
+    tides.set_levels(edit state, edit tx, station.name, readings)
     http.empty(204)
   })
 }

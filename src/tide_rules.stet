@@ -4,12 +4,11 @@ import uuid { Uuid }
 import server/store
 import ./geo { Position }
 import ./sounding { Group, Sounding, Soundings, Tide, no_zone }
-import ./state { State, Station, Sweep, SweepIndexes }
+import ./state { State, Station }
+import ./survey/sweep { is_awaited }
 import ./tide { WaterLevels }
-import ./zone_walk
 
 pub type Stations = store.Table<Text, Station>
-pub type Sweeps = store.Table<Text, Sweep, store.InMemory, SweepIndexes>
 
 // A tide that's new or revised is the one that the zones and levels now give. So a sounding that
 // they don't cover stays pending.
@@ -126,17 +125,6 @@ pub spec fn has_tide_of(sounding: Sounding, station: Str, levels: WaterLevels) -
   sounding.tide is some(used)
     and used.station == station
     and tide.is_tide_at(used.level, levels, station, sounding.measured.time)
-}
-
-pub spec fn is_awaited(id: Uuid, sounding: Sounding, sweeps: Sweeps) -> Bool {
-  any key: Text {
-    sweeps.row(key) is some(sweep) and will_reach(sweep, id, sounding)
-  }
-}
-
-pub spec fn will_reach(sweep: Sweep, id: Uuid, sounding: Sounding) -> Bool {
-  zone_walk.is_in_range(id, sounding, sweep.zone, sweep.next, sweep.last)
-    and not sweep.stops_short_of((sounding.measured.time, id))
 }
 
 // A level makes no difference to a tide that isn't drawn from it.

@@ -3,9 +3,9 @@
 import server/http
 import server/jobs
 import ../state { database }
-import ../survey
 import ../turns
 import ./flags
+import ./sweep
 
 // How many soundings one change in the background may handle, while other writers wait.
 pub const step_size = 500
@@ -15,7 +15,7 @@ pub fn add_jobs(edit router: http.Router<Text>) {
     jobs.when_due(
       database,
       state => state.sweeps.times(it => it.due),
-      (state, tx, id) => { survey.continue_sweep(edit state, id, tx.now, step_size) },
+      (state, tx, id) => { sweep.continue_sweep(edit state, id, tx.now, step_size) },
     )
   }))
 
