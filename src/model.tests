@@ -13,7 +13,7 @@ import ./sounding { Flag, Group, Measurement, Sounding, Verdict }
 import ./state { Ruling, State, Undo }
 import ./survey/flags
 import ./survey/record
-import ./survey/sweep { continue_sweep, next_soundings }
+import ./survey/sweep { continue_sweep, reached }
 import ./survey/tides
 import ./survey/uploads
 import ./tide { Level, Meters }
@@ -642,9 +642,7 @@ test "the repair corrects whatever earlier sweeps missed, though requests come m
 // The soundings that the sweeps have still to go through, once for each sweep, with its station.
 fn waiting(state: State) -> List<(Text, Uuid)> {
   state.sweeps.all().values().flat_map(sweep => {
-    next_soundings(state.soundings, sweep.zone, sweep.next, sweep.last, 1_000_000)
-      .filter(((id, found)) => not sweep.stops_short_of((found.measured.time, id)))
-      .map(((id, _)) => (sweep.zone, id))
+    reached(state.soundings, sweep).map(((id, _)) => (sweep.zone, id))
   })
 }
 

@@ -110,15 +110,16 @@ pub data SoundingIndexes {
   unruled: store.Index<(Cell, Text, Int)>,
   // All but `ruled_singly`, which is found by an index of the rulings.
   by_group: store.Index<(Text, Cell)>,
-  // Each is under its zone, and under any station whose tide it has kept. The id lets a walk go on
-  // from among soundings that have the same time.
-  by_zone: store.Index<(Text, Moment, Uuid)>,
+  // Each is under its zone, and under any station whose tide it has kept, by its time in
+  // microseconds. The id lets a sweep go on from among soundings that have the same time.
+  by_zone: store.Index<(Text, Int, Uuid)>,
 }
 
 pub SoundingIndexes is store.Indexes<Uuid, Sounding> {
   fn add_keys(edit self, id: Uuid, sounding: Sounding) {
-    @by_zone.add((sounding.zone, sounding.measured.time, id))
-    if sounding.kept_station() is some(kept) { @by_zone.add((kept, sounding.measured.time, id)) }
+    micros = sounding.measured.time.micros()
+    @by_zone.add((sounding.zone, micros, id))
+    if sounding.kept_station() is some(kept) { @by_zone.add((kept, micros, id)) }
 
     cell = sounding.cell()
     if sounding.grid_depth() is some(depth) {

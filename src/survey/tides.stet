@@ -10,9 +10,11 @@ import ../tide { Level, Span }
 import ../tide_rules { is_looked_after, is_up_to_date, misses_no_sounding }
 import ./sweep { start_sweep }
 
-// The two ends of a Moment's range, so no sounding's time is outside them.
-const earliest = Moment.epoch() - (1 << 59) * 1us
-const latest = Moment.epoch() + (1 << 59) * 1us
+// It runs between the two ends of a Moment's range, so no sounding's time is outside it.
+const all_time = Span {
+  first: Moment.epoch() - (1 << 59) * 1us,
+  last: Moment.epoch() + (1 << 59) * 1us,
+}
 
 // Call this before serving, so that no grid of an earlier version's data is called settled.
 pub fn repair_once() {
@@ -31,9 +33,7 @@ pub fn set_zone(edit state: State, edit tx: Tx, station: Str, zone: Area) {
   state.stations.put(station, Station { zone })
 
   // Soundings may leave the zone, and those in no zone may enter it, whatever their age.
-  for affected in [station, no_zone] {
-    start_sweep(edit state, edit tx, affected, earliest, latest)
-  }
+  for affected in [station, no_zone] { start_sweep(edit state, edit tx, affected, all_time) }
 }
 
 pub fn set_levels(edit state: State, edit tx: Tx, station: Str, readings: [(Moment, Level)]) {
@@ -64,7 +64,7 @@ pub fn set_levels(edit state: State, edit tx: Tx, station: Str, readings: [(Mome
   for done, span in spans {
     invariant if misses_no_sounding(old state) { misses_only(spans[done..], station, state) }
 
-    start_sweep(edit state, edit tx, station, span.first, span.last)
+    start_sweep(edit state, edit tx, station, span)
   }
 }
 
@@ -120,10 +120,8 @@ pub fn start_repair(edit state: State, edit tx: Tx) {
   claim if tide_rules.has_known_zones(old state) { misses_no_sounding(state) }
   claim if misses_no_sounding(old state) { misses_no_sounding(state) }
 
-  start_sweep(edit state, edit tx, no_zone, earliest, latest)
-  for station in state.stations.all().keys() {
-    start_sweep(edit state, edit tx, station, earliest, latest)
-  }
+  start_sweep(edit state, edit tx, no_zone, all_time)
+  for station in state.stations.all().keys() { start_sweep(edit state, edit tx, station, all_time) }
 
   state.has_started_repair = true
 }

@@ -79,9 +79,9 @@ test "a late level reaches a sounding that's just under an hour before or after 
   })
 }
 
-// No Moment comes before `earliest`, or after `latest`.
-expect Moment.checked_from_micros(earliest.micros() - 1) is none
-expect Moment.checked_from_micros(latest.micros() + 1) is none
+// No Moment is outside `all_time`.
+expect Moment.checked_from_micros(all_time.first.micros() - 1) is none
+expect Moment.checked_from_micros(all_time.last.micros() + 1) is none
 
 // With `rising_levels` on its date, this is corrected to 3 m.
 const shoal = Ping { date: "1990-06-01", clock: "12:15", depth: "4", sensor_depth: "0.5" }
