@@ -93,10 +93,10 @@ fn shoals_among(soundings: [Shown]) -> Shoals {
     soundings.has(shown) and shown.1.grid_depth() is not none
   }
 
-  claim if result.pending is some(shown) { soundings.has(shown) and shown.1.is_pending() }
+  claim if result.pending is some(shown) { soundings.has(shown) and shown.1.status() == :pending }
 
-  in_grid = soundings.filter(((_, found)) => found.grid_depth() is not none)
-  pending = soundings.filter(((_, found)) => found.is_pending())
+  in_grid = soundings.filter(((_, found)) => found.status() == :in_grid)
+  pending = soundings.filter(((_, found)) => found.status() == :pending)
   Shoals {
     in_grid: in_grid.min_by(((_, found)) => found.grid_depth() else panic("it's in the grid")),
     pending: pending.min_by(((_, found)) => found.measured.water_depth()),
@@ -135,7 +135,7 @@ pub fn preview(state: State, verdict: Verdict, select: Selection, limit: Size) -
   Preview {
     soundings: taken.size,
     spared,
-    pending: soundings.count(((_, found)) => found.is_pending()),
+    pending: soundings.count(((_, found)) => found.status() == :pending),
     restored: replaced(soundings, :reject, verdict),
     lifted_orders: replaced(soundings, :resurvey, verdict),
     shallowest: shoals_among(soundings),
@@ -153,7 +153,7 @@ fn replaced(soundings: [Shown], lost: Verdict, given: Verdict) -> Int {
 fn cells_emptied(state: State, leaving: [Shown]) -> Int {
   var counts = Map<Cell, Int>()
   for (_, found) in leaving {
-    if found.grid_depth() is not none { counts.increment(found.cell()) }
+    if found.status() == :in_grid { counts.increment(found.cell()) }
   }
 
   counts.count((cell, count) => count == state.quadtree.summary(cell).soundings)
@@ -302,8 +302,8 @@ pub fn preview_undo(state: State, id: Str) -> UndoPreview {
     found = stored(state, taken)
     verdict = verdicts.standing(state.rulings, bulks, taken)
     proof rejects_by_the_record(state, bulks, id, taken)
-    if verdict == :reject and not found.is_rejected() { rejected.push((taken, found)) }
-    if verdict != :reject and found.is_rejected() { restored += 1 }
+    if verdict == :reject and found.status() != :rejected { rejected.push((taken, found)) }
+    if verdict != :reject and found.status() == :rejected { restored += 1 }
   }
 
   UndoPreview { rejected: rejected.size, restored, shallowest: shoals_among(rejected) }

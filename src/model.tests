@@ -8,8 +8,8 @@ import ./bulk
 import ./cell { Cell, Zoom }
 import ./geo { Area, Degrees, Position }
 import ./scenes { new_client, with_server }
-import ./selection { Selection }
-import ./sounding { Flag, Group, Measurement, Sounding, Verdict }
+import ./selection { Group, Selection }
+import ./sounding { Flag, Measurement, Sounding, Verdict }
 import ./state { Ruling, State, Undo }
 import ./survey/flags
 import ./survey/record
@@ -569,7 +569,7 @@ fn Model.cells_with_depths(self) -> Set<(Int, Int)> {
 // none. Whichever station a tide is from, it's what that station's levels now give, and it's listed
 // if that station's zone doesn't hold it.
 fn compare_tides(state: State, model: Model) {
-  listed = state.soundings.all_by(it => it.by_group).under("out_of_zone").keys()
+  listed = state.soundings.all_by(it => it.by_concern).under("out_of_zone").keys()
   for row in model.rows {
     found = state.soundings.get(row.id) else panic("no sounding is lost")
     if model.tide_for(row.ping) is some(level) {

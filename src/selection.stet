@@ -5,10 +5,13 @@ import server/http
 import server/store
 import ./geo { Area, Latitude, Longitude }
 import ./role { Name }
-import ./sounding { Group, Measurement, Sounding }
+import ./sounding { Concern, Measurement, Sounding }
 import ./state { Rulings, State }
 import ./tide { SensorDepth }
 import ./verdicts
+
+pub type Group = pending | flagged | resurvey | rejected | out_of_zone | ruled_singly
+pub Group is Json
 
 // A sounding has to match all that's given.
 pub data Selection {
@@ -81,14 +84,25 @@ spec fn is_member(id: Uuid, sounding: Sounding, rulings: Rulings, group: Group) 
   }
 }
 
-fn is_in(id: Uuid, sounding: Sounding, rulings: Rulings, group: Group) -> Bool {
-  match group {
-    :pending => sounding.is_pending()
-    :flagged => sounding.flag is not none
-    :resurvey => sounding.verdict == :resurvey
-    :rejected => sounding.is_rejected()
-    :out_of_zone => not sounding.is_rejected() and sounding.kept_station() is not none
-    :ruled_singly => verdicts.is_ruled_singly(rulings, id)
+// Where a selection's soundings are looked for. Only a group has an index. Any other would slow
+// every upload, and going through a million soundings takes about 0.2 s.
+type Source = all_soundings | concern(Concern) | single_rulings
+
+table source_of(group: Group?) -> Source {
+  none                => :all_soundings
+  some(:pending)      => :concern(:pending)
+  some(:flagged)      => :concern(:flagged)
+  some(:resurvey)     => :concern(:resurvey)
+  some(:rejected)     => :concern(:rejected)
+  some(:out_of_zone)  => :concern(:out_of_zone)
+  some(:ruled_singly) => :single_rulings
+}
+
+fn is_in(id: Uuid, sounding: Sounding, rulings: Rulings, source: Source) -> Bool {
+  match source {
+    :all_soundings => true
+    :concern(concern) => sounding.has(concern)
+    :single_rulings => verdicts.is_ruled_singly(rulings, id)
   }
 }
 
@@ -96,7 +110,7 @@ fn Selection.matches(self, id: Uuid, sounding: Sounding, rulings: Rulings) -> Bo
   claim result == @selects(id, sounding, rulings)
 
   measured = sounding.measured
-  if @group is some(group) and not is_in(id, sounding, rulings, group) { return false }
+  if not is_in(id, sounding, rulings, source_of(@group)) { return false }
   if @boat is some(boat) and measured.boat != boat { return false }
   if @sensor_depth is some(depth) and measured.sensor_depth != depth { return false }
   if @since is some(since) and measured.time < since { return false }
@@ -105,54 +119,45 @@ fn Selection.matches(self, id: Uuid, sounding: Sounding, rulings: Rulings) -> Bo
   true
 }
 
-// Only a group has an index. Any other would slow every upload, and going through a million
-// soundings takes about 0.2 s.
 pub fn Selection.ids_in(self, state: State) -> List<Uuid> {
   claim every id: Uuid {
     result.has(id)
       == (state.soundings.row(id) is some(found) and @selects(id, found, state.rulings))
   }
 
-  if @group is some(group) {
-    return ids_in_group(state, group)
-      .filter(id => state.soundings.get(id) is some(found) and @matches(id, found, state.rulings))
-  }
+  State { soundings, rulings, .. } = state
+  match source_of(@group) {
+    :all_soundings => {
+      var ids = List<Uuid>()
+      for row in soundings.all() {
+        if @matches(row.key(), row.value(), rulings) { ids.push(row.key()) }
+      }
 
-  var ids = List<Uuid>()
-  for row in state.soundings.all() {
-    if @matches(row.key(), row.value(), state.rulings) { ids.push(row.key()) }
-  }
-
-  ids
-}
-
-fn ids_in_group(state: State, group: Group) -> List<Uuid> {
-  claim every id: Uuid {
-    if state.soundings.row(id) is some(found) and is_member(id, found, state.rulings, group) {
-      result.has(id)
+      ids
     }
+    :concern(concern) => @matching(sounding.ids_with(soundings, concern), state)
+    :single_rulings => @matching(verdicts.ids_ruled_singly(rulings), state)
   }
-
-  if group == :ruled_singly { return verdicts.ruled_singly(state.rulings) }
-  state.soundings.all_by(it => it.by_group).under(group.name).keys()
 }
 
-// Returns a page of the soundings that `ids_in` finds.
+fn Selection.matching(self, ids: [Uuid], state: State) -> List<Uuid> {
+  ids.filter(id => state.soundings.get(id) is some(found) and @matches(id, found, state.rulings))
+}
+
+// Returns a page of the soundings that `ids_in` finds. Those with a concern come a cell at a time.
 pub fn Selection.page(self, state: State, cursor: Str, limit: Int) -> store.Page<(Uuid, Sounding)> {
   State { soundings, rulings, .. } = state
-  match @group {
-    none => soundings.all().page(cursor, limit, (id, it) => @item(id, it, rulings))
-    some(:ruled_singly) => rulings
-      .all_by(it => it.single)
-      .page(cursor, limit, ((id, number), _) => {
-        // A sounding is listed at its first single ruling, so that later ones don't repeat it.
-        if rulings.all_with_key(it => it.single, id).first()?.key() != (id, number) { return none }
-        @item(id, soundings.get(id) else panic("a sounding that's ruled on is there"), rulings)
-      })
-    some(group) => {
-      in_group = soundings.all_by(it => it.by_group).under(group.name)
-      in_group.page(cursor, limit, (id, it) => @item(id, it, rulings))
+  match source_of(@group) {
+    :all_soundings => soundings.all().page(cursor, limit, (id, it) => @item(id, it, rulings))
+    :concern(concern) => {
+      with_concern = soundings.all_by(it => it.by_concern).under(concern.name)
+      with_concern.page(cursor, limit, (id, it) => @item(id, it, rulings))
     }
+    :single_rulings => rulings.all_by(it => it.single).page(cursor, limit, ((id, number), _) => {
+      // A sounding is listed at its first single ruling, so that later ones don't repeat it.
+      if rulings.all_with_key(it => it.single, id).first()?.key() != (id, number) { return none }
+      @item(id, soundings.get(id) else panic("a sounding that's ruled on is there"), rulings)
+    })
   }
 }
 

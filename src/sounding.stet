@@ -73,16 +73,18 @@ pub fn Sounding.depth(self) -> Depth? {
   tide.corrected(@measured.depth, @measured.sensor_depth, (try @tide).level)
 }
 
-pub fn Sounding.is_rejected(self) -> Bool { @verdict == :reject }
+pub type Status = pending | in_grid | rejected
 
-pub fn Sounding.is_pending(self) -> Bool { @tide is none and not @is_rejected() }
+pub fn Sounding.status(self) -> Status {
+  if @verdict == :reject { :rejected } else if @tide is none { :pending } else { :in_grid }
+}
 
 // Returns the depth that the grid takes from this sounding, if any.
 pub fn Sounding.grid_depth(self) -> Depth? {
   claim (result is none) == (@tide is none or @verdict is some(:reject))
   claim if result is not none { result == @depth() }
 
-  if @is_rejected() { none } else { @depth() }
+  if @status() == :in_grid { @depth() } else { none }
 }
 
 pub fn Sounding.cell(self) -> Cell {
@@ -99,17 +101,26 @@ pub spec fn Sounding.counts_as(self, depth: Depth) -> Bool {
     and depth == @measured.depth + @measured.sensor_depth - used.level
 }
 
-// The soundings that need attention. One may be in more than one group.
-pub type Group = pending | flagged | resurvey | rejected | out_of_zone | ruled_singly
-pub Group is Json
+// Why a sounding may need attention. It can have more than one.
+pub type Concern = pending | flagged | resurvey | rejected | out_of_zone
+
+pub fn Sounding.has(self, concern: Concern) -> Bool {
+  match concern {
+    :pending => @status() == :pending
+    :flagged => @flag is not none
+    :resurvey => @verdict == :resurvey
+    :rejected => @status() == :rejected
+    :out_of_zone => @status() == :in_grid and @kept_station() is not none
+  }
+}
 
 pub data SoundingIndexes {
   // Those in the grid, by their cell and their depth in millimeters.
   in_grid: store.Index<(Cell, Int)>,
   // Those of them that have no verdict, by their cell, their flag's name and their depth.
   unruled: store.Index<(Cell, Text, Int)>,
-  // All but `ruled_singly`, which is found by an index of the rulings.
-  by_group: store.Index<(Text, Cell)>,
+  // By the name of each concern that they have, and their cell.
+  by_concern: store.Index<(Text, Cell)>,
   // Each is under its zone, and under any station whose tide it has kept, by its time in
   // microseconds. The id lets a sweep go on from among soundings that have the same time.
   by_zone: store.Index<(Text, Int, Uuid)>,
@@ -127,19 +138,21 @@ pub SoundingIndexes is store.Indexes<Uuid, Sounding> {
       if sounding.verdict is none { @unruled.add((cell, flag_name(sounding.flag), depth.units)) }
     }
 
-    if sounding.flag is not none { @by_group.add((Group.flagged.name, cell)) }
-    if sounding.verdict == :resurvey { @by_group.add((Group.resurvey.name, cell)) }
-    if sounding.is_rejected() {
-      @by_group.add((Group.rejected.name, cell))
-    } else if sounding.tide is none {
-      @by_group.add((Group.pending.name, cell))
-    } else if sounding.kept_station() is not none {
-      @by_group.add((Group.out_of_zone.name, cell))
+    for concern in Concern.all {
+      if sounding.has(concern) { @by_concern.add((concern.name, cell)) }
     }
   }
 }
 
 pub type Soundings = store.Table<Uuid, Sounding, store.InMemory, SoundingIndexes>
+
+pub fn ids_with(soundings: Soundings, concern: Concern) -> List<Uuid> {
+  claim every id: Uuid {
+    if soundings.row(id) is some(found) and found.has(concern) { result.has(id) }
+  }
+
+  soundings.all_by(it => it.by_concern).under(concern.name).keys()
+}
 
 // Summarizes a finest cell. It reads only the shallowest sounding, since a moored boat can put any
 // number of them in one cell.
@@ -160,8 +173,8 @@ pub fn summarize(soundings: Soundings, cell: Cell) -> Summary {
   }
 }
 
-fn count_in(soundings: Soundings, group: Group, cell: Cell) -> Int {
-  soundings.count_by(it => it.by_group, (group.name, cell))
+fn count_in(soundings: Soundings, concern: Concern, cell: Cell) -> Int {
+  soundings.count_by(it => it.by_concern, (concern.name, cell))
 }
 
 fn shallowest_in(soundings: Soundings, cell: Cell) -> Shallowest? {

@@ -10,7 +10,7 @@ import ./batch { Batch }
 import ./geo { Latitude, Longitude, Position }
 import ./paging { Listing }
 import ./selection { Selection }
-import ./sounding { Flag, Measurement, Sounding, Verdict }
+import ./sounding { Flag, Measurement, Sounding, Status, Verdict }
 import ./state { database }
 import ./survey/uploads
 import ./tide { Depth, Level, MeasuredDepth, SensorDepth }
@@ -52,7 +52,6 @@ fn add(boat: Boat, request: Request, new: NewSoundings) -> Response {
   })
 }
 
-type Status = pending | in_grid | rejected
 data TideView { station: Text, level: Level }
 
 pub data SoundingView {
@@ -84,13 +83,7 @@ pub fn view(id: Uuid, sounding: Sounding) -> SoundingView {
     sensor_depth: measured.sensor_depth,
     tide: sounding.tide.map(tide => TideView { station: tide.station, level: tide.level }),
     depth: sounding.depth(),
-    status: if sounding.is_rejected() {
-      :rejected
-    } else if sounding.tide is none {
-      :pending
-    } else {
-      :in_grid
-    },
+    status: sounding.status(),
     flag: sounding.flag,
     verdict: sounding.verdict,
   }
@@ -100,7 +93,6 @@ fn show(_: Office, id: Uuid) -> SoundingView {
   view(id, error.found(database.state().soundings.get(id)))
 }
 
-// Those of a group that are in one cell come together, except for `ruled_singly`.
 fn list(
   _: Office,
   request: Request,

@@ -79,7 +79,7 @@ pub fn is_ruled_singly(rulings: Rulings, id: Uuid) -> Bool {
 }
 
 // Returns each sounding that has a single ruling, once.
-pub fn ruled_singly(rulings: Rulings) -> List<Uuid> {
+pub fn ids_ruled_singly(rulings: Rulings) -> List<Uuid> {
   claim every id: Uuid {
     if has_single_ruling(rulings, id) { result.has(id) }
   }
