@@ -1,5 +1,5 @@
+import ./previews { preview }
 import ./samples { measurement, noon }
-import ./survey/record
 import ./survey/uploads
 import ./tide { MeasuredDepth }
 

@@ -2,14 +2,15 @@
 import error
 import json { Json }
 import system
-import uuid { Uuid }
 import server/http { Request, Response }
 import server/verbs { Verbs }
 import ./access { Hydrographer, Office }
-import ./bulk { max_soundings }
+import ./bulk
+import ./bulk_scope { max_soundings }
 import ./paging { Listing }
+import ./previews
 import ./selection { Selection }
-import ./sounding { Sounding, Verdict }
+import ./sounding { SoundingWithId, Verdict }
 import ./soundings { SoundingView }
 import ./state { BulkRuling, Undo, database }
 import ./turns
@@ -50,21 +51,21 @@ data PreviewView {
 
 PreviewView is Json { writes_null = true }
 
-fn shoal_view(shoal: (Uuid, Sounding)?) -> SoundingView? {
+fn shoal_view(shoal: SoundingWithId?) -> SoundingView? {
   shoal.map(((id, found)) => soundings.view(id, found))
 }
 
 fn preview(_: Hydrographer, request: Request, proposal: Proposal) -> PreviewView {
   database.read(request, state => {
-    found = bulk.preview(state, proposal.verdict, proposal.select, max_soundings)
+    found = previews.preview(state, proposal.verdict, proposal.select, max_soundings)
     PreviewView {
       soundings: found.soundings,
       spared: found.spared,
       pending: found.pending,
       restored: found.restored,
       lifted_orders: found.lifted_orders,
-      shallowest: shoal_view(found.shallowest.in_grid),
-      shallowest_pending: shoal_view(found.shallowest.pending),
+      shallowest: shoal_view(found.shoals.in_grid),
+      shallowest_pending: shoal_view(found.shoals.pending),
       emptied_cells: found.emptied_cells,
       fingerprint: found.fingerprint,
     }
@@ -107,12 +108,12 @@ UndoPreviewView is Json { writes_null = true }
 
 fn preview_undo(_: Hydrographer, request: Request, id: Str) -> UndoPreviewView {
   database.read(request, state => {
-    found = bulk.preview_undo(state, id)
+    found = previews.preview_undo(state, id)
     UndoPreviewView {
       rejected: found.rejected,
       restored: found.restored,
-      shallowest: shoal_view(found.shallowest.in_grid),
-      shallowest_pending: shoal_view(found.shallowest.pending),
+      shallowest: shoal_view(found.shoals.in_grid),
+      shallowest_pending: shoal_view(found.shoals.pending),
     }
   })
 }

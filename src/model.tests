@@ -5,8 +5,10 @@ import uuid { Uuid }
 import server/saved_state
 import server/scenarios { Reply, TestClient, power_loss, start, wait }
 import ./bulk
+import ./bulk_scope { max_soundings }
 import ./cell { Cell, Zoom }
 import ./geo { Area, Degrees, Position }
+import ./previews
 import ./scenes { new_client, with_server }
 import ./selection { Group, Selection }
 import ./sounding { Flag, Measurement, Sounding, Verdict }
@@ -293,8 +295,8 @@ fn World.selection(self, pick: Pick) -> Selection {
   }
 }
 
-fn preview(state: State, verdict: Verdict, select: Selection) -> bulk.Preview {
-  bulk.preview(state, verdict, select, bulk.max_soundings) catch e { panic("{e}") }
+fn preview(state: State, verdict: Verdict, select: Selection) -> previews.Preview {
+  previews.preview(state, verdict, select, max_soundings) catch e { panic("{e}") }
 }
 
 // Returns the ruling's id, or none if it takes no sounding.
@@ -302,7 +304,7 @@ fn rule_in_bulk(edit state: State, verdict: Verdict, select: Selection) -> Text?
   fingerprint = preview(state, verdict, select).fingerprint
   order = bulk.Order { verdict, select, fingerprint, reason: "a bad log" }
   id = "{state.bulk_rulings.size()}"
-  _ = bulk.rule(edit state, id, order, "hana", now, bulk.max_soundings) catch _ { return none }
+  _ = bulk.rule(edit state, id, order, "hana", now, max_soundings) catch _ { return none }
   id
 }
 
@@ -455,7 +457,7 @@ test "a preview says what its ruling does, and an undo puts everything back" (
   shown = preview(state, verdict, select)
   expect shown.soundings == taken.size and shown.spared == matching.size - taken.size
   expect shown.pending == taken.count(row => model.is_in(row, :pending))
-  compare_shoals(shown.shallowest, model, taken)
+  compare_shoals(shown.shoals, model, taken)
 
   before = copy model
   id = rule_in_bulk(edit state, verdict, select) else return
@@ -474,7 +476,7 @@ test "a preview says what its ruling does, and an undo puts everything back" (
 }
 
 // A preview shows the shallowest of these rows that's in the grid, and of those that are pending.
-fn compare_shoals(shown: bulk.Shoals, model: Model, rows: [Row]) {
+fn compare_shoals(shown: previews.Shoals, model: Model, rows: [Row]) {
   expect shown.in_grid?.1.grid_depth()?.units == rows.filter_map(row => row.depth()).min()
   if shown.in_grid is some((id, _)) { expect rows.any(row => row.id == id) }
 
@@ -507,10 +509,10 @@ test "each undo's preview says what that undo does" (
     undone.follow(:undo(u8(which)), [], none)
     rejected = undone.only_with(:reject, model)
 
-    shown = bulk.preview_undo(state, made.id)
+    shown = previews.preview_undo(state, made.id)
     expect shown.rejected == rejected.size
     expect shown.restored == model.only_with(:reject, undone).size
-    compare_shoals(shown.shallowest, model, model.rows.filter(row => rejected.has(row.id)))
+    compare_shoals(shown.shoals, model, model.rows.filter(row => rejected.has(row.id)))
   }
 }
 
@@ -528,7 +530,7 @@ test "whatever comes after a preview, its ruling goes ahead just if it's on what
   var tx = saved_state.fake_tx("", now)
   var (state, model) = begin(outset, edit tx)
   for action in actions {
-    previews = [pick, everything].map(it => {
+    orders = [pick, everything].map(it => {
       select = outset.world.selection(it)
       fingerprint = preview(state, verdict, select).fingerprint
       (it, model.seen(it), bulk.Order { verdict, select, fingerprint, reason: "a bad log" })
@@ -536,7 +538,7 @@ test "whatever comes after a preview, its ruling goes ahead just if it's on what
 
     act(edit state, edit model, edit tx, action)
     settle(edit state)
-    for (picked, seen, order) in previews {
+    for (picked, seen, order) in orders {
       right = if model.seen(picked) != seen {
         "selection_changed"
       } else if seen.is_empty() {
@@ -552,9 +554,7 @@ test "whatever comes after a preview, its ruling goes ahead just if it's on what
 
 // Returns the code that the order would be refused with, or "".
 fn refusal_of(take state: State, order: bulk.Order) -> Text {
-  _ = bulk.rule(edit state, "new", order, "hana", now, bulk.max_soundings) catch e {
-    return "{e.code}"
-  }
+  _ = bulk.rule(edit state, "new", order, "hana", now, max_soundings) catch e { return "{e.code}" }
 
   ""
 }

@@ -4,9 +4,8 @@
 // One is flagged when most of the others are much deeper than it, or most are much shallower.
 // That's a test against the median, so a spike can't drag the standard toward itself, and the order
 // in which soundings arrive makes no difference.
-import uuid { Uuid }
 import ./cell { Cell }
-import ./sounding { Flag, Sounding, Soundings }
+import ./sounding { Flag, Sounding, SoundingWithId, Soundings }
 
 // Depths here are in millimeters, as in the indexes. With an even number of soundings there are two
 // medians, and a depth is held against the farther one, so two lone soundings can flag each other.
@@ -29,11 +28,11 @@ const flags: List<Flag?> = [:shallow, none, :deep]
 
 // Finds up to `limit` of a cell's soundings whose flag is out of date, and returns them with the
 // right one. It reads no others, however many the cell has.
-pub fn reflagged(soundings: Soundings, cell: Cell, limit: Size) -> List<(Uuid, Sounding)> {
+pub fn reflagged(soundings: Soundings, cell: Cell, limit: Size) -> List<SoundingWithId> {
   claim every (id, changed) in result { is_reflagged(changed, soundings.row(id)) }
 
   medians = medians_around(soundings, cell) else return []
-  var found = List<(Uuid, Sounding)>()
+  var found = List<SoundingWithId>()
   for flag in flags {
     (first, last) = medians.depths_with(flag)
     for wrong in flags {

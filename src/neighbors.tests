@@ -1,3 +1,4 @@
+import uuid { Uuid }
 import server/store
 import ./geo { Position }
 import ./sounding { Measurement, Tide }

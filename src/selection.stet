@@ -5,7 +5,7 @@ import server/http
 import server/store
 import ./geo { Area, Latitude, Longitude }
 import ./role { Name }
-import ./sounding { Concern, Measurement, Sounding }
+import ./sounding { Concern, Measurement, Sounding, SoundingWithId }
 import ./state { Rulings, State }
 import ./tide { SensorDepth }
 import ./verdicts
@@ -80,7 +80,7 @@ spec fn is_member(id: Uuid, sounding: Sounding, rulings: Rulings, group: Group) 
     :resurvey => verdict == :resurvey
     :rejected => verdict == :reject
     :out_of_zone => tide is some(used) and used.station != zone and verdict != :reject
-    :ruled_singly => verdicts.has_single_ruling(rulings, id)
+    :ruled_singly => verdicts.any_ruling_is_single(rulings, id)
   }
 }
 
@@ -145,7 +145,7 @@ fn Selection.matching(self, ids: [Uuid], state: State) -> List<Uuid> {
 }
 
 // Returns a page of the soundings that `ids_in` finds. Those with a concern come a cell at a time.
-pub fn Selection.page(self, state: State, cursor: Str, limit: Int) -> store.Page<(Uuid, Sounding)> {
+pub fn Selection.page(self, state: State, cursor: Str, limit: Int) -> store.Page<SoundingWithId> {
   State { soundings, rulings, .. } = state
   match source_of(@group) {
     :all_soundings => soundings.all().page(cursor, limit, (id, it) => @item(id, it, rulings))
@@ -161,6 +161,6 @@ pub fn Selection.page(self, state: State, cursor: Str, limit: Int) -> store.Page
   }
 }
 
-fn Selection.item(self, id: Uuid, sounding: Sounding, rulings: Rulings) -> (Uuid, Sounding)? {
+fn Selection.item(self, id: Uuid, sounding: Sounding, rulings: Rulings) -> SoundingWithId? {
   if @matches(id, sounding, rulings) { (id, sounding) } else { none }
 }

@@ -50,6 +50,8 @@ pub data Sounding {
   verdict: Verdict? = none,
 }
 
+pub type SoundingWithId = (Uuid, Sounding)
+
 pub const no_zone = ""
 
 // Returns the station whose tide it has kept, if that station's zone no longer holds it.

@@ -1,6 +1,7 @@
 // These tests break each rule in `State.rules` on purpose. The routes never do, so nothing else
 // would notice if a rule were weakened or removed.
 import ./bulk
+import ./previews
 import ./samples { bay_area, measurement, noon }
 import ./sounding { Measurement, Sounding, Tide }
 import ./survey/record
@@ -106,7 +107,7 @@ const other = measurement(5)
 // Adds a sounding, and rejects in bulk all but the shoal.
 fn reject_in_bulk(edit state: State, id: Str = "new", added: Measurement = other) {
   _ = uploads.add(edit state, [added], noon)
-  fingerprint = (bulk.preview(state, :reject, petrels, 9) catch e { panic("{e}") }).fingerprint
+  fingerprint = (previews.preview(state, :reject, petrels, 9) catch e { panic("{e}") }).fingerprint
   order = bulk.Order { verdict: :reject, select: petrels, fingerprint, reason: "a bad log" }
   _ = bulk.rule(edit state, id, order, "bay", noon, 9) catch e { panic("{e}") }
 }

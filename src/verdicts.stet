@@ -73,7 +73,7 @@ proof fn orders_as_keys(key: Key, id: Uuid, limit: Int) {
 }
 
 pub fn is_ruled_singly(rulings: Rulings, id: Uuid) -> Bool {
-  claim result == has_single_ruling(rulings, id)
+  claim result == any_ruling_is_single(rulings, id)
 
   not rulings.all_with_key(it => it.single, id).keys().is_empty()
 }
@@ -81,7 +81,7 @@ pub fn is_ruled_singly(rulings: Rulings, id: Uuid) -> Bool {
 // Returns each sounding that has a single ruling, once.
 pub fn ids_ruled_singly(rulings: Rulings) -> List<Uuid> {
   claim every id: Uuid {
-    if has_single_ruling(rulings, id) { result.has(id) }
+    if any_ruling_is_single(rulings, id) { result.has(id) }
   }
 
   Set.of(rulings.all_by(it => it.single).keys().map(((id, _)) => id)).keys()
@@ -97,7 +97,8 @@ pub spec fn is_single(rulings: Rulings, id: Uuid, number: Int) -> Bool {
   rulings.row((id, number)) is some(ruling) and ruling.bulk_ruling is none
 }
 
-pub spec fn has_single_ruling(rulings: Rulings, id: Uuid) -> Bool {
+// The rule, for claims. `is_ruled_singly` and `ids_ruled_singly` look it up in an index.
+pub spec fn any_ruling_is_single(rulings: Rulings, id: Uuid) -> Bool {
   any number: Int { is_single(rulings, id, number) }
 }
 

@@ -1,6 +1,6 @@
 // Gives soundings the zone and the tide that they should have. src/tide_rules.stet says which.
 import uuid { Uuid }
-import ../sounding { Sounding, Soundings, Tide, no_zone }
+import ../sounding { Sounding, SoundingWithId, Soundings, Tide, no_zone }
 import ../state { State, Station }
 import ../tide { WaterLevels }
 import ../tide_rules { is_up_to_date, misses_no_sounding }
@@ -46,7 +46,7 @@ pub spec fn only_corrects(before: Soundings, state: State) -> Bool {
 }
 
 // Gives each of these stored soundings the zone and the tide that it should now have.
-pub fn correct(edit state: State, stored: [(Uuid, Sounding)], now: Moment) {
+pub fn correct(edit state: State, stored: [SoundingWithId], now: Moment) {
   proved require every (id, found) in stored { state.soundings.row(id) == found }
   claim only_corrects((old state).soundings, state)
   claim if (old state).is_grid_exact() { state.is_grid_exact() }

@@ -1,7 +1,7 @@
 // Saves soundings, and keeps their cells in step with them.
 import uuid { Uuid }
 import ../cell { Cell }
-import ../sounding { Sounding, Soundings }
+import ../sounding { SoundingWithId, Soundings }
 import ../state { State }
 import ../summary { Summary }
 import ../tide_rules { is_looked_after, misses_no_sounding }
@@ -9,7 +9,7 @@ import ../tide_rules { is_looked_after, misses_no_sounding }
 // Every sounding is saved here, so the quadtree is brought up to date in the same change. Where a
 // depth in the grid has changed, the cells around it are queued to have their flags reviewed. So is
 // the cell of a sounding that has lost its verdict, since it can be flagged again.
-pub fn save(edit state: State, changed: [(Uuid, Sounding)], now: Moment) {
+pub fn save(edit state: State, changed: [SoundingWithId], now: Moment) {
   claim if (old state).is_grid_exact() { state.is_grid_exact() }
   claim is_saved(changed, (old state).soundings, state.soundings)
   claim if misses_no_sounding(old state)
@@ -43,7 +43,7 @@ pub fn save(edit state: State, changed: [(Uuid, Sounding)], now: Moment) {
 }
 
 // Each id in `changed` has a row from there, and the other rows are as they were.
-spec fn is_saved(changed: [(Uuid, Sounding)], was: Soundings, now: Soundings) -> Bool {
+spec fn is_saved(changed: [SoundingWithId], was: Soundings, now: Soundings) -> Bool {
   (every (id, _) in changed { now.row(id) is some(saved) and changed.has((id, saved)) })
     and every id: Uuid {
       now.row(id) == was.row(id) or (now.row(id) is some(saved) and changed.has((id, saved)))

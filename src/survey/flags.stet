@@ -1,8 +1,7 @@
 // Reviews the flags in the cells that `filing.save` has queued. src/neighbors.stet has the rule.
-import uuid { Uuid }
 import ../cell { Cell }
 import ../neighbors
-import ../sounding { Sounding }
+import ../sounding { SoundingWithId }
 import ../state { State }
 import ../tide_rules { is_looked_after, misses_no_sounding }
 import ./background
@@ -14,7 +13,7 @@ const cells_per_review = 200
 pub fn review_from(edit state: State, first: Cell, now: Moment, limit: Size) {
   claim if misses_no_sounding(old state) { misses_no_sounding(state) }
 
-  var changed = List<(Uuid, Sounding)>()
+  var changed = List<SoundingWithId>()
   for (cell, since) in state.to_review.all().from(first).limit(cells_per_review).to_list() {
     invariant every (id, new) in changed { neighbors.is_reflagged(new, state.soundings.row(id)) }
 

@@ -1,6 +1,6 @@
 // Puts rulings on record, and gives soundings the verdicts that follow from them.
 import uuid { Uuid }
-import ../sounding { Sounding, Soundings }
+import ../sounding { Sounding, SoundingWithId, Soundings }
 import ../state { Ruling, Rulings, State }
 import ../tide_rules { misses_no_sounding }
 import ../verdicts
@@ -36,7 +36,7 @@ pub fn rule_each(edit state: State, ids: [Uuid], ruling: Ruling) {
   claim if verdicts.follow_the_record(old state) { verdicts.follow_the_record(state) }
   claim if verdicts.single_rulings_come_last((old state).rulings)
       and (ruling.bulk_ruling is none
-        or every id in ids { not verdicts.has_single_ruling((old state).rulings, id) }) {
+        or every id in ids { not verdicts.any_ruling_is_single((old state).rulings, id) }) {
     verdicts.single_rulings_come_last(state.rulings)
   }
 
@@ -91,7 +91,7 @@ pub fn apply_rulings(edit state: State, ids: [Uuid], now: Moment) {
   claim if (old state).is_grid_exact() { state.is_grid_exact() }
   claim if misses_no_sounding(old state) { misses_no_sounding(state) }
 
-  var changed = List<(Uuid, Sounding)>()
+  var changed = List<SoundingWithId>()
   for done, id in ids {
     invariant every (ruled, new) in changed {
       ids.has(ruled) and is_applied(ruled, state.soundings.row(ruled), new, state)

@@ -7,7 +7,7 @@
 import uuid { Uuid }
 import server/saved_state { Tx }
 import server/store
-import ../sounding { Sounding, Soundings }
+import ../sounding { Sounding, SoundingWithId, Soundings }
 import ../state { State }
 import ../tide { Span }
 import ../tide_rules { misses_no_sounding }
@@ -132,7 +132,7 @@ fn step_end(soundings: Soundings, sweep: Sweep, limit: Size) -> Place {
 }
 
 // Returns all the soundings that a sweep has still to go through.
-pub fn reached(soundings: Soundings, sweep: Sweep) -> List<(Uuid, Sounding)> {
+pub fn reached(soundings: Soundings, sweep: Sweep) -> List<SoundingWithId> {
   claim every (id, found) in result { soundings.row(id) == found }
   claim every id: Uuid {
     if soundings.row(id) is some(found) and will_reach(sweep, id, found) { result.has((id, found)) }
@@ -173,12 +173,7 @@ type Bound = store.Prefix<Key>
 fn bound(zone: Str, place: Place) -> Bound { (zone, place.0, place.1) }
 
 // The prover only follows these two walks if their bounds are parameters, and aren't built here.
-fn all_between(
-  soundings: Soundings,
-  zone: Str,
-  first: Bound,
-  end: Bound,
-) -> List<(Uuid, Sounding)> {
+fn all_between(soundings: Soundings, zone: Str, first: Bound, end: Bound) -> List<SoundingWithId> {
   claim every (id, found) in result { soundings.row(id) == found and found.is_filed_under(zone) }
   claim every id: Uuid {
     if soundings.row(id) is some(found) and is_between(id, found, zone, first, end) {

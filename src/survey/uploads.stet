@@ -1,6 +1,6 @@
 // Files the soundings that boats post.
 import uuid { Uuid }
-import ../sounding { Measurement, Sounding, no_zone }
+import ../sounding { Measurement, Sounding, SoundingWithId, no_zone }
 import ../state { State }
 import ../tide_rules { has_true_tide, is_up_to_date, misses_no_sounding }
 import ./correction
@@ -28,7 +28,7 @@ pub fn add(edit state: State, measurements: [Measurement], now: Moment) -> List<
 
   stations = state.stations.all().to_list()
   ids = measurements.map(measured => measured.id())
-  var added = List<(Uuid, Sounding)>()
+  var added = List<SoundingWithId>()
   for i, measured in measurements {
     invariant every (id, new) in added {
       state.soundings.row(id) is none and is_new(id, new, measurements, ids, state)
