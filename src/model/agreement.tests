@@ -4,15 +4,15 @@ import server/scenarios { wait }
 import ../bulk
 import ../previews
 import ../scenes { new_client, with_server }
-import ../sounding { Sounding, Verdict }
-import ../state { State, Undo }
+import ../sounding { Verdict }
+import ../state { Undo }
 import ../survey/sweep { continue_sweep }
 import ../survey/tides
-import ./model { Bulk, Model }
+import ./model { Model }
 import ./server_driver { Callers, compare_grid, compare_list }
 import ./survey_driver {
-  act, begin, compare, compare_shoals, compare_tides, preview, refusal_of, rule_in_bulk, set_zones,
-  settle, settled_after, waiting,
+  act, begin, compare, compare_preview, compare_tides, compare_undo_preview, preview, refusal_of,
+  rule_in_bulk, set_zones, settle, settled_after, waiting,
 }
 import ./world { Action, Actions, Choice, Outset, Pick, Station, SteadyPick, Tick, everything, now }
 
@@ -29,25 +29,15 @@ test "a preview says what its ruling does, and an undo puts everything back" (
 ) {
   var (state, model) = settled_after(outset, actions)
   select = model.world.selection(pick)
-  (matching, taken) = (model.matching(pick), model.taken(pick))
   listed = select.page(state, "", 1_000_000).items.map(((id, _)) => id)
-  expect listed.sorted() == matching.map(row => row.id).sorted()
-
-  shown = preview(state, verdict, select)
-  expect shown.soundings == taken.size and shown.spared == matching.size - taken.size
-  expect shown.pending == taken.count(row => model.is_in(row, :pending))
-  compare_shoals(shown.shoals, model, taken)
+  expect listed.sorted() == model.matching(pick).map(row => row.id).sorted()
+  compare_preview(preview(state, verdict, select), model.preview(pick, verdict))
 
   before = copy model
   id = rule_in_bulk(edit state, verdict, select) else return
-  model.bulks.push(Bulk { id, verdict, taken: taken.map(row => row.id) })
-  model.give_verdicts()
+  model.rule_in_bulk(id, pick, verdict)
   settle(edit state)
   compare(state, model)
-  expect shown.emptied_cells
-    == before.cells_with_depths().difference(model.cells_with_depths()).size
-  expect shown.restored == before.only_with(:reject, model).size
-  expect shown.lifted_orders == before.only_with(:resurvey, model).size
 
   _ = bulk.undo(edit state, id, Undo { hydrographer: "hugo", time: now, reason: "a good log" })
   settle(edit state)
@@ -65,14 +55,7 @@ test "each undo's preview says what that undo does" (
   overlapping: List<Action> = [:bulk(everything, verdicts[0]), :bulk(pick, verdicts[1]), last]
   (state, model) = settled_after(outset, actions + overlapping)
   for which, made in model.bulks {
-    var undone = copy model
-    undone.follow(:undo(u8(which)), [], none)
-    rejected = undone.only_with(:reject, model)
-
-    shown = previews.preview_undo(state, made.id)
-    expect shown.rejected == rejected.size
-    expect shown.restored == model.only_with(:reject, undone).size
-    compare_shoals(shown.shoals, model, model.rows.filter(row => rejected.has(row.id)))
+    compare_undo_preview(previews.preview_undo(state, made.id), model.preview_undo(u8(which)))
   }
 }
 
@@ -85,24 +68,17 @@ test "whatever comes after a preview, its ruling goes ahead just if it's on what
   var tx = saved_state.fake_tx("", now)
   var (state, model) = begin(outset, edit tx)
   for action in actions {
+    previewed = copy model
     orders = [pick, everything].map(it => {
       select = outset.world.selection(it)
       fingerprint = preview(state, verdict, select).fingerprint
-      (it, model.seen(it), bulk.Order { verdict, select, fingerprint, reason: "a bad log" })
+      (it, bulk.Order { verdict, select, fingerprint, reason: "a bad log" })
     })
 
     act(edit state, edit model, edit tx, action)
     settle(edit state)
-    for (picked, seen, order) in orders {
-      right = if model.seen(picked) != seen {
-        "selection_changed"
-      } else if seen.is_empty() {
-        "nothing_selected"
-      } else {
-        ""
-      }
-
-      expect refusal_of(copy state, order) == right
+    for (picked, order) in orders {
+      expect refusal_of(copy state, order) == model.refusal(picked, previewed)
     }
   }
 }
@@ -159,16 +135,6 @@ test "the repair corrects whatever earlier sweeps missed, though requests come m
   compare_tides(state, model)
 }
 
-// Whether the tide that `sender` has for the sounding is drawn from a level that's new or revised.
-fn rests_on_new_level(sounding: Sounding, sender: Str, before: State, after: State) -> Bool {
-  times = after.levels.all().under(sender).keys().map(key => key.1)
-  earlier = times.filter(time => time <= sounding.measured.time).max() else return false
-  later = times.filter(time => time >= sounding.measured.time).min() else return false
-  later - earlier <= 1h and [earlier, later].any(time => {
-    before.levels.get((sender, time)) != after.levels.get((sender, time))
-  })
-}
-
 test "no sounding waits twice for one station, or for levels that can't change its tide" (
   outset: Outset,
   actions: Actions,
@@ -176,16 +142,19 @@ test "no sounding waits twice for one station, or for levels that can't change i
   var tx = saved_state.fake_tx("", now)
   var (state, model) = begin(outset, edit tx)
   for action in actions {
-    before = copy state
+    (before, was_waiting) = (copy model, waiting(state))
     act(edit state, edit model, edit tx, action)
 
-    (was_waiting, is_waiting) = (waiting(before), waiting(state))
+    is_waiting = waiting(state)
     expect Set.of(is_waiting).size == is_waiting.size
     for (station, id) in is_waiting {
       found = state.soundings.get(id) else panic("no sounding is lost")
       expect station == found.zone or station == found.tide?.station
       if action is :levels(_, _) and not was_waiting.has((station, id)) {
-        expect rests_on_new_level(found, station, before, state)
+        expect Station.from_name(station) is some(sender)
+          and model.rows.any(
+            row => row.id == id and model.rests_on_new_level(sender, row.ping, before)
+          )
       }
     }
   }

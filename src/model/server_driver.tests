@@ -8,7 +8,7 @@ import ../geo { Area, Degrees }
 import ../selection { Selection }
 import ../sounding { Measurement, Verdict }
 import ../tide { Meters }
-import ./model { Model, Row, cells_with }
+import ./model { CellFacts, ChartUnit, Model, Row }
 import ./world { Action, Ping, World, Zones }
 
 pub data Callers { hydrographer: TestClient, boat: TestClient, left: TestClient, right: TestClient }
@@ -124,14 +124,6 @@ data ShownGrid is Json {
   cells: List<ShownCell>,
 }
 
-type UnitLength = Decimal(4)
-
-table ChartUnit | in_meters: UnitLength {
-  decimeters    | 0.1
-  meters        | 1
-  feet          | 0.3048
-}
-
 pub fn compare_grid(reader: TestClient, model: Model, zoom: Zoom) {
   place = model.world.place
   north = if place == :north_pole { Degrees(90) } else { place.latitude(2) - 0.000000001 }
@@ -143,47 +135,28 @@ pub fn compare_grid(reader: TestClient, model: Model, zoom: Zoom) {
   expect grid.is_settled
   expect grid.cell_width * F64(1 << zoom) == 360.0 and grid.cell_height * F64(1 << zoom) == 180.0
   expect grid.cells.map(shown => Cell { zoom, x: shown.x, y: shown.y }) == place.cells(zoom)
-  for shown in grid.cells {
+  right = place.cells(zoom).map(cell => model.cell(cell))
+  for i, shown in grid.cells {
     expect (shown.west + 180.0) / grid.cell_width == F64(shown.x)
     expect (shown.south + 90.0) / grid.cell_height == F64(shown.y)
-    compare_shown(shown, model, Cell { zoom, x: shown.x, y: shown.y })
+    compare_shown(shown, right[i])
   }
 
   for unit in ChartUnit.all {
     charted = json.decode<ShownGrid>(reader.get("{path}&chart_unit={unit.name}").body)
     cells = charted.cells.map(shown => ShownCell { ..shown, chart_depth: none })
     expect ShownGrid { ..charted, cells } == grid
-    for shown in charted.cells { compare_figure(shown, unit) }
+    for i, shown in charted.cells { expect right[i].has_figure(shown.chart_depth, unit) }
   }
 }
 
-// The bottom is no shallower than the figure, and less than one unit deeper.
-fn compare_figure(shown: ShownCell, unit: ChartUnit) {
-  expect (shown.chart_depth is none) == (shown.least_depth is none)
-  if (shown.chart_depth, shown.least_depth) is (some(figure), some(depth)) {
-    expect 0 <= depth.units * 10 - figure * unit.in_meters.units < unit.in_meters.units
-  }
-}
-
-fn compare_shown(shown: ShownCell, model: Model, cell: Cell) {
-  inside = model.rows_in(cell)
-  in_grid = inside.filter(row => row.depth() is not none)
-  kept = inside.filter(row => row.verdict != :reject)
-  expect shown.least_depth?.units == in_grid.filter_map(row => row.depth()).min()
-  expect in_grid.first_where(row => row.id == shown.shallowest_sounding)?.depth()
-    == shown.least_depth?.units
-  expect shown.soundings == in_grid.size and shown.pending == kept.size - in_grid.size
-  expect shown.rejected == inside.size - kept.size
-  expect shown.flagged == inside.count(row => model.flag(row) is not none)
-
-  finest_cells = 1 << (2 * (22 - cell.zoom))
-  expect shown.coverage * F64(finest_cells) == F64(cells_with(in_grid))
-
-  var reasons = List<Text>()
-  if kept.is_empty() { reasons.push("unsurveyed") }
-  if 0 < cells_with(kept) * 2 < finest_cells { reasons.push("gaps") }
-  if inside.any(row => row.verdict == :resurvey) { reasons.push("ordered") }
-  expect shown.needs_survey == reasons
+fn compare_shown(shown: ShownCell, right: CellFacts) {
+  expect shown.least_depth?.units == right.shallowest.depth
+  expect right.shallowest.may_show(shown.shallowest_sounding)
+  expect shown.soundings == right.soundings and shown.pending == right.pending
+  expect shown.flagged == right.flagged and shown.rejected == right.rejected
+  expect shown.coverage * F64(right.finest_cells) == F64(right.covered_cells)
+  expect shown.needs_survey == right.needs_survey()
 }
 
 data Listed { id: Uuid }

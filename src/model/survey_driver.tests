@@ -3,17 +3,17 @@ import uuid { Uuid }
 import server/saved_state
 import ../bulk
 import ../bulk_scope { max_soundings }
-import ../cell { Cell }
 import ../previews
 import ../selection { Selection }
 import ../sounding { Sounding, Verdict }
 import ../state { Ruling, State, Undo }
+import ../summary { Summary }
 import ../survey/flags
 import ../survey/record
 import ../survey/sweep { continue_sweep, reached }
 import ../survey/tides
 import ../survey/uploads
-import ./model { Model, Row, cells_with }
+import ./model { CellFacts, Model, PreviewFacts, Row, ShoalFacts, UndoFacts }
 import ./world { Action, Outset, Place, Station, Zones, now }
 
 pub fn preview(state: State, verdict: Verdict, select: Selection) -> previews.Preview {
@@ -125,37 +125,35 @@ pub fn compare(state: State, model: Model) {
 
   for zoom in [22, 21, 20, 11, 1, 0] {
     for cell in model.world.place.cells(zoom) {
-      compare_cell(state, model, cell, model.rows_in(cell))
+      compare_cell(state.quadtree.summary(cell), model.cell(cell))
     }
   }
 }
 
-fn compare_cell(state: State, model: Model, cell: Cell, inside: [Row]) {
-  found = state.quadtree.summary(cell)
-  in_grid = inside.filter(row => row.depth() is not none)
-  kept = inside.filter(row => row.verdict != :reject)
-  expect found.shallowest?.depth.units == inside.filter_map(row => row.depth()).min()
-  if found.shallowest is some(least) {
-    expect inside.any(row => row.id == least.sounding and row.depth() == least.depth.units)
-  }
-
-  expect found.soundings == in_grid.size and found.pending == kept.size - in_grid.size
-  expect found.rejected == inside.size - kept.size
-  expect found.flagged == inside.count(row => model.flag(row) is not none)
-  expect found.to_resurvey == inside.count(row => row.verdict == :resurvey)
-  expect found.covered_cells == cells_with(in_grid)
-  expect found.sounded_cells == cells_with(kept)
+fn compare_cell(found: Summary, right: CellFacts) {
+  expect found.shallowest?.depth.units == right.shallowest.depth
+  expect right.shallowest.may_show(found.shallowest?.sounding)
+  expect found.soundings == right.soundings and found.pending == right.pending
+  expect found.flagged == right.flagged and found.rejected == right.rejected
+  expect found.to_resurvey == right.to_resurvey
+  expect found.covered_cells == right.covered_cells and found.sounded_cells == right.sounded_cells
 }
 
-// A preview shows the shallowest of these rows that's in the grid, and of those that are pending.
-pub fn compare_shoals(shown: previews.Shoals, model: Model, rows: [Row]) {
-  expect shown.in_grid?.1.grid_depth()?.units == rows.filter_map(row => row.depth()).min()
-  if shown.in_grid is some((id, _)) { expect rows.any(row => row.id == id) }
+pub fn compare_preview(shown: previews.Preview, right: PreviewFacts) {
+  expect shown.soundings == right.soundings and shown.spared == right.spared
+  expect shown.pending == right.pending and shown.emptied_cells == right.emptied_cells
+  expect shown.restored == right.restored and shown.lifted_orders == right.lifted_orders
+  compare_shoals(shown.shoals, right.shoals)
+}
 
-  pending = rows.filter(row => model.is_in(row, :pending))
-  expect (shown.pending is none) == pending.is_empty()
-  expect pending.first_where(row => row.id == shown.pending?.0)?.sounded
-    == pending.map(row => row.sounded).min()
+pub fn compare_undo_preview(shown: previews.UndoPreview, right: UndoFacts) {
+  expect shown.rejected == right.rejected and shown.restored == right.restored
+  compare_shoals(shown.shoals, right.shoals)
+}
+
+fn compare_shoals(shown: previews.Shoals, right: ShoalFacts) {
+  expect shown.in_grid?.1.grid_depth()?.units == right.in_grid.depth
+  expect right.in_grid.may_show(shown.in_grid?.0) and right.pending.may_show(shown.pending?.0)
 }
 
 // A sounding that its station's levels cover has that tide, and one that was never covered has

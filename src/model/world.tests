@@ -1,5 +1,4 @@
-// The inputs that are generated for the model's tests, and what each stands for in the real
-// program.
+// The generated inputs of the model's tests, and what each stands for in the real program.
 import ../cell { Cell, Zoom }
 import ../geo { Area, Degrees, Position }
 import ../selection { Group, Selection }
