@@ -4,62 +4,32 @@
 //     PROGRAM=tmp/main DATA=$(mktemp -d) PORT=8099 URL=http://127.0.0.1:8099 \
 //       stet run slow/live_gauge.stet
 import exec
-import json { Json }
 import tasks
-import web
+import /test/api {
+  Degrees, Sounding, bay_zone, globe, post_levels, post_soundings, set_zone, settle,
+}
 import /test/built_server { new_client, start }
 
 const noon = Moment.from_seconds(1_780_315_200)  // on 2026-06-01
 const per_second = 100
-
-type Degrees = Decimal(5)
-type Meters = Decimal(3)
-data Sounding is Json { time: Moment, latitude: Degrees, longitude: Degrees, depth: Int }
-data Soundings is Json { sensor_depth: Int, soundings: List<Sounding> }
-data WaterLevel is Json { time: Moment, level: Int }
-data Levels is Json { levels: List<WaterLevel> }
-data Cell is Json { least_depth: Meters?, pending: Int }
-data Grid is Json { is_settled: Bool, cells: List<Cell> }
+const step: Degrees = 0.00002
 
 // The survey's soundings are numbered from 0, at an hour before noon.
 fn survey(first: Int, count: Size) -> List<Sounding> {
   List.filled_by(count, i => Sounding {
     time: noon - 1h + 10ms * (first + i),
-    latitude: Degrees.units(5_050_000 + (first + i) / 2_000 * 2),
-    longitude: Degrees.units(-450_000 + (first + i) % 2_000 * 2),
+    latitude: step * ((first + i) / 2_000) + 50.5,
+    longitude: step * ((first + i) % 2_000) - 4.5,
     depth: 21,
   })
-}
-
-fn post_soundings(boat: web.Client, take soundings: List<Sounding>) {
-  _ = boat.post("/soundings", :json(json.encode(Soundings { sensor_depth: 0, soundings })))
-}
-
-fn post_levels(station: web.Client, times: [Moment]) {
-  levels = times.map(time => WaterLevel { time, level: 1 })
-  _ = station.post("/water-levels", :json(json.encode(Levels { levels })))
-}
-
-fn globe(reader: web.Client) -> Grid {
-  reader.get_json<Grid>("/grid?zoom=0&south=-90&west=-180&north=90&east=180")
-}
-
-fn settle(reader: web.Client) {
-  for _ in 0..600 {
-    if globe(reader).is_settled { return }
-    _ = tasks.sleep(100ms)
-  }
-
-  panic("the grid didn't settle")
 }
 
 fn main() {
   server = start()
   (petrel, bay) = (new_client("boat", "petrel"), new_client("station", "bay"))
   hana = new_client("hydrographer", "hana")
-  zone = `{"zone":{"south":50,"west":-5,"north":51,"east":-4}}`
-  _ = hana.request("/stations/bay", web.Request { method: "PUT", body: :json(zone) })
-  post_levels(bay, List.filled_by(61, i => noon - 1m * i))
+  set_zone(hana, "bay", bay_zone)
+  post_levels(bay, List.filled_by(61, i => noon - 1m * i), 1)
   for first in 0..3_600 * per_second by 1_000 { post_soundings(petrel, survey(first, 1_000)) }
 
   settle(hana)
@@ -73,7 +43,7 @@ fn main() {
         post_soundings(petrel, survey((3_600 + second) * per_second, per_second))
       }
 
-      post_levels(bay, [noon + 1s * (second + 1)])
+      post_levels(bay, [noon + 1s * (second + 1)], 1)
       _ = tasks.sleep(1s)
 
       grid = globe(hana)

@@ -5,4 +5,4 @@
 //       stet run slow/scattered_ruling.stet
 import /test/largest_ruling
 
-fn main() { largest_ruling.reject_and_undo(step: 999) }
+fn main() { largest_ruling.reject_and_undo(step: 0.000999) }

@@ -1,4 +1,4 @@
-// Helpers for the scripts that run the built server.
+// Starts the built server for a script, and issues its keys.
 import exec
 import json { Json }
 import settings

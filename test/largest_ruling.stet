@@ -3,44 +3,30 @@ import exec
 import json { Json }
 import tasks
 import web
+import ./api { Degrees, Sounding, bay_zone, globe, post_levels, post_soundings, set_zone }
 import ./built_server { new_client, start }
 
 const largest = 200_000
 const noon = Moment.from_seconds(1_780_401_600)  // on 2026-06-02
+const level_times = [noon, noon + 30m]
 
-type Degrees = Decimal(6)
-data Sounding is Json { time: Moment, latitude: Degrees, longitude: Degrees, depth: Int }
-data Soundings is Json { sensor_depth: Int, soundings: List<Sounding> }
-data WaterLevel is Json { time: Moment, level: Int }
-data Levels is Json { levels: List<WaterLevel> }
-data Cell is Json { rejected: Int }
-data Grid is Json { cells: List<Cell> }
 data Preview is Json { soundings: Int, fingerprint: Text }
 data UndoPreview is Json { rejected: Int, restored: Int }
 data Undo { reason: Text }
 data Ruling is Json { id: Text, undone: Undo? }
 data Rulings is Json { items: List<Ruling> }
 
-// Posts soundings in lines of 1,000, which are `step` apart, in units of about 10 cm.
-fn post_soundings(boat: web.Client, first: Int, count: Size, step: Int) {
-  soundings = List.filled_by(count, i => Sounding {
+// The survey's soundings are numbered from 0. They're in lines of 1,000, and `step` degrees apart.
+fn survey(first: Int, count: Size, step: Degrees) -> List<Sounding> {
+  List.filled_by(count, i => Sounding {
     time: noon + 15m,
-    latitude: Degrees.units(50_000_000 + (first + i) / 1_000 * step),
-    longitude: Degrees.units(-5_000_000 + (first + i) % 1_000 * step),
+    latitude: step * ((first + i) / 1_000) + 50,
+    longitude: step * ((first + i) % 1_000) - 5,
     depth: 20,
   })
-
-  _ = boat.post("/soundings", :json(json.encode(Soundings { sensor_depth: 0, soundings })))
 }
 
-fn post_levels(station: web.Client) {
-  levels = [noon, noon + 30m].map(time => WaterLevel { time, level: 1 })
-  _ = station.post("/water-levels", :json(json.encode(Levels { levels })))
-}
-
-fn rejected(reader: web.Client) -> Int {
-  reader.get_json<Grid>("/grid?zoom=0&south=-90&west=-180&north=90&east=180").cells[0].rejected
-}
+fn rejected(reader: web.Client) -> Int { globe(reader).cells[0].rejected }
 
 // Returns the bulk ruling that stands, if there's one. The grid has to agree.
 fn standing(reader: web.Client) -> Text? {
@@ -67,7 +53,7 @@ fn keep_busy(station: web.Client) {
     },
     // A write may give up after 30 s, but mustn't make the store drop the change.
     () => while tasks.sleep(100ms) is not :canceled {
-      post_levels(writer) catch _ {}
+      post_levels(writer, level_times, 1) catch _ {}
     },
   )
 }
@@ -77,14 +63,13 @@ fn crash(take server: exec.Child) -> exec.Child {
   start()
 }
 
-pub fn reject_and_undo(step: Int) {
+pub fn reject_and_undo(step: Degrees) {
   var server = start()
   (skua, station) = (new_client("boat", "skua"), new_client("station", "bay"))
   hana = new_client("hydrographer", "hana")
-  zone = `{"zone":{"south":50,"west":-5,"north":51,"east":-4}}`
-  _ = hana.request("/stations/bay", web.Request { method: "PUT", body: :json(zone) })
-  post_levels(station)
-  for first in 0..largest by 1_000 { post_soundings(skua, first, 1_000, step) }
+  set_zone(hana, "bay", bay_zone)
+  post_levels(station, level_times, 1)
+  for first in 0..largest by 1_000 { post_soundings(skua, survey(first, 1_000, step)) }
 
   proposal =
     json.object().put("verdict", "reject").object("select", json.object().put("boat", "skua"))
@@ -122,7 +107,7 @@ pub fn reject_and_undo(step: Int) {
 
   if standing(hana) is not none { panic("the undo was lost") }
 
-  post_soundings(skua, largest, 1, step)
+  post_soundings(skua, survey(largest, 1, step))
   for refused in [
     post(hana, "/bulk-rulings/preview", proposal.finish()),
     post(hana, "/bulk-rulings", order),
@@ -138,4 +123,4 @@ pub fn reject_and_undo(step: Int) {
 }
 
 // A very close survey, which is the quickest. slow/ has a scattered one.
-fn main() { reject_and_undo(step: 1) }
+fn main() { reject_and_undo(step: 0.000001) }
