@@ -41,8 +41,13 @@ pub fn reach(state: State, select: Selection, limit: Size) -> Reach {
 
 // An error's message can hold numbers, but not the text that `Int.with_commas` returns.
 fn with_commas(n: Size) -> error.Sentence {
-  if n < 1_000 { return "{n}" }
-  "{with_commas(n / 1_000)},{n / 100 % 10}{n / 10 % 10}{n % 10}"
+  var rest = n, groups: error.Sentence = ""
+  while rest >= 1_000 {
+    groups = ",{rest / 100 % 10}{rest / 10 % 10}{rest % 10}{groups}"
+    rest /= 1_000
+  }
+
+  "{rest}{groups}"
 }
 
 pub fn stored(state: State, id: Uuid) -> Sounding {
