@@ -37,6 +37,9 @@ const undone_list = `{"items":[{"id":"06647a13df935877ea7b590fe503b3d9","verdict
 
 const undone_fingerprint = "3860fe031e598875f1526f2d5c4a2f1c5bfe78b8d91366350053b99857b37c8c"
 
+// Its `next` after the first of the two flagged soundings.
+const undone_cursor = "2exjeqEWox8zM6Mx9J-Al5UyF0yeL4u2qCrC35mJzrbt"
+
 // From commit 685e77e, with each sweep made to stall after one sounding. Bay had the level 1 every
 // ten minutes from 12:00 to 12:30, and revised 12:20 and then 12:10 to 3. That left two sweeps,
 // which meet among three soundings of 12:15. The later one ends with a sounding just before 12:30.
@@ -139,6 +142,14 @@ test "a saved undo stands, and a fingerprint from before the upgrade still fits"
 
     expect bay.order("reject", `{"boat":"petrel"}`, undone_fingerprint).status() == 201
     expect bay.least_depth() == "20.000"
+  })
+}
+
+test "a group's list goes on from a cursor that was given before the upgrade" {
+  with_saved_data(undone, () => {
+    bay = start_bay()
+    flagged = bay.listed("flagged")
+    expect flagged.size == 2 and bay.selected("group=flagged&from={undone_cursor}") == flagged[1..]
   })
 }
 

@@ -150,7 +150,7 @@ pub fn Selection.page(self, state: State, cursor: Str, limit: Int) -> store.Page
   match source_of(@group) {
     :all_soundings => soundings.all().page(cursor, limit, (id, it) => @item(id, it, rulings))
     :concern(concern) => {
-      with_concern = soundings.all_by(it => it.by_concern).under(concern.name)
+      with_concern = soundings.all_by(it => it.by_group).under(concern.name)
       with_concern.page(cursor, limit, (id, it) => @item(id, it, rulings))
     }
     :single_rulings => rulings.all_by(it => it.single).page(cursor, limit, ((id, number), _) => {

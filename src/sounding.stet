@@ -121,8 +121,9 @@ pub data SoundingIndexes {
   in_grid: store.Index<(Cell, Int)>,
   // Those of them that have no verdict, by their cell, their flag's name and their depth.
   unruled: store.Index<(Cell, Text, Int)>,
-  // By the name of each concern that they have, and their cell.
-  by_concern: store.Index<(Text, Cell)>,
+  // By the name of each concern that they have, and their cell. Callers' cursors depend on this
+  // index's name and key.
+  by_group: store.Index<(Text, Cell)>,
   // Each is under its zone, and under any station whose tide it has kept, by its time in
   // microseconds. The id lets a sweep go on from among soundings that have the same time.
   by_zone: store.Index<(Text, Int, Uuid)>,
@@ -141,7 +142,7 @@ pub SoundingIndexes is store.Indexes<Uuid, Sounding> {
     }
 
     for concern in Concern.all {
-      if sounding.has(concern) { @by_concern.add((concern.name, cell)) }
+      if sounding.has(concern) { @by_group.add((concern.name, cell)) }
     }
   }
 }
@@ -153,7 +154,7 @@ pub fn ids_with(soundings: Soundings, concern: Concern) -> List<Uuid> {
     if soundings.row(id) is some(found) and found.has(concern) { result.has(id) }
   }
 
-  soundings.all_by(it => it.by_concern).under(concern.name).keys()
+  soundings.all_by(it => it.by_group).under(concern.name).keys()
 }
 
 // Summarizes a finest cell. It reads only the shallowest sounding, since a moored boat can put any
@@ -176,7 +177,7 @@ pub fn summarize(soundings: Soundings, cell: Cell) -> Summary {
 }
 
 fn count_in(soundings: Soundings, concern: Concern, cell: Cell) -> Int {
-  soundings.count_by(it => it.by_concern, (concern.name, cell))
+  soundings.count_by(it => it.by_group, (concern.name, cell))
 }
 
 fn shallowest_in(soundings: Soundings, cell: Cell) -> Shallowest? {

@@ -85,7 +85,7 @@ pub proof fn no_settled_tide_is_stale(state: State, id: Uuid) {
 pub proof fn tides_from_outside_are_listed(state: State, id: Uuid) {
   require misses_no_sounding(state), are_zones_apart(state.stations), state.is_settled()
   claim if state.soundings.row(id) is some(found) and found.tide?.station != no_zone {
-    state.soundings.all_by(it => it.by_concern).under(Concern.out_of_zone.name).keys().has(id)
+    state.soundings.all_by(it => it.by_group).under(Concern.out_of_zone.name).keys().has(id)
       == (found.verdict != :reject
         and found.tide is some(used)
         and not is_in_zone(found.measured.position, used.station, state.stations))

@@ -160,7 +160,7 @@ fn compare_shoals(shown: previews.Shoals, right: ShoalFacts) {
 // none. Whichever station a tide is from, it's what that station's levels now give, and it's listed
 // if that station's zone doesn't hold it.
 pub fn compare_tides(state: State, model: Model) {
-  listed = state.soundings.all_by(it => it.by_concern).under("out_of_zone").keys()
+  listed = state.soundings.all_by(it => it.by_group).under("out_of_zone").keys()
   for row in model.rows {
     found = state.soundings.get(row.id) else panic("no sounding is lost")
     if model.tide_for(row.ping) is some(level) {
