@@ -127,7 +127,8 @@ pub fn continue_sweep(edit state: State, sweep_id: Str, now: Moment, limit: Size
 fn step_end(soundings: Soundings, sweep: Sweep, limit: Size) -> Place {
   Sweep { zone, next, end, .. } = sweep
   ahead = soundings.all_by(it => it.by_zone).from(bound(zone, next)).before(bound(zone, end))
-  (_, micros, id) = (ahead.get(limit) else return end).walk_key()
+  if (copy ahead).count() <= limit { return end }  // Counting reads no soundings.
+  (_, micros, id) = (ahead.get(limit) else panic("there are more than `limit`")).walk_key()
   (micros, id)
 }
 
