@@ -1,23 +1,21 @@
 # Shallowest Depth Grid
 
-An HTTP service that reduces ships' depth soundings to a zoomable grid. It corrects each sounding for tide and sensor depth, flags those that disagree with their neighbors, and keeps the shallowest reading at every scale.
+This is an HTTP service for a hydrographic office. Survey boats post their depth measurements, which are called soundings, and tide stations post water levels. The service corrects each sounding for the tide and the sensor's depth, and flags those that disagree with their neighbors, for a hydrographer to rule on. Chart makers then ask for a grid at any zoom, and each of its cells shows the shallowest reading inside it.
 
-## Running it
+[NOTES.md](NOTES.md) lists the rules that must always hold, and [How sure it is](#how-sure-it-is) says which of them are proved and which are only tested.
+
+## From soundings to a grid
+
+Build the server, and start it with one admin:
 
     stet build
     ADMIN_TOKENS=root:choose-a-long-secret tmp/main
 
-`ADMIN_TOKENS` lists the admins as `name:token,name:token`. It listens on `HOST` and `PORT` (127.0.0.1:8080), and saves its data in the folder `DATA` (data/). The data is also held in memory: a million closely spaced soundings took 290 MB, and went in at over 20,000 a second.
+In another shell, issue a key to each caller, give the tide station a zone, and post three soundings and the levels around them. This needs curl 7.82 or later.
 
-Leave memory to spare, since a pending sounding takes more once it's corrected. Near the limit (`STET_MEMORY`, or the machine's), uploads and rulings are refused, large grids may be too, and the background work stops with `is_settled` false. It goes on after a restart with more memory.
-
-The first time that it starts on data from before there was an `out_of_zone` group, it works out every sounding's tide again in the background. It answers requests meanwhile, with `is_settled` false until it's done, which took about 12 s for 200,000 soundings. An earlier version won't start on the data after that, or after a bulk ruling, and may not while background work is unfinished. So take a backup first.
-
-In another shell:
-
-    api() { token=$1 path=$2; shift 2; curl -s -H "Authorization: Bearer $token" "127.0.0.1:8080$path" "$@"; }
+    api() { token=$1 route=$2; shift 2; curl -s -w '\n' -H "Authorization: Bearer $token" "127.0.0.1:8080$route" "$@"; }
     key() { api choose-a-long-secret /keys --json "{\"role\":\"$1\",\"name\":\"$2\"}" | sed 's/.*"token":"\([^"]*\)".*/\1/'; }
-    hana=$(key hydrographer hana) boat=$(key boat petrel) station=$(key station bay)
+    hana=$(key hydrographer hana) cato=$(key chart_maker cato) boat=$(key boat petrel) station=$(key station bay)
 
     api $hana /stations/bay -X PUT --json '{"zone": {"south": 50, "west": -5, "north": 51, "east": -4}}'
     api $boat /soundings --json '{"sensor_depth": 0.5, "soundings": [
@@ -28,12 +26,23 @@ In another shell:
       {"time": "2026-06-01T12:00:00Z", "level": 1}, {"time": "2026-06-01T12:30:00Z", "level": 2}]}'
     sleep 2
 
+The chart maker's grid shows the shallow reading until the hydrographer rejects it:
+
     grid='/grid?zoom=10&south=50.5&west=-4.5&north=50.51&east=-4.49'
-    api $hana "$grid"    # The least depth is 2.999, and one sounding is flagged.
+    api $cato "$grid"    # The least depth is 2.999, and one sounding is flagged.
     spike=$(api $hana '/soundings?group=flagged' | sed 's/.*"id":"\([^"]*\)".*/\1/')
     api $hana /soundings/$spike/rulings --json '{"verdict": "reject", "reason": "a school of fish"}'
-    api $hana "$grid"    # Now it's 10.998.
-    api $hana "$grid&chart_unit=decimeters"    # The figure to print is 109.
+    api $cato "$grid"    # Now it's 10.998.
+    api $cato "$grid&chart_unit=decimeters"    # The figure to print is 109.
+
+### Before you chart a grid
+
+Check three things, since each can mean that there's less water than the grid shows:
+- **`is_settled` should be true.** Until then, the service is still working out late tides and flags.
+- **Look at each cell's `pending` count.** A settled grid can still have soundings that have no tide, and they add nothing to its depths, however shallow they are. `GET /soundings?group=pending` lists them.
+- **Look at `GET /soundings?group=out_of_zone`.** Those soundings are in the grid, but their tide is from a station whose zone no longer holds them. The grid itself gives no sign of that.
+
+Both lists take the grid's `south`, `west`, `north` and `east`. At a coarse zoom, widen that area to the edges of the cells.
 
 ### Replacing a bad log
 
@@ -50,14 +59,35 @@ Suppose that the sensor was really 1 m down, and not 0.5 m. The boat posts the l
     seen=$(echo "$preview" | sed 's/.*"fingerprint":"\([^"]*\)".*/\1/')
     ruling=$(api $hana /bulk-rulings --json "{$log, \"fingerprint\": \"$seen\", \"reason\": \"wrong sensor depth\"}" |
       sed 's/.*"id":"\([^"]*\)".*/\1/')
-    api $hana "$grid"    # Now it's 11.498.
+    api $cato "$grid"    # Now it's 11.498.
     api $hana '/soundings?group=ruled_singly&boat=petrel&sensor_depth=0.5'    # The one that it spared.
 
     api $hana /bulk-rulings/$ruling/undo/preview    # It would restore 2 soundings, and reject none.
     api $hana /bulk-rulings/$ruling/undo --json '{"reason": "0.5 m was right after all"}'
-    api $hana "$grid"    # It's 10.998 again.
+    api $cato "$grid"    # It's 10.998 again.
 
 Look at the spared soundings yourself, by listing the same selection with `group=ruled_singly`. One that was accepted singly stays in the grid, with the wrong sensor depth. And a ruling doesn't carry over to a sounding's corrected copy, which is why the school of fish was left out of the new log.
+
+## Running a server
+
+`ADMIN_TOKENS` lists the admins as `name:token,name:token`. The server listens on `HOST` and `PORT` (127.0.0.1:8080), and saves its data in the folder `DATA` (data/).
+
+**Memory.** The data is also held in memory. A million closely spaced soundings took 290 MB, and went in at over 20,000 a second. The limit is `STET_MEMORY`, or else the machine's memory. Leave some to spare, since a pending sounding takes more once it's corrected. Near the limit, uploads and rulings are refused, large grids may be too, and the background work stops with `is_settled` false. It goes on after a restart with more memory.
+
+A large bulk ruling needs a much higher limit than its soundings do. These rulings took 200,000 soundings on a server that held no others, so add room for the rest of your data:
+
+| The soundings were | It was refused with a `STET_MEMORY` of | It went through with | It took about |
+|-|-|-|-|
+| 10 cm apart | `400M` (507) and `560M` (500) | `620M` | 10 s |
+| 2 m apart | `620M` (500) | `1G` | 15 s |
+| Each alone in its cell, in one bay | `1G` (507) | `2G` | 35 s |
+| Scattered over the globe | `2G` (507) | `3G` | 70 s |
+
+A ruling that runs out of memory gets 507 `over_memory` or 500 `unsure`. That 500 means that it may have been saved, so look for it in `GET /bulk-rulings`. If it isn't there, restart the server with a higher limit and send the same request again, with the same `idempotency-key`. Or rule on a smaller selection at a time.
+
+**Upgrades.** Data from any earlier version opens. Take a backup first, since an earlier version may refuse the data once this one has written to it.
+
+If the data is from before there was an `out_of_zone` group, the first start works out every sounding's tide again in the background. That took about 12 s for 200,000 soundings. The server answers requests meanwhile, with `is_settled` false.
 
 ## The API
 
@@ -84,6 +114,8 @@ Send a key as a bearer token. Its role is `boat`, `station`, `hydrographer` or `
 
 A list has `items` and `next`. Pass `next` as `from` for the following page, and `limit` for up to 1,000 items. An error has an `error` code and a `message`.
 
+**Sending a request again.** A write that times out, or gets a 500, may have been saved. So give each ruling or undo an `idempotency-key` header, with a value that you haven't used before, and send the same value if you send it again. For a day, a repeat from the same caller then gets the first reply, and isn't carried out twice. A request that was refused is tried afresh, and a different request with a used key gets 409 `key_reused`. Without the header, a repeat can make a second ruling, and a second bulk ruling needs an undo of its own.
+
 **Correction.** A sounding's depth is the measured depth, plus the sensor's depth below the waterline, less the tide. It's negative where the bottom dries. The tide lies on a straight line between the station's levels before and after the sounding, which may be at most an hour apart. Without them, or outside every zone, the sounding is pending. It's corrected when its levels and its zone have both arrived, in either order and however old it is. A level makes work only for the soundings between it and the station's next level on each side, so a gauge may report every second.
 
 **Redrawn zones.** A corrected sounding that's left outside its station's zone stays in the grid, and its tide goes on following that station's levels. That lasts until a station whose zone holds it has a tide for it, and takes over. Until then it's listed as `out_of_zone`, unless it's rejected. The list is complete once the grid is settled, so read it after you put a zone right.
@@ -104,9 +136,9 @@ After an undo, each sounding has the verdict of its last ruling that isn't undon
 
 An undo can take a shoal out of the grid, by bringing back an earlier rejection, so preview it first. That gives how many soundings would become `rejected`, and how many would stop being so (`restored`). Its `shallowest` and `shallowest_pending` are among those that would become rejected. An undo needs no fingerprint, so it goes ahead whatever has changed since.
 
-A ruling or an undo is saved whole or not at all. Reads are answered meanwhile, but other writes and the background work wait. A write that has waited 30 s gets 503, and saves nothing. For 200,000 soundings it took about 10 s and 350 MB if they were close together, 35 s and 800 MB if each was alone in its cell in one bay, and 70 s and 1.5 GB if they were scattered over the globe. So give the client a long timeout. A ruling that gets 503 or 507 can be sent again, once `GET /bulk-rulings` shows that it wasn't saved. Sending one that was saved can make a second, unless both requests have the same `idempotency-key`.
+A ruling or an undo is saved whole or not at all. Reads are answered meanwhile, but other writes and the background work wait. A write that has waited 30 s gets 503, and saves nothing. The largest can take over a minute, and [need a lot of memory](#running-a-server), so give the client a long timeout and send an `idempotency-key`.
 
-**Grids.** Zoom 0 is one cell for the globe, and each zoom halves a cell both ways, down to about 5 m by 6 m at zoom 22 and 50° north. A grid has every cell that touches the area, in rows from the south-west. If `west` is greater than `east`, it crosses the 180th meridian. Late tides and flags are worked out in the background, so before you chart a grid, see that its `is_settled` is true. Each cell has:
+**Grids.** Zoom 0 is one cell for the globe, and each zoom halves a cell both ways, down to about 5 m by 6 m at zoom 22 and 50° north. A grid has every cell that touches the area, in rows from the south-west. If `west` is greater than `east`, it crosses the 180th meridian. Its `is_settled` is false while late tides and flags are being worked out. That's only one of the things to [check before you chart it](#before-you-chart-a-grid). Each cell has:
 - `x`, `y`, `south` and `west`: where it is.
 - `least_depth`, and the id of the `shallowest_sounding`. Both are null in an empty cell.
 - `coverage`: the share of its finest cells that have a depth, from 0 to 1.
@@ -123,54 +155,72 @@ A ruling or an undo is saved whole or not at all. Reads are answered meanwhile, 
 
 ## How sure it is
 
-**Proved,** taking the store library's word for what its tables do. The numbers are those of the rules in NOTES.md.
+The main rules about a grid's depths, the tides behind them and the verdicts are proved. Flags, counts, coverage, who may call what, and surviving a crash are only tested. The details follow, with the numbers of the rules in NOTES.md.
 
-*What a chart maker is sent* (rules 1, 2, 4, 5 and 13):
+`stet prove --thorough` checks the proofs, and `stet test --thorough --scripts` runs the tests. Each script in slow/ says how to run it by hand.
+
+### What is proved
+
+**The grid that a chart maker is sent** (rules 1, 2, 4, 5 and 13)
 - A grid has just the cells that touch the area, each once, in rows from the south-west. A valid area and zoom are turned down only if that's over 65,536 cells.
-- Each cell's `least_depth` is exactly that of the shallowest sounding that was taken in it, has a tide and isn't rejected, and `shallowest_sounding` is that one. If there's no such sounding, both are null. That holds at every zoom and after every change, settled or not, and flags make no difference.
+- A cell's `least_depth` and `shallowest_sounding` are those of the shallowest sounding that was taken in it, has a tide and isn't rejected. If there's no such sounding, both are null. That holds at every zoom, settled or not, and flags make no difference.
 - That depth is the measured depth, plus the sensor's, less the tide.
-- With a `chart_unit`, a cell has a `chart_depth` just when it has a least depth. It's the greatest whole number of that unit that's no deeper, so a bank that dries always has a negative figure, and a shallower cell never has a greater one.
-- A grid with a unit differs from the one without only by `chart_unit` and `chart_depth`. The compiler checks that the route saves nothing. Which values of `chart_unit` are refused is only tested, as is leaving both fields out of the JSON without one.
+- With a `chart_unit`, a cell has a `chart_depth` just when it has a least depth. It's the greatest whole number of that unit that's no deeper. So a bank that dries has a negative figure, and a shallower cell never has a greater one.
+- Asking for a unit changes nothing else in the grid, and the compiler checks that the route saves nothing.
 - The grid's JSON reads back as the same grid.
 
-*Tides* (rules 3, 5 and 7), for every route and job:
+**Tides** (rules 3, 5 and 7)
 - A sounding is pending until a station whose zone holds it has a tide for it. Only such a station can take it over from another, and it never goes back to pending.
-- When a tide is given or revised, it's on the straight line between its station's nearest levels before and after the sounding, which are at most an hour apart. It's rounded up by less than a millimeter, so rounding never adds depth. The real tide may be above that line, as it is around high water.
-- When a grid says `is_settled`:
-  - Every sounding in a station's zone, at a time that its levels cover, has the tide that those levels now give. Its age makes no difference, and nor does the order in which it, the levels and the zone came.
-  - Every corrected sounding has the tide that its station's levels now give, even if that station's zone no longer holds it.
-  - The group `out_of_zone` has exactly the soundings that aren't rejected and whose tide is from a station whose zone doesn't hold them.
-- A zone or a batch of levels is saved as it's given, and no other zone or level changes. If a batch has two levels for one time, one of them is saved. That it's the last is only tested.
+- A new or revised tide lies on the straight line between its station's nearest levels before and after the sounding, which are at most an hour apart. It's rounded up by less than a millimeter, so rounding never adds depth. The real tide may be above that line, as it is around high water.
+- In a settled grid, every sounding in a station's zone, at a time that its levels cover, has the tide that those levels now give. Its age makes no difference, and nor does the order in which things came.
+- In a settled grid, every corrected sounding has the tide that its station's levels now give, even if that station's zone no longer holds it.
+- In a settled grid, the group `out_of_zone` has exactly the soundings that aren't rejected and whose tide is from a station whose zone doesn't hold them.
+- A zone or a batch of levels is saved as it's given, and no other zone or level changes. If a batch has two levels for one time, one of them is saved.
 
-*Soundings and rulings* (rules 2, 6 and 9 to 11):
-- After an upload, each sounding in it is saved as it was measured, and one that was already there is unchanged.
-- No change alters or removes what a boat measured, or a ruling, and a sounding leaves the grid only by being rejected.
-- Every sounding's verdict is that of its last ruling that isn't undone, or none if there's no such ruling. So after an undo, the verdicts and the grid's depths are those that the other rulings give.
+**Soundings and verdicts** (rules 2, 6 and 9)
+- An upload saves each new sounding as it was measured, and leaves alone any that was already there.
+- Nothing alters or removes a measurement or a ruling, and a sounding leaves the grid only by being rejected.
+- A sounding's verdict is that of its last ruling that isn't undone, or none if there's no such ruling.
+
+**Bulk rulings and undos** (rules 9 to 11)
+- A bulk ruling that goes ahead gives its verdict to every sounding that then matches and hasn't been ruled on singly. It changes no other sounding or its rulings, and never takes one later.
 - A sounding that has been ruled on singly has the verdict of its last single ruling, whatever is ruled or undone in bulk.
-- A bulk ruling that goes ahead gives its verdict to every sounding that then matches and hasn't been ruled on singly, and changes no other sounding or its rulings. It never takes one later. That it goes ahead just when those are the ones that were previewed, with the same depths and verdicts, is only tested, and rests on SHA-256.
-- Of the soundings that a preview would take, `shallowest` is the shallowest that's in the grid at that moment, or null if none is. `shallowest_pending` is the pending one whose measured depth plus sensor depth is least, or null if none is pending. Neither is ever a rejected sounding.
+- After an undo, the verdicts and the grid's depths are those that the other rulings give.
+- Nothing alters or removes a bulk ruling, except to undo it once. An undo is turned down only if there's no such ruling, or it's already undone.
+- A preview hides no shoal among the soundings that it would take. `shallowest` is the shallowest of those in the grid, and `shallowest_pending` is the pending one whose measured depth plus sensor depth is least. Each is null just when there's no such sounding, and neither is ever a rejected one.
 - An undo's preview shows the same two, among exactly the soundings that the undo would reject at that moment. It's turned down just when the undo would be.
-- No change alters or removes a bulk ruling, except to undo it once. An undo is turned down only if there's no such ruling, or it's already undone.
 
-**Where the proofs stop:**
-- They begin once a request has been read, and end at the grid that a handler returns. That handlers pass on what was sent is only tested, and so is every reply but a grid, including a preview and the list of a group.
-- They don't show that a request is answered, or that the background work finishes so that `is_settled` becomes true. Either can run out of time or memory.
-- The points about tides rely on zones not overlapping, on no level's being removed, and on no station's name being empty. Those are checked at run time.
-- They show that a new server is right, and that each change keeps it so. For an earlier version's data, they show that the repair makes the points about a settled grid hold. They assume that in that data the cells agree with the soundings, the verdicts agree with the rulings, and no sounding is filed under an unknown station.
-- They take a sounding's id as given. That it differs whenever a measurement does is only tested, and rests on SHA-256.
+### Where the proofs stop
+- They take the store library's word for what its tables do.
+- They begin once a request has been read, and end at the grid that a handler returns. That handlers pass on what was sent is only tested. So is every reply but a grid, including a preview's and the list of a group.
+- They don't show that a request is answered, or that a grid ever settles. Either can run out of time or memory.
+- The points about tides assume that zones don't overlap, that no level is removed and that no station's name is empty. Those are checked at run time.
+- They show that a new server is right, and that each route and job keeps it so. For an earlier version's data, they show that the repair at the first start makes the points about a settled grid hold. They assume that its cells agree with its soundings, that its verdicts agree with its rulings, and that no sounding is filed under an unknown station.
 
-**Checked at run time,** on every change, which is refused if it breaks one of these:
+### What is checked at run time
+A change is refused if it would break one of these:
 - Only a hydrographer adds a ruling or an undo, and only in their own name.
-- Zones don't overlap, only a station sets its own levels, no level is removed, and only an admin changes keys.
-- These are proved too: measurements and rulings aren't altered, a sounding leaves the grid only by being rejected, verdicts follow the record, and a bulk ruling overrides no single one, takes no sounding later and is undone only once.
+- Zones don't overlap, only a station sets its own levels, and no level is removed.
+- Only an admin changes keys.
 
-**Only tested:**
-- Flags, counts, coverage, reasons for a survey, and a cell's `south`, `west` and size.
-- That the work finishes, that it doesn't pile up (rule 8), and that setting a zone again corrects soundings that were passed over.
-- Both of those, and the grid's depths, are compared with a plain model: at the equator, the date line and the poles, from drying banks to the deepest ocean, and with times from a microsecond to forty years apart. Its grids are also compared with those that the whole server sends.
-- That a gauge which goes on reporting or revising holds up no sounding (rule 8). slow/live_gauge.stet tries a level each second, after an hour with 360,000 soundings.
-- Listing a selection in pages, the counts in both kinds of preview, and that flags and counts come back after an undo. Those are compared with the model too, which simply forgets a bulk ruling that's undone.
-- That a bulk ruling or an undo is whole or absent after a crash, and that reads are answered meanwhile (rule 12). test/largest_ruling.stet tries that with 200,000 soundings, and slow/scattered_ruling.stet with one in each cell.
-- That the repair starts before the first reply, outlasts crashes and isn't repeated (rule 7). This runs on data that two earlier builds wrote, in test/old_data/. That of two more shows that old rulings count as single, and are listed as `ruled_singly`.
-- Who may call each route.
-- That acknowledged soundings and unfinished work survive crashes, power losses and disk faults.
+Some of the proved rules are checked on every change as well. Measurements and rulings aren't altered, a sounding leaves the grid only by being rejected, and verdicts follow the record. A bulk ruling overrides no single one, takes no sounding later and is undone only once.
+
+### What is only tested
+The tests compare the program with a plain model of the rules, in src/model/model.tests. They do so at the equator, the date line and the poles, from drying banks to the deepest ocean, and with times from a microsecond to forty years apart. That covers the grid's depths, including those that the whole server sends, and these:
+- Flags, counts, coverage and the reasons for a survey are right, and so are a cell's `south`, `west` and size.
+- The background work finishes, doesn't pile up and gives every sounding its turn (rule 8). Setting a zone again corrects soundings that were passed over.
+- A selection lists the right soundings, and both kinds of preview have the right counts.
+- A bulk ruling goes ahead just when its soundings are the ones that were previewed, with the same depths and verdicts (rule 10). This rests on SHA-256.
+- Flags and counts come back after an undo (rule 11).
+
+Other tests cover the rest:
+- Each route lets in only the roles that it's for.
+- A sounding's id differs whenever its measurement does. This also rests on SHA-256, and the proofs take the id as given.
+- Of two levels for one time in a batch, the last is saved.
+- A list's pages have each match once.
+- A bad `chart_unit` is refused, and without one, neither of its fields is in the JSON.
+- Acknowledged soundings and unfinished work survive crashes, power losses and disk faults (rule 6).
+- A bulk ruling that's repeated with its `idempotency-key` is made once.
+- A bulk ruling or an undo is whole or absent after a crash, and reads are answered meanwhile (rule 12). test/largest_ruling.stet tries that with 200,000 soundings, and slow/scattered_ruling.stet with one in each cell.
+- A live gauge holds up no sounding (rule 8). slow/live_gauge.stet posts a level each second, after an hour with 360,000 soundings.
+- Earlier versions' data opens, and its rulings, fingerprints and unfinished work still hold. The repair starts before the first reply, outlasts crashes and isn't repeated (rule 7). These tests run on data that earlier builds wrote, in test/old_data/.
